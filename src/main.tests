@@ -1,11 +1,25 @@
 // These tests run the real main on a simulated network, disk and clock.
 import tasks
-import server/scenarios { checkpoint, power_loss, send_sigterm, set_disk_fault, start, write_bytes }
+import server/scenarios {
+  checkpoint, close, power_loss, send_sigterm, set_disk_fault, start, write_bytes,
+}
 
 with scenarios
 
+const broker_settings: [Str] = [
+  "--listen",
+  "127.0.0.1:8090",
+  "PUBLISHER_TOKENS=billing:token-of-billing-0123",
+  "REVIEWER_TOKENS=acme:token-of-acme-0123,birch:token-of-birch-0123",
+  "TEAM_TOKENS=tess:token-of-tess-0123",
+]
+
+// Starts the broker, with the connection "publisher" signed in.
 fn with_broker(scene: fn()) {
-  scenarios.run(main, settings: ["--listen", "127.0.0.1:8090"], scene)
+  scenarios.run(main, settings: broker_settings, () => {
+    sign_in("publisher", "publisher", "billing")
+    scene()
+  })
 }
 
 // Sends a line on the named connection, which stays open, and returns the lines that come back.
@@ -13,7 +27,42 @@ fn send(connection: Str, line: Str) -> Text {
   write_bytes(connection, "{line}\n", 10s).bytes().utf8_lossy().trim_end()
 }
 
+fn sign_in(connection: Str, role: Str, name: Str) {
+  expect send(connection, "AUTH {role} token-of-{name}-0123") == "OK"
+}
+
 fn publish(record: Str) -> Text { send("publisher", "PUBLISH {record}") }
+
+// ## Signing in
+
+test "a token works only for its own role, and nothing runs after a refusal" {
+  with_broker(() => {
+    for line in [
+      `PUBLISH {}`,
+      "AUTH publisher",
+      "AUTH publisher wrong",
+      "AUTH publisher token-of-acme-0123",
+      "AUTH team token-of-acme-0123",
+      "AUTH team token-of-billing-0123",
+      "AUTH reviewer token-of-billing-0123",
+    ] {
+      reply = write_bytes("stranger", "{line}\nPUBLISH \{}\n", 1s)
+      expect reply.bytes() == "ERR denied\n"
+      expect reply.is_closed()
+      close("stranger")
+    }
+
+    expect publish(`{}`) == "OK 1"
+  })
+}
+
+test "the broker won't start if a reviewer has the team's token" {
+  scenarios.run(main, autostart: false, settings: broker_settings, () => {
+    since = checkpoint()
+    start(["TEAM_TOKENS=tess:token-of-acme-0123"])
+    expect since.exit_codes() == [2]
+  })
+}
 
 // ## Publishing
 
@@ -26,12 +75,15 @@ test "records are numbered, and the numbers go on after a power failure" {
 
     power_loss()
     start([])
-    expect send("again", `PUBLISH {}`) == "OK 3"
+    close("publisher")
+    sign_in("publisher", "publisher", "billing")
+    expect publish(`{}`) == "OK 3"
   })
 }
 
 test "publishers that send at once each get a different number" {
   with_broker(() => {
+    for i in 0..3 { sign_in("service-{i}", "publisher", "billing") }
     replies = simulate(only: [], () => tasks.map_index(3, i => send("service-{i}", `PUBLISH {}`)))
     expect replies.sorted() == ["OK 1", "OK 2", "OK 3"]
   })
