@@ -25,6 +25,8 @@ pub fn tokens_from_env() -> Tokens {
   Tokens { publishers, reviewers, team }
 }
 
+pub fn Tokens.reviewer_names(self) -> List<Text> { @reviewers.names() }
+
 pub type Refusal = denied | try_later
 
 // Reads a connection's first line, which is `AUTH role token`.

@@ -1,28 +1,41 @@
-// broker --listen HOST:PORT [--data DIR]
+// broker --listen HOST:PORT --config FILE [--data DIR]
 //
 // Gives each outside reviewer a live audit feed, with stand-ins for internal names.
 import cli
 import net
+import settings
 import system
 import tasks
+import server/config { exit_error }
 import server/listener
 import server/saved_state
 import ./access
+import ./policies { Config }
 import ./state { database }
 import ./talk
 
 data Options is cli.Cli {
   listen: net.Address,  // where clients connect
+  config: cli.File,     // the JSON file that has the policies
   data: cli.File?,      // the folder that holds what's saved (data by default)
 }
 
-fn run_listener(address: net.Address, tokens: access.Tokens) {
+fn read_config(file: Path, tokens: access.Tokens) -> Config {
+  config = settings.json_file<Config>(file)
+  for name in tokens.reviewer_names() {
+    if not config.reviewers.has(name) { fail exit_error(2, "reviewer {name} has no policy") }
+  }
+
+  config
+}
+
+fn run_listener(address: net.Address, tokens: access.Tokens, config: Config) {
   has_listened = listener.serve(
     address.host,
     address.port,
     talk.options,
     port => Console.line("listening on {address.line_with_port(port)}"),
-    connection => talk.handle_connection(edit connection, tokens),
+    connection => talk.handle_connection(edit connection, tokens, config),
     talk.send_goodbye,
   )
   if not has_listened { tasks.quit(1) }
@@ -34,8 +47,9 @@ fn main() {
   system.private_file_modes()  // so that this machine's other users can't read what it saves
   options = cli.read<Options>("broker")
   tokens = access.tokens_from_env()
+  config = read_config(options.config.path(), tokens)
   data: Path = options.data?.path() else "data"
   with saved_state.Store = database.open_in(data) {
-    database.upkeep().run(() => run_listener(options.listen, tokens))
+    database.upkeep().run(() => run_listener(options.listen, tokens, config))
   }
 }

@@ -1,7 +1,7 @@
 // These tests run the real main on a simulated network, disk and clock.
 import tasks
 import server/scenarios {
-  checkpoint, close, power_loss, send_sigterm, set_disk_fault, start, write_bytes,
+  checkpoint, close, power_loss, send_sigterm, set_disk_fault, start, wait, write_bytes,
 }
 
 with scenarios
@@ -9,14 +9,25 @@ with scenarios
 const broker_settings: [Str] = [
   "--listen",
   "127.0.0.1:8090",
+  "--config",
+  "config.json",
   "PUBLISHER_TOKENS=billing:token-of-billing-0123",
   "REVIEWER_TOKENS=acme:token-of-acme-0123,birch:token-of-birch-0123",
   "TEAM_TOKENS=tess:token-of-tess-0123",
 ]
 
+const config_json = """
+  \{
+    "reviewers": \{
+      "acme": \{"action": "keep", "secret": "drop"},
+      "birch": \{"secret": "keep"}
+    }
+  }
+  """
+
 // Starts the broker, with the connection "publisher" signed in.
 fn with_broker(scene: fn()) {
-  scenarios.run(main, settings: broker_settings, () => {
+  scenarios.run(main, settings: broker_settings, files: [("config.json", config_json)], () => {
     sign_in("publisher", "publisher", "billing")
     scene()
   })
@@ -32,6 +43,16 @@ fn sign_in(connection: Str, role: Str, name: Str) {
 }
 
 fn publish(record: Str) -> Text { send("publisher", "PUBLISH {record}") }
+
+fn receive(connection: Str) -> Text {
+  write_bytes(connection, "", 10s).bytes().utf8_lossy().trim_end()
+}
+
+// Signs a reviewer in, on a connection of the same name, and returns the reply to its request.
+fn watch(reviewer: Str, request: Str = "WATCH") -> Text {
+  sign_in(reviewer, "reviewer", reviewer)
+  send(reviewer, request)
+}
 
 // ## Signing in
 
@@ -56,12 +77,31 @@ test "a token works only for its own role, and nothing runs after a refusal" {
   })
 }
 
+// Returns the exit codes that a start with these variables and this config file leads to.
+fn exits_at_start(variables: [Text], config: Str) -> List<Int> {
+  var codes = List<Int>()
+  scenarios.run(
+    main,
+    autostart: false,
+    settings: broker_settings,
+    files: [("config.json", config)],
+    () => {
+      since = checkpoint()
+      start(variables)
+      codes = since.exit_codes()
+    },
+  )
+
+  codes
+}
+
 test "the broker won't start if a reviewer has the team's token" {
-  scenarios.run(main, autostart: false, settings: broker_settings, () => {
-    since = checkpoint()
-    start(["TEAM_TOKENS=tess:token-of-acme-0123"])
-    expect since.exit_codes() == [2]
-  })
+  expect exits_at_start(["TEAM_TOKENS=tess:token-of-acme-0123"], config_json) == [2]
+}
+
+test "the broker won't start with a policy that's missing or misspelled" {
+  (right, wrong) = each((`"birch"`, `"beech"`), (`"drop"`, `"dorp"`))
+  expect exits_at_start([], config_json.replace(right, wrong)) == [2]
 }
 
 // ## Publishing
@@ -114,5 +154,56 @@ test "a shutdown doesn't wait for an idle client" {
     send_sigterm()
     expect since.exit_codes() == [0]
     expect checkpoint().at - since.at < 1000
+  })
+}
+
+// ## Feeds
+
+test "each reviewer gets new records, with only the fields that its policy keeps" {
+  with_broker(() => {
+    expect publish(`{"action":"early"}`) == "OK 1"
+    expect watch("acme") == "OK 2"
+    expect watch("birch") == "OK 2"
+    expect publish(`{"action":"login","secret":7,"Action":"x","other":"y"}`) == "OK 2"
+    expect receive("acme") == `RECORD 2 {"action":"login"}`
+    expect receive("birch") == `RECORD 2 {"secret":7}`
+  })
+}
+
+test "a reviewer can't publish" {
+  with_broker(() => {
+    expect watch("acme", `PUBLISH {}`) == "ERR unknown"
+    expect watch("birch") == "OK 1"
+    expect send("birch", `PUBLISH {}`) == "ERR unknown"
+    expect publish(`{}`) == "OK 1"
+  })
+}
+
+test "a quiet feed stays open, and doesn't hold up a shutdown" {
+  with_broker(() => {
+    expect watch("acme") == "OK 1"
+    wait(1h, jumps: 10)
+    sign_in("later", "publisher", "billing")
+    expect send("later", `PUBLISH {}`) == "OK 1"
+    expect receive("acme") == `RECORD 1 {}`
+
+    since = checkpoint()
+    send_sigterm()
+    expect since.exit_codes() == [0]
+    expect checkpoint().at - since.at < 1000
+  })
+}
+
+test "a reviewer that stops reading holds nobody up, and loses nothing" {
+  with_broker(() => {
+    expect watch("acme") == "OK 1"
+    expect watch("birch") == "OK 1"
+    large = `{"action":"` + "x".repeat(60_000) + `"}`
+    for number in 1..=4 {
+      expect publish(large) == "OK {number}"
+      expect receive("birch") == "RECORD {number} \{}"
+    }
+
+    expect receive("acme") == List.filled_by(4, i => "RECORD {i + 1} {large}").join("\n")
   })
 }

@@ -28,3 +28,8 @@ pub fn State.publish(edit self, json: Str) -> Int {
   @next_number += 1
   number
 }
+
+pub fn State.record_json(self, number: Int) -> Text {
+  published = @backlog.get(number) else panic("the backlog has no gaps")
+  published.json
+}

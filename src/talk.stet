@@ -2,7 +2,9 @@
 import net
 import server/listener
 import ./access
+import ./policies { Config }
 import ./publishing
+import ./watching
 
 const max_sign_in_size = 1 << 10
 
@@ -14,7 +16,11 @@ pub const options: listener.Options = listener.Options {
   memory_per_connection: 4 * publishing.max_line_size,
 }
 
-pub fn handle_connection(edit connection: listener.Connection, tokens: access.Tokens) {
+pub fn handle_connection(
+  edit connection: listener.Connection,
+  tokens: access.Tokens,
+  config: Config,
+) {
   connection.mark_idle()
   line = connection.read_line(max_sign_in_size)
   client = access.sign_in(connection.socket, line, tokens) catch refusal {
@@ -24,7 +30,8 @@ pub fn handle_connection(edit connection: listener.Connection, tokens: access.To
   connection.send("OK\n")
   match client {
     :publisher(publisher) => publishing.serve(edit connection, publisher)
-    :reviewer(_) | :team(_) => {}
+    :reviewer(reviewer) => watching.serve(edit connection, reviewer, config)
+    :team(_) => {}
   }
 }
 
