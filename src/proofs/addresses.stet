@@ -1,0 +1,39 @@
+part of addresses
+
+proof fn flips_keep_prefixes(key: Key, a: [Bit], b: [Bit], x: [Bit], y: [Bit], count: Size) {
+  require is_flipped(key, a, x), is_flipped(key, b, y), count <= min(a.size, b.size)
+  claim (x[..count] == y[..count]) == (a[..count] == b[..count])
+
+  if count > 0 { flips_keep_prefixes(key, a, b, x, y, count - 1) }
+}
+
+proof fn same_bits_same_address(a: Addr, b: Addr) {
+  require bit_count(a) == bit_count(b)
+  require every i in 0..bit_count(a) { bit_at(a, i) == bit_at(b, i) }
+  claim a == b
+
+  match (a, b) {
+    (:v4(x), :v4(y)) => {
+      prove every k in 0..32 { bit_at(a, 31 - k) == bit_at(b, 31 - k) }
+      same_bits_same_word(x, y)
+    }
+    (:v6(x_high, x_low), :v6(y_high, y_low)) => {
+      prove every k in 0..64 { has_bit(x_high, k) == has_bit(y_high, k) } by {
+        prove bit_at(a, 63 - k) == bit_at(b, 63 - k)
+      }
+
+      prove every k in 0..64 { has_bit(x_low, k) == has_bit(y_low, k) } by {
+        prove bit_at(a, 127 - k) == bit_at(b, 127 - k)
+      }
+
+      same_bits_same_word(x_high, y_high)
+      same_bits_same_word(x_low, y_low)
+    }
+    else => {}
+  }
+}
+
+proof fn same_bits_same_word(x: u64, y: u64) {
+  require every k in 0..64 { has_bit(x, k) == has_bit(y, k) }
+  claim x == y by bits
+}
