@@ -1,0 +1,91 @@
+// Gives each name a number of its own, for good. All reviewers share it, and none sees it.
+//
+// A name takes the first free number from its hash on. Unlike a counter, that gives nearly every
+// name the same number again after a restore from an old backup.
+import sha256
+import server/store
+
+data Entry { name: Text }
+
+pub type Numbering { entries: store.Table<u32, Entry> = store.Table() }
+
+pub Numbering is store.Tables
+
+pub fn Numbering.new() -> Numbering { Numbering {} }
+
+pub fn Numbering.name(self, number: u32) -> Text? { @entries.get(number)?.name }
+
+pub fn Numbering.number(self, name: Str) -> u32? {
+  // A number leads back to its name, so different names never share one.
+  claim if result is some(number) { @name(number) is some(found) and found == name }
+
+  number = nth_choice(name, @choice_for(name))
+  if @entries.has(number) { number } else { none }
+}
+
+pub fn Numbering.add(edit self, name: Str) {
+  claim @number(name) is not none
+  claim @keeps_entries_of(old self)
+
+  choice = @choice_for(name)
+  number = nth_choice(name, choice)
+  if not @entries.has(number) { @entries.insert(number, Entry { name }) }
+  prove every earlier in 0..choice { @is_anothers(name, earlier) } by {
+    prove (old self).is_anothers(name, earlier)
+  }
+
+  prove not @is_anothers(name, choice)
+}
+
+// The store checks this of every change.
+pub fn Numbering.only_grew_from(self, before: Numbering) -> Bool {
+  @entries.all_old_rows(before.entries, _ => false)
+}
+
+// Returns the name's first choice of number that no other name has.
+fn Numbering.choice_for(self, name: Str) -> Int {
+  claim result >= 0 and not @is_anothers(name, result)
+  claim every earlier in 0..result { @is_anothers(name, earlier) }
+
+  var choice = 0
+  while @entries.get(nth_choice(name, choice)) is some(entry) and entry.name != name {
+    invariant choice >= 0 and every earlier in 0..choice { @is_anothers(name, earlier) }
+
+    choice += 1
+  }
+
+  choice
+}
+
+fn nth_choice(name: Str, choice: Int) -> u32 {
+  hash = sha256.sha256(name).be32(0) else panic("a digest has 32 bytes")
+  hash +% u32.wrap(choice)
+}
+
+// ## The rules
+
+spec fn Numbering.is_anothers(self, name: Str, choice: Int) -> Bool {
+  @entries.row(nth_choice(name, choice)) is some(entry) and entry.name != name
+}
+
+pub spec fn Numbering.keeps_entries_of(self, before: Numbering) -> Bool {
+  every number: u32 {
+    if before.entries.row(number) is some(entry) { @entries.row(number) == entry }
+  }
+}
+
+// Whatever names are added later, a name keeps its number.
+pub proof fn numbers_are_kept(before: Numbering, after: Numbering, name: Text) {
+  require after.keeps_entries_of(before)
+  claim if before.number(name) is some(number) { after.number(name) == number }
+
+  spec choice = before.choice_for(name)
+  prove every earlier in 0..choice { after.is_anothers(name, earlier) } by {
+    prove before.is_anothers(name, earlier)
+  }
+
+  if before.number(name) is not none {
+    prove not after.is_anothers(name, choice)
+    prove after.choice_for(name) == choice
+  }
+}
