@@ -1,0 +1,71 @@
+// One reviewer's stand-ins, in both directions.
+import arrays
+import server/store
+import ./addresses
+import ./aliases
+import ./numbering { Numbering }
+import ./pieces { Piece, join, split_address, split_path }
+
+// The keys are private, so that no other module can send or log them.
+pub type Disguise { address_key: addresses.Key, alias_key: aliases.Key }
+
+pub Disguise is store.Row, Equal
+
+pub fn Disguise.random() -> Disguise {
+  Disguise { address_key: random_key(), alias_key: random_key() }
+}
+
+fn random_key() -> [u8; 16] {
+  bytes = Random.bytes(16)
+  arrays.filled_by(i => bytes[i])
+}
+
+// This is shown for a name that has no number, which no lookup could find.
+const withheld: Str = "[hidden]"
+
+pub fn Disguise.stand_in(self, pieces: [Piece], numbering: Numbering) -> Text {
+  join(pieces.map(piece => @hide(piece, numbering)))
+}
+
+fn Disguise.hide(self, piece: Piece, numbering: Numbering) -> Piece {
+  match piece {
+    :plain(_) => piece
+    :address(address) => :address(addresses.stand_in(@address_key, address))
+    :name(name) => {
+      number = numbering.number(name) else return :name(withheld)
+      :name(aliases.alias(@alias_key, number))
+    }
+  }
+}
+
+// Takes the stand-in for a name, a path or an address.
+pub fn Disguise.original(self, stand_in: Str, numbering: Numbering) -> Text? {
+  var originals = List<Piece>()
+  for piece in split_address(stand_in) else split_path(stand_in) {
+    originals.push(try @uncover(piece, numbering))
+  }
+
+  join(originals)
+}
+
+fn Disguise.uncover(self, piece: Piece, numbering: Numbering) -> Piece? {
+  match piece {
+    :plain(_) => piece
+    :address(address) => :address(addresses.original(@address_key, address))
+    :name(alias) => :name(try numbering.name(try aliases.number_behind(@alias_key, alias)))
+  }
+}
+
+// Every name that has a number, and every address, is found again from its stand-in.
+pub proof fn originals_are_found(disguise: Disguise, piece: Piece, numbering: Numbering) {
+  require piece is not :name(_) or (piece is :name(name) and numbering.number(name) is not none)
+  claim disguise.uncover(disguise.hide(piece, numbering), numbering) == piece
+
+  match piece {
+    :plain(_) => {}
+    :address(address) => addresses.original_is_found(disguise.address_key, address)
+    :name(name) => if numbering.number(name) is some(number) {
+      aliases.number_is_found(disguise.alias_key, number)
+    }
+  }
+}
