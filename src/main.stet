@@ -8,6 +8,7 @@ import system
 import tasks
 import server/config { exit_error }
 import server/listener
+import server/rules
 import server/saved_state
 import ./access
 import ./policies { Config }
@@ -26,7 +27,17 @@ fn read_config(file: Path, tokens: access.Tokens) -> Config {
     if not config.reviewers.has(name) { fail exit_error(2, "reviewer {name} has no policy") }
   }
 
+  if config.undeclared_field() is some(field) {
+    fail exit_error(2, "a policy replaces {field}, which isn't listed in fields")
+  }
+
   config
+}
+
+fn apply_config(config: Config) {
+  database.change(rules.no_caller(), (state, _) => {
+    for reviewer, _ in config.reviewers { state.enroll(reviewer) }
+  })
 }
 
 fn run_listener(address: net.Address, tokens: access.Tokens, config: Config) {
@@ -50,6 +61,7 @@ fn main() {
   config = read_config(options.config.path(), tokens)
   data: Path = options.data?.path() else "data"
   with saved_state.Store = database.open_in(data) {
+    apply_config(config)
     database.upkeep().run(() => run_listener(options.listen, tokens, config))
   }
 }

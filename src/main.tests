@@ -1,4 +1,6 @@
 // These tests run the real main on a simulated network, disk and clock.
+import addr
+import json
 import tasks
 import server/scenarios {
   checkpoint, close, power_loss, send_sigterm, set_disk_fault, start, wait, write_bytes,
@@ -18,9 +20,10 @@ const broker_settings: [Str] = [
 
 const config_json = """
   \{
+    "fields": \{"user": "account", "owner": "account", "from": "address", "file": "path"},
     "reviewers": \{
-      "acme": \{"action": "keep", "secret": "drop"},
-      "birch": \{"secret": "keep"}
+      "acme": \{"action": "keep", "secret": "drop", "user": "replace", "from": "replace", "file": "replace"},
+      "birch": \{"secret": "keep", "user": "replace", "from": "replace"}
     }
   }
   """
@@ -40,6 +43,13 @@ fn send(connection: Str, line: Str) -> Text {
 
 fn sign_in(connection: Str, role: Str, name: Str) {
   expect send(connection, "AUTH {role} token-of-{name}-0123") == "OK"
+}
+
+// Starts the broker again, drops the old connections and signs the publisher in.
+fn restart(connections: [Str]) {
+  start([])
+  for connection in connections { close(connection) }
+  sign_in("publisher", "publisher", "billing")
 }
 
 fn publish(record: Str) -> Text { send("publisher", "PUBLISH {record}") }
@@ -99,8 +109,8 @@ test "the broker won't start if a reviewer has the team's token" {
   expect exits_at_start(["TEAM_TOKENS=tess:token-of-acme-0123"], config_json) == [2]
 }
 
-test "the broker won't start with a policy that's missing or misspelled" {
-  (right, wrong) = each((`"birch"`, `"beech"`), (`"drop"`, `"dorp"`))
+test "the broker won't start with a policy that's missing, misspelled or unclear" {
+  (right, wrong) = each((`"birch"`, `"beech"`), (`"drop"`, `"dorp"`), (`"drop"`, `"replace"`))
   expect exits_at_start([], config_json.replace(right, wrong)) == [2]
 }
 
@@ -114,9 +124,7 @@ test "records are numbered, and the numbers go on after a power failure" {
     expect publish(`{}`) == "OK 2"
 
     power_loss()
-    start([])
-    close("publisher")
-    sign_in("publisher", "publisher", "billing")
+    restart(["publisher"])
     expect publish(`{}`) == "OK 3"
   })
 }
@@ -205,5 +213,57 @@ test "a reviewer that stops reading holds nobody up, and loses nothing" {
     }
 
     expect receive("acme") == List.filled_by(4, i => "RECORD {i + 1} {large}").join("\n")
+  })
+}
+
+// ## Stand-ins
+
+// Returns a field of the one record that a reviewer has just been sent.
+fn field_of(line: Str, field: Str) -> Text {
+  record = line[(line.bytes.find('{') else panic("it isn't a record"))..]
+  json.parse(record).at(field).text()
+}
+
+const sample_record = `{"user":"alice","from":"10.1.2.3","file":"/home/alice/plan.txt"}`
+
+test "each reviewer has stand-ins of its own, which outlast a power failure" {
+  with_broker(() => {
+    for reviewer in ["acme", "birch"] { expect watch(reviewer) == "OK 1" }
+    expect publish(sample_record) == "OK 1"
+    (acme, birch) = (receive("acme"), receive("birch"))
+    for original in ["alice", "10.1.2.3", "home", "plan"] { expect not acme.contains(original) }
+    for field in ["user", "from"] { expect field_of(acme, field) != field_of(birch, field) }
+    expect field_of(acme, "file").contains("/{field_of(acme, "user")}/")
+
+    power_loss()
+    restart(["acme", "birch", "publisher"])
+    expect watch("acme") == "OK 2"
+    expect publish(sample_record) == "OK 2"
+    expect receive("acme") == acme.replace("RECORD 1", "RECORD 2")
+  })
+}
+
+test "lists, numbers and hosts are replaced too" {
+  with_broker(() => {
+    expect watch("acme") == "OK 1"
+    expect publish(`{"user":"1001","from":"db.internal","file":"bob"}`) == "OK 1"
+    first = receive("acme")
+    (id, host, bob) = (field_of(first, "user"), field_of(first, "from"), field_of(first, "file"))
+    expect [id, host, bob].all(alias => alias.size == 11 and alias[5] == '-')
+
+    expect publish(`{"user":[1001,"bob",null,"db.internal"],"from":null}`) == "OK 2"
+    expect receive("acme")
+      == "RECORD 2 \{\"user\":[\"{id}\",\"{bob}\",null,\"{host}\"],\"from\":null}"
+  })
+}
+
+test "addresses in one network are replaced by addresses in one network" {
+  with_broker(() => {
+    expect watch("acme") == "OK 1"
+    for from in ["10.1.2.3", "10.1.2.200"] { _ = publish(json.object().put("from", from).finish()) }
+    [first, second] = receive("acme").lines().filter_map(line => addr.parse(field_of(line, "from")))
+      else panic("two addresses were expected")
+    expect addr.Net.new(first, 24) == addr.Net.new(second, 24)
+    expect addr.Net.new(first, 25) != addr.Net.new(second, 25)
   })
 }

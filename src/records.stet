@@ -41,6 +41,33 @@ fn parse_scalar(node: json.Node) -> Scalar {
   }
 }
 
+// Returns the strings and numbers in a value. A number can be a name too, as a user ID is.
+pub fn Value.texts(self) -> List<Text> {
+  match self {
+    :one(scalar) => [scalar.as_text() else return []]
+    :list(scalars) => scalars.filter_map(scalar => scalar.as_text())
+  }
+}
+
+// Replaces each of those with a string.
+pub fn Value.map_texts(self, change: fn(Str) -> Text) -> Value {
+  match self {
+    :one(scalar) => :one(scalar.map_text(change))
+    :list(scalars) => :list(scalars.map(scalar => scalar.map_text(change)))
+  }
+}
+
+fn Scalar.map_text(self, change: fn(Str) -> Text) -> Scalar {
+  if @as_text() is some(text) { :text(change(text)) } else { self }
+}
+
+fn Scalar.as_text(self) -> Text? {
+  match self {
+    :text(text) | :number(text) => text
+    :bool(_) | :null => none
+  }
+}
+
 // Returns the record as JSON on one line.
 pub fn Record.json(self) -> Text {
   members = @fields.map(field => json.quote(field.name) + ":" + field.value.json())

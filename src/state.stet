@@ -1,14 +1,23 @@
 // What the broker saves, and the rules that every change to it has to follow.
 import server/saved_state
 import server/store
+import ./disguises { Disguise }
+import ./names { Names }
+import ./policies { Config }
+import ./records { Record }
 
 // A record as it was published.
 data Published { json: Text }
+
+// This outlasts the reviewer's policy, so that old reports can still be looked up.
+data Enrollment { disguise: Disguise }
 
 pub type State {
   // Records are numbered from 1, in the order that they were saved.
   pub readonly next_number: Int = 1,
   backlog: store.Table<Int, Published> = store.Table(),
+  pub readonly names: Names = Names(),
+  reviewers: store.Table<Text, Enrollment> = store.Table(),
 }
 
 pub State is store.Tables
@@ -18,13 +27,29 @@ pub const database = saved_state.Database<State>.new()
 pub State is saved_state.Stored {
   fn rules(before: State, after: State, edit tx: saved_state.Tx) {
     tx.guard_rule("a record's number is never used again", after.next_number >= before.next_number)
+
+    numbers_are_kept = after.names.numbering.only_grew_from(before.names.numbering)
+    tx.guard_rule("a name's number is never changed or removed", numbers_are_kept)
+
+    keys_are_kept = after.reviewers.all_old_rows(before.reviewers, _ => false)
+    tx.guard_rule("a reviewer's keys are never changed or removed", keys_are_kept)
   }
 }
 
-// Returns the record's number.
-pub fn State.publish(edit self, json: Str) -> Int {
+// Gives a reviewer its keys, unless it has them already.
+pub fn State.enroll(edit self, reviewer: Str) {
+  if @reviewers.has(reviewer) { return }
+  @reviewers.insert(reviewer, Enrollment { disguise: Disguise.random() })
+}
+
+pub fn State.disguise(self, reviewer: Str) -> Disguise? { @reviewers.get(reviewer)?.disguise }
+
+// Returns the record's number. Its names are saved in the same change, so a stand-in is never sent
+// before its original is on disk.
+pub fn State.publish(edit self, record: Record, config: Config) -> Int {
+  @names.learn(record, config)
   number = @next_number
-  @backlog.insert(number, Published { json })
+  @backlog.insert(number, Published { json: record.json() })
   @next_number += 1
   number
 }

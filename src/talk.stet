@@ -29,7 +29,7 @@ pub fn handle_connection(
 
   connection.send("OK\n")
   match client {
-    :publisher(publisher) => publishing.serve(edit connection, publisher)
+    :publisher(publisher) => publishing.serve(edit connection, publisher, config)
     :reviewer(reviewer) => watching.serve(edit connection, reviewer, config)
     :team(_) => {}
   }

@@ -1,17 +1,28 @@
 // What one reviewer sees of a record.
-import ./policies { Policy }
+import ./disguises { Disguise }
+import ./names { Names, split }
+import ./policies { Config, Policy }
 import ./records { Field, Record }
 
-pub fn view(record: Record, policy: Policy) -> Record {
-  // A reviewer gets only the fields that its policy lets through.
-  claim every field in result.fields { policy.get(field.name) is some(:keep) }
+pub data Viewer { policy: Policy, disguise: Disguise }
 
-  Record { fields: record.fields.filter_map(field => view_field(field, policy)) }
+pub fn view(record: Record, viewer: Viewer, names: Names, config: Config) -> Record {
+  // A reviewer gets only the fields that its policy keeps or replaces.
+  claim every field in result.fields { viewer.policy.get(field.name) is some(:keep | :replace) }
+
+  Record { fields: record.fields.filter_map(field => view_field(field, viewer, names, config)) }
 }
 
-fn view_field(field: Field, policy: Policy) -> Field? {
-  match policy.get(field.name) {
+fn view_field(field: Field, viewer: Viewer, names: Names, config: Config) -> Field? {
+  match viewer.policy.get(field.name) {
     some(:keep) => field
+    some(:replace) => replaced(field, viewer.disguise, names, config)
     some(:drop) | none => none
   }
+}
+
+fn replaced(field: Field, disguise: Disguise, names: Names, config: Config) -> Field {
+  kind = config.fields.get(field.name) else panic("main checks that replaced fields are declared")
+  value = field.value.map_texts(text => disguise.stand_in(split(kind, text), names.numbering))
+  Field { name: field.name, value }
 }
