@@ -3,7 +3,7 @@ import addr
 import json
 import tasks
 import server/scenarios {
-  checkpoint, close, power_loss, send_sigterm, set_disk_fault, start, wait, write_bytes,
+  checkpoint, close, power_loss, send_sigterm, set_disk_fault, start, wait, write_bytes, write_file,
 }
 
 with scenarios
@@ -265,5 +265,40 @@ test "addresses in one network are replaced by addresses in one network" {
       else panic("two addresses were expected")
     expect addr.Net.new(first, 24) == addr.Net.new(second, 24)
     expect addr.Net.new(first, 25) != addr.Net.new(second, 25)
+  })
+}
+
+// ## Lookups
+
+test "the team finds the original behind each stand-in, even once the reviewer has been removed" {
+  with_broker(() => {
+    expect watch("acme") == "OK 1"
+    expect publish(sample_record) == "OK 1"
+    seen = receive("acme")
+
+    write_file("config.json", `{"fields":{},"reviewers":{"birch":{}}}`)
+    start(["REVIEWER_TOKENS=birch:token-of-birch-0123"])
+    expect send("removed", "AUTH reviewer token-of-acme-0123") == "ERR denied"
+
+    sign_in("team", "team", "tess")
+    since = checkpoint()
+    for field in ["user", "from", "file"] {
+      original = field_of(sample_record, field)
+      expect send("team", "LOOKUP acme {field_of(seen, field)}") == "OK \"{original}\""
+    }
+
+    expect since.was_logged("looked up")
+    expect not since.was_logged("alice")
+    expect send("team", "LOOKUP birch {field_of(seen, "user")}") == "ERR not_found"
+    expect send("team", "LOOKUP cedar {field_of(seen, "user")}") == "ERR no_reviewer"
+    expect send("team", "LOOKUP acme alice") == "ERR not_found"
+    expect send("team", "LOOKUP acme") == "ERR unknown"
+  })
+}
+
+test "nobody else can look up" {
+  with_broker(() => {
+    expect watch("acme", "LOOKUP acme 10.0.0.1") == "ERR unknown"
+    expect send("publisher", "LOOKUP acme 10.0.0.1") == "ERR unknown"
   })
 }

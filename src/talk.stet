@@ -2,6 +2,7 @@
 import net
 import server/listener
 import ./access
+import ./lookups
 import ./policies { Config }
 import ./publishing
 import ./watching
@@ -31,7 +32,7 @@ pub fn handle_connection(
   match client {
     :publisher(publisher) => publishing.serve(edit connection, publisher, config)
     :reviewer(reviewer) => watching.serve(edit connection, reviewer, config)
-    :team(_) => {}
+    :team(member) => lookups.serve(edit connection, member)
   }
 }
 

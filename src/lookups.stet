@@ -1,0 +1,26 @@
+// The team's side of the protocol.
+import json
+import server/listener
+import ./access { TeamMember }
+import ./state { database }
+
+// A path of one-letter parts has a stand-in six times its size.
+const max_line_size = 512 << 10
+
+pub fn serve(edit connection: listener.Connection, member: TeamMember) {
+  loop {
+    connection.mark_idle()
+    line = connection.read_line(max_line_size).utf8_lossy()
+    ["LOOKUP", reviewer, stand_in] =
+      line.words().list() else return connection.send("ERR unknown\n")
+    connection.send("{look_up(member, reviewer, stand_in)}\n")
+  }
+}
+
+fn look_up(member: TeamMember, reviewer: Str, stand_in: Str) -> Text {
+  state = database.state()
+  disguise = state.disguise(reviewer) else return "ERR no_reviewer"
+  original = disguise.original(stand_in, state.names.numbering) else return "ERR not_found"
+  Log.line("{member.name} looked up {stand_in} for {reviewer}")
+  "OK {json.quote(original)}"
+}
