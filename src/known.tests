@@ -1,0 +1,37 @@
+// There are few letters, so that generated names often begin alike. Two share their first byte.
+table Letter | text: Str {
+  a          | "a"
+  b          | "b"
+  e_acute    | "é"
+  e_grave    | "è"
+}
+
+fn spelled(letters: [Letter]) -> Text { letters.map(letter => letter.text).join("") }
+
+test "the search finds what trying every name would" (
+  names: List<List<Letter>>,
+  letters: List<Letter>,
+  refused_size: u8,
+) {
+  var known = Known()
+  for name in names { known.add(spelled(name)) }
+
+  text = spelled(letters)
+  expected = names
+    .map(name => spelled(name))
+    .filter(name => name != "" and text.starts_with(name) and name.size != refused_size)
+    .map(name => name.size)
+    .max()
+  expect known.longest_at_start(text, size => size != refused_size) == expected
+}
+
+test "folding keeps every position" (text: Text) {
+  expect fold(text).char_list().map(c => c.utf8_size()) == text.char_list().map(c => c.utf8_size())
+}
+
+test "a name is known without its case and the spaces around it, and punctuation isn't a name" {
+  var known = Known()
+  for name in [" JOSÉ ", "-", " "] { known.add(name) }
+  expect known.longest_at_start(fold("José left"), _ => true) == 5
+  expect known.longest_at_start(each("-", " "), _ => true) is none
+}
