@@ -1,0 +1,144 @@
+import ./pieces { join }
+
+fn knowing(names: [Str]) -> Known {
+  var known = Known()
+  for name in names { known.add(name) }
+  known
+}
+
+// Shows each name as ‹name›, and each address as «address».
+fn marked(text: Str, names: [Str] = [], ordinary_words: [Text] = []) -> Text {
+  split_text(text, knowing(names), Set.of(ordinary_words))
+    .map(piece => match piece {
+      :plain(shown) => shown
+      :name(name) => "‹{name}›"
+      :address(address) => "«{address}»"
+    })
+    .join("")
+}
+
+test "a known name is found wherever it isn't part of a longer word" {
+  for (text, expected) in [
+    ("alice", "‹alice›"),
+    ("user=alice, Alice@corp", "user=‹alice›, ‹Alice›@corp"),
+    (
+      "alice_old alice2 2alice aliceBackup oldAlice",
+      "‹alice›_old ‹alice›2 2‹alice› ‹alice›Backup old‹Alice›",
+    ),
+    (`%2Falice \nalice`, `%2F‹alice› \n‹alice›`),
+    ("用户alice登录", "用户‹alice›登录"),
+    ("malice alices", "malice alices"),
+    ("", ""),
+  ] {
+    expect marked(text, ["alice"]) == expected
+  }
+
+  expect marked("uid 1001, not 10010", ["1001"]) == "uid ‹1001›, not 10010"
+  expect marked("用户张伟登录 JOSÉ", ["张伟", "josé"]) == "用户‹张伟›登录 ‹JOSÉ›"
+}
+
+test "a short name is found only as a whole word" {
+  expect marked("al in 3al1f, al_2", ["al"]) == "‹al› in 3al1f, ‹al›_2"
+}
+
+test "the longest name is taken, and names that overlap are hidden together" {
+  names: [Str] = ["ann", "ann lee", "lee smith"]
+  expect marked("ann leeds, ann lee, ann lee smith", names)
+    == "‹ann› leeds, ‹ann lee›, ‹ann lee smith›"
+}
+
+test "a very long name hides the rest of the text" {
+  (exact, long) = ("x".repeat(256), "y".repeat(1_000))
+  expect marked("by {exact} at noon", [exact]) == "by ‹{exact}› at noon"
+  expect marked("by {long} at noon", [long]) == "by ‹{long} at noon›"
+}
+
+test "an ordinary word is shown, except in a path" {
+  expect marked("Log in /var/log", ["log"], ["log"]) == "Log in /‹var›/‹log›"
+}
+
+test "addresses are found without being known" {
+  for (text, expected) in [
+    ("from 10.0.0.1.", "from «10.0.0.1»."),
+    ("10.0.0.1:22->10.0.0.2:80", "«10.0.0.1»:22->«10.0.0.2»:80"),
+    ("ip10.0.0.1 in 10.0.0.0/8.", "ip«10.0.0.1» in «10.0.0.0»/8."),
+    ("[2001:DB8::1]:22 IPv6:2001:db8::2: gone", "[«2001:db8::1»]:22 IPv6:«2001:db8::2»: gone"),
+    ("::1 ::ffff:10.0.0.1", "«::1» «::ffff:10.0.0.1»"),
+    ("010.000.000.001 10.0.0.1.443", "‹010.000.000.001› ‹10.0.0.1.443›"),
+    ("12:30:45 v1.2.3 std::bad a :: b", "12:30:45 v1.2.3 std::bad a :: b"),
+  ] {
+    expect marked(text) == expected
+  }
+}
+
+test "every part of a path is hidden, known or not" {
+  for (text, expected) in [
+    ("can't open /srv/plan.txt: denied", "can't open /‹srv›/‹plan.txt›: denied"),
+    ("open('/srv/a',../b) ~/c.", "open('/‹srv›/‹a›',../‹b›) ~/‹c›."),
+    ("PATH=/bin:/opt/x", "PATH=/‹bin›:/‹opt›/‹x›"),
+    ("http://10.0.0.1:8080/x 10.0.0.1/y", "http://«10.0.0.1»:8080/‹x› «10.0.0.1»/‹y›"),
+    ("and/or I/O HTTP/1.1 a / b", "and/or I/O HTTP/1.1 a / b"),
+    ("falcon/plan", "‹falcon›/‹plan›"),
+    ("/srv/Red Kite/plan, /Red Kite.bak", "/‹srv›/‹Red Kite›/‹plan›, /‹Red Kite.bak›"),
+  ] {
+    expect marked(text, ["falcon", "Red Kite"]) == expected
+  }
+}
+
+// These are few, so that generated names and addresses often touch and overlap.
+table Token | text: Str {
+  ann       | "ann"
+  lee       | "Lee"
+  accent    | "é"
+  digit     | "7"
+  address   | "10.0.0.1"
+  v6        | "fe80::1"
+  space     | " "
+  slash     | "/"
+  dot       | "."
+  dash      | "-"
+  escape    | "%2F"
+}
+
+fn spelled(tokens: [Token]) -> Text { tokens.map(token => token.text).join("") }
+
+test "no byte of a known name or an address that stands by itself is shown" (
+  before: List<Token>,
+  secret: List<Token>,
+  after: List<Token>,
+  others: List<List<Token>>,
+) {
+  name: Text = each("ann" + spelled(secret).replace("/", " ") + "z", "192.168.7.7", "2001:db8::7")
+  var known = if name.starts_with("ann") { knowing([name.upper_ascii()]) } else { Known() }
+  for other in others { known.add(spelled(other).replace("/", "")) }
+
+  start = spelled(before).size + 1
+  text = "{spelled(before)} {name} {spelled(after)}"
+  pieces = split_text(text, known, Set())
+
+  // A respelled address moves what follows it, and then only these marks can be looked for.
+  shown = pieces.filter_map(piece => if piece is :plain(part) { part } else { none }).join("|")
+  expect not shown.contains("z") and not shown.contains("168") and not shown.contains("db8")
+  if join(pieces) != text { return }
+
+  var at = 0
+  for piece in pieces {
+    end = at + join([piece]).size
+    if piece is :plain(_) and name.size <= max_exact_size {
+      expect end <= start or at >= start + name.size
+    }
+
+    at = end
+  }
+}
+
+test "nothing of a text is lost or changed, apart from how its addresses are spelled" (
+  text: Text,
+  names: List<Text>,
+) {
+  var known = Known()
+  for name in names { known.add(name) }
+
+  pieces = split_text(text, known, Set())
+  if not pieces.any(piece => piece is :address(_)) { expect join(pieces) == text }
+}
