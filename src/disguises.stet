@@ -20,7 +20,8 @@ fn random_key() -> [u8; 16] {
   arrays.filled_by(i => bytes[i])
 }
 
-// This is shown for a name that has no number, which no lookup could find.
+// This is shown for a name that has no number, which no lookup could find. That happens when a
+// text has "ALICE", and "alice" became known only after it was published.
 const withheld: Str = "[hidden]"
 
 pub fn Disguise.stand_in(self, pieces: [Piece], numbering: Numbering) -> Text {

@@ -31,13 +31,11 @@ fn read_config(file: Path, tokens: access.Tokens) -> Config {
     fail exit_error(2, "a policy replaces {field}, which isn't listed in fields")
   }
 
-  config
+  config.folded()
 }
 
 fn apply_config(config: Config) {
-  database.change(rules.no_caller(), (state, _) => {
-    for reviewer, _ in config.reviewers { state.enroll(reviewer) }
-  })
+  database.change(rules.no_caller(), (state, _) => state.apply_config(config))
 }
 
 fn run_listener(address: net.Address, tokens: access.Tokens, config: Config) {

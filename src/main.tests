@@ -20,9 +20,16 @@ const broker_settings: [Str] = [
 
 const config_json = """
   \{
-    "fields": \{"user": "account", "owner": "account", "from": "address", "file": "path"},
+    "fields": \{
+      "user": "account", "owner": "account", "from": "address", "file": "path", "note": "text"
+    },
+    "names": ["Falcon"],
+    "ordinary_words": ["HOME"],
     "reviewers": \{
-      "acme": \{"action": "keep", "secret": "drop", "user": "replace", "from": "replace", "file": "replace"},
+      "acme": \{
+        "action": "keep", "secret": "drop",
+        "user": "replace", "from": "replace", "file": "replace", "note": "replace"
+      },
       "birch": \{"secret": "keep", "user": "replace", "from": "replace"}
     }
   }
@@ -265,6 +272,37 @@ test "addresses in one network are replaced by addresses in one network" {
       else panic("two addresses were expected")
     expect addr.Net.new(first, 24) == addr.Net.new(second, 24)
     expect addr.Net.new(first, 25) != addr.Net.new(second, 25)
+  })
+}
+
+// ## Free text
+
+// Publishes a record, and returns its note as acme sees it.
+fn note_as_seen(record: Str) -> Text {
+  expect publish(record).starts_with("OK ")
+  field_of(receive("acme"), "note")
+}
+
+fn look_up(stand_in: Str) -> Text { send("team", "LOOKUP acme {stand_in}") }
+
+test "text has the same stand-ins as fields do" {
+  with_broker(() => {
+    expect watch("acme") == "OK 1"
+    expect publish(sample_record) == "OK 1"
+    seen = receive("acme")
+    expect note_as_seen(`{"note":"alice@10.1.2.3 went home with /home/alice/plan.txt."}`)
+      == "{field_of(seen, "user")}@{field_of(seen, "from")} went home with {field_of(seen, "file")}."
+  })
+}
+
+test "text hides a name from a field that the reviewer never sees, or from the config" {
+  with_broker(() => {
+    expect watch("acme") == "OK 1"
+    sign_in("team", "team", "tess")
+    note = note_as_seen(`{"note":"bob BOB falcon /not/found","owner":"bob"}`)
+    expect note.words().map(word => look_up(word)).join(", ")
+      == `OK "bob", OK "BOB", OK "falcon", OK "/not/found"`
+    expect note_as_seen(`{"note":"carol not found"}`) == "carol not found"
   })
 }
 

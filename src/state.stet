@@ -36,8 +36,13 @@ pub State is saved_state.Stored {
   }
 }
 
+pub fn State.apply_config(edit self, config: Config) {
+  for reviewer, _ in config.reviewers { @enroll(reviewer) }
+  for name in config.names { @names.declare(name) }
+}
+
 // Gives a reviewer its keys, unless it has them already.
-pub fn State.enroll(edit self, reviewer: Str) {
+fn State.enroll(edit self, reviewer: Str) {
   if @reviewers.has(reviewer) { return }
   @reviewers.insert(reviewer, Enrollment { disguise: Disguise.random() })
 }

@@ -1,6 +1,6 @@
 // What one reviewer sees of a record.
 import ./disguises { Disguise }
-import ./names { Names, split }
+import ./names { Names }
 import ./policies { Config, Policy }
 import ./records { Field, Record }
 
@@ -23,6 +23,8 @@ fn view_field(field: Field, viewer: Viewer, names: Names, config: Config) -> Fie
 
 fn replaced(field: Field, disguise: Disguise, names: Names, config: Config) -> Field {
   kind = config.fields.get(field.name) else panic("main checks that replaced fields are declared")
-  value = field.value.map_texts(text => disguise.stand_in(split(kind, text), names.numbering))
+  value = field.value.map_texts(
+    text => disguise.stand_in(names.split(kind, text, config), names.numbering)
+  )
   Field { name: field.name, value }
 }
