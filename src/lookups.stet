@@ -19,7 +19,7 @@ pub fn serve(edit connection: listener.Connection, member: TeamMember) {
 
 fn look_up(member: TeamMember, reviewer: Str, stand_in: Str) -> Text {
   state = database.state()
-  disguise = state.disguise(reviewer) else return "ERR no_reviewer"
+  disguise = state.enrollment(reviewer)?.disguise else return "ERR no_reviewer"
   original = disguise.original(stand_in, state.names.numbering) else return "ERR not_found"
   Log.line("{member.name} looked up {stand_in} for {reviewer}")
   "OK {json.quote(original)}"

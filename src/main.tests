@@ -23,6 +23,7 @@ const config_json = """
     "fields": \{
       "user": "account", "owner": "account", "from": "address", "file": "path", "note": "text"
     },
+    "backlog_bytes": 300000,
     "names": ["Falcon"],
     "ordinary_words": ["HOME"],
     "reviewers": \{
@@ -53,8 +54,8 @@ fn sign_in(connection: Str, role: Str, name: Str) {
 }
 
 // Starts the broker again, drops the old connections and signs the publisher in.
-fn restart(connections: [Str]) {
-  start([])
+fn restart(connections: [Str], variables: [Text] = []) {
+  start(variables)
   for connection in connections { close(connection) }
   sign_in("publisher", "publisher", "billing")
 }
@@ -220,6 +221,43 @@ test "a reviewer that stops reading holds nobody up, and loses nothing" {
     }
 
     expect receive("acme") == List.filled_by(4, i => "RECORD {i + 1} {large}").join("\n")
+  })
+}
+
+// ## Catching up
+
+test "a reviewer can go on from where it stopped" {
+  with_broker(() => {
+    for number in 1..=3 { expect publish("\{\"action\":{number}}") == "OK {number}" }
+    expect watch("acme", "WATCH 2") == "OK 2\nRECORD 2 \{\"action\":2}\nRECORD 3 \{\"action\":3}"
+
+    for (request, reply) in [
+      ("WATCH 4", "OK 4"),
+      ("WATCH 5", "ERR future"),
+      ("WATCH -1", "ERR unknown"),
+    ] {
+      expect watch("birch", request) == reply
+      close("birch")
+    }
+  })
+}
+
+test "a reviewer is told which records have left the backlog" {
+  with_broker(() => {
+    large = `{"other":"` + "x".repeat(59_000) + `"}`
+    for number in 1..=7 { expect publish(large) == "OK {number}" }
+    expect watch("acme", "WATCH 1").lines().join(", ")
+      == `OK 1, LOST 1 2, RECORD 3 {}, RECORD 4 {}, RECORD 5 {}, RECORD 6 {}, RECORD 7 {}`
+  })
+}
+
+test "a new reviewer can't read what was published before it came" {
+  with_broker(() => {
+    expect publish(`{"action":"before"}`) == "OK 1"
+    write_file("config.json", config_json.replace("acme", "cedar"))
+    restart(["publisher"], ["REVIEWER_TOKENS=cedar:token-of-cedar-0123"])
+    expect publish(`{"action":"after"}`) == "OK 2"
+    expect watch("cedar", "WATCH 0") == "OK 2\nRECORD 2 \{\"action\":\"after\"}"
   })
 }
 

@@ -13,6 +13,7 @@ pub data Config is Json {
   reviewers: Map<Text, Policy>,
   names: List<Text> = [],             // These are hidden in text before any field has had them.
   ordinary_words: Set<Text> = Set(),  // These are shown in text even if they're names too.
+  backlog_bytes: Size = 64 << 20,
 }
 
 // Returns the config with its ordinary words as a search compares them.

@@ -1,21 +1,17 @@
 // What the broker saves, and the rules that every change to it has to follow.
 import server/saved_state
 import server/store
+import ./backlog { Backlog }
 import ./disguises { Disguise }
 import ./names { Names }
 import ./policies { Config }
 import ./records { Record }
 
-// A record as it was published.
-data Published { json: Text }
-
 // This outlasts the reviewer's policy, so that old reports can still be looked up.
-data Enrollment { disguise: Disguise }
+pub data Enrollment { disguise: Disguise, first_record: Int }
 
 pub type State {
-  // Records are numbered from 1, in the order that they were saved.
-  pub readonly next_number: Int = 1,
-  backlog: store.Table<Int, Published> = store.Table(),
+  pub readonly backlog: Backlog = Backlog(),
   pub readonly names: Names = Names(),
   reviewers: store.Table<Text, Enrollment> = store.Table(),
 }
@@ -26,7 +22,10 @@ pub const database = saved_state.Database<State>.new()
 
 pub State is saved_state.Stored {
   fn rules(before: State, after: State, edit tx: saved_state.Tx) {
-    tx.guard_rule("a record's number is never used again", after.next_number >= before.next_number)
+    tx.guard_rule(
+      "a record's number is never used again",
+      after.backlog.next >= before.backlog.next,
+    )
 
     numbers_are_kept = after.names.numbering.only_grew_from(before.names.numbering)
     tx.guard_rule("a name's number is never changed or removed", numbers_are_kept)
@@ -44,22 +43,17 @@ pub fn State.apply_config(edit self, config: Config) {
 // Gives a reviewer its keys, unless it has them already.
 fn State.enroll(edit self, reviewer: Str) {
   if @reviewers.has(reviewer) { return }
-  @reviewers.insert(reviewer, Enrollment { disguise: Disguise.random() })
+  @reviewers.insert(reviewer, Enrollment {
+    disguise: Disguise.random(),
+    first_record: @backlog.next,
+  })
 }
 
-pub fn State.disguise(self, reviewer: Str) -> Disguise? { @reviewers.get(reviewer)?.disguise }
+pub fn State.enrollment(self, reviewer: Str) -> Enrollment? { @reviewers.get(reviewer) }
 
 // Returns the record's number. Its names are saved in the same change, so a stand-in is never sent
 // before its original is on disk.
 pub fn State.publish(edit self, record: Record, config: Config) -> Int {
   @names.learn(record, config)
-  number = @next_number
-  @backlog.insert(number, Published { json: record.json() })
-  @next_number += 1
-  number
-}
-
-pub fn State.record_json(self, number: Int) -> Text {
-  published = @backlog.get(number) else panic("the backlog has no gaps")
-  published.json
+  @backlog.push(record, config.backlog_bytes)
 }

@@ -28,5 +28,5 @@ test "names can't be forgotten" {
 }
 
 test "record numbers can't go back" {
-  expect not is_allowed(state => { state.next_number = 1 })
+  expect not is_allowed(state => { state.backlog = Backlog() })
 }

@@ -1,10 +1,9 @@
-// A reviewer's side of the protocol. Each connection reads the saved records at its own pace, so a
-// slow reviewer holds nobody up.
+// A reviewer's side of the protocol. Each connection reads the backlog at its own pace, so a slow
+// reviewer holds nobody up.
 import tasks
 import server/listener
 import ./access { Reviewer }
 import ./policies { Config }
-import ./records
 import ./state { database, State }
 import ./views { Viewer, view }
 
@@ -12,26 +11,50 @@ const max_line_size = 256
 
 pub fn serve(edit connection: listener.Connection, reviewer: Reviewer, config: Config) {
   policy = config.reviewers.get(reviewer.name) else panic("main checks that each has a policy")
-  disguise = database.state().disguise(reviewer.name) else panic("main enrolls each reviewer")
-  connection.mark_idle()
-  if connection.read_line(max_line_size) != "WATCH" { return connection.send("ERR unknown\n") }
+  enrollment = database.state().enrollment(reviewer.name) else panic("main enrolls each reviewer")
 
-  first = database.state().next_number
-  connection.send("OK {first}\n")
-  follow(edit connection, Viewer { policy, disguise }, config, first)
+  connection.mark_idle()
+  line = connection.read_line(max_line_size).utf8_lossy()
+  start = requested_start(
+    line,
+    enrollment.first_record,
+    database.state().backlog.next,
+  ) catch refusal {
+    return connection.send("ERR {refusal.name}\n")
+  }
+
+  connection.send("OK {start}\n")
+  follow(edit connection, Viewer { policy, disguise: enrollment.disguise }, config, start)
 }
 
-// Sends the records from `first` on, until the reviewer leaves or sends anything more.
-fn follow(edit connection: listener.Connection, viewer: Viewer, config: Config, first: Int) {
+type Refusal = unknown | future
+
+// A reviewer never gets a record from before it was enrolled, whatever it asks for.
+fn requested_start(line: Str, first_allowed: Int, next: Int) -> Int fails Refusal {
+  claim if succeeds and first_allowed <= next { first_allowed <= result <= next }
+
+  match line.words().list() {
+    ["WATCH"] => next
+    ["WATCH", digits] => {
+      start = digits.parse_digits(10) else fail Refusal.unknown
+      if start > next { fail Refusal.future }
+      max(start, first_allowed)
+    }
+    else => fail Refusal.unknown
+  }
+}
+
+// Sends the records from `start` on, until the reviewer leaves or sends anything more.
+fn follow(edit connection: listener.Connection, viewer: Viewer, config: Config, start: Int) {
   connection.idle_timeout = forever  // A feed may be quiet. TCP keepalive drops a dead reviewer.
-  var next = first
+  var next = start
   loop {
     batch = next_batch(database.state(), viewer, config, next)
     connection.send(batch.lines)
     next = batch.next
     if not tasks.yield_now() { fail listener.EndReason.aborted }
 
-    news = database.watch(state => state.next_number > next) catch _ {
+    news = database.watch(state => state.backlog.next > next) catch _ {
       fail listener.EndReason.aborted
     }
 
@@ -48,15 +71,12 @@ data Batch { lines: Text, next: Int }
 // A batch ends once it has read this many bytes of records, so that other clients get their turn.
 const batch_size = 16 << 10
 
-fn next_batch(state: State, viewer: Viewer, config: Config, first: Int) -> Batch {
-  var batch = Batch { lines: "", next: first }, size = 0
-  while batch.next < state.next_number and size < batch_size {
-    json = state.record_json(batch.next)
-    record = records.parse(json) catch _ { panic("it was parsed before it was saved") }
-    batch.lines.add("RECORD {batch.next} {view(record, viewer, state.names, config).json()}\n")
-    batch.next += 1
-    size += json.size
-  }
+fn next_batch(state: State, viewer: Viewer, config: Config, start: Int) -> Batch {
+  oldest = state.backlog.first
+  var lines: Text = if start < oldest { "LOST {start} {oldest - 1}\n" } else { "" }
+  next = state.backlog.read_from(max(start, oldest), batch_size, (number, record) => {
+    lines.add("RECORD {number} {view(record, viewer, state.names, config).json()}\n")
+  })
 
-  batch
+  Batch { lines, next }
 }
