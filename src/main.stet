@@ -2,6 +2,7 @@
 //
 // Gives each outside reviewer a live audit feed, with stand-ins for internal names.
 import cli
+import json
 import net
 import settings
 import system
@@ -36,6 +37,17 @@ fn read_config(file: Path, tokens: access.Tokens) -> Config {
 
 fn apply_config(config: Config) {
   database.change(rules.no_caller(), (state, _) => state.apply_config(config))
+
+  // If a field has just been declared, the backlog has names in it that text would give away.
+  fields = json.encode(config.fields)
+  if database.state().learned_fields == fields { return }
+
+  var next = database.state().backlog.first
+  while next < database.state().backlog.next {
+    next = database.change(rules.no_caller(), (state, _) => state.relearn(next, config))
+  }
+
+  database.change(rules.no_caller(), (state, _) => state.learned_fields = fields)
 }
 
 fn run_listener(address: net.Address, tokens: access.Tokens, config: Config) {

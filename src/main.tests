@@ -137,6 +137,15 @@ test "records are numbered, and the numbers go on after a power failure" {
   })
 }
 
+test "records that are sent together are each answered, in order" {
+  with_broker(() => {
+    (last, reply) = each((`PUBLISH {}`, "OK 602"), ("HELLO", "ERR unknown"))
+    lines = "PUBLISH \{}\nPUBLISH x\n" + "PUBLISH \{}\n".repeat(600) + last
+    numbers = List.filled_by(600, i => "OK {i + 2}\n").join("")
+    expect send("publisher", lines) == "OK 1\nERR not_json\n{numbers}{reply}"
+  })
+}
+
 test "publishers that send at once each get a different number" {
   with_broker(() => {
     for i in 0..3 { sign_in("service-{i}", "publisher", "billing") }
@@ -341,6 +350,18 @@ test "text hides a name from a field that the reviewer never sees, or from the c
     expect note.words().map(word => look_up(word)).join(", ")
       == `OK "bob", OK "BOB", OK "falcon", OK "/not/found"`
     expect note_as_seen(`{"note":"carol not found"}`) == "carol not found"
+  })
+}
+
+test "declaring a field hides its names in the backlog's text too" {
+  with_broker(() => {
+    expect publish(`{"note":"ask dave","manager":"dave"}`) == "OK 1"
+    write_file("config.json", config_json.replace("owner", "manager"))
+    restart(["publisher"])
+    note = field_of(watch("acme", "WATCH 1"), "note")
+    expect note != "ask dave"
+    sign_in("team", "team", "tess")
+    expect look_up(note.trim_prefix("ask ")) == `OK "dave"`
   })
 }
 

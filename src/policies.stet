@@ -3,6 +3,8 @@ import json { Json }
 import ./known { fold }
 
 pub type Kind = account | address | path | text
+pub Kind is Json
+
 pub type Action = keep | drop | replace
 
 // What to do with each field, by its name.

@@ -14,6 +14,8 @@ pub type State {
   pub readonly backlog: Backlog = Backlog(),
   pub readonly names: Names = Names(),
   reviewers: store.Table<Text, Enrollment> = store.Table(),
+  // The config's `fields` that the backlog's names were learned by, as JSON.
+  pub learned_fields: Text = "",
 }
 
 pub State is store.Tables
@@ -56,4 +58,11 @@ pub fn State.enrollment(self, reviewer: Str) -> Enrollment? { @reviewers.get(rev
 pub fn State.publish(edit self, record: Record, config: Config) -> Int {
   @names.learn(record, config)
   @backlog.push(record, config.backlog_bytes)
+}
+
+const relearned_per_change = 64 << 10
+
+// Learns the names in some of the backlog's records again, and returns where to go on from.
+pub fn State.relearn(edit self, start: Int, config: Config) -> Int {
+  @backlog.read_from(start, relearned_per_change, (_, record) => @names.learn(record, config))
 }
