@@ -122,6 +122,18 @@ test "the broker won't start with a policy that's missing, misspelled or unclear
   expect exits_at_start([], config_json.replace(right, wrong)) == [2]
 }
 
+test "a reviewer can have eight connections, which doesn't limit any other" {
+  with_broker(() => {
+    for i in 0..8 { sign_in("acme-{i}", "reviewer", "acme") }
+    expect send("ninth", "AUTH reviewer token-of-acme-0123") == "ERR busy"
+    expect watch("birch") == "OK 1"
+
+    close("acme-0")
+    wait(1s)
+    expect watch("acme") == "OK 1"
+  })
+}
+
 // ## Publishing
 
 test "records are numbered, and the numbers go on after a power failure" {

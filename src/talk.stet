@@ -1,6 +1,7 @@
 // Signs a client in, and hands its connection to the module for its role.
 import net
 import server/listener
+import server/slots
 import ./access
 import ./lookups
 import ./policies { Config }
@@ -8,6 +9,9 @@ import ./publishing
 import ./watching
 
 const max_sign_in_size = 1 << 10
+
+// Reviewers are outsiders, so none may take all of the connections or the processor.
+const reviewer_connections = slots.Limit { name: "reviewer", max_per_key: 8 }
 
 pub const options: listener.Options = listener.Options {
   idle_timeout: 10m,
@@ -28,11 +32,23 @@ pub fn handle_connection(
     return connection.send("ERR {refusal.name}\n")
   }
 
-  connection.send("OK\n")
   match client {
-    :publisher(publisher) => publishing.serve(edit connection, publisher, config)
-    :reviewer(reviewer) => watching.serve(edit connection, reviewer, config)
-    :team(member) => lookups.serve(edit connection, member)
+    :publisher(publisher) => {
+      connection.send("OK\n")
+      publishing.serve(edit connection, publisher, config)
+    }
+    :reviewer(reviewer) => {
+      served = slots.try_run(reviewer_connections, reviewer.name, () => {
+        connection.send("OK\n")
+        watching.serve(edit connection, reviewer, config)
+      })
+
+      if served is none { connection.send("ERR busy\n") }
+    }
+    :team(member) => {
+      connection.send("OK\n")
+      lookups.serve(edit connection, member)
+    }
   }
 }
 
