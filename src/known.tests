@@ -18,11 +18,18 @@ test "the search finds what trying every name would" (
 
   text = spelled(letters)
   expected = names
-    .map(name => spelled(name))
+    .map(name => copy spelled(name).first_bytes(260))
     .filter(name => name != "" and text.starts_with(name) and name.size != refused_size)
     .map(name => name.size)
     .max()
   expect known.longest_at_start(text, size => size != refused_size) == expected
+}
+
+test "a long name is found by its first 260 bytes" {
+  var known = Known()
+  known.add("b".repeat(261))
+  expect known.longest_at_start("b".repeat(260), _ => true) == 260
+  expect known.longest_at_start("b".repeat(259), _ => true) is none
 }
 
 test "folding keeps every position" (text: Text) {

@@ -411,3 +411,64 @@ test "nobody else can look up" {
     expect send("publisher", "LOOKUP acme 10.0.0.1") == "ERR unknown"
   })
 }
+
+// ## Races and failures
+
+fn record_of(user: Str) -> Text { json.object().put("action", user).put("user", user).finish() }
+
+// The first two have the same hash, so each one's number depends on which is saved first.
+const rivals: [Str] = ["user90137", "user118756", "user90137"]
+
+test "names that are published at once each get one stand-in, in feeds that miss nothing" {
+  with_broker(() => {
+    for i in 0..3 { sign_in("service-{i}", "publisher", "billing") }
+    sign_in("team", "team", "tess")
+    expect watch("acme") == "OK 1"
+    sign_in("joining", "reviewer", "acme")
+
+    (_, joined) = simulate(
+      only: [],
+      () => tasks.all(
+        () => tasks.map_index(3, i => send("service-{i}", "PUBLISH {record_of(rivals[i])}")),
+        () => send("joining", "WATCH 1"),
+      ),
+    )
+
+    feed = receive("acme")
+    expect "{joined}\n{receive("joining")}".trim_end() == "OK 1\n{feed}"
+    expect feed.lines().size == 3
+    expect Set.of(feed.lines().map(line => field_of(line, "user"))).size == 2
+    for i, line in feed.lines() {
+      expect line.starts_with("RECORD {i + 1} ")
+      expect look_up(field_of(line, "user")) == json_reply(field_of(line, "action"))
+    }
+  })
+}
+
+fn json_reply(original: Str) -> Text { "OK {json.quote(original)}" }
+
+test "whatever fails, a record that was confirmed or sent is kept, with the same stand-ins" {
+  with_broker(() => {
+    expect watch("acme") == "OK 1"
+    (reply, seen) = simulate(() => (publish(record_of(rivals[0])), receive("acme")))
+
+    // If the first name had been forgotten, this one would take its number.
+    sign_in("later", "publisher", "billing")
+    later_reply = send("later", "PUBLISH {record_of(rivals[1])}")
+    power_loss()
+    restart(["publisher", "acme"])
+
+    replayed = watch("acme", "WATCH 1")
+    feed = replayed.lines().filter(line => line.starts_with("RECORD "))
+    users = feed.map(line => field_of(line, "action"))
+    if reply == "OK 1" or seen != "" { expect users.size == 2 }
+    if reply == "ERR not_saved" { expect users.size == 1 }
+    if seen != "" { expect feed[0] == seen }
+    expect later_reply == "OK {users.size}"
+
+    sign_in("team", "team", "tess")
+    for i, line in feed {
+      expect look_up(field_of(line, "user")) == json_reply(users[i])
+    }
+  })
+}
