@@ -23,9 +23,17 @@ pub fn Known.add(edit self, name: Str) {
 }
 
 // Returns the size of the longest name that `folded` starts with, of those whose size is accepted.
-pub fn Known.longest_at_start(self, folded: Str, accepts: fn(Int) -> Bool) -> Int? {
+//
+// Someone who can choose account names could make each search take hundreds of steps. So after
+// `max_steps`, it returns the longest size that it hasn't ruled out, which can only hide more.
+pub fn Known.longest_at_start(
+  self,
+  folded: Str,
+  accepts: fn(Int) -> Bool,
+  max_steps: Size = 16,
+) -> Int? {
   var candidate = folded.first_bytes(max_key_size)
-  loop {
+  for _ in 0..max_steps {
     // No name that the candidate starts with can sort between this one and the candidate.
     nearest = try @keys.all().through(candidate).reversed().limit(1).keys().first()
     shared = shared_size(candidate, nearest)
@@ -33,6 +41,8 @@ pub fn Known.longest_at_start(self, folded: Str, accepts: fn(Int) -> Bool) -> In
     if shared == 0 { return none }
     candidate = candidate.first_bytes(min(shared, nearest.size - 1))
   }
+
+  candidate.size
 }
 
 fn shared_size(a: [u8], b: [u8]) -> Int {

@@ -22,7 +22,11 @@ test "the search finds what trying every name would" (
     .filter(name => name != "" and text.starts_with(name) and name.size != refused_size)
     .map(name => name.size)
     .max()
-  expect known.longest_at_start(text, size => size != refused_size) == expected
+  expect known.longest_at_start(text, size => size != refused_size, max_steps: 261) == expected
+
+  // A search that's cut short never hides less.
+  hurried = known.longest_at_start(text, size => size != refused_size, max_steps: each(1, 2, 16))
+  expect (hurried else 0) >= (expected else 0)
 }
 
 test "a long name is found by its first 260 bytes" {
