@@ -1,0 +1,177 @@
+#!/usr/bin/env python3
+"""Runs the built broker under load, with its largest records, and through a kill.
+
+The test runner sets PROGRAM and PORT, and starts this in an empty folder.
+"""
+import ipaddress
+import json
+import os
+import random
+import socket
+import subprocess
+import time
+from concurrent.futures import ThreadPoolExecutor
+
+PORT = int(os.environ["PORT"])
+PUBLISHERS, RECORDS_EACH = 4, 5_000
+MAX_RECORD_SIZE = 65_536 - len("PUBLISH ")
+REVIEWERS = ["acme", "birch"]
+FIELDS = {"user": "account", "from": "address", "file": "path", "note": "text"}
+
+
+def token(name):
+    return f"token-of-{name}-0123456789"
+
+
+def start_broker():
+    policy = {"id": "keep", **{field: "replace" for field in FIELDS}}
+    with open("config.json", "w") as file:
+        json.dump({"fields": FIELDS, "reviewers": {name: policy for name in REVIEWERS}}, file)
+
+    environment = {
+        **os.environ,
+        "PUBLISHER_TOKENS": f"billing:{token('billing')}",
+        "REVIEWER_TOKENS": ",".join(f"{name}:{token(name)}" for name in REVIEWERS),
+        "TEAM_TOKENS": f"tess:{token('tess')}",
+    }
+    command = [os.environ["PROGRAM"], "--listen", f"127.0.0.1:{PORT}", "--config", "config.json"]
+    broker = subprocess.Popen(command, env=environment, stdout=subprocess.PIPE)
+    assert broker.stdout.readline().startswith(b"listening"), "the broker didn't start"
+    return broker
+
+
+class Client:
+    def __init__(self, role, name):
+        self.socket = socket.create_connection(("127.0.0.1", PORT), timeout=60)
+        self.lines = self.socket.makefile(encoding="utf-8", newline="\n")
+        assert self.ask(f"AUTH {role} {token(name)}") == "OK"
+
+    def read(self):
+        return self.lines.readline().rstrip("\n")
+
+    def ask(self, line):
+        self.socket.sendall(f"{line}\n".encode())
+        return self.read()
+
+    def read_record(self, number):
+        word, given, record = self.read().split(" ", 2)
+        assert (word, int(given)) == ("RECORD", number)
+        return json.loads(record)
+
+
+def watch(reviewer, start):
+    client = Client("reviewer", reviewer)
+    assert client.ask(f"WATCH {start}") == f"OK {start}"
+    return client
+
+
+def compact(record):
+    return json.dumps(record, separators=(",", ":"))
+
+
+def publish(records):
+    client = Client("publisher", "billing")
+    for start in range(0, len(records), 200):
+        batch = records[start:start + 200]
+        client.socket.sendall("".join(f"PUBLISH {compact(record)}\n" for record in batch).encode())
+        assert all(client.read().startswith("OK ") for _ in batch)
+
+
+def sample_record(number):
+    rng = random.Random(number)
+    user = f"staff{rng.randrange(2_000)}"
+    address = rng.choice([
+        str(ipaddress.IPv4Address((10 << 24) + rng.getrandbits(rng.randint(1, 24)))),
+        str(ipaddress.IPv6Address((0xFD << 120) + rng.getrandbits(rng.randint(1, 120)))),
+    ])
+    file = f"/srv/team{rng.randrange(20)}/{user}/report{number}.txt"
+    note = f"{user} at {address} opened {file} today"
+    return {"id": number, "user": user, "from": address, "file": file, "note": note, "pin": 1234}
+
+
+def shared_bits(a, b):
+    a, b = ("".join(f"{byte:08b}" for byte in ipaddress.ip_address(x).packed) for x in (a, b))
+    return len(os.path.commonprefix([a, b]))
+
+
+def check_feed(feed, records):
+    assert sorted(seen["id"] for seen in feed) == list(range(len(records)))
+    for field in ["user", "from", "file"]:
+        pairs = {(records[seen["id"]][field], seen[field]) for seen in feed}
+        originals, stand_ins = ({pair[side] for pair in pairs} for side in (0, 1))
+        assert len(originals) == len(stand_ins) == len(pairs)
+        assert not any("staff" in stand_in for stand_in in stand_ins)
+
+    for seen, other in zip(feed, feed[1:]):
+        assert list(seen) == ["id", *FIELDS]
+        assert seen["note"] == f"{seen['user']} at {seen['from']} opened {seen['file']} today"
+        expected = shared_bits(records[seen["id"]]["from"], records[other["id"]]["from"])
+        assert shared_bits(seen["from"], other["from"]) == expected
+
+
+def check_load():
+    """Returns the first reviewer's feed."""
+    count = PUBLISHERS * RECORDS_EACH
+    records = [sample_record(number) for number in range(count)]
+
+    def read_feed(client):
+        return [client.read_record(number + 1) for number in range(count)]
+
+    began = time.monotonic()
+    with ThreadPoolExecutor(PUBLISHERS + len(REVIEWERS)) as pool:
+        readers = [pool.submit(read_feed, watch(name, 1)) for name in REVIEWERS]
+        list(pool.map(publish, [records[i::PUBLISHERS] for i in range(PUBLISHERS)]))
+        feeds = [reader.result() for reader in readers]
+
+    print(f"{count} records: {time.monotonic() - began:.2f} s")
+    for feed in feeds:
+        check_feed(feed, records)
+    return feeds[0]
+
+
+def check_largest(number):
+    """Each record is as long as a line may be, and is made to be slow."""
+    reviewer, team = watch("acme", number), Client("team", "tess")
+    for label, field, unit in [
+        ("one name", "user", "x"),
+        ("a deep path", "file", "/a"),
+        ("many addresses", "note", "::1 "),
+        ("near addresses", "note", "1:1."),
+        ("names that begin alike", "note", "q-"),
+        ("names that overlap", "note", "w-"),
+        ("plain words", "note", "b "),
+    ]:
+        decoys = ["q-" * i + "!" for i in range(1, 128)] + ["w-" * 127 + "w"]
+        value = (unit * MAX_RECORD_SIZE)[:MAX_RECORD_SIZE - len(compact({field: ""}))]
+        began = time.monotonic()
+        publish([{"user": decoys}, {field: value}])
+        reviewer.read_record(number)
+        stand_in = reviewer.read_record(number + 1)[field]
+        print(f"{label}: {time.monotonic() - began:.2f} s")
+        if field != "note":
+            assert team.ask(f"LOOKUP acme {stand_in}") == f"OK {json.dumps(value)}"
+        number += 2
+
+    too_long = "PUBLISH " + "x" * (MAX_RECORD_SIZE + 1)
+    assert Client("publisher", "billing").ask(too_long) == "ERR too_long"
+
+
+def main():
+    broker = start_broker()
+    try:
+        feed = check_load()
+        broker.kill()
+        broker.wait()
+        broker = start_broker()
+        again = watch("acme", 1)
+        assert [again.read_record(number + 1) for number in range(len(feed))] == feed
+        again.socket.shutdown(socket.SHUT_RDWR)
+
+        check_largest(len(feed) + 1)
+        broker.terminate()
+        assert broker.wait(10) == 0
+    finally:
+        broker.kill()
+
+
+main()
