@@ -45,6 +45,12 @@ test "replaced paths keep their ancestry, and lead back to their originals" (
   expect not hidden_a.contains("srv")
 }
 
+test "a backslash separates parts too, and is kept" {
+  var numbering = Numbering()
+  unix = hide_all(sample, split_path("C:/Users/alice"), edit numbering)
+  expect hide_all(sample, split_path(`C:\Users\alice`), edit numbering) == unix.replace("/", `\`)
+}
+
 test "any text can be a path" (path: Text) {
   var numbering = Numbering()
   hidden = hide_all(sample, split_path(path), edit numbering)

@@ -5,18 +5,20 @@ pub type Piece = plain(Text) | name(Text) | address(Addr)
 
 // Each part of a path is replaced by itself, which keeps its ancestry.
 pub fn split_path(path: Str) -> List<Piece> {
-  var pieces = List<Piece>()
-  for i, part in path.split('/').list() {
-    if i > 0 { pieces.push(:plain("/")) }
-    pieces.append(split_part(part))
+  var pieces = List<Piece>(), start = 0
+  for at, byte in path.bytes {
+    if byte is not '/' | '\\' { continue }
+    pieces.append(split_part(path[start..at]))
+    pieces.push(:plain(path[at..at + 1]))
+    start = at + 1
   }
 
-  pieces
+  pieces + split_part(path[start..])
 }
 
 // A part that spells an address gets that address's stand-in. Only the standard spelling counts,
 // since "::1" and "0::1" are different directories.
-pub fn split_part(part: Str) -> List<Piece> {
+fn split_part(part: Str) -> List<Piece> {
   if part is "" | "." | ".." { return [:plain(part)] }
   if split_endpoint(part) is some(pieces) and join(pieces) == part { pieces } else { [:name(part)] }
 }
