@@ -28,6 +28,13 @@ fn read_config(file: Path, tokens: access.Tokens) -> Config {
     if not config.reviewers.has(name) { fail exit_error(2, "reviewer {name} has no policy") }
   }
 
+  for name, _ in config.reviewers {
+    // Otherwise LOOKUP couldn't name it.
+    if name.words().list() != [name[..]] {
+      fail exit_error(2, "reviewer {name} has to be one word")
+    }
+  }
+
   if config.undeclared_field() is some(field) {
     fail exit_error(2, "a policy replaces {field}, which isn't listed in fields")
   }

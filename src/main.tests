@@ -122,6 +122,11 @@ test "the broker won't start with a policy that's missing, misspelled or unclear
   expect exits_at_start([], config_json.replace(right, wrong)) == [2]
 }
 
+test "the broker won't start with a reviewer that a lookup couldn't name" {
+  config = config_json.replace(`"birch"`, `"cedar inc": {}, "birch"`)
+  expect exits_at_start([], config) == [2]
+}
+
 test "a reviewer can have eight connections, which doesn't limit any other" {
   with_broker(() => {
     for i in 0..8 { sign_in("acme-{i}", "reviewer", "acme") }
