@@ -12,9 +12,14 @@ import server/listener
 import server/rules
 import server/saved_state
 import ./access
+import ./disguises
+import ./lookups
 import ./policies { Config }
 import ./state { database }
 import ./talk
+
+// A stand-in is turned back into its original only for a member of the team.
+claim never uses disguises.Disguise.original except [lookups.look_up]
 
 data Options is cli.Cli {
   listen: net.Address,  // where clients connect

@@ -10,6 +10,11 @@ pub fn view(record: Record, viewer: Viewer, names: Names, config: Config) -> Rec
   // A reviewer gets only the fields that its policy keeps or replaces.
   claim every field in result.fields { viewer.policy.get(field.name) is some(:keep | :replace) }
 
+  // A field that's kept arrives as it was published.
+  claim every field in record.fields {
+    if viewer.policy.get(field.name) is some(:keep) { result.fields.has(field) }
+  }
+
   Record { fields: record.fields.filter_map(field => view_field(field, viewer, names, config)) }
 }
 
