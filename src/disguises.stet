@@ -1,5 +1,4 @@
 // One reviewer's stand-ins, in both directions.
-import arrays
 import server/store
 import ./addresses
 import ./aliases
@@ -16,8 +15,9 @@ pub fn Disguise.random() -> Disguise {
 }
 
 fn random_key() -> [u8; 16] {
-  bytes = Random.bytes(16)
-  arrays.filled_by(i => bytes[i])
+  var key: [u8; 16] = [0; 16]
+  for i, byte in Random.bytes(16) { key[i] = byte }
+  key
 }
 
 // This is shown for a name that has no number, which no lookup could find. That happens when a
