@@ -73,7 +73,6 @@ fn word_of(bits: [Bit]) -> u64 {
       has_bit(word, k) == (bits.size - i <= k < bits.size and bits[bits.size - 1 - k] == 1)
     }
 
-    proof set_bit_if(word, bits.size - 1 - i, bit == 1)
     word |= if bit == 1 { u64(1) <<% (bits.size - 1 - i) } else { 0 }
   }
 

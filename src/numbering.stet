@@ -27,14 +27,8 @@ pub fn Numbering.add(edit self, name: Str) {
   claim @number(name) is not none
   claim @keeps_entries_of(old self)
 
-  choice = @choice_for(name)
-  number = nth_choice(name, choice)
+  number = nth_choice(name, @choice_for(name))
   if not @entries.has(number) { @entries.insert(number, Entry { name }) }
-  prove every earlier in 0..choice { @is_anothers(name, earlier) } by {
-    prove (old self).is_anothers(name, earlier)
-  }
-
-  prove not @is_anothers(name, choice)
 }
 
 // The store checks this of every change.
@@ -48,11 +42,7 @@ fn Numbering.choice_for(self, name: Str) -> Int {
   claim every earlier in 0..result { @is_anothers(name, earlier) }
 
   var choice = 0
-  while @entries.get(nth_choice(name, choice)) is some(entry) and entry.name != name {
-    invariant choice >= 0 and every earlier in 0..choice { @is_anothers(name, earlier) }
-
-    choice += 1
-  }
+  while @entries.get(nth_choice(name, choice)) is some(entry) and entry.name != name { choice += 1 }
 
   choice
 }
@@ -78,14 +68,4 @@ pub spec fn Numbering.keeps_entries_of(self, before: Numbering) -> Bool {
 pub proof fn numbers_are_kept(before: Numbering, after: Numbering, name: Text) {
   require after.keeps_entries_of(before)
   claim if before.number(name) is some(number) { after.number(name) == number }
-
-  spec choice = before.choice_for(name)
-  prove every earlier in 0..choice { after.is_anothers(name, earlier) } by {
-    prove before.is_anothers(name, earlier)
-  }
-
-  if before.number(name) is not none {
-    prove not after.is_anothers(name, choice)
-    prove after.choice_for(name) == choice
-  }
 }

@@ -15,25 +15,11 @@ proof fn same_bits_same_address(a: Addr, b: Addr) {
   match (a, b) {
     (:v4(x), :v4(y)) => {
       prove every k in 0..32 { bit_at(a, 31 - k) == bit_at(b, 31 - k) }
-      same_bits_same_word(x, y)
     }
     (:v6(x_high, x_low), :v6(y_high, y_low)) => {
-      prove every k in 0..64 { has_bit(x_high, k) == has_bit(y_high, k) } by {
-        prove bit_at(a, 63 - k) == bit_at(b, 63 - k)
-      }
-
-      prove every k in 0..64 { has_bit(x_low, k) == has_bit(y_low, k) } by {
-        prove bit_at(a, 127 - k) == bit_at(b, 127 - k)
-      }
-
-      same_bits_same_word(x_high, y_high)
-      same_bits_same_word(x_low, y_low)
+      prove every k in 0..64 { has_bit(x_high, k) == has_bit(y_high, k) }
+      prove every k in 0..64 { has_bit(x_low, k) == has_bit(y_low, k) }
     }
     else => {}
   }
-}
-
-proof fn same_bits_same_word(x: u64, y: u64) {
-  require every k in 0..64 { has_bit(x, k) == has_bit(y, k) }
-  claim x == y by bits
 }
