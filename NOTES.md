@@ -8,6 +8,9 @@
   the stand-in of the account `alice`. That shows a reviewer more than ancestry alone.
 - **May a reviewer catch up after a break?** The spec only says "live". Here it may, from a bounded
   backlog, so the broker's disk holds recent records as they were published.
+- **May names ever be forgotten?** Here they never are, since rules 2 and 3 have no end. Each takes
+  some 50 bytes of memory or more. Once memory is full, publishers get `ERR not_saved` until the
+  broker is given more.
 
 ## Rules that must always hold
 1. A reviewer never gets a field that its policy doesn't keep or replace.
@@ -19,3 +22,36 @@
 5. Replaced free text never shows a known name or an address.
 6. Only the team can look up an original, and a reviewer gets no feed but its own.
 7. A reviewer gets every confirmed record once and in order, or is told which ones it missed.
+
+## Other rules
+- A name in text is found unless it begins or ends inside a run of ASCII letters or of digits. A
+  capital after a small letter, and an escape such as `%2F` or `\n`, break a run. So `alice` is found
+  in `alice2` and `aliceBackup`, and not in `malice`.
+- A name of one or two bytes is found only as a whole word, and one that's all punctuation never is.
+- Only whole names and whole parts of paths are known, so `alice@corp` doesn't make `alice` known.
+- `ALICE` and `alice` are different originals, with different stand-ins.
+- Names and addresses that overlap in text get one stand-in together. A name of over 256 bytes takes
+  the rest of the text with it. Where 16 or more known names nearly match some text, as much of
+  it as might be a name is hidden.
+- In text, a path begins at a slash that doesn't follow a visible word, and ends at white space, a
+  quote, a comma or a semicolon. Its parts don't become known names.
+- Text is searched as it's sent, so a replay hides names that became known later. Where that
+  spelling has no stand-in, it's sent as `[hidden]`, which can't be looked up.
+- `.`, `..` and empty parts of a path stay as they are, and paths aren't normalized.
+- An account is split at slashes as a path is. A part that spells an address in the standard way gets
+  that address's stand-in. A value of an address field that isn't an address is treated as a name.
+- An address has one stand-in however it's spelled, but `::ffff:10.0.0.1` is an IPv6 address and
+  differs from `10.0.0.1`. IPv4 and IPv6 addresses are compared from their first bits.
+- Every address is the stand-in of some address, so looking one up doesn't show that it was sent.
+- A replaced number becomes a string. Booleans and nulls in a replaced field stay as they are.
+- A reviewer gets no record from before its policy was first loaded, and a replay follows today's
+  policy. It gets `{}` for a record of which it may see nothing.
+- A reviewer's keys belong to its name, and outlast its removal. Give a new reviewer a new name.
+- A reviewer's name is one word. It may have eight connections, and sending anything during a feed,
+  or closing its sending side, ends that feed.
+- A connection is closed after ten silent minutes, unless it's a feed. A feed is closed if the
+  reviewer stops reading for a minute while records wait.
+- A record that's sent again after `ERR maybe_saved`, or after no reply, may appear twice.
+- Each successful lookup is logged with who asked, and without the original.
+- The broker won't start if a token has two roles, a reviewer's token has no policy, or a policy
+  replaces an undeclared field.
