@@ -3,7 +3,8 @@ import addr
 import json
 import tasks
 import server/scenarios {
-  checkpoint, close, power_loss, send_sigterm, set_disk_fault, start, wait, write_bytes, write_file,
+  checkpoint, close, kill, power_loss, send_sigterm, set_disk_fault, start, wait, write_bytes,
+  write_file,
 }
 
 with scenarios
@@ -379,6 +380,157 @@ test "declaring a field hides its names in the backlog's text too" {
     expect note != "ask dave"
     sign_in("team", "team", "tess")
     expect look_up(note.trim_prefix("ask ")) == `OK "dave"`
+  })
+}
+
+// ## Names that become known after a text has had them
+
+fn message_config(names: [Text] = [], ordinary_words: [Text] = []) -> Text {
+  policy = `{"user": "replace", "message": "replace"}`
+  """
+    \{
+      "fields": \{"user": "account", "message": "text"},
+      "names": {json.encode(names)},
+      "ordinary_words": {json.encode(ordinary_words)},
+      "reviewers": \{"acme": {policy}, "zeta": {policy}}
+    }
+    """
+}
+
+// Starts a broker whose reviewers are acme and zeta, with "publisher" and "team" signed in.
+fn with_messages(config: Str, scene: fn()) {
+  scenarios.run(main, autostart: false, settings: broker_settings, () => {
+    start_with(config, dropped: [])
+    scene()
+  })
+}
+
+fn start_with(config: Str, dropped: [Str] = ["publisher", "team"]) {
+  write_file("config.json", config)
+  restart(dropped, ["REVIEWER_TOKENS=acme:token-of-acme-0123,zeta:token-of-zeta-0123"])
+  sign_in("team", "team", "tess")
+}
+
+// Returns the records that a new feed gets from the start.
+fn replay(reviewer: Str = "acme") -> List<Text> {
+  sign_in("replay", "reviewer", reviewer)
+  lines = send("replay", "WATCH 1").lines().map(line => copy line)
+  close("replay")
+  expect lines[0] == "OK 1"
+  for number in 1..lines.size { expect lines[number].starts_with("RECORD {number} ") }
+  copy lines[1..]
+}
+
+// Returns a record's message, with each word that the team can look up shown as ‹original›.
+fn uncovered(line: Str, reviewer: Str = "acme") -> Text {
+  field_of(line, "message")
+    .words()
+    .map(word => match send("team", "LOOKUP {reviewer} {word}").strip_prefix("OK ") {
+      some(original) => "‹{json.decode<Text>(original)}›"
+      none => copy word
+    })
+    .join(" ")
+}
+
+fn message_words(line: Str) -> List<Text> {
+  field_of(line, "message").words().map(word => copy word)
+}
+
+// The three records go in one write, so both names are known before any feed reads the first.
+fn publish_invitation() {
+  records: [Str] = [`{"message":"Alice invited Bob"}`, `{"user":"alice"}`, `{"user":"bob"}`]
+  expect publish(records.join("\nPUBLISH ")) == "OK 1\nOK 2\nOK 3"
+}
+
+test "each spelling gets a stand-in of its own, the same live as in a replay" {
+  with_messages(message_config(), () => {
+    expect watch("acme") == "OK 1"
+    publish_invitation()
+    live = receive("acme")
+    expect replay().join("\n") == live
+
+    var aliases = Set<Text>()
+    for reviewer in ["acme", "zeta"] {
+      feed = replay(reviewer)
+      expect uncovered(feed[0], reviewer) == "‹Alice› invited ‹Bob›"
+      words = message_words(feed[0])
+      aliases.extend([words[0], words[2], field_of(feed[1], "user"), field_of(feed[2], "user")])
+    }
+
+    expect aliases.size == 8
+  })
+}
+
+test "such a stand-in outlasts a crash that comes right after it's sent" {
+  with_messages(message_config(), () => {
+    expect watch("acme") == "OK 1"
+    publish_invitation()
+    first = copy receive("acme").lines()[0]
+    if each(true, false) { kill() } else { power_loss() }
+
+    close("acme")
+    start_with(message_config())
+    expect uncovered(first) == "‹Alice› invited ‹Bob›"
+    expect watch("acme") == "OK 4"
+    expect publish(`{"message":"Alice left"}`) == "OK 4"
+    expect field_of(receive("acme"), "message") == "{message_words(first)[0]} left"
+    expect replay()[0] == first
+  })
+}
+
+test "a name that's added to the config gets a stand-in for each spelling in the backlog" {
+  with_messages(message_config(), () => {
+    expect publish(`{"message":"deployed falcon and FALCON"}`) == "OK 1"
+    start_with(message_config(names: ["Falcon"]))
+    expect uncovered(replay()[0]) == "deployed ‹falcon› and ‹FALCON›"
+  })
+}
+
+test "a path that starts with a later name gets stand-ins, and its parts don't become known" {
+  with_messages(message_config(), () => {
+    expect publish(`{"message":"copied carol/plans to carol/drafts"}`) == "OK 1"
+    expect publish(`{"user":"carol"}`) == "OK 2"
+    feed = replay()
+    expect uncovered(feed[0]) == "copied ‹carol/plans› to ‹carol/drafts›"
+    carol = field_of(feed[1], "user")
+    expect message_words(feed[0]).count(word => word.starts_with("{carol}/")) == 2
+
+    expect publish(`{"message":"no plans"}`) == "OK 3"
+    expect replay()[2] == `RECORD 3 {"message":"no plans"}`
+  })
+}
+
+test "a word that's no longer ordinary gets a stand-in" {
+  with_messages(message_config(ordinary_words: ["ops"]), () => {
+    expect publish(`{"user":"ops","message":"OPS paged"}`) == "OK 1"
+    start_with(message_config())
+    expect uncovered(replay()[0]) == "‹OPS› paged"
+  })
+}
+
+test "later names that overlap get one stand-in together" {
+  with_messages(message_config(), () => {
+    expect publish(`{"message":"ask mary ann lee"}`) == "OK 1"
+    expect publish(`{"user":["mary ann","ann lee"]}`) == "OK 2"
+    expect uncovered(replay()[0]) == "ask ‹mary ann lee›"
+  })
+}
+
+test "a feed ends with try_later if its stand-ins can't be saved, and skips nothing" {
+  with_messages(message_config(), () => {
+    publish_invitation()
+    set_disk_fault(each(:full, :error))
+    sign_in("acme", "reviewer", "acme")
+    reply = write_bytes("acme", "WATCH 1\n", 1s)
+    expect reply.bytes() == "OK 1\nERR try_later\n"
+    expect reply.is_closed()
+
+    set_disk_fault(:ok)
+    feed = replay()
+    expect feed.size == 3
+    kill()
+    start_with(message_config())
+    expect uncovered(feed[0]) == "‹Alice› invited ‹Bob›"
   })
 }
 
