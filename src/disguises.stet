@@ -57,9 +57,8 @@ fn Disguise.uncover(self, piece: Piece, numbering: Numbering) -> Piece? {
   }
 }
 
-// Every name that has a number, and every address, is found again from its stand-in.
+// Whatever a reviewer is given in place of a piece leads back to it, so no two pieces share one.
 pub proof fn originals_are_found(disguise: Disguise, piece: Piece, numbering: Numbering) {
-  require piece is not :name(_) or (piece is :name(name) and numbering.number(name) is not none)
   claim disguise.uncover(disguise.hide(piece, numbering), numbering) == piece
 
   match piece {

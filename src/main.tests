@@ -391,7 +391,7 @@ fn message_config(names: [Text] = [], ordinary_words: [Text] = []) -> Text {
     \{
       "fields": \{"user": "account", "message": "text"},
       "names": {json.encode(names)},
-      "ordinary_words": {json.encode(ordinary_words)},
+      "ordinary_words": {json.encode(Set.of(ordinary_words))},
       "reviewers": \{"acme": {policy}, "zeta": {policy}}
     }
     """
@@ -531,6 +531,94 @@ test "a feed ends with try_later if its stand-ins can't be saved, and skips noth
     kill()
     start_with(message_config())
     expect uncovered(feed[0]) == "‹Alice› invited ‹Bob›"
+  })
+}
+
+// These are few, so that generated names often overlap, and differ only in case. None has a dash,
+// so a word that has one is an alias.
+table Word  | text: Str {
+  ann       | "ann"
+  ann_upper | "ANN"
+  lee       | "Lee"
+  ann_lee   | "ann lee"
+  lee_bo    | "lee bo"
+  bo        | "bo"
+  path      | "bo/ann/plans"
+}
+
+type Words = List<Word> where it.size <= 4
+
+type Step = message(Words) | user(Word) | crash(names: Words, ordinary_words: Words) | replay
+
+type Steps = List<Step> where it.size <= 8
+
+fn texts_of(words: [Word]) -> List<Text> { words.map(word => copy word.text) }
+
+// What a scene has published, and the stand-ins that acme has been sent.
+type History {
+  records: List<(Text, Text)> = [],  // Each has one field, and its value.
+  known: Set<Text> = Set(),
+  ordinary_words: List<Text> = [],
+  stand_ins: Map<Text, Text> = Map(),  // by their originals
+}
+
+fn History.publish(edit self, field: Str, value: Str) {
+  @records.push((field, value))
+  expect publish(json.object().put(field, value).finish()) == "OK {@records.size}"
+}
+
+fn History.know(edit self, words: [Word]) {
+  for word in words {
+    @known.extend(word.text.lower_ascii().split('/').map(part => copy part))
+  }
+}
+
+fn History.check_replay(edit self) {
+  feed = replay()
+  expect feed.size == @records.size
+  for i, (field, value) in copy @records {
+    seen = field_of(feed[i], field)
+    restored = seen.split(' ').map(word => word.split('/').map(part => @restore(part)).join("/"))
+    expect restored.join(" ") == value
+
+    shown = " {seen.lower_ascii().replace("/", " ")} "
+    for name in @known {
+      expect not shown.contains(" {name} ") or @ordinary_words.any(it => it.lower_ascii() == name)
+    }
+  }
+}
+
+fn History.restore(edit self, word: Str) -> Text {
+  if not word.contains("-") { return word }
+  original = json.decode<Text>(look_up(word).trim_prefix("OK "))
+  expect @stand_ins.get_or_insert(original, word) == word
+  original
+}
+
+test "however names become known, the team can restore each record from what a reviewer got" (
+  steps: Steps,
+) {
+  with_messages(message_config(), () => {
+    var history = History {}
+    for step in steps + [:replay] {
+      match step {
+        :message(words) => history.publish("message", texts_of(words).join(" "))
+        :user(word) => {
+          history.publish("user", word.text)
+          history.know([word])
+        }
+        :crash(names, ordinary_words) => {
+          power_loss()
+          start_with(message_config(texts_of(names), texts_of(ordinary_words)))
+          history.know(names)
+          history.ordinary_words = texts_of(ordinary_words)
+          for original, stand_in in history.stand_ins {
+            expect look_up(stand_in) == json_reply(original)
+          }
+        }
+        :replay => history.check_replay()
+      }
+    }
   })
 }
 
