@@ -14,9 +14,10 @@
 
 ## Rules that must always hold
 1. A reviewer never gets a field that its policy doesn't keep or replace.
-2. For one reviewer, the same original always has the same stand-in, even after a crash.
-3. For one reviewer, different originals never share a stand-in, and the team can look up the
-   original behind any stand-in that was sent.
+2. For one reviewer, the same original always has the same stand-in, in text as in any other field,
+   even after a crash.
+3. For one reviewer, different originals never share a stand-in. The team can look up every
+   stand-in from the moment it's sent, even if the broker is killed right after.
 4. Two replaced addresses share exactly as many leading bits as the originals did, and a replaced
    path is inside another exactly when the original was.
 5. Replaced free text never shows a known name or an address.
@@ -35,8 +36,8 @@
   it as might be a name is hidden.
 - In text, a path begins at a slash that doesn't follow a visible word, and ends at white space, a
   quote, a comma or a semicolon. Its parts don't become known names.
-- Text is searched as it's sent, so a replay hides names that became known later. Where that
-  spelling has no stand-in, it's sent as `[hidden]`, which can't be looked up.
+- Text is searched as it's sent, so a replay hides names that became known later. Whatever is
+  replaced gets its real stand-in, whenever and however the name became known.
 - `.`, `..` and empty parts of a path stay as they are, and paths aren't normalized.
 - An account is split at slashes as a path is. A part that spells an address in the standard way gets
   that address's stand-in. A value of an address field that isn't an address is treated as a name.

@@ -62,6 +62,10 @@ line may take 64 KiB. The connection is closed after any refused `AUTH` or `WATC
 `ERR unknown`, `ERR too_long` or `ERR busy`. A client that gets `ERR busy` or `ERR try_later` may try
 again.
 
+A feed may have to save a new stand-in before it can send a record. If it can't, say because the
+disk or memory is full, the reviewer gets the records before that one and then `ERR try_later`, and
+the feed is closed. Nothing is skipped, so send `WATCH` with the next number to go on.
+
 ## Stand-ins
 
 - **A name** becomes an alias such as `kobit-sanul`.
@@ -77,17 +81,17 @@ every other shares with it, and reviewers who compare feeds can match them up by
 ## What's proved
 
 - Two replaced addresses share exactly as many leading bits as the originals did.
-- For one reviewer, the stand-in of an address or of a saved name leads back to it. So different
-  addresses never share a stand-in, and nor do different names.
+- For one reviewer, whatever replaces an address or a name leads back to it. So different addresses
+  never share a stand-in, and nor do different names.
 - A name keeps the number that its alias is made from, whatever names are added later.
 - A reviewer's view of a record has only fields that its policy keeps or replaces, and has every
-  kept one unchanged.
+  kept one unchanged. There's always a view if the record has no field to replace.
 - Only the team's `LOOKUP` calls the function that turns a stand-in back into its original.
 
 Every save is checked at run time, and refused if it would change or remove a name's number or a
 reviewer's keys.
 
 The rest is only tested. That includes reading and writing JSON and addresses, that a replaced field
-goes through replacement, paths and their ancestry, finding names in text, signing in, the order of
-a feed, and surviving crashes. That stand-ins can't be reversed without the keys rests on SipHash,
-and no cryptographer has reviewed this use of it.
+goes through replacement, paths and their ancestry, finding names in text, saving a stand-in before
+it's sent, signing in, the order of a feed, and surviving crashes. That stand-ins can't be reversed
+without the keys rests on SipHash, and no cryptographer has reviewed this use of it.

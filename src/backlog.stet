@@ -35,7 +35,12 @@ pub fn Backlog.push(edit self, record: Record, max_size: Size) -> Int {
 
 // Calls `visit` on the records from `start` on, until it has read about `max_size` bytes. Returns
 // the number of the record that comes after them.
-pub fn Backlog.read_from(self, start: Int, max_size: Size, visit: fn(Int, Record)) -> Int {
+pub fn Backlog.read_from<E>(
+  self,
+  start: Int,
+  max_size: Size,
+  visit: fn(Int, Record) fails E,
+) -> Int {
   require @first <= start
 
   var number = start, size = 0

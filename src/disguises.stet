@@ -20,22 +20,20 @@ fn random_key() -> [u8; 16] {
   key
 }
 
-// This is shown for a name that has no number, which no lookup could find. That happens when a
-// text has "ALICE", and "alice" became known only after it was published.
-const withheld: Str = "[hidden]"
+// A name has no stand-in until it has a number, since no lookup could find it.
+pub data Unnumbered {}
 
 pub fn Disguise.stand_in(self, pieces: [Piece], numbering: Numbering) -> Text {
-  join(pieces.map(piece => @hide(piece, numbering)))
+  join(pieces.map(piece => @hide(piece, numbering) else fail Unnumbered {}))
 }
 
-fn Disguise.hide(self, piece: Piece, numbering: Numbering) -> Piece {
+fn Disguise.hide(self, piece: Piece, numbering: Numbering) -> Piece? {
+  claim (result is none) == (piece is :name(name) and numbering.number(name) is none)
+
   match piece {
     :plain(_) => piece
     :address(address) => :address(addresses.stand_in(@address_key, address))
-    :name(name) => {
-      number = numbering.number(name) else return :name(withheld)
-      :name(aliases.alias(@alias_key, number))
-    }
+    :name(name) => :name(aliases.alias(@alias_key, try numbering.number(name)))
   }
 }
 
@@ -59,7 +57,9 @@ fn Disguise.uncover(self, piece: Piece, numbering: Numbering) -> Piece? {
 
 // Whatever a reviewer is given in place of a piece leads back to it, so no two pieces share one.
 pub proof fn originals_are_found(disguise: Disguise, piece: Piece, numbering: Numbering) {
-  claim disguise.uncover(disguise.hide(piece, numbering), numbering) == piece
+  claim if disguise.hide(piece, numbering) is some(hidden) {
+    disguise.uncover(hidden, numbering) == piece
+  }
 
   match piece {
     :plain(_) => {}

@@ -81,7 +81,7 @@ test "a prefix length or a port can't carry a name" {
   expect split_address(each("10.0.0.1/alice", "10.0.0.1/48211", "10.0.0.1:alice")) is none
 }
 
-test "a name without a number is withheld, and a made-up stand-in isn't found" {
-  expect sample.stand_in(split_path("/alice"), Numbering()) == "/[hidden]"
+test "a name without a number has no stand-in, and a made-up stand-in isn't found" {
+  expect sample.stand_in(split_path("/alice"), Numbering()) fails Unnumbered {}
   expect sample.original(each("[hidden]", "lusab-babad", "alice"), Numbering()) is none
 }

@@ -50,14 +50,14 @@ pub fn Value.texts(self) -> List<Text> {
 }
 
 // Replaces each of those with a string.
-pub fn Value.map_texts(self, change: fn(Str) -> Text) -> Value {
+pub fn Value.map_texts<E>(self, change: fn(Str) -> Text fails E) -> Value {
   match self {
     :one(scalar) => :one(scalar.map_text(change))
     :list(scalars) => :list(scalars.map(scalar => scalar.map_text(change)))
   }
 }
 
-fn Scalar.map_text(self, change: fn(Str) -> Text) -> Scalar {
+fn Scalar.map_text<E>(self, change: fn(Str) -> Text fails E) -> Scalar {
   if @as_text() is some(text) { :text(change(text)) } else { self }
 }
 

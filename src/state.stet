@@ -53,8 +53,8 @@ fn State.enroll(edit self, reviewer: Str) {
 
 pub fn State.enrollment(self, reviewer: Str) -> Enrollment? { @reviewers.get(reviewer) }
 
-// Returns the record's number. Its names are saved in the same change, so a stand-in is never sent
-// before its original is on disk.
+// Returns the record's number. Its names are saved in the same change, so a feed seldom has to
+// wait for another.
 pub fn State.publish(edit self, record: Record, config: Config) -> Int {
   @names.learn(record, config)
   @backlog.push(record, config.backlog_bytes)
@@ -62,7 +62,9 @@ pub fn State.publish(edit self, record: Record, config: Config) -> Int {
 
 const relearned_per_change = 64 << 10
 
-// Learns the names in some of the backlog's records again, and returns where to go on from.
+// Learns the names in some of the backlog's records again, and returns where to go on from. It
+// passes over any that have left the backlog.
 pub fn State.relearn(edit self, start: Int, config: Config) -> Int {
-  @backlog.read_from(start, relearned_per_change, (_, record) => @names.learn(record, config))
+  first = max(start, @backlog.first)
+  @backlog.read_from(first, relearned_per_change, (_, record) => @names.learn(record, config))
 }

@@ -6,13 +6,23 @@ import ./records { Field, Record }
 
 pub data Viewer { policy: Policy, disguise: Disguise }
 
+// Fails with `Unnumbered` if a name that has to be replaced has no number yet.
 pub fn view(record: Record, viewer: Viewer, names: Names, config: Config) -> Record {
   // A reviewer gets only the fields that its policy keeps or replaces.
-  claim every field in result.fields { viewer.policy.get(field.name) is some(:keep | :replace) }
+  claim if succeeds {
+    every field in result.fields { viewer.policy.get(field.name) is some(:keep | :replace) }
+  }
 
   // A field that's kept arrives as it was published.
-  claim every field in record.fields {
-    if viewer.policy.get(field.name) is some(:keep) { result.fields.has(field) }
+  claim if succeeds {
+    every field in record.fields {
+      if viewer.policy.get(field.name) is some(:keep) { result.fields.has(field) }
+    }
+  }
+
+  // Only a field that's replaced can hold a record up.
+  claim if fails {
+    any field in record.fields { viewer.policy.get(field.name) is some(:replace) }
   }
 
   Record { fields: record.fields.filter_map(field => view_field(field, viewer, names, config)) }

@@ -2,7 +2,9 @@
 // reviewer holds nobody up.
 import tasks
 import server/listener
+import server/rules
 import ./access { Reviewer }
+import ./disguises { Unnumbered }
 import ./policies { Config }
 import ./state { database, State }
 import ./views { Viewer, view }
@@ -47,11 +49,16 @@ fn requested_start(line: Str, first_allowed: Int, next: Int) -> Int fails Refusa
 // Sends the records from `start` on, until the reviewer leaves or sends anything more.
 fn follow(edit connection: listener.Connection, viewer: Viewer, config: Config, start: Int) {
   connection.idle_timeout = forever  // A feed may be quiet. TCP keepalive drops a dead reviewer.
-  var next = start
+  var next = start, is_held_up = false
   loop {
+    if is_held_up and not save_numbers(next, config) { return connection.send("ERR try_later\n") }
+
+    // A batch is made from what's on disk and sent with no wait between, so that its stand-ins
+    // outlast a crash and it shows no name that has become known.
     batch = next_batch(database.state(), viewer, config, next)
     connection.send(batch.lines)
     next = batch.next
+    is_held_up = batch.is_held_up
     if not tasks.yield_now() { fail listener.EndReason.aborted }
 
     news = database.watch(state => state.backlog.next > next) catch _ {
@@ -65,8 +72,20 @@ fn follow(edit connection: listener.Connection, viewer: Viewer, config: Config, 
   }
 }
 
-// Some lines of a feed, and the number of the record that comes after them.
-data Batch { lines: Text, next: Int }
+// What a text has to hide depends on the names that are known when it's sent. So a record can need
+// a number that publishing didn't give, as for "ALICE" if "alice" became known later.
+fn save_numbers(start: Int, config: Config) -> Bool {
+  _ = database.change(rules.no_caller(), (state, _) => state.relearn(start, config)) catch failure {
+    Log.line("can't save the names that a feed needs: {failure}")
+    return false
+  }
+
+  true
+}
+
+// Some lines of a feed, and the number of the record that comes after them. The feed is held up if
+// that record has a name with no number.
+data Batch { lines: Text, next: Int, is_held_up: Bool }
 
 // A batch ends once it has read this many bytes of records, so that other clients get their turn.
 const batch_size = 16 << 10
@@ -74,9 +93,13 @@ const batch_size = 16 << 10
 fn next_batch(state: State, viewer: Viewer, config: Config, start: Int) -> Batch {
   oldest = state.backlog.first
   var lines: Text = if start < oldest { "LOST {start} {oldest - 1}\n" } else { "" }
-  next = state.backlog.read_from(max(start, oldest), batch_size, (number, record) => {
+  var next = max(start, oldest)
+  _ = state.backlog.read_from(next, batch_size, (number, record) => {
     lines.add("RECORD {number} {view(record, viewer, state.names, config).json()}\n")
-  })
+    next = number + 1
+  }) catch Unnumbered(_) {
+    return Batch { lines, next, is_held_up: true }
+  }
 
-  Batch { lines, next }
+  Batch { lines, next, is_held_up: false }
 }
