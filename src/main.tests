@@ -4,7 +4,7 @@ import json
 import tasks
 import server/scenarios {
   checkpoint, close, kill, power_loss, send_sigterm, set_disk_fault, start, wait, write_bytes,
-  write_file,
+  write_bytes_until, write_file,
 }
 
 with scenarios
@@ -534,6 +534,20 @@ test "a feed ends with try_later if its stand-ins can't be saved, and skips noth
   })
 }
 
+test "a feed that can't save still sends the records before the one that needs it" {
+  with_messages(message_config(), () => {
+    expect publish(`{"message":"hello"}`) == "OK 1"
+    expect publish(`{"message":"hello Alice"}`) == "OK 2"
+    expect publish(`{"user":"alice"}`) == "OK 3"
+    set_disk_fault(:full)
+    expect watch("acme", "WATCH 1") == "OK 1\nRECORD 1 \{\"message\":\"hello\"}\nERR try_later"
+    expect watch("zeta", "WATCH 3").lines().map(line => line.first_bytes(8)) == ["OK 3", "RECORD 3"]
+
+    set_disk_fault(:ok)
+    expect uncovered(replay()[1]) == "hello ‹Alice›"
+  })
+}
+
 // These are few, so that generated names often overlap, and differ only in case. None has a dash,
 // so a word that has one is an alias.
 table Word  | text: Str {
@@ -714,6 +728,85 @@ test "whatever fails, a record that was confirmed or sent is kept, with the same
     sign_in("team", "team", "tess")
     for i, line in feed {
       expect look_up(field_of(line, "user")) == json_reply(users[i])
+    }
+  })
+}
+
+// Each rival is found in this text once it's known in capitals, and gets its number from a feed.
+fn publish_rivals_in_text() {
+  for i in 0..2 {
+    expect publish("\{\"message\":\"{rivals[i]}\"}") == "OK {i + 1}"
+  }
+
+  expect publish(`{"user":["USER90137","USER118756"]}`) == "OK 3"
+}
+
+test "whatever fails while feeds save stand-ins, those that were sent are kept" {
+  with_messages(message_config(), () => {
+    publish_rivals_in_text()
+    for reviewer in ["acme", "zeta"] { sign_in(reviewer, "reviewer", reviewer) }
+
+    // The second begins at the second record, so either rival may get its number first.
+    reviewers: [Str] = ["acme", "zeta"]
+    replies = simulate(() => tasks.map_index(2, i => {
+      write_bytes_until(reviewers[i], "WATCH {i + 1}\n", 1m, reply => reply.contains("RECORD 3"))
+    }))
+
+    power_loss()
+    start_with(message_config())
+    feeds = replies.map(reply => records_in(reply.bytes().utf8_lossy()))
+    for first, feed in feeds {
+      expect feed.size == 3 - first or replies[first].is_closed()
+      for i, line in feed.first_items(2 - first) {
+        expect uncovered(line, reviewers[first]) == "‹{rivals[first + i]}›"
+      }
+    }
+
+    for first, feed in feeds {
+      expect replay(reviewers[first])[first..].first_items(feed.size) == feed
+    }
+  })
+}
+
+fn records_in(feed: Str) -> List<Text> {
+  feed.lines().filter(line => line.starts_with("RECORD ")).map(line => copy line)
+}
+
+test "a name that becomes known while a feed saves gets its stand-in too" {
+  with_messages(message_config(), () => {
+    expect publish(`{"message":"Alice invited Bob"}`) == "OK 1"
+    expect publish(`{"user":"alice"}`) == "OK 2"
+    sign_in("acme", "reviewer", "acme")
+    (begun, reply) = simulate(
+      only: [],
+      () => tasks.all(() => send("acme", "WATCH 1"), () => publish(`{"user":"bob"}`)),
+    )
+
+    expect reply == "OK 3"
+    feed = records_in("{begun}\n{receive("acme")}")
+    expect feed.size == 3
+    expect uncovered(feed[0]) is "‹Alice› invited ‹Bob›" | "‹Alice› invited Bob"
+    expect uncovered(replay()[0]) == "‹Alice› invited ‹Bob›"
+  })
+}
+
+test "a record may leave the backlog while a feed saves its stand-ins" {
+  with_broker(() => {
+    expect publish(`{"note":"Alice"}`) == "OK 1"
+    expect publish(`{"owner":"alice"}`) == "OK 2"
+    large = `{"other":"` + "x".repeat(59_000) + `"}`
+    for number in 3..=7 { expect publish(large) == "OK {number}" }
+    sign_in("acme", "reviewer", "acme")
+    sign_in("team", "team", "tess")
+    (begun, reply) =
+      simulate(only: [], () => tasks.all(() => send("acme", "WATCH 1"), () => publish(large)))
+
+    expect reply == "OK 8"
+    feed = "{begun}\n{receive("acme")}"
+    records = records_in(feed)
+    expect records.last_items(5) == List.filled_by(5, i => "RECORD {i + 4} \{}")
+    if not feed.contains("LOST 1 3\n") {
+      expect records.size == 8 and look_up(field_of(records[0], "note")) == `OK "Alice"`
     }
   })
 }

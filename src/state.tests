@@ -27,6 +27,14 @@ test "names can't be forgotten" {
   expect not is_allowed(state => { state.names = Names() })
 }
 
+test "relearning passes over the records that have left the backlog" {
+  var state = State {}
+  config = Config { ..sample_config(), backlog_bytes: 0 }
+  for _ in 0..3 { _ = state.publish(records.parse(`{"user":"alice"}`), config) }
+  expect state.backlog.first == 3
+  expect state.relearn(1, config) == 4
+}
+
 test "record numbers can't go back" {
   expect not is_allowed(state => { state.backlog = Backlog() })
 }
