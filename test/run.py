@@ -135,6 +135,7 @@ def check_largest(number):
     for label, field, unit in [
         ("one name", "user", "x"),
         ("a deep path", "file", "/a"),
+        ("a path of addresses", "file", "/::"),
         ("many addresses", "note", "::1 "),
         ("near addresses", "note", "1:1."),
         ("names that begin alike", "note", "q-"),
