@@ -2,10 +2,11 @@
 import json
 import server/listener
 import ./access { TeamMember }
+import ./publishing
 import ./state { database }
 
-// A path of one-letter parts has a stand-in six times its size.
-const max_line_size = 512 << 10
+// A path whose parts are all "::" has a stand-in over 13 times its size.
+const max_line_size = 16 * publishing.max_line_size
 
 pub fn serve(edit connection: listener.Connection, member: TeamMember) {
   loop {
