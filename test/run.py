@@ -157,18 +157,30 @@ def check_largest(number):
     assert Client("publisher", "billing").ask(too_long) == "ERR too_long"
 
 
+def send_later_names():
+    """Returns the longest text and its stand-in, all of whose parts the feed had to save."""
+    path = "later/" + "/".join(f"{i:x}" for i in range(MAX_RECORD_SIZE))
+    path = path[:MAX_RECORD_SIZE - len(compact({"note": ""}))]
+    publisher = Client("publisher", "billing")
+    number = int(publisher.ask(f"PUBLISH {compact({'note': path})}").removeprefix("OK "))
+    publish([{"user": "later"}])
+    return path, watch("birch", number).read_record(number)["note"]
+
+
 def main():
     broker = start_broker()
     try:
         feed = check_load()
+        path, stand_in = send_later_names()
         broker.kill()
         broker.wait()
         broker = start_broker()
+        assert Client("team", "tess").ask(f"LOOKUP birch {stand_in}") == f"OK {json.dumps(path)}"
         again = watch("acme", 1)
         assert [again.read_record(number + 1) for number in range(len(feed))] == feed
         again.socket.shutdown(socket.SHUT_RDWR)
 
-        check_largest(len(feed) + 1)
+        check_largest(len(feed) + 3)
         broker.terminate()
         assert broker.wait(10) == 0
     finally:
