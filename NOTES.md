@@ -1,16 +1,12 @@
 # Notes
 
 ## Open questions
-- **Is a directory's name a "known name" in free text?** Here it is, so that `/srv/falcon` also
-  hides "deploying falcon". The price is that `/var/log` hides the word "log", until the team lists
-  it in `ordinary_words`.
-- **Should `/a/x` and `/b/x` visibly end in the same name?** Here they do, and `/home/alice` ends in
-  the stand-in of the account `alice`. That shows a reviewer more than ancestry alone.
-- **May a reviewer catch up after a break?** The spec only says "live". Here it may, from a bounded
-  backlog, so the broker's disk holds recent records as they were published.
-- **May names ever be forgotten?** Here they never are, since rules 2 and 3 have no end. Each takes
-  some 50 bytes of memory or more. Once memory is full, publishers get `ERR not_saved` until the
-  broker is given more.
+- **Should a port in a path be hidden if it's also a known name?** With the account `1001` known, the
+  text `http://10.0.0.1:1001/x` still shows `:1001`, against the letter of rule 5. Hiding it would
+  give that path a second stand-in, against rule 2.
+- **Is an account that spells an address oddly, such as `0::1`, a name or an address?** It gets an
+  alias in an account or a path, and the stand-in of `::1` elsewhere in text. Making those agree
+  would change stand-ins that were already sent.
 
 ## Rules that must always hold
 1. A reviewer never gets a field that its policy doesn't keep or replace.
@@ -25,6 +21,14 @@
 7. A reviewer gets every confirmed record once and in order, or is told which ones it missed.
 
 ## Other rules
+- A directory's name is a known name, so `/srv/falcon` also hides "deploying falcon", and `/var/log`
+  hides "log" unless it's in `ordinary_words`.
+- A path's part has the same alias in every directory, so `/a/x` and `/b/x` visibly end alike, and
+  `/home/alice` ends in the stand-in of the account `alice`.
+- A reviewer may catch up from the backlog, so the disk holds recent records as they were published.
+- Names are never forgotten. Each takes some 50 bytes of memory or more. Once memory is full,
+  publishers get `ERR not_saved`, and a feed that needs a new stand-in gets `ERR try_later`, until
+  the broker is given more.
 - A name in text is found unless it begins or ends inside a run of ASCII letters or of digits. A
   capital after a small letter, and an escape such as `%2F` or `\n`, break a run. So `alice` is found
   in `alice2` and `aliceBackup`, and not in `malice`.
