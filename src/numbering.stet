@@ -33,6 +33,9 @@ pub fn Numbering.add(edit self, name: Str) {
 
 // The store checks this of every change.
 pub fn Numbering.only_grew_from(self, before: Numbering) -> Bool {
+  // It reads only one change's edits, so both have to be states of the same table in that change.
+  claim if @entries.has_same_origin(before.entries) { result == @keeps_entries_of(before) }
+
   @entries.all_old_rows(before.entries, _ => false)
 }
 
@@ -68,4 +71,10 @@ pub spec fn Numbering.keeps_entries_of(self, before: Numbering) -> Bool {
 pub proof fn numbers_are_kept(before: Numbering, after: Numbering, name: Text) {
   require after.keeps_entries_of(before)
   claim if before.number(name) is some(number) { after.number(name) == number }
+}
+
+// What each change keeps, any number of them keep.
+pub proof fn entries_stay_kept(first: Numbering, second: Numbering, third: Numbering) {
+  require second.keeps_entries_of(first), third.keeps_entries_of(second)
+  claim third.keeps_entries_of(first)
 }

@@ -24,16 +24,29 @@ pub const database = saved_state.Database<State>.new()
 
 pub State is saved_state.Stored {
   fn rules(before: State, after: State, edit tx: saved_state.Tx) {
-    tx.guard_rule(
-      "a record's number is never used again",
-      after.backlog.next >= before.backlog.next,
-    )
+    numbers_go_on = after.backlog.next >= before.backlog.next
+    kept_order = tx.keeps_rule("a record's number is never used again", numbers_go_on)
+    proved require kept_order
 
     numbers_are_kept = after.names.numbering.only_grew_from(before.names.numbering)
-    tx.guard_rule("a name's number is never changed or removed", numbers_are_kept)
+    kept_numbers = tx.keeps_rule("a name's number is never changed or removed", numbers_are_kept)
+    proved require kept_numbers
 
     keys_are_kept = after.reviewers.all_old_rows(before.reviewers, _ => false)
-    tx.guard_rule("a reviewer's keys are never changed or removed", keys_are_kept)
+    kept_keys = tx.keeps_rule("a reviewer's keys are never changed or removed", keys_are_kept)
+    proved require kept_keys
+
+    // These say the same in the words that the other proofs use. Only tests skip them.
+    if not tx.skips_proof {
+      proved require after.names.numbering.keeps_entries_of(before.names.numbering)
+      proved require after.keeps_enrollments_of(before)
+    }
+  }
+}
+
+spec fn State.keeps_enrollments_of(self, before: State) -> Bool {
+  every reviewer: Text {
+    if before.enrollment(reviewer) is some(enrollment) { @enrollment(reviewer) == enrollment }
   }
 }
 

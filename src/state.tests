@@ -21,6 +21,9 @@ fn sample_config() -> Config {
 test "a reviewer's keys can't be changed" {
   expect is_allowed(state => state.enroll(each("acme", "birch")))
   expect not is_allowed(state => { state.reviewers.remove("acme") })
+
+  rekeyed = Enrollment { disguise: Disguise.random(), first_record: 1 }
+  expect not is_allowed(state => state.reviewers.put("acme", rekeyed))
 }
 
 test "names can't be forgotten" {
