@@ -1,4 +1,5 @@
 // One reviewer's stand-ins, in both directions.
+import addr { Endpoint }
 import server/store
 import ./addresses
 import ./aliases
@@ -33,6 +34,8 @@ fn Disguise.hide(self, piece: Piece, numbering: Numbering) -> Piece? {
   match piece {
     :plain(_) => piece
     :address(address) => :address(addresses.stand_in(@address_key, address))
+    :endpoint(Endpoint { address, port }) =>
+      :endpoint(Endpoint { address: addresses.stand_in(@address_key, address), port })
     :name(name) => :name(aliases.alias(@alias_key, try numbering.number(name)))
   }
 }
@@ -51,6 +54,8 @@ fn Disguise.uncover(self, piece: Piece, numbering: Numbering) -> Piece? {
   match piece {
     :plain(_) => piece
     :address(address) => :address(addresses.original(@address_key, address))
+    :endpoint(Endpoint { address, port }) =>
+      :endpoint(Endpoint { address: addresses.original(@address_key, address), port })
     :name(alias) => :name(try numbering.name(try aliases.number_behind(@alias_key, alias)))
   }
 }
@@ -63,7 +68,8 @@ pub proof fn originals_are_found(disguise: Disguise, piece: Piece, numbering: Nu
 
   match piece {
     :plain(_) => {}
-    :address(address) => addresses.original_is_found(disguise.address_key, address)
+    :address(address) | :endpoint(Endpoint { address, .. }) =>
+      addresses.original_is_found(disguise.address_key, address)
     :name(name) => if numbering.number(name) is some(number) {
       aliases.number_is_found(disguise.alias_key, number)
     }

@@ -13,6 +13,7 @@ fn marked(text: Str, names: [Str] = [], ordinary_words: [Text] = []) -> Text {
       :plain(shown) => shown
       :name(name) => "‹{name}›"
       :address(address) => "«{address}»"
+      :endpoint(addr.Endpoint { address, port }) => "«{address}»:{port}"
     })
     .join("")
 }

@@ -1,54 +1,127 @@
 // Splits a value into the pieces that are replaced, and those that are shown as they are.
-import addr { Addr }
+part proofs/pieces
 
-pub type Piece = plain(Text) | name(Text) | address(Addr)
+import addr { Addr, Endpoint }
+
+pub type Piece = plain(Text) | name(Text) | address(Addr) | endpoint(Endpoint)
 
 // Each part of a path is replaced by itself, which keeps its ancestry.
 pub fn split_path(path: Str) -> List<Piece> {
+  claim is_path(result) and spelling(result) == path
+
   var pieces = List<Piece>(), start = 0
   for at, byte in path.bytes {
+    invariant start <= at and is_one_part(path.bytes[start..at])
+    invariant pieces.size % 2 == 0
+      and alternates(pieces)
+      and spelling(pieces) == path.bytes[..start]
+
     if byte is not '/' | '\\' { continue }
-    pieces.append(split_part(path[start..at]))
+    pieces.push(read_part(path[start..at]))
     pieces.push(:plain(path[at..at + 1]))
     start = at + 1
   }
 
-  pieces + split_part(path[start..])
+  pieces.push(read_part(path[start..]))
+  pieces
 }
 
 // A part that spells an address gets that address's stand-in. Only the standard spelling counts,
 // since "::1" and "0::1" are different directories.
-fn split_part(part: Str) -> List<Piece> {
-  if part is "" | "." | ".." { return [:plain(part)] }
-  if split_endpoint(part) is some(pieces) and join(pieces) == part { pieces } else { [:name(part)] }
+fn read_part(part: Str) -> Piece {
+  claim text_of(result) == part
+  claim if is_one_part(part) { is_part(result) }
+
+  if part is "" | "." | ".." { return :plain(part) }
+  if read_host(part) is some(host) and join([host]) == part { return host }
+
+  prove every address: Addr { addr.text_of(address) != part } by { address_reads_back(address) }
+  prove every endpoint: Endpoint { addr.endpoint_text(endpoint) != part } by {
+    endpoint_reads_back(endpoint)
+  }
+
+  :name(part)
 }
 
 // Reads an address that may have a port, as in "[::1]:22", or a prefix length, as in "10.0.0.0/8".
 pub fn split_address(text: Str) -> List<Piece>? {
   (network, after_slash) = text.cut('/')
-  length = after_slash else return split_endpoint(text)
+  length = after_slash else return [try read_host(text)]
   if addr.parse_net_masked(text) is none { return none }
   [:address(try addr.parse(network)), :plain("/{length}")]
 }
 
-fn split_endpoint(text: Str) -> List<Piece>? {
-  if addr.parse(text) is some(address) { return [:address(address)] }
-  addr.Endpoint { address, port } = try addr.parse_endpoint(text)
-  match address {
-    :v4(_) => [:address(address), :plain(":{port}")]
-    :v6(_, _) => [:plain("["), :address(address), :plain("]:{port}")]
-  }
+fn read_host(text: Str) -> Piece? {
+  if addr.parse(text) is some(address) { return :address(address) }
+  :endpoint(try addr.parse_endpoint(text))
 }
 
 // Returns the text that the pieces spell, with nothing replaced.
 pub fn join(pieces: [Piece]) -> Text {
+  claim result == spelling(pieces)
+
   var text = ""
   for piece in pieces {
     match piece {
       :plain(part) | :name(part) => text.add(part)
       :address(address) => text.add("{address}")
+      :endpoint(endpoint) => text.add("{endpoint}")
     }
   }
 
   text
+}
+
+// ## The rules
+
+pub spec fn text_of(piece: Piece) -> [u8] {
+  match piece {
+    :plain(part) | :name(part) => part.bytes
+    :address(address) => addr.text_of(address)
+    :endpoint(endpoint) => addr.endpoint_text(endpoint)
+  }
+}
+
+pub spec fn spelling(pieces: [Piece]) -> [u8] { pieces.flat_map(piece => text_of(piece)) }
+
+// A path is some parts, with a separator between each and the next.
+pub spec fn is_path(pieces: [Piece]) -> Bool { pieces.size % 2 == 1 and alternates(pieces) }
+
+spec fn alternates(pieces: [Piece]) -> Bool {
+  every i, piece in pieces {
+    if i % 2 == 0 { is_part(piece) } else { is_separator(piece) }
+  }
+}
+
+pub spec fn is_separator(piece: Piece) -> Bool {
+  piece is :plain(text) and (text == "/" or text == `\`)
+}
+
+// The only parts that are shown as they are have nothing but dots.
+pub spec fn is_part(piece: Piece) -> Bool {
+  match piece {
+    :plain(part) => is_dots(part)
+    :name(part) => is_one_part(part) and not is_dots(part) and not spells_host(part)
+    :address(_) | :endpoint(_) => true
+  }
+}
+
+spec fn is_one_part(text: [u8]) -> Bool { not text.has('/') and not text.has('\\') }
+
+spec fn is_dots(text: [u8]) -> Bool { text == "" or text == "." or text == ".." }
+
+spec fn spells_host(text: [u8]) -> Bool {
+  (any address: Addr { addr.text_of(address) == text })
+    or any endpoint: Endpoint { addr.endpoint_text(endpoint) == text }
+}
+
+// A text is only one path.
+pub proof fn paths_split_one_way(a: [Piece], b: [Piece]) {
+  require is_path(a), is_path(b), spelling(a) == spelling(b)
+  claim a == b
+
+  path_begins(a)
+  path_begins(b)
+  if text_of(a[0]) == text_of(b[0]) { parts_are_spelled_apart(a[0], b[0]) }
+  if a.size > 1 and b.size > 1 { paths_split_one_way(a[2..], b[2..]) }
 }
