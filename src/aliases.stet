@@ -5,6 +5,8 @@ import siphash
 pub type Key = [u8; 16]
 
 pub fn alias(key: Key, number: u32) -> Text {
+  claim is_alias(result)
+
   (high, low) = halves(shuffle(key, number))
   "{spell(high)}-{spell(low)}"
 }
@@ -13,6 +15,13 @@ pub fn alias(key: Key, number: u32) -> Text {
 pub fn number_behind(key: Key, text: Str) -> u32? {
   if text.size != 11 or text[5] != '-' { return none }
   unshuffle(key, join(try read(text.bytes[..5]), try read(text.bytes[6..])))
+}
+
+// Five letters, a dash and five more.
+pub spec fn is_alias(text: [u8]) -> Bool {
+  text.size == 11 and every i, byte in text {
+    if i == 5 { byte == '-' } else { byte is 'a'..='z' }
+  }
 }
 
 // A lookup finds the number, so different numbers never share an alias.
@@ -67,6 +76,7 @@ const vowels: Str = "aiou"
 
 fn spell(half: u16) -> Text {
   claim result.size == 5 and read(result) == half
+  claim every letter in result.bytes { letter is 'a'..='z' }
 
   var word = ""
   word.push(consonant(half / 4096))

@@ -1,10 +1,12 @@
 // One reviewer's stand-ins, in both directions.
+part proofs/disguises
+
 import addr { Endpoint }
 import server/store
 import ./addresses
 import ./aliases
 import ./numbering { Numbering }
-import ./pieces { Piece, join, split_address, split_path }
+import ./pieces { Piece, is_address, is_path, join, spelling, split_address, split_path }
 
 // The keys are private, so that no other module can send or log them.
 pub type Disguise { address_key: addresses.Key, alias_key: aliases.Key }
@@ -25,11 +27,15 @@ fn random_key() -> [u8; 16] {
 pub data Unnumbered {}
 
 pub fn Disguise.stand_in(self, pieces: [Piece], numbering: Numbering) -> Text {
+  claim succeeds == are_numbered(pieces, numbering)
+  claim if succeeds { result == spelling(@hidden(pieces, numbering)) }
+
   join(pieces.map(piece => @hide(piece, numbering) else fail Unnumbered {}))
 }
 
 fn Disguise.hide(self, piece: Piece, numbering: Numbering) -> Piece? {
   claim (result is none) == (piece is :name(name) and numbering.number(name) is none)
+  claim if result is some(hidden) { is_same_sort(piece, hidden) }
 
   match piece {
     :plain(_) => piece
@@ -42,11 +48,17 @@ fn Disguise.hide(self, piece: Piece, numbering: Numbering) -> Piece? {
 
 // Takes the stand-in for a name, a path or an address.
 pub fn Disguise.original(self, stand_in: Str, numbering: Numbering) -> Text? {
-  var originals = List<Piece>()
-  for piece in split_address(stand_in) else split_path(stand_in) {
-    originals.push(try @uncover(piece, numbering))
+  @uncover_all(split_address(stand_in) else split_path(stand_in), numbering)
+}
+
+fn Disguise.uncover_all(self, hidden: [Piece], numbering: Numbering) -> Text? {
+  claim (result is not none) == every piece in hidden { @uncover(piece, numbering) is not none }
+  claim if result is some(text) {
+    text == spelling(hidden.map(piece => @uncover(piece, numbering) else piece))
   }
 
+  var originals = List<Piece>()
+  for piece in hidden { originals.push(try @uncover(piece, numbering)) }
   join(originals)
 }
 
@@ -57,6 +69,29 @@ fn Disguise.uncover(self, piece: Piece, numbering: Numbering) -> Piece? {
     :endpoint(Endpoint { address, port }) =>
       :endpoint(Endpoint { address: addresses.original(@address_key, address), port })
     :name(alias) => :name(try numbering.name(try aliases.number_behind(@alias_key, alias)))
+  }
+}
+
+// ## The rules
+
+pub spec fn are_numbered(pieces: [Piece], numbering: Numbering) -> Bool {
+  every piece in pieces {
+    if piece is :name(name) { numbering.number(name) is not none }
+  }
+}
+
+// Each piece's stand-in. This only means something if they're all numbered.
+pub spec fn Disguise.hidden(self, pieces: [Piece], numbering: Numbering) -> [Piece] {
+  pieces.map(piece => @hide(piece, numbering) else piece)
+}
+
+// A name is always sent as an alias, and a port or a plain piece is never changed.
+spec fn is_same_sort(piece: Piece, hidden: Piece) -> Bool {
+  match piece {
+    :plain(_) => hidden == piece
+    :name(_) => hidden is :name(alias) and aliases.is_alias(alias)
+    :address(address) => hidden is :address(other) and (other is :v4(_)) == (address is :v4(_))
+    :endpoint(endpoint) => hidden is :endpoint(other) and other.port == endpoint.port
   }
 }
 
@@ -73,5 +108,34 @@ pub proof fn originals_are_found(disguise: Disguise, piece: Piece, numbering: Nu
     :name(name) => if numbering.number(name) is some(number) {
       aliases.number_is_found(disguise.alias_key, number)
     }
+  }
+}
+
+// Looking up the text that's sent for an account or a path gives it back, so no two share one.
+pub proof fn paths_are_found(disguise: Disguise, path: Str, numbering: Numbering) {
+  claim if disguise.stand_in(split_path(path), numbering) returns sent {
+    disguise.original(sent, numbering) == path
+  }
+
+  spec original = split_path(path)
+  if disguise.stand_in(original, numbering) returns sent {
+    spec hidden = disguise.hidden(original, numbering)
+    hidden_path_is_a_path(disguise, original, numbering)
+    pieces.paths_split_one_way(hidden, split_path(sent))
+    pieces.paths_are_not_misread(hidden, sent)
+    pieces_are_uncovered(disguise, original, numbering)
+  }
+}
+
+// So does looking up what's sent for an address, which comes back in its standard spelling.
+pub proof fn addresses_are_found(disguise: Disguise, address: [Piece], numbering: Numbering) {
+  require is_address(address)
+  claim disguise.stand_in(address, numbering) returns sent
+    and disguise.original(sent, numbering) is some(found)
+    and found == spelling(address)
+
+  if disguise.stand_in(address, numbering) returns sent {
+    pieces.addresses_read_back(disguise.hidden(address, numbering), sent)
+    pieces_are_uncovered(disguise, address, numbering)
   }
 }

@@ -45,6 +45,8 @@ fn read_part(part: Str) -> Piece {
 
 // Reads an address that may have a port, as in "[::1]:22", or a prefix length, as in "10.0.0.0/8".
 pub fn split_address(text: Str) -> List<Piece>? {
+  claim if result is some(pieces) { is_address(pieces) }
+
   (network, after_slash) = text.cut('/')
   length = after_slash else return [try read_host(text)]
   if addr.parse_net_masked(text) is none { return none }
@@ -115,6 +117,24 @@ spec fn spells_host(text: [u8]) -> Bool {
     or any endpoint: Endpoint { addr.endpoint_text(endpoint) == text }
 }
 
+// An address may have a port or a prefix length, and nothing else of it is shown as it is.
+pub spec fn is_address(pieces: [Piece]) -> Bool {
+  match pieces {
+    [:address(_)] | [:endpoint(_)] => true
+    [:address(address), :plain(suffix)] =>
+      is_prefix_length(suffix, if address is :v4(_) { 32 } else { 128 })
+    else => false
+  }
+}
+
+spec fn is_prefix_length(suffix: [u8], max_length: Int) -> Bool {
+  suffix.size > 1
+    and suffix[0] == '/'
+    and suffix[1..].parse_digits(10) is some(length)
+    and length <= max_length
+    and (suffix.size == 2 or suffix[1] != '0')
+}
+
 // A text is only one path.
 pub proof fn paths_split_one_way(a: [Piece], b: [Piece]) {
   require is_path(a), is_path(b), spelling(a) == spelling(b)
@@ -124,4 +144,67 @@ pub proof fn paths_split_one_way(a: [Piece], b: [Piece]) {
   path_begins(b)
   if text_of(a[0]) == text_of(b[0]) { parts_are_spelled_apart(a[0], b[0]) }
   if a.size > 1 and b.size > 1 { paths_split_one_way(a[2..], b[2..]) }
+}
+
+// An address is read back as it was written.
+pub proof fn addresses_read_back(pieces: [Piece], text: Str) {
+  require is_address(pieces), spelling(pieces) == text
+  claim split_address(text) is some(found) and found == pieces
+
+  part_reads_back(pieces[0])
+  if pieces.size == 1 {
+    prove text == text_of(pieces[0])
+  } else {
+    prove text == text_of(pieces[0]) + text_of(pieces[1])
+    prove text.find('/') == text_of(pieces[0]).size
+  }
+}
+
+// A path is never mistaken for an address with a prefix length, if each name in it has a dash, as
+// an alias does.
+pub proof fn paths_are_not_misread(path: [Piece], text: Str) {
+  require is_path(path), spelling(path) == text
+  require every piece in path {
+    if piece is :name(name) { name.has('-') }
+  }
+
+  claim if split_address(text) is some(found) { found == path }
+
+  path_begins(path)
+  part_reads_back(path[0])
+  parsed_address_has(text)
+  parsed_endpoint_has(text)
+  if path.size > 1 {
+    parsed_address_has(text.cut('/').0)
+    spec first = text_of(path[0])
+    if text_of(path[1]) == "/" {
+      prove text.find('/') == first.size
+      prove text[first.size + 1..] == spelling(path[2..])
+      prove spelling(path[2..]).parse_digits(10) is none by { path_is_not_a_number(path[2..]) }
+      prove addr.parsed_cidr(text) is none
+    } else {
+      prove text[first.size] == '\\'
+      prove text.cut('/').0.has('\\')
+    }
+  }
+}
+
+// A word of small letters and dashes, such as an alias, is never taken for an address.
+pub proof fn words_are_names(piece: Piece) {
+  claim if piece is :name(word)
+      and word.size > 0
+      and every byte in word.bytes { byte is 'a'..='z' | '-' } {
+    is_part(piece)
+  }
+
+  spec text = text_of(piece)
+  prove every address: Addr {
+    addr.text_of(address) != text or text.has('.') or text.has(':')
+  } by {
+    address_reads_back(address)
+  }
+
+  prove every endpoint: Endpoint { addr.endpoint_text(endpoint) != text or text.has(':') } by {
+    endpoint_reads_back(endpoint)
+  }
 }

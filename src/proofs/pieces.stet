@@ -13,6 +13,10 @@ proof fn parsed_address_has(text: [u8]) {
   }
 }
 
+proof fn parsed_endpoint_has(text: [u8]) {
+  claim if addr.parsed_endpoint(text) is not none { is_one_part(text) and text.has(':') }
+}
+
 proof fn address_reads_back(address: Addr) {
   spec text = addr.text_of(address)
   claim addr.parse_spec(text) == address
@@ -99,4 +103,18 @@ proof fn path_begins(path: [Piece]) {
     prove path == [path[0], path[1]] + path[2..]
     flat_map_join([path[0], path[1]], path[2..], piece => text_of(piece))
   }
+}
+
+proof fn path_is_not_a_number(path: [Piece]) {
+  require is_path(path)
+  require every piece in path {
+    if piece is :name(name) { name.has('-') }
+  }
+
+  claim spelling(path).parse_digits(10) is none
+
+  path_begins(path)
+  if path[0] is :address(address) { address_reads_back(address) }
+  if path[0] is :endpoint(endpoint) { endpoint_reads_back(endpoint) }
+  if path.size > 1 { prove spelling(path)[text_of(path[0]).size] is '/' | '\\' }
 }

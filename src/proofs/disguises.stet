@@ -1,0 +1,34 @@
+part of disguises
+
+proof fn pieces_are_uncovered(disguise: Disguise, originals: [Piece], numbering: Numbering) {
+  require are_numbered(originals, numbering)
+  claim every i, hidden in disguise.hidden(originals, numbering) {
+    disguise.uncover(hidden, numbering) == originals[i]
+  }
+
+  prove every piece in originals {
+    disguise.uncover(disguise.hide(piece, numbering) else piece, numbering) == piece
+  } by {
+    originals_are_found(disguise, piece, numbering)
+  }
+}
+
+proof fn hidden_path_is_a_path(disguise: Disguise, path: [Piece], numbering: Numbering) {
+  require is_path(path), are_numbered(path, numbering)
+
+  spec hidden = disguise.hidden(path, numbering)
+  claim is_path(hidden)
+  claim every piece in hidden {
+    if piece is :name(name) { name.has('-') }
+  }
+
+  prove every piece in hidden {
+    if piece is :name(name) { aliases.is_alias(name) }
+  }
+
+  prove every piece in hidden {
+    if piece is :name(_) { pieces.is_part(piece) }
+  } by {
+    pieces.words_are_names(piece)
+  }
+}
