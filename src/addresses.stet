@@ -93,7 +93,7 @@ spec fn bit_at(address: Addr, i: Int) -> Bool {
   }
 }
 
-spec fn share_leading_bits(a: Addr, b: Addr, count: Int) -> Bool {
+pub spec fn share_leading_bits(a: Addr, b: Addr, count: Int) -> Bool {
   count <= min(bit_count(a), bit_count(b)) and every i in 0..count { bit_at(a, i) == bit_at(b, i) }
 }
 

@@ -1,11 +1,11 @@
 // One reviewer's stand-ins, in both directions.
 part proofs/disguises
 
-import addr { Endpoint }
+import addr { Addr, Endpoint }
 import server/store
-import ./addresses
+import ./addresses { share_leading_bits }
 import ./aliases
-import ./numbering { Numbering }
+import ./numbering { Numbering, numbers_are_kept }
 import ./pieces { Piece, is_address, is_path, join, spelling, split_address, split_path }
 
 // The keys are private, so that no other module can send or log them.
@@ -28,13 +28,15 @@ pub data Unnumbered {}
 
 pub fn Disguise.stand_in(self, pieces: [Piece], numbering: Numbering) -> Text {
   claim succeeds == are_numbered(pieces, numbering)
-  claim if succeeds { result == spelling(@hidden(pieces, numbering)) }
+  claim if succeeds {
+    @hides_all(pieces, numbering) and result == spelling(@hidden(pieces, numbering))
+  }
 
   join(pieces.map(piece => @hide(piece, numbering) else fail Unnumbered {}))
 }
 
 fn Disguise.hide(self, piece: Piece, numbering: Numbering) -> Piece? {
-  claim (result is none) == (piece is :name(name) and numbering.number(name) is none)
+  claim (result is none) == (piece is :name(name) and not numbering.has(name))
   claim if result is some(hidden) { is_same_sort(piece, hidden) }
 
   match piece {
@@ -76,11 +78,15 @@ fn Disguise.uncover(self, piece: Piece, numbering: Numbering) -> Piece? {
 
 pub spec fn are_numbered(pieces: [Piece], numbering: Numbering) -> Bool {
   every piece in pieces {
-    if piece is :name(name) { numbering.number(name) is not none }
+    if piece is :name(name) { numbering.has(name) }
   }
 }
 
-// Each piece's stand-in. This only means something if they're all numbered.
+spec fn Disguise.hides_all(self, pieces: [Piece], numbering: Numbering) -> Bool {
+  every piece in pieces { @hide(piece, numbering) is not none }
+}
+
+// Each piece's stand-in, if it hides them all.
 pub spec fn Disguise.hidden(self, pieces: [Piece], numbering: Numbering) -> [Piece] {
   pieces.map(piece => @hide(piece, numbering) else piece)
 }
@@ -137,5 +143,92 @@ pub proof fn addresses_are_found(disguise: Disguise, address: [Piece], numbering
   if disguise.stand_in(address, numbering) returns sent {
     pieces.addresses_read_back(disguise.hidden(address, numbering), sent)
     pieces_are_uncovered(disguise, address, numbering)
+  }
+}
+
+// A replaced path is inside another exactly when the original was.
+pub proof fn ancestry_is_kept(
+  disguise: Disguise,
+  outer: Str,
+  inner: Str,
+  separator: Text,
+  numbering: Numbering,
+) {
+  require separator == "/" or separator == `\`
+  claim if disguise.stand_in(split_path(outer), numbering) returns sent_outer
+      and disguise.stand_in(split_path(inner), numbering) returns sent_inner {
+    sent_inner.bytes.starts_with(sent_outer + separator)
+      == inner.bytes.starts_with(outer + separator)
+  }
+
+  spec a = split_path(outer)
+  spec b = split_path(inner)
+  if disguise.hides_all(a, numbering) and disguise.hides_all(b, numbering) {
+    hidden_path_is_a_path(disguise, a, numbering)
+    hidden_path_is_a_path(disguise, b, numbering)
+    pieces.ancestry_goes_by_pieces(a, :plain(separator), b)
+    pieces.ancestry_goes_by_pieces(
+      disguise.hidden(a, numbering),
+      :plain(separator),
+      disguise.hidden(b, numbering),
+    )
+    hiding_keeps_prefixes(disguise, a + [:plain(separator)], b, numbering)
+  }
+}
+
+// Wherever two addresses are found, with a port or without, their stand-ins share exactly as many
+// leading bits as they did.
+pub proof fn networks_are_kept(
+  disguise: Disguise,
+  a: Piece,
+  b: Piece,
+  count: Size,
+  numbering: Numbering,
+) {
+  claim if address_in(a) is some(x) and address_in(b) is some(y) {
+    address_in(disguise.hide(a, numbering)) is some(hidden_x)
+      and address_in(disguise.hide(b, numbering)) is some(hidden_y)
+      and share_leading_bits(hidden_x, hidden_y, count) == share_leading_bits(x, y, count)
+  }
+
+  if address_in(a) is some(x) and address_in(b) is some(y) {
+    addresses.prefixes_are_kept(disguise.address_key, x, y, count)
+  }
+}
+
+spec fn address_in(piece: Piece?) -> Addr? {
+  match piece {
+    some(:address(address) | :endpoint(Endpoint { address, .. })) => address
+    else => none
+  }
+}
+
+// Whatever names are added later, what had a stand-in has the same one.
+pub proof fn stand_ins_are_kept(
+  disguise: Disguise,
+  originals: [Piece],
+  before: Numbering,
+  after: Numbering,
+) {
+  require after.keeps_entries_of(before)
+  claim if disguise.stand_in(originals, before) returns sent {
+    disguise.stand_in(originals, after) == sent
+  }
+
+  prove every piece in originals {
+    if piece is :name(name) and before.has(name) { after.has(name) }
+  } by {
+    if piece is :name(name) { numbers_are_kept(before, after, name) }
+  }
+
+  if disguise.stand_in(originals, before) returns _
+      and disguise.stand_in(originals, after) returns _ {
+    prove every piece in originals {
+      disguise.hide(piece, before) is some(hidden) and disguise.hide(piece, after) == hidden
+    } by {
+      if piece is :name(name) { numbers_are_kept(before, after, name) }
+    }
+
+    prove disguise.hidden(originals, after) == disguise.hidden(originals, before)
   }
 }

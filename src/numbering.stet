@@ -18,13 +18,14 @@ pub fn Numbering.name(self, number: u32) -> Text? { @entries.get(number)?.name }
 pub fn Numbering.number(self, name: Str) -> u32? {
   // A number leads back to its name, so different names never share one.
   claim if result is some(number) { @name(number) is some(found) and found == name }
+  claim (result is not none) == @has(name)
 
   number = nth_choice(name, @choice_for(name))
   if @entries.has(number) { number } else { none }
 }
 
 pub fn Numbering.add(edit self, name: Str) {
-  claim @number(name) is not none
+  claim @number(name) is not none and @has(name)
   claim @keeps_entries_of(old self)
 
   number = nth_choice(name, @choice_for(name))
@@ -61,6 +62,16 @@ spec fn Numbering.is_anothers(self, name: Str, choice: Int) -> Bool {
   @entries.row(nth_choice(name, choice)) is some(entry) and entry.name != name
 }
 
+// A name has a number if one of its choices is its own, and all those before it are others'.
+pub spec fn Numbering.has(self, name: Str) -> Bool {
+  any choice: Int {
+    choice >= 0
+      and @entries.row(nth_choice(name, choice)) is some(entry)
+      and entry.name == name
+      and every earlier in 0..choice { @is_anothers(name, earlier) }
+  }
+}
+
 pub spec fn Numbering.keeps_entries_of(self, before: Numbering) -> Bool {
   every number: u32 {
     if before.entries.row(number) is some(entry) { @entries.row(number) == entry }
@@ -71,6 +82,7 @@ pub spec fn Numbering.keeps_entries_of(self, before: Numbering) -> Bool {
 pub proof fn numbers_are_kept(before: Numbering, after: Numbering, name: Text) {
   require after.keeps_entries_of(before)
   claim if before.number(name) is some(number) { after.number(name) == number }
+  claim if before.has(name) { after.has(name) }
 }
 
 // What each change keeps, any number of them keep.

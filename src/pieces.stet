@@ -208,3 +208,17 @@ pub proof fn words_are_names(piece: Piece) {
     endpoint_reads_back(endpoint)
   }
 }
+
+// One path is inside another exactly when its pieces begin with the other's and a separator.
+pub proof fn ancestry_goes_by_pieces(outer: [Piece], separator: Piece, inner: [Piece]) {
+  require is_path(outer), is_separator(separator), is_path(inner)
+  claim spelling(inner).starts_with(spelling(outer) + text_of(separator))
+    == (outer + [separator]).is_prefix_of(inner)
+
+  path_begins(outer)
+  path_begins(inner)
+  if text_of(outer[0]) == text_of(inner[0]) { parts_are_spelled_apart(outer[0], inner[0]) }
+  if outer.size > 1 and inner.size > 1 {
+    ancestry_goes_by_pieces(outer[2..], separator, inner[2..])
+  }
+}

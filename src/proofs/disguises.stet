@@ -1,7 +1,7 @@
 part of disguises
 
 proof fn pieces_are_uncovered(disguise: Disguise, originals: [Piece], numbering: Numbering) {
-  require are_numbered(originals, numbering)
+  require disguise.hides_all(originals, numbering)
   claim every i, hidden in disguise.hidden(originals, numbering) {
     disguise.uncover(hidden, numbering) == originals[i]
   }
@@ -14,7 +14,7 @@ proof fn pieces_are_uncovered(disguise: Disguise, originals: [Piece], numbering:
 }
 
 proof fn hidden_path_is_a_path(disguise: Disguise, path: [Piece], numbering: Numbering) {
-  require is_path(path), are_numbered(path, numbering)
+  require is_path(path), disguise.hides_all(path, numbering)
 
   spec hidden = disguise.hidden(path, numbering)
   claim is_path(hidden)
@@ -31,4 +31,13 @@ proof fn hidden_path_is_a_path(disguise: Disguise, path: [Piece], numbering: Num
   } by {
     pieces.words_are_names(piece)
   }
+}
+
+proof fn hiding_keeps_prefixes(disguise: Disguise, a: [Piece], b: [Piece], numbering: Numbering) {
+  require disguise.hides_all(a, numbering), disguise.hides_all(b, numbering)
+  claim disguise.hidden(a, numbering).is_prefix_of(disguise.hidden(b, numbering))
+    == a.is_prefix_of(b)
+
+  pieces_are_uncovered(disguise, a, numbering)
+  pieces_are_uncovered(disguise, b, numbering)
 }
