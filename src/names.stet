@@ -4,7 +4,7 @@ import server/store
 import ./free_text { split_text }
 import ./known { Known }
 import ./numbering { Numbering }
-import ./pieces { Piece, split_address, split_path }
+import ./pieces { Piece, is_address, is_path, spelling, split_address, split_path }
 import ./policies { Config, Kind }
 import ./records { Record }
 
@@ -15,6 +15,13 @@ pub Names is store.Tables
 pub fn Names.new() -> Names { Names {} }
 
 pub fn Names.split(self, kind: Kind, value: Str, config: Config) -> List<Piece> {
+  spec address = if kind is :address { split_address(value) } else { none }
+
+  // Outside free text, nothing stays but separators, dots, a port and a prefix length.
+  claim if address is some(pieces) { result == pieces and is_address(result) }
+  claim if kind is not :text and address is none { is_path(result) and spelling(result) == value }
+  claim if kind is :text { result == split_text(value, @known, config.ordinary_words) }
+
   match kind {
     // An account such as "corp/alice" is split too, so that a text has one stand-in as either kind.
     :account | :path => split_path(value)

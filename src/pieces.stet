@@ -46,7 +46,11 @@ fn read_part(part: Str) -> Piece {
 // Reads an address that may have a port, as in "[::1]:22", or a prefix length, as in "10.0.0.0/8".
 pub fn split_address(text: Str) -> List<Piece>? {
   claim if result is some(pieces) { is_address(pieces) }
+  claim if addr.parse_spec(text) is some(address) {
+    result is some([:address(found)]) and found == address
+  }
 
+  proof parsed_address_has(text)
   (network, after_slash) = text.cut('/')
   length = after_slash else return [try read_host(text)]
   if addr.parse_net_masked(text) is none { return none }

@@ -41,6 +41,13 @@ fn parse_scalar(node: json.Node) -> Scalar {
   }
 }
 
+pub spec fn Value.scalars(self) -> [Scalar] {
+  match self {
+    :one(scalar) => [scalar]
+    :list(scalars) => scalars
+  }
+}
+
 // Returns the strings and numbers in a value. A number can be a name too, as a user ID is.
 pub fn Value.texts(self) -> List<Text> {
   match self {
@@ -51,14 +58,14 @@ pub fn Value.texts(self) -> List<Text> {
 
 // Replaces each of those with a string.
 pub fn Value.map_texts<E>(self, change: fn(Str) -> Text fails E) -> Value {
-  match self {
-    :one(scalar) => :one(scalar.map_text(change))
-    :list(scalars) => :list(scalars.map(scalar => scalar.map_text(change)))
-  }
+  @map(scalar => if scalar.as_text() is some(text) { :text(change(text)) } else { scalar })
 }
 
-fn Scalar.map_text<E>(self, change: fn(Str) -> Text fails E) -> Scalar {
-  if @as_text() is some(text) { :text(change(text)) } else { self }
+fn Value.map<E>(self, change: fn(Scalar) -> Scalar fails E) -> Value {
+  match self {
+    :one(scalar) => :one(change(scalar))
+    :list(scalars) => :list(scalars.map(scalar => change(scalar)))
+  }
 }
 
 fn Scalar.as_text(self) -> Text? {

@@ -20,6 +20,9 @@ pub fn view(record: Record, viewer: Viewer, names: Names, config: Config) -> Rec
     }
   }
 
+  // It gets each of those once and in order, with a stand-in for each text in one that's replaced.
+  claim if succeeds { is_view(result, record, viewer, names, config) }
+
   // Only a field that's replaced can hold a record up.
   claim if fails {
     any field in record.fields { viewer.policy.get(field.name) is some(:replace) }
@@ -37,9 +40,52 @@ fn view_field(field: Field, viewer: Viewer, names: Names, config: Config) -> Fie
 }
 
 fn replaced(field: Field, disguise: Disguise, names: Names, config: Config) -> Field {
+  claim if succeeds { is_replaced(result, field, disguise, names, config) }
+
   kind = config.fields.get(field.name) else panic("main checks that replaced fields are declared")
   value = field.value.map_texts(
     text => disguise.stand_in(names.split(kind, text, config), names.numbering)
   )
   Field { name: field.name, value }
+}
+
+// ## The rules
+
+// `seen` is exactly what the viewer should get of the record.
+pub spec fn is_view(
+  seen: Record,
+  record: Record,
+  viewer: Viewer,
+  names: Names,
+  config: Config,
+) -> Bool {
+  shown = record.fields.filter(field => viewer.policy.get(field.name) is some(:keep | :replace))
+  seen.fields.size == shown.size and every i, field in shown {
+    if viewer.policy.get(field.name) is some(:keep) {
+      seen.fields[i] == field
+    } else {
+      is_replaced(seen.fields[i], field, viewer.disguise, names, config)
+    }
+  }
+}
+
+spec fn is_replaced(
+  seen: Field,
+  field: Field,
+  disguise: Disguise,
+  names: Names,
+  config: Config,
+) -> Bool {
+  kind = config.fields.get(field.name) else return false
+  seen.name == field.name
+    and (seen.value is :list(_)) == (field.value is :list(_))
+    and seen.value.scalars().size == field.value.scalars().size
+    and every i, scalar in field.value.scalars() {
+      match scalar {
+        :text(text) | :number(text) => seen.value.scalars()[i] is :text(sent)
+          and disguise.stand_in(names.split(kind, text, config), names.numbering) returns expected
+          and sent == expected
+        :bool(_) | :null => seen.value.scalars()[i] == scalar
+      }
+    }
 }
