@@ -2,11 +2,12 @@
 // policies say.
 import server/store
 import ./free_text { split_text }
+import ./disguises { are_numbered }
 import ./known { Known }
 import ./numbering { Numbering }
 import ./pieces { Piece, is_address, is_path, spelling, split_address, split_path }
 import ./policies { Config, Kind }
-import ./records { Record }
+import ./records { Field, Record }
 
 pub type Names { pub readonly numbering: Numbering = Numbering(), known: Known = Known() }
 
@@ -34,29 +35,87 @@ pub fn Names.split(self, kind: Kind, value: Str, config: Config) -> List<Piece> 
 
 // The text comes last, since it may mention a name that's in a later field of the same record.
 pub fn Names.learn(edit self, record: Record, config: Config) {
-  var texts = List<Text>()
-  for field in record.fields {
-    kind = config.fields.get(field.name) else continue
-    for value in field.value.texts() {
-      if kind is :text { texts.push(value) } else { @add_known(@split(kind, value, config)) }
+  claim @can_replace_all(record, config)
+  claim @numbering.has_names_of(old @numbering)
+
+  for done, field in record.fields {
+    invariant @numbering.has_names_of(old @numbering)
+    invariant every earlier in record.fields[..done] {
+      is_text(earlier, config) or @can_replace(earlier, config)
     }
+
+    if not is_text(field, config) { @learn_field(field, config) }
   }
 
-  // What only a text has needs a number, but isn't searched for in other texts. Otherwise anyone
-  // who asked a web server for /not/found would have those words hidden for good.
-  for text in texts {
-    for piece in @split(:text, text, config) {
-      if piece is :name(name) { @numbering.add(name) }
+  for done, field in record.fields {
+    invariant @numbering.has_names_of(old @numbering)
+    invariant every i, other in record.fields {
+      (i >= done and is_text(other, config)) or @can_replace(other, config)
     }
+
+    if is_text(field, config) { @learn_field(field, config) }
   }
 }
 
-pub fn Names.declare(edit self, name: Str) { @add_known(split_path(name)) }
+fn is_text(field: Field, config: Config) -> Bool { config.fields.get(field.name) is some(:text) }
 
-fn Names.add_known(edit self, pieces: [Piece]) {
-  for piece in pieces {
-    :name(name) = piece else continue
-    @numbering.add(name)
-    @known.add(name)
+fn Names.learn_field(edit self, field: Field, config: Config) {
+  claim @can_replace(field, config)
+  claim @numbering.has_names_of(old @numbering)
+  claim if is_text(field, config) { identical(@known, old @known) }
+
+  kind = config.fields.get(field.name) else return
+  texts = field.value.texts()
+  for done, value in texts {
+    invariant @numbering.has_names_of(old @numbering)
+    invariant if kind is :text { identical(@known, old @known) }
+    invariant every text in texts[..done] { @can_replace_text(kind, text, config) }
+
+    pieces = @split(kind, value, config)
+    add_numbers(edit @numbering, pieces)
+
+    // What only a text has needs a number, but isn't searched for in other texts. Otherwise anyone
+    // who asked a web server for /not/found would have those words hidden for good.
+    if kind is not :text { add_known(edit @known, pieces) }
   }
+}
+
+pub fn Names.declare(edit self, name: Str) {
+  pieces = split_path(name)
+  add_numbers(edit @numbering, pieces)
+  add_known(edit @known, pieces)
+}
+
+fn add_numbers(edit numbering: Numbering, pieces: [Piece]) {
+  claim are_numbered(pieces, numbering) and numbering.has_names_of(old numbering)
+
+  for done, piece in pieces {
+    invariant are_numbered(pieces[..done], numbering) and numbering.has_names_of(old numbering)
+
+    if piece is :name(name) { numbering.add(name) }
+  }
+}
+
+fn add_known(edit known: Known, pieces: [Piece]) {
+  for piece in pieces {
+    if piece is :name(name) { known.add(name) }
+  }
+}
+
+// ## The rules
+
+// Every name that the field has to hide has a number.
+pub spec fn Names.can_replace(self, field: Field, config: Config) -> Bool {
+  kind = config.fields.get(field.name) else return true
+  every scalar in field.value.scalars() {
+    if scalar is :text(text) | :number(text) { @can_replace_text(kind, text, config) }
+  }
+}
+
+spec fn Names.can_replace_text(self, kind: Kind, text: Str, config: Config) -> Bool {
+  if @split(kind, text, config) returns pieces { are_numbered(pieces, @numbering) }
+}
+
+pub spec fn Names.can_replace_all(self, record: Record, config: Config) -> Bool {
+  every field in record.fields { @can_replace(field, config) }
 }

@@ -27,6 +27,7 @@ pub fn Numbering.number(self, name: Str) -> u32? {
 pub fn Numbering.add(edit self, name: Str) {
   claim @number(name) is not none and @has(name)
   claim @keeps_entries_of(old self)
+  claim @has_names_of(old self)
 
   number = nth_choice(name, @choice_for(name))
   if not @entries.has(number) { @entries.insert(number, Entry { name }) }
@@ -64,11 +65,19 @@ spec fn Numbering.is_anothers(self, name: Str, choice: Int) -> Bool {
 
 // A name has a number if one of its choices is its own, and all those before it are others'.
 pub spec fn Numbering.has(self, name: Str) -> Bool {
+  opaque
+
   any choice: Int {
     choice >= 0
       and @entries.row(nth_choice(name, choice)) is some(entry)
       and entry.name == name
       and every earlier in 0..choice { @is_anothers(name, earlier) }
+  }
+}
+
+pub spec fn Numbering.has_names_of(self, before: Numbering) -> Bool {
+  every name: Text {
+    if before.has(name) { @has(name) }
   }
 }
 

@@ -23,9 +23,9 @@ pub fn view(record: Record, viewer: Viewer, names: Names, config: Config) -> Rec
   // It gets each of those once and in order, with a stand-in for each text in one that's replaced.
   claim if succeeds { is_view(result, record, viewer, names, config) }
 
-  // Only a field that's replaced can hold a record up.
-  claim if fails {
-    any field in record.fields { viewer.policy.get(field.name) is some(:replace) }
+  // Only a field that's replaced can hold a record up, and only until its names are learned.
+  claim succeeds == every field in record.fields {
+    if viewer.policy.get(field.name) is some(:replace) { names.can_replace(field, config) }
   }
 
   Record { fields: record.fields.filter_map(field => view_field(field, viewer, names, config)) }
@@ -41,6 +41,7 @@ fn view_field(field: Field, viewer: Viewer, names: Names, config: Config) -> Fie
 
 fn replaced(field: Field, disguise: Disguise, names: Names, config: Config) -> Field {
   claim if succeeds { is_replaced(result, field, disguise, names, config) }
+  claim succeeds == names.can_replace(field, config)
 
   kind = config.fields.get(field.name) else panic("main checks that replaced fields are declared")
   value = field.value.map_texts(
