@@ -18,6 +18,12 @@ pub fn Backlog.new() -> Backlog { Backlog {} }
 
 // Returns the record's number. Older records are dropped until the rest fit in `max_size`.
 pub fn Backlog.push(edit self, record: Record, max_size: Size) -> Int {
+  claim result == old @next and @next == result + 1
+  claim @continues(old self)
+  claim if (old self).has_no_gaps() {
+    @has_no_gaps() and @json(result) is some(json) and json == record.json()
+  }
+
   number = @next
   published = Published { json: record.json() }
   @size += published.size()
@@ -25,7 +31,7 @@ pub fn Backlog.push(edit self, record: Record, max_size: Size) -> Int {
   @next += 1
 
   while @size > max_size and @first < number {
-    @size -= @row(@first).size()
+    @size -= @size_of(@first)
     @rows.remove(@first)
     @first += 1
   }
@@ -33,31 +39,52 @@ pub fn Backlog.push(edit self, record: Record, max_size: Size) -> Int {
   number
 }
 
-// Calls `visit` on the records from `start` on, until it has read about `max_size` bytes. Returns
-// the number of the record that comes after them.
-pub fn Backlog.read_from<E>(
-  self,
-  start: Int,
-  max_size: Size,
-  visit: fn(Int, Record) fails E,
-) -> Int {
+// Returns none if the record has left the backlog, or hasn't been published yet.
+pub fn Backlog.record(self, number: Int) -> Record? {
+  claim if result is some(record) {
+    @json(number) is some(json) and records.parse(json) == record
+  }
+
+  claim (result is none) == (@json(number) is none)
+
+  published = try @rows.get(number)
+  records.parse(published.json) catch _ { panic("it was written as a record") }
+}
+
+// Returns the number of the record that comes about `max_size` bytes after `start`, or else `next`.
+pub fn Backlog.end_of_batch(self, start: Int, max_size: Size) -> Int {
   require @first <= start
+  claim if start < @next and max_size > 0 { start < result <= @next } else { result == start }
 
   var number = start, size = 0
   while number < @next and size < max_size {
-    published = @row(number)
-    visit(number, records.parse(published.json) catch _ { panic("it was written as a record") })
+    size += @size_of(number)
     number += 1
-    size += published.size()
   }
 
   number
 }
 
-fn Backlog.row(self, number: Int) -> Published {
-  @rows.get(number) else panic("the backlog has no gaps")
+fn Backlog.size_of(self, number: Int) -> Int {
+  @rows.read(number, published => published.size()) else panic("the backlog has no gaps")
 }
 
 const row_overhead = 100
 
 fn Published.size(self) -> Int { @json.size + row_overhead }
+
+// ## The rules
+
+pub spec fn Backlog.json(self, number: Int) -> Text? { @rows.row(number)?.json }
+
+pub spec fn Backlog.has_no_gaps(self) -> Bool {
+  @first <= @next
+    and every number: Int { (@json(number) is not none) == (@first <= number < @next) }
+}
+
+// A record leaves only when all those before it have, and until then it's never changed.
+pub spec fn Backlog.continues(self, before: Backlog) -> Bool {
+  @first >= before.first
+    and @next >= before.next
+    and every number in @first..before.next { @json(number) == before.json(number) }
+}

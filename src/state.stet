@@ -36,10 +36,12 @@ pub State is saved_state.Stored {
     kept_keys = tx.keeps_rule("a reviewer's keys are never changed or removed", keys_are_kept)
     proved require kept_keys
 
-    // These say the same in the words that the other proofs use. Only tests skip them.
+    // These are in the words that the other proofs use, and never run. Only tests skip them.
     if not tx.skips_proof {
       proved require after.names.numbering.keeps_entries_of(before.names.numbering)
       proved require after.keeps_enrollments_of(before)
+      proved require after.backlog.continues(before.backlog)
+      proved require if before.is_valid() { after.is_valid() }
     }
   }
 }
@@ -49,6 +51,14 @@ spec fn State.keeps_enrollments_of(self, before: State) -> Bool {
     if before.enrollment(reviewer) is some(enrollment) { @enrollment(reviewer) == enrollment }
   }
 }
+
+spec fn State.is_valid(self) -> Bool {
+  @backlog.has_no_gaps() and every reviewer: Text {
+    if @enrollment(reviewer) is some(enrollment) { enrollment.first_record <= @backlog.next }
+  }
+}
+
+pub proof fn new_state_is_valid() { claim State {}.is_valid() }
 
 pub fn State.apply_config(edit self, config: Config) {
   for reviewer, _ in config.reviewers { @enroll(reviewer) }
@@ -79,5 +89,11 @@ const relearned_per_change = 64 << 10
 // passes over any that have left the backlog.
 pub fn State.relearn(edit self, start: Int, config: Config) -> Int {
   first = max(start, @backlog.first)
-  @backlog.read_from(first, relearned_per_change, (_, record) => @names.learn(record, config))
+  end = @backlog.end_of_batch(first, relearned_per_change)
+  for number in first..end { @learn_again(number, config) }
+  end
+}
+
+fn State.learn_again(edit self, number: Int, config: Config) {
+  if @backlog.record(number) is some(record) { @names.learn(record, config) }
 }

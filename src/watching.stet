@@ -93,13 +93,16 @@ const batch_size = 16 << 10
 fn next_batch(state: State, viewer: Viewer, config: Config, start: Int) -> Batch {
   oldest = state.backlog.first
   var lines: Text = if start < oldest { "LOST {start} {oldest - 1}\n" } else { "" }
-  var next = max(start, oldest)
-  _ = state.backlog.read_from(next, batch_size, (number, record) => {
-    lines.add("RECORD {number} {view(record, viewer, state.names, config).json()}\n")
-    next = number + 1
-  }) catch Unnumbered(_) {
-    return Batch { lines, next, is_held_up: true }
+  first = max(start, oldest)
+  end = state.backlog.end_of_batch(first, batch_size)
+  for number in first..end {
+    record = state.backlog.record(number) else panic("the backlog has no gaps")
+    seen = view(record, viewer, state.names, config) catch Unnumbered(_) {
+      return Batch { lines, next: number, is_held_up: true }
+    }
+
+    lines.add("RECORD {number} {seen.json()}\n")
   }
 
-  Batch { lines, next, is_held_up: false }
+  Batch { lines, next: end, is_held_up: false }
 }

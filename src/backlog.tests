@@ -1,0 +1,27 @@
+import ./records { Field }
+
+// Sizes are whole hundreds of bytes, so that the records often fit exactly.
+type Hundreds = Int where 0 <= it <= 9
+type Sizes = List<Hundreds> where it.size <= 12
+
+// With its overhead, this takes 200 bytes and the padding.
+fn record_of(number: Int, padding: Int) -> Record {
+  Record { fields: [Field { name: "a", value: :one(:text(number.zero_pad(92 + padding))) }] }
+}
+
+test "the backlog has as many of the latest records as fit, and always the last" (
+  paddings: Sizes,
+  room: Hundreds,
+) {
+  var backlog = Backlog()
+  for i, padding in paddings {
+    expect backlog.push(record_of(i, 100 * padding), 200 * room) == i + 1
+
+    for earlier in 0..=i {
+      is_kept = earlier == i or paddings[earlier..=i].sum(each => each + 2) <= 2 * room
+      expected = if is_kept { some(record_of(earlier, 100 * paddings[earlier])) } else { none }
+      expect backlog.record(earlier + 1) == expected
+      expect (backlog.first <= earlier + 1) == is_kept
+    }
+  }
+}
