@@ -20,6 +20,8 @@ pub type State {
 
 pub State is store.Tables
 
+pub fn State.new() -> State { State {} }
+
 pub const database = saved_state.Database<State>.new()
 
 pub State is saved_state.Stored {
@@ -79,6 +81,13 @@ pub fn State.enrollment(self, reviewer: Str) -> Enrollment? { @reviewers.get(rev
 // Returns the record's number. Its names are saved in the same change, so a feed seldom has to
 // wait for another.
 pub fn State.publish(edit self, record: Record, config: Config) -> Int {
+  claim result == old @backlog.next
+  claim if (old self).is_valid() {
+    @backlog.json(result) is some(json) and json == record.json()
+  }
+
+  claim @names.can_replace_all(record, config)
+
   @names.learn(record, config)
   @backlog.push(record, config.backlog_bytes)
 }
@@ -94,6 +103,22 @@ pub fn State.relearn(edit self, start: Int, config: Config) -> Int {
   end
 }
 
+// Saves the names that a feed needs for this record, and for some that follow it. This one comes
+// last, since the others might make more names known.
+pub fn State.make_ready(edit self, number: Int, config: Config) {
+  claim @is_ready(number, config)
+
+  _ = @relearn(number + 1, config)
+  @learn_again(number, config)
+}
+
+// The record can't hold up any reviewer's feed.
+pub spec fn State.is_ready(self, number: Int, config: Config) -> Bool {
+  if @backlog.record(number) is some(record) { @names.can_replace_all(record, config) }
+}
+
 fn State.learn_again(edit self, number: Int, config: Config) {
+  claim @is_ready(number, config)
+
   if @backlog.record(number) is some(record) { @names.learn(record, config) }
 }

@@ -4,10 +4,10 @@ import tasks
 import server/listener
 import server/rules
 import ./access { Reviewer }
-import ./disguises { Unnumbered }
+import ./batches { next_batch }
 import ./policies { Config }
-import ./state { database, State }
-import ./views { Viewer, view }
+import ./state { database }
+import ./views { Viewer }
 
 const max_line_size = 256
 
@@ -56,7 +56,7 @@ fn follow(edit connection: listener.Connection, viewer: Viewer, config: Config, 
     // A batch is made from what's on disk and sent with no wait between, so that its stand-ins
     // outlast a crash and it shows no name that has become known.
     batch = next_batch(database.state(), viewer, config, next)
-    connection.send(batch.lines)
+    connection.send(batch.text())
     next = batch.next
     is_held_up = batch.is_held_up
     if not tasks.yield_now() { fail listener.EndReason.aborted }
@@ -75,34 +75,10 @@ fn follow(edit connection: listener.Connection, viewer: Viewer, config: Config, 
 // What a text has to hide depends on the names that are known when it's sent. So a record can need
 // a number that publishing didn't give, as for "ALICE" if "alice" became known later.
 fn save_numbers(start: Int, config: Config) -> Bool {
-  _ = database.change(rules.no_caller(), (state, _) => state.relearn(start, config)) catch failure {
+  database.change(rules.no_caller(), (state, _) => state.make_ready(start, config)) catch failure {
     Log.line("can't save the names that a feed needs: {failure}")
     return false
   }
 
   true
-}
-
-// Some lines of a feed, and the number of the record that comes after them. The feed is held up if
-// that record has a name with no number.
-data Batch { lines: Text, next: Int, is_held_up: Bool }
-
-// A batch ends once it has read this many bytes of records, so that other clients get their turn.
-const batch_size = 16 << 10
-
-fn next_batch(state: State, viewer: Viewer, config: Config, start: Int) -> Batch {
-  oldest = state.backlog.first
-  var lines: Text = if start < oldest { "LOST {start} {oldest - 1}\n" } else { "" }
-  first = max(start, oldest)
-  end = state.backlog.end_of_batch(first, batch_size)
-  for number in first..end {
-    record = state.backlog.record(number) else panic("the backlog has no gaps")
-    seen = view(record, viewer, state.names, config) catch Unnumbered(_) {
-      return Batch { lines, next: number, is_held_up: true }
-    }
-
-    lines.add("RECORD {number} {seen.json()}\n")
-  }
-
-  Batch { lines, next: end, is_held_up: false }
 }
