@@ -31,6 +31,17 @@ pub type Refusal = denied | try_later
 
 // Reads a connection's first line, which is `AUTH role token`.
 pub fn sign_in(socket: net.Conn, line: [u8], tokens: Tokens) -> Client fails Refusal {
+  // A client gets a role, and a name, only from a token in that role's list.
+  claim if succeeds {
+    any auth_throttle.verify_token_text(_, _, list) returned :valid(name) {
+      match result {
+        :publisher(_) => identical(list, tokens.publishers)
+        :reviewer(reviewer) => identical(list, tokens.reviewers) and reviewer.name == name
+        :team(member) => identical(list, tokens.team) and member.name == name
+      }
+    }
+  }
+
   text = line.utf8() else fail Refusal.denied
   match text.words().list() {
     ["AUTH", "publisher", token] => {

@@ -17,9 +17,14 @@ import ./lookups
 import ./policies { Config }
 import ./state { database }
 import ./talk
+import ./views
+import ./watching
 
 // A stand-in is turned back into its original only for a member of the team.
 claim never uses disguises.Disguise.original except [lookups.look_up]
+
+// A record is viewed only for a reviewer that has signed in, and by the feed that's proved for it.
+claim never uses views.view except [watching.serve]
 
 data Options is cli.Cli {
   listen: net.Address,  // where clients connect

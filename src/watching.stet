@@ -3,15 +3,48 @@
 import tasks
 import server/listener
 import server/rules
+import server/saved_state
 import ./access { Reviewer }
 import ./batches { next_batch }
 import ./policies { Config }
-import ./state { database }
+import ./state { State, database }
 import ./views { Viewer }
 
 const max_line_size = 256
 
 pub fn serve(edit connection: listener.Connection, reviewer: Reviewer, config: Config) {
+  // A feed is made with its own reviewer's policy and keys.
+  claim before next_batch(_, viewer, used, _) {
+    identical(used, config)
+      and config.reviewers.get(reviewer.name) is some(own)
+      and identical(viewer.policy, own)
+      and any saved_state.Database<State>.state(_) returned saved {
+        saved.enrollment(reviewer.name) is some(own_enrollment)
+          and viewer.disguise == own_enrollment.disguise
+      }
+  }
+
+  // There's one feed. It starts where the reviewer was told, and not before its enrollment.
+  claim before follow(_, _, _, from) {
+    not follow called
+      and last listener.Connection.send(_, bytes) returned _
+      and bytes == "OK {from}\n"
+      and requested_start returned from
+  }
+
+  claim before requested_start(_, first_allowed, _) {
+    any saved_state.Database<State>.state(_) returned saved {
+      saved.enrollment(reviewer.name) is some(own) and first_allowed == own.first_record
+    }
+  }
+
+  // The only other way to send is `follow`, which has its own claims.
+  claim never uses network.io except [
+    listener.Connection.send,
+    listener.Connection.read_line,
+    listener.Connection.read_line_or,
+  ]
+
   policy = config.reviewers.get(reviewer.name) else panic("main checks that each has a policy")
   enrollment = database.state().enrollment(reviewer.name) else panic("main enrolls each reviewer")
 
@@ -48,9 +81,46 @@ fn requested_start(line: Str, first_allowed: Int, next: Int) -> Int fails Refusa
 
 // Sends the records from `start` on, until the reviewer leaves or sends anything more.
 fn follow(edit connection: listener.Connection, viewer: Viewer, config: Config, start: Int) {
+  // Each batch starts where the last one stopped, and only once that one has been sent.
+  claim before next_batch(_, _, _, from) {
+    if next_batch called {
+      last next_batch returned batch
+        and from == batch.next
+        and last listener.Connection.send(_, bytes) returned _
+        and bytes == batch.text()
+    } else {
+      from == start
+    }
+  }
+
+  // Nothing is sent but each batch, once, and the reason that the feed ends.
+  claim before listener.Connection.send(_, bytes) {
+    bytes == "ERR try_later\n"
+      or bytes == "ERR unknown\n"
+      or (last next_batch returned batch
+        and bytes == batch.text()
+        and listener.Connection.send.calls.size == next_batch.calls.size - 1)
+  }
+
+  // A batch is made from the latest state on disk, so the stand-ins in it have been saved.
+  claim before next_batch(state, _, _, _) {
+    last saved_state.Database<State>.state returned saved and identical(saved.value, state)
+  }
+
+  // A record that held the feed up is made ready before it's tried again.
+  claim before next_batch(_, _, _, from) {
+    if last next_batch returned batch and batch.is_held_up {
+      last save_numbers(number, _) returned true and number == from
+    }
+  }
+
   connection.idle_timeout = forever  // A feed may be quiet. TCP keepalive drops a dead reviewer.
   var next = start, is_held_up = false
   loop {
+    invariant if last next_batch returned batch {
+      is_held_up == batch.is_held_up and next == batch.next
+    }
+
     if is_held_up and not save_numbers(next, config) { return connection.send("ERR try_later\n") }
 
     // A batch is made from what's on disk and sent with no wait between, so that its stand-ins
@@ -75,6 +145,13 @@ fn follow(edit connection: listener.Connection, viewer: Viewer, config: Config, 
 // What a text has to hide depends on the names that are known when it's sent. So a record can need
 // a number that publishing didn't give, as for "ALICE" if "alice" became known later.
 fn save_numbers(start: Int, config: Config) -> Bool {
+  claim if result {
+    saved_state.Database.change returned _
+      and any State.make_ready(_, number, used) returned _ {
+        number == start and identical(used, config)
+      }
+  }
+
   database.change(rules.no_caller(), (state, _) => state.make_ready(start, config)) catch failure {
     Log.line("can't save the names that a feed needs: {failure}")
     return false
