@@ -114,8 +114,14 @@ fn exits_at_start(variables: [Text], config: Str) -> List<Int> {
   codes
 }
 
-test "the broker won't start if a reviewer has the team's token" {
-  expect exits_at_start(["TEAM_TOKENS=tess:token-of-acme-0123"], config_json) == [2]
+test "the broker won't start if a token has two roles, or two reviewers" {
+  variable: Text = each(
+    "TEAM_TOKENS=tess:token-of-acme-0123",
+    "TEAM_TOKENS=tess:token-of-billing-0123",
+    "PUBLISHER_TOKENS=billing:token-of-acme-0123",
+    "REVIEWER_TOKENS=acme:token-of-acme-0123,birch:token-of-acme-0123",
+  )
+  expect exits_at_start([variable], config_json) == [2]
 }
 
 test "the broker won't start with a policy that's missing, misspelled or unclear" {
@@ -210,6 +216,25 @@ test "each reviewer gets new records, with only the fields that its policy keeps
     expect publish(`{"action":"login","secret":7,"Action":"x","other":"y"}`) == "OK 2"
     expect receive("acme") == `RECORD 2 {"action":"login"}`
     expect receive("birch") == `RECORD 2 {"secret":7}`
+  })
+}
+
+test "what a reviewer gets doesn't depend on the fields that it may not see" (a: Text, b: Text) {
+  with_broker(() => {
+    expect watch("birch") == "OK 1"
+    for value in [a, b] {
+      var record = json.object().put("user", "alice").put("from", "10.0.0.1").put("secret", 7)
+      if value != "" {
+        for field in ["action", "owner", "file", "note", "other"] {
+          record = record.put(field, value.first_bytes(1_000))
+        }
+      }
+
+      expect publish(record.finish()).starts_with("OK ")
+    }
+
+    [first, second] = receive("birch").lines() else panic("two records were expected")
+    expect first.replace("RECORD 1 ", "RECORD 2 ") == second
   })
 }
 

@@ -52,6 +52,10 @@ fn replaced(field: Field, disguise: Disguise, names: Names, config: Config) -> F
 
 // ## The rules
 
+spec fn shown_fields(record: Record, policy: Policy) -> [Field] {
+  record.fields.filter(field => policy.get(field.name) is some(:keep | :replace))
+}
+
 // `seen` is exactly what the viewer should get of the record.
 pub spec fn is_view(
   seen: Record,
@@ -60,7 +64,7 @@ pub spec fn is_view(
   names: Names,
   config: Config,
 ) -> Bool {
-  shown = record.fields.filter(field => viewer.policy.get(field.name) is some(:keep | :replace))
+  shown = shown_fields(record, viewer.policy)
   seen.fields.size == shown.size and every i, field in shown {
     if viewer.policy.get(field.name) is some(:keep) {
       seen.fields[i] == field
@@ -89,4 +93,29 @@ spec fn is_replaced(
         :bool(_) | :null => seen.value.scalars()[i] == scalar
       }
     }
+}
+
+// With the same names known, the fields that a policy drops make no difference to a view, or to how
+// it fails. Nothing calls this: it's here to be proved.
+pub fn ignores_dropped_fields(
+  a: Record,
+  b: Record,
+  viewer: Viewer,
+  names: Names,
+  config: Config,
+) -> ProofOnly<Bool> fails nothing {
+  claim result
+
+  outcome_a = outcome(() => view(a, viewer, names, config))
+  outcome_b = outcome(() => view(b, viewer, names, config))
+  proof_only(
+    shown_fields(a, viewer.policy) != shown_fields(b, viewer.policy)
+      or identical(outcome_a, outcome_b)
+  )
+}
+
+type Outcome<E> = seen(Record) | refused(E)
+
+fn outcome<E>(make_view: fn() -> Record fails E) -> Outcome<E> {
+  :seen(make_view() catch failure { return :refused(failure) })
 }
