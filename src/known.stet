@@ -1,4 +1,6 @@
 // The names that are searched for in free text, whatever their case.
+part proofs/known
+
 import unicode
 import server/store
 
@@ -32,20 +34,73 @@ pub fn Known.longest_at_start(
   accepts: fn(Int) -> Bool,
   max_steps: Size = 16,
 ) -> Int? {
-  var candidate = folded.first_bytes(max_key_size)
+  // It never passes over a name that the text starts with.
+  claim every key: Text {
+    if @is_match(key, folded) and accepts(key.size) { result is some(size) and size >= key.size }
+  }
+
+  proof matches_end_characters(self, folded)
+  var candidate = cut_to(folded, max_key_size)
   for _ in 0..max_steps {
+    invariant folded.starts_with(candidate)
+    invariant every key: Text {
+      if @is_match(key, folded) and accepts(key.size) { key.size <= candidate.size }
+    }
+
     // No name that the candidate starts with can sort between this one and the candidate.
-    nearest = try @keys.all().through(candidate).reversed().limit(1).keys().first()
+    prove every key: Text {
+      if candidate.starts_with(key) { key <= candidate }
+    } by {
+      prefixes_sort_first(key, candidate)
+    }
+
+    nearest = try @last_key_through(candidate)
+    prove every key: Text {
+      if @is_match(key, folded) and accepts(key.size) { nearest.starts_with(key) }
+    } by {
+      if candidate.starts_with(key) and key <= nearest {
+        what_sorts_between_shares(key, nearest, candidate)
+      }
+    }
+
     shared = shared_size(candidate, nearest)
+    prove every key: Text {
+      if @is_match(key, folded) and accepts(key.size) { key.size <= shared }
+    }
+
     if shared == nearest.size and accepts(shared) { return shared }
     if shared == 0 { return none }
-    candidate = candidate.first_bytes(min(shared, nearest.size - 1))
+    candidate = cut_to(candidate, min(shared, nearest.size - 1))
   }
 
   candidate.size
 }
 
+// This is `first_bytes`, whose own claims don't say that it cuts off as little as it can.
+fn cut_to(text: Str, size: Size) -> Str {
+  claim text.starts_with(result) and result.size <= size
+  claim every at in 0..=size {
+    if text.is_boundary(at) { at <= result.size }
+  }
+
+  var end = min(size, text.size)
+  while not text.is_boundary(end) { end -= 1 }
+  text[..end]
+}
+
+fn Known.last_key_through(self, text: Str) -> Text? {
+  claim if result is some(found) { found <= text }
+  claim every key: Text {
+    if @keys.row(key) is not none and key <= text { result is some(found) and key <= found }
+  }
+
+  @keys.all().through(text).reversed().limit(1).keys().first()
+}
+
 fn shared_size(a: [u8], b: [u8]) -> Int {
+  claim 0 <= result <= min(a.size, b.size) and a[..result] == b[..result]
+  claim result == min(a.size, b.size) or a[result] != b[result]
+
   var size = 0
   while size < a.size and size < b.size and a[size] == b[size] { size += 1 }
   size
@@ -61,4 +116,11 @@ pub fn fold(text: Str) -> Text {
   }
 
   folded
+}
+
+// ## The rules
+
+// The key is a known name's, and the text starts with it.
+pub spec fn Known.is_match(self, key: Str, folded: Str) -> Bool {
+  0 < key.size <= max_key_size and @keys.row(key) is not none and folded.starts_with(key)
 }
