@@ -1,18 +1,36 @@
 // Finds the known names, the addresses and the paths in free text. Finds that overlap are joined
 // into one name, so that no part of either is shown.
+part proofs/free_text
+
 import addr
 import ./known { Known, fold, max_exact_size }
-import ./pieces { Piece, split_path }
+import ./pieces { Piece, is_part, is_separator, split_path }
 
 type Search { text: Str, folded: Str, known: read Known, ordinary_words: read Set<Text> }
 
 // `ordinary_words` has been folded. They're left alone, except in a path.
 pub fn split_text(text: Str, known: Known, ordinary_words: Set<Text>) -> List<Piece> {
+  // Whatever is shown is a stretch of the text with no byte of a known name or an address in it,
+  // or else the slashes and dots of a path. It trusts `is_boundary`, `is_name` and `starts_word`.
+  claim every piece in result {
+    Search { text, folded: fold(text), known, ordinary_words }.is_safe(piece)
+  }
+
   folded = fold(text)
-  search = Search { text, folded, known, ordinary_words }
+  Search { text, folded, known, ordinary_words }.split()
+}
+
+fn Search.split(self) -> List<Piece> {
+  claim every piece in result { @is_safe(piece) }
+
+  text = @text
   var pieces = List<Piece>(), shown_from = 0, at = 0, is_in_path = false
   while at < text.size {
-    end = search.end_of_secret(at, is_in_path)
+    invariant 0 <= shown_from <= at <= text.size
+    invariant every piece in pieces { @is_safe(piece) }
+    invariant every start in 0..at { @ends_by(start, shown_from) }
+
+    end = @end_of_secret(at, is_in_path)
     if end == at {
       if ends_path.has(text[at]) { is_in_path = false }
       if starts_path(text, at, if shown_from == at { pieces.last() } else { none }) {
@@ -34,14 +52,22 @@ pub fn split_text(text: Str, known: Known, ordinary_words: Set<Text>) -> List<Pi
 }
 
 fn split_secret(secret: Str, is_in_path: Bool) -> List<Piece> {
+  claim every piece in result { is_part(piece) or is_separator(piece) }
+
   if not is_in_path and addr.parse(secret) is some(address) { return [:address(address)] }
   split_path(secret)
 }
 
 // Returns the end of what has to be hidden from `start` on, which is `start` if there's nothing.
 fn Search.end_of_secret(self, start: Int, is_in_path: Bool) -> Int {
+  claim result >= start
+  claim every at in start..max(result, start + 1) { @ends_by(at, result) }
+
   var end = start, at = start
   while at == start or at < end {
+    invariant start <= at <= end
+    invariant every earlier in start..at { @ends_by(earlier, end) }
+
     if is_boundary(@text, at) {
       end = max(end, max(@end_of_name(at), end_of_address(@text, at)))
     }
@@ -60,6 +86,10 @@ fn Search.end_of_secret(self, start: Int, is_in_path: Bool) -> Int {
 const min_inner_name_size = 3
 
 fn Search.end_of_name(self, start: Int) -> Int {
+  claim every end: Int {
+    if @is_known_name(start, end) { end <= result }
+  }
+
   size = @known.longest_at_start(@folded[start..], size => @is_name(start, start + size)) else 0
 
   // Only the beginning of such a long name is known, so it may go on to the end.
@@ -108,8 +138,22 @@ const address_bytes = ascii_set("0123456789abcdefABCDEF:.")
 const max_address_size = 45
 
 fn end_of_address(text: [u8], start: Int) -> Int {
+  claim every end: Int {
+    if is_address(text, start, end) { end <= result }
+  }
+
   longest = text[start..].first_items(max_address_size).skip(0, address_bytes)
+  prove every end: Int {
+    if is_address(text, start, end) { end <= start + longest }
+  } by {
+    if is_address(text, start, end) { addresses_have_only_their_bytes(text[start..end]) }
+  }
+
   for end in reverse start + 3..start + longest + 1 {  // "::" alone is more likely punctuation.
+    invariant every later: Int {
+      if is_address(text, start, later) { later < end }
+    }
+
     if not is_boundary(text, end) { continue }
     candidate = text[start..end]
     if is_dotted_quad(candidate) { return end }
@@ -123,6 +167,15 @@ fn end_of_address(text: [u8], start: Int) -> Int {
 
 // This takes "010.000.000.001" too, which isn't a standard address and is hidden as a name.
 fn is_dotted_quad(text: [u8]) -> Bool {
+  claim if addr.parse_spec(text) is some(:v4(_)) { result }
+
+  proof ip_four_parts(text)
+  prove every part in text.parts('.') {
+    if parsed_ipv4(text) is not none { part.size <= 3 }
+  } by {
+    bytes_have_three_digits(part)
+  }
+
   text.split('.').count() == 4
     and text.split('.').all(part => 1 <= part.size <= 3 and part.all(byte => byte.is_digit()))
 }
@@ -156,3 +209,42 @@ fn end_of_part(text: [u8], start: Int) -> Int {
 }
 
 fn separates_parts(byte: u8) -> Bool { byte == '/' or ends_path.has(byte) }
+
+// ## The rules
+
+spec fn Search.is_safe(self, piece: Piece) -> Bool {
+  :plain(shown) = piece else return true
+  is_part(piece) or is_separator(piece) or any from in 0..@text.size {
+    appears_at(@text, shown, from) and every start in 0..from + shown.size { @ends_by(start, from) }
+  }
+}
+
+// Every name or address that begins at `start` has ended by `limit`.
+spec fn Search.ends_by(self, start: Int, limit: Int) -> Bool {
+  every end: Int {
+    if 0 <= start < end <= @text.size
+        and is_boundary(@text, start)
+        and (@is_known_name(start, end) or is_address(@text, start, end)) {
+      end <= limit
+    }
+  }
+}
+
+spec fn Search.is_known_name(self, start: Int, end: Int) -> Bool {
+  0 <= start < end <= min(@text.size, @folded.size)
+    and (any key: Text {
+      key.size == end - start and @known.is_match(key, @folded.bytes[start..])
+    })
+    and @is_name(start, end)
+}
+
+spec fn is_address(text: [u8], start: Int, end: Int) -> Bool {
+  0 <= start
+    and start + 3 <= end <= min(text.size, start + 45)
+    and is_boundary(text, end)
+    and match addr.parse_spec(text[start..end]) {
+      some(:v4(_)) => true
+      some(:v6(_, _)) => starts_word(text, start)
+      none => false
+    }
+}

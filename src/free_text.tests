@@ -143,3 +143,93 @@ test "nothing of a text is lost or changed, apart from how its addresses are spe
   pieces = split_text(text, known, Set())
   if not pieces.any(piece => piece is :address(_)) { expect join(pieces) == text }
 }
+
+// ## A plain model
+
+// This follows NOTES.md, and tries every stretch of the text. It shares no helper with the search.
+table Scrap | text: Str {
+  ann       | "ann"
+  ann_upper | "ANN"
+  lee       | "Lee"
+  short     | "z"
+  accent    | "é"
+  digit     | "7"
+  address   | "10.0.0.1"
+  v6        | "fe80::1"
+  space     | " "
+  dot       | "."
+  colon     | ":"
+  percent   | "%2F"
+  backslash | `\`
+  slash     | "/"
+}
+
+type Scraps = List<Scrap> where it.size <= 10
+
+// Each name is a run of the text's scraps, so that it's there to be found.
+data Run { start: u8, length: u8, is_ordinary: Bool }
+type Runs = List<Run> where it.size <= 4
+
+fn is_after_escape(text: Str, at: Int) -> Bool {
+  before = text.bytes[..at]
+  before.ends_with("%2F") or before.ends_with(`\n`)
+}
+
+fn breaks_run(text: Str, at: Int) -> Bool {
+  if not text.is_boundary(at) { return false }
+  if at == 0 or at == text.size or is_after_escape(text, at) { return true }
+  (before, after) = (text[at - 1], text[at])
+  if before.is_letter() and after.is_letter() { return before >= 'a' and after <= 'Z' }
+  not (before.is_digit() and after.is_digit())
+}
+
+fn has_word_byte(text: [u8]) -> Bool { text.any(byte => byte.is_letter() or byte.is_digit()) }
+
+fn must_be_hidden(text: Str, start: Int, end: Int, names: [Text]) -> Bool {
+  if not breaks_run(text, start) { return false }
+  stretch = text.bytes[start..end]
+  begins_word = not has_word_byte(text.bytes[..start].last_items(1)) or is_after_escape(text, start)
+  if names.any(name => name.bytes.equals_no_case_ascii(stretch)) {
+    if stretch.size > 2 { return breaks_run(text, end) }
+    return begins_word and not has_word_byte(text.bytes[end..].first_items(1))
+  }
+
+  numbers = stretch.split('.').list()
+  is_quad =
+    numbers.size == 4 and numbers.all(it => it.size <= 3 and it.parse_digits(10) is not none)
+  is_v6 = begins_word and stretch != "::" and addr.parse(stretch) is some(:v6(_, _))
+  breaks_run(text, end) and (is_quad or is_v6)
+}
+
+test "the search hides what trying every stretch would, and outside a path nothing else" (
+  scraps: Scraps,
+  runs: Runs,
+) {
+  var known = Known(), names = List<Text>(), ordinary_words = Set<Text>()
+  for run in runs {
+    from = scraps.last_items(run.start % 10 + 1).first_items(run.length % 3 + 1)
+    name = copy from.map(scrap => scrap.text).join("").trim()
+    if name.has('/') or name.has('\\') { continue }  // Only the parts of a path become known.
+    known.add(name)
+    if run.is_ordinary { ordinary_words.add(name.lower_ascii()) }
+    if has_word_byte(name) or not name.is_ascii() { names.push(name) }
+  }
+
+  names.retain(name => not ordinary_words.has(name.lower_ascii()))
+  text = scraps.map(scrap => scrap.text).join("")
+  var expected = List.filled(text.size, false)
+  for start in 0..text.size {
+    for end in start + 1..=text.size {
+      if must_be_hidden(text, start, end, names) {
+        for at in start..end { expected[at] = true }
+      }
+    }
+  }
+
+  pieces = split_text(text, known, ordinary_words)
+  if join(pieces) != text { return }  // A respelled address moves what follows it.
+  hidden = pieces.flat_map(piece => List.filled(join([piece]).size, piece is not :plain(_)))
+  for at in 0..text.size {
+    expect hidden[at] == expected[at] or (hidden[at] and text.bytes[..at].has('/'))
+  }
+}

@@ -109,8 +109,12 @@ fn shared_size(a: [u8], b: [u8]) -> Int {
 // Lowers the text's case, but leaves the few characters whose size that would change, so that a
 // position in the result is the same position in the text.
 pub fn fold(text: Str) -> Text {
+  claim result.size == text.size
+
   var folded = ""
   for c in text.chars {
+    invariant folded.size + _rest.size == text.size
+
     lower = unicode.lower_char(c)
     folded.push_char(if lower.utf8_size() == c.utf8_size() { lower } else { c })
   }
@@ -121,6 +125,6 @@ pub fn fold(text: Str) -> Text {
 // ## The rules
 
 // The key is a known name's, and the text starts with it.
-pub spec fn Known.is_match(self, key: Str, folded: Str) -> Bool {
+pub spec fn Known.is_match(self, key: Str, folded: [u8]) -> Bool {
   0 < key.size <= max_key_size and @keys.row(key) is not none and folded.starts_with(key)
 }
