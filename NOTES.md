@@ -7,6 +7,10 @@
 - **Is an account that spells an address oddly, such as `0::1`, a name or an address?** It gets an
   alias in an account or a path, and the stand-in of `::1` elsewhere in text. Making those agree
   would change stand-ins that were already sent.
+- **Should a record with half of a surrogate pair, such as `\udc80`, be refused?** It gets
+  `ERR not_json`, as one that isn't UTF-8 does. Reading each half as U+FFFD would give different
+  names one stand-in, against rule 3. But Python writes some file names this way, and such a record
+  reaches no reviewer unless its publisher escapes them.
 
 ## Rules that must always hold
 1. A reviewer never gets a field that its policy doesn't keep or replace.

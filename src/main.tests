@@ -161,6 +161,17 @@ test "records are numbered, and the numbers go on after a power failure" {
   })
 }
 
+// Python writes a file's name like this if it isn't UTF-8. Both would be read as "/\u{fffd}", and
+// so would share a stand-in.
+test "a record with half of a surrogate pair is refused, as other broken text is" {
+  with_broker(() => {
+    expect publish(each(`{"file":"/\udc80"}`, `{"file":"/\udc81"}`)) == "ERR not_json"
+    broken = concat([`PUBLISH {"file":"/`, [0x80], "\"}\n"])
+    expect write_bytes("publisher", broken, 1s).bytes() == "ERR not_json\n"
+    expect publish(`{"file":"/\ud83d\ude00/\\udc80"}`) == "OK 1"
+  })
+}
+
 test "records that are sent together are each answered, in order" {
   with_broker(() => {
     (last, reply) = each((`PUBLISH {}`, "OK 602"), ("HELLO", "ERR unknown"))

@@ -1,5 +1,6 @@
 // A publisher's side of the protocol. A record is confirmed only once it's on disk.
 import error
+import json
 import server/listener
 import server/rules
 import ./access { Publisher }
@@ -47,8 +48,11 @@ fn starts_with_request(input: [u8], max_size: Int) -> Bool {
 }
 
 fn parse(source: [u8]) -> Request {
-  json = source.utf8() else return :bad(:not_json)
-  :publish(records.parse(json) catch reason { return :bad(reason) })
+  text = source.utf8() else return :bad(:not_json)
+
+  // Every half of a surrogate pair would be read as U+FFFD, so different names would become one.
+  if json.has_lone_surrogate(text) { return :bad(:not_json) }
+  :publish(records.parse(text) catch reason { return :bad(reason) })
 }
 
 // Returns a line for each request.
