@@ -77,6 +77,13 @@ test "an address has one stand-in, however it's written, and keeps its port or p
   }
 }
 
+// If this changes, every reviewer's stand-ins change with it.
+test "a path's stand-in is the same in every release" {
+  var numbering = Numbering()
+  expect hide_all(sample, split_path(`/srv/../10.0.0.1:22\[::1]:22/0::1`), edit numbering)
+    == `/kovuv-dotik/../33.193.112.98:22\[2cb7:55ef:3356:fbd8:3810:e916:269d:1492]:22/govul-kiduf`
+}
+
 test "a prefix length or a port can't carry a name" {
   expect split_address(each("10.0.0.1/alice", "10.0.0.1/48211", "10.0.0.1:alice")) is none
 }

@@ -314,6 +314,89 @@ test "a reviewer is told which records have left the backlog" {
   })
 }
 
+test "a feed that falls behind the backlog is told just what it missed, and goes on" {
+  with_broker(() => {
+    expect watch("acme") == "OK 1"
+    large = `{"action":"` + "x".repeat(59_000) + `"}`
+    for number in 1..=12 { expect publish(large) == "OK {number}" }
+
+    // The backlog has room for five, and the connection took the first few before it filled up.
+    lines = receive("acme").replace(" {large}", "").lines().map(line => copy line)
+    sent = lines.size - 6
+    expect sent > 0
+    expect lines
+      == List.filled_by(sent, i => "RECORD {i + 1}")
+        + ["LOST {sent + 1} 7"]
+        + List.filled_by(5, i => "RECORD {i + 8}")
+  })
+}
+
+// A padded record fills half a batch. A mention holds a feed up once its name has been introduced.
+type Event = plain | padded | mention | introduction | read(Bool) | reconnect(Bool) | crash
+type Events = List<Event> where it.size <= 10
+
+// A reviewer that goes on from where it stopped. Only it may see `own_field`, which has the number.
+type Follower { name: Text, own_field: Text, next: Int = 1, is_watching: Bool = false }
+
+fn Follower.read(edit self) {
+  feed = if @is_watching { receive(@name) } else { watch(@name, "WATCH {@next}") }
+  if not @is_watching { expect feed.lines()[0] == "OK {@next}" }
+  for line in feed.lines()[if @is_watching { 0 } else { 1 }..] {
+    expect line.starts_with("RECORD {@next} \{\"{@own_field}\":{@next}")
+    expect line.count("action") + line.count("secret") == 1
+    @next += 1
+  }
+
+  @is_watching = true
+}
+
+fn Follower.leave(edit self) {
+  if @is_watching { close(@name) }
+  @is_watching = false
+}
+
+test "however reviewers come and go, each gets its own view of every record, once and in order" (
+  events: Events,
+) {
+  with_broker(() => {
+    var followers = [
+      Follower { name: "acme", own_field: "action" },
+      Follower { name: "birch", own_field: "secret" },
+    ]
+    var next = 1, newcomer = 0
+    for event in events + [:read(false), :read(true)] {
+      rest: Text? = match event {
+        :plain => ""
+        :padded => ",\"other\":\"{"x".repeat(9_000)}\""
+        :mention => ",\"note\":\"GUEST{newcomer}\""
+        :introduction => ",\"owner\":\"guest{newcomer}\""
+        else => none
+      }
+
+      if rest is some(fields) {
+        expect publish("\{\"action\":{next},\"secret\":{next}{fields}}") == "OK {next}"
+        next += 1
+      }
+
+      match event {
+        :introduction => newcomer += 1
+        :read(is_second) => {
+          edit follower = followers[if is_second { 1 } else { 0 }]
+          follower.read()
+          expect follower.next == next
+        }
+        :reconnect(is_second) => followers[if is_second { 1 } else { 0 }].leave()
+        :crash => {
+          power_loss()
+          restart(["publisher"])
+          for edit follower in followers { follower.leave() }
+        }
+        :plain | :padded | :mention => {}
+      }
+    }
+  })
+}
+
 test "a new reviewer can't read what was published before it came" {
   with_broker(() => {
     expect publish(`{"action":"before"}`) == "OK 1"

@@ -13,3 +13,15 @@ test "any text reads back, and stays on one line" (name: Text, text: Text) {
   expect parse(record.json()) == record
   expect not record.json().contains("\n")
 }
+
+// The backlog depends on this, since a record that it couldn't read would end every feed.
+test "whatever is read as a record is written so that it reads back" (
+  sample: json.Sample,
+  others: List<json.Sample>,
+) {
+  list = others.map(other => json.encode(other.tree())).join(",")
+  value = json.encode(sample.tree())
+  record = parse(each(value, "\{\"a\":{value}}", "\{\"a\":[{list}]}")) catch _ { return }
+  expect parse(record.json()) == record
+  expect not record.json().contains("\n")
+}
