@@ -38,8 +38,10 @@ const config_json = """
   """
 
 // Starts the broker, with the connection "publisher" signed in.
-fn with_broker(scene: fn()) {
-  scenarios.run(main, settings: broker_settings, files: [("config.json", config_json)], () => {
+fn with_broker(scene: fn()) { with_config(config_json, scene) }
+
+fn with_config(config: Str, scene: fn()) {
+  scenarios.run(main, settings: broker_settings, files: [("config.json", config)], () => {
     sign_in("publisher", "publisher", "billing")
     scene()
   })
@@ -910,10 +912,11 @@ test "a name that becomes known while a feed saves gets its stand-in too" {
 }
 
 test "a record may leave the backlog while a feed saves its stand-ins" {
-  with_broker(() => {
+  // A small backlog keeps each run short, so that more orders of the tasks are tried.
+  with_config(config_json.replace("300000", "1800"), () => {
     expect publish(`{"note":"Alice"}`) == "OK 1"
     expect publish(`{"owner":"alice"}`) == "OK 2"
-    large = `{"other":"` + "x".repeat(59_000) + `"}`
+    large = `{"other":"` + "x".repeat(200) + `"}`
     for number in 3..=7 { expect publish(large) == "OK {number}" }
     sign_in("acme", "reviewer", "acme")
     sign_in("team", "team", "tess")
