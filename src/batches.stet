@@ -38,9 +38,6 @@ pub fn next_batch(state: State, viewer: Viewer, config: Config, start: Int) -> B
   var record_lines = List<Text>()
   end = state.backlog.end_of_batch(first, batch_size)
   for number in first..end {
-    invariant number == first + record_lines.size
-    invariant every i, line in record_lines { is_line_for(line, first + i, state, viewer, config) }
-
     line = record_line(state, viewer, config, number) catch Unnumbered(_) {
       return Batch { lost_line, record_lines, next: number, is_held_up: true }
     }

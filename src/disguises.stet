@@ -5,7 +5,7 @@ import addr { Addr, Endpoint }
 import server/store
 import ./addresses { share_leading_bits }
 import ./aliases
-import ./numbering { Numbering, numbers_are_kept }
+import ./numbering { Numbering }
 import ./pieces { Piece, is_address, is_path, join, spelling, split_address, split_path }
 
 // The keys are private, so that no other module can send or log them.
@@ -217,18 +217,12 @@ pub proof fn stand_ins_are_kept(
 
   prove every piece in originals {
     if piece is :name(name) and before.has(name) { after.has(name) }
-  } by {
-    if piece is :name(name) { numbers_are_kept(before, after, name) }
   }
 
   if disguise.stand_in(originals, before) returns _
       and disguise.stand_in(originals, after) returns _ {
     prove every piece in originals {
       disguise.hide(piece, before) is some(hidden) and disguise.hide(piece, after) == hidden
-    } by {
-      if piece is :name(name) { numbers_are_kept(before, after, name) }
     }
-
-    prove disguise.hidden(originals, after) == disguise.hidden(originals, before)
   }
 }

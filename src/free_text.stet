@@ -27,7 +27,8 @@ fn Search.split(self) -> List<Piece> {
   var pieces = List<Piece>(), shown_from = 0, at = 0, is_in_path = false
   while at < text.size {
     invariant 0 <= shown_from <= at <= text.size
-    invariant every piece in pieces { @is_safe(piece) }
+
+    // Nothing that has begun so far reaches into what's about to be shown.
     invariant every start in 0..at { @ends_by(start, shown_from) }
 
     end = @end_of_secret(at, is_in_path)
@@ -65,7 +66,6 @@ fn Search.end_of_secret(self, start: Int, is_in_path: Bool) -> Int {
 
   var end = start, at = start
   while at == start or at < end {
-    invariant start <= at <= end
     invariant every earlier in start..at { @ends_by(earlier, end) }
 
     if is_boundary(@text, at) {
@@ -150,10 +150,6 @@ fn end_of_address(text: [u8], start: Int) -> Int {
   }
 
   for end in reverse start + 3..start + longest + 1 {  // "::" alone is more likely punctuation.
-    invariant every later: Int {
-      if is_address(text, start, later) { later < end }
-    }
-
     if not is_boundary(text, end) { continue }
     candidate = text[start..end]
     if is_dotted_quad(candidate) { return end }

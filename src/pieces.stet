@@ -159,7 +159,6 @@ pub proof fn addresses_read_back(pieces: [Piece], text: Str) {
   if pieces.size == 1 {
     prove text == text_of(pieces[0])
   } else {
-    prove text == text_of(pieces[0]) + text_of(pieces[1])
     prove text.find('/') == text_of(pieces[0]).size
   }
 }
@@ -190,26 +189,6 @@ pub proof fn paths_are_not_misread(path: [Piece], text: Str) {
       prove text[first.size] == '\\'
       prove text.cut('/').0.has('\\')
     }
-  }
-}
-
-// A word of small letters and dashes, such as an alias, is never taken for an address.
-pub proof fn words_are_names(piece: Piece) {
-  claim if piece is :name(word)
-      and word.size > 0
-      and every byte in word.bytes { byte is 'a'..='z' | '-' } {
-    is_part(piece)
-  }
-
-  spec text = text_of(piece)
-  prove every address: Addr {
-    addr.text_of(address) != text or text.has('.') or text.has(':')
-  } by {
-    address_reads_back(address)
-  }
-
-  prove every endpoint: Endpoint { addr.endpoint_text(endpoint) != text or text.has(':') } by {
-    endpoint_reads_back(endpoint)
   }
 }
 

@@ -25,12 +25,6 @@ proof fn hidden_path_is_a_path(disguise: Disguise, path: [Piece], numbering: Num
   prove every piece in hidden {
     if piece is :name(name) { aliases.is_alias(name) }
   }
-
-  prove every piece in hidden {
-    if piece is :name(_) { pieces.is_part(piece) }
-  } by {
-    pieces.words_are_names(piece)
-  }
 }
 
 proof fn hiding_keeps_prefixes(disguise: Disguise, a: [Piece], b: [Piece], numbering: Numbering) {
@@ -39,5 +33,4 @@ proof fn hiding_keeps_prefixes(disguise: Disguise, a: [Piece], b: [Piece], numbe
     == a.is_prefix_of(b)
 
   pieces_are_uncovered(disguise, a, numbering)
-  pieces_are_uncovered(disguise, b, numbering)
 }

@@ -14,6 +14,4 @@ proof fn bytes_have_three_digits(digits: [u8]) {
       and (digits.size == 1 or digits[0] != '0') {
     digits.size <= 3
   }
-
-  one_decimal(digits)
 }

@@ -23,7 +23,6 @@ proof fn address_reads_back(address: Addr) {
   claim is_one_part(text) and not is_dots(text) and (text.has('.') or text.has(':'))
 
   addr.text_round_trip(address)
-  parsed_address_has(text)
 }
 
 proof fn endpoint_reads_back(endpoint: Endpoint) {
@@ -99,10 +98,7 @@ proof fn path_begins(path: [Piece]) {
   }
 
   part_reads_back(path[0])
-  if path.size > 1 {
-    prove path == [path[0], path[1]] + path[2..]
-    flat_map_join([path[0], path[1]], path[2..], piece => text_of(piece))
-  }
+  if path.size > 1 { prove path == [path[0], path[1]] + path[2..] }
 }
 
 proof fn path_is_not_a_number(path: [Piece]) {
@@ -116,5 +112,4 @@ proof fn path_is_not_a_number(path: [Piece]) {
   path_begins(path)
   if path[0] is :address(address) { address_reads_back(address) }
   if path[0] is :endpoint(endpoint) { endpoint_reads_back(endpoint) }
-  if path.size > 1 { prove spelling(path)[text_of(path[0]).size] is '/' | '\\' }
 }
