@@ -58,6 +58,10 @@ fn record_line(state: State, viewer: Viewer, config: Config, number: Int) -> Tex
 
 // ## The rules
 
+pub spec fn Batch.is_spelled_by(self, bytes: [u8]) -> Bool {
+  bytes == @lost_line + @record_lines.join("")
+}
+
 spec fn is_line_for(line: [u8], number: Int, state: State, viewer: Viewer, config: Config) -> Bool {
   opaque
 

@@ -38,7 +38,7 @@ pub fn serve(edit connection: listener.Connection, reviewer: Reviewer, config: C
     }
   }
 
-  // The only other way to send is `follow`, which has its own claims.
+  // It has no way to send that the claims on `send` would miss.
   claim never uses network.io except [
     listener.Connection.send,
     listener.Connection.read_line,
@@ -87,7 +87,7 @@ fn follow(edit connection: listener.Connection, viewer: Viewer, config: Config, 
       last next_batch returned batch
         and from == batch.next
         and last listener.Connection.send(_, bytes) returned _
-        and bytes == batch.text()
+        and batch.is_spelled_by(bytes)
     } else {
       from == start
     }
@@ -98,7 +98,7 @@ fn follow(edit connection: listener.Connection, viewer: Viewer, config: Config, 
     bytes == "ERR try_later\n"
       or bytes == "ERR unknown\n"
       or (last next_batch returned batch
-        and bytes == batch.text()
+        and batch.is_spelled_by(bytes)
         and listener.Connection.send.calls.size == next_batch.calls.size - 1)
   }
 
