@@ -36,6 +36,8 @@
 - A name in text is found unless it begins or ends inside a run of ASCII letters or of digits. A
   capital after a small letter, and an escape such as `%2F` or `\n`, break a run. So `alice` is found
   in `alice2` and `aliceBackup`, and not in `malice`.
+- An address in text is found where a name would be. But after a letter or a digit, an IPv6 address
+  needs a first group of four digits, as in `ip2001:db8::1`. `::` alone is taken for punctuation.
 - A name of one or two bytes is found only as a whole word, and one that's all punctuation never is.
 - Only whole names and whole parts of paths are known, so `alice@corp` doesn't make `alice` known.
 - `ALICE` and `alice` are different originals, with different stand-ins.

@@ -154,8 +154,10 @@ fn end_of_address(text: [u8], start: Int) -> Int {
     candidate = text[start..end]
     if is_dotted_quad(candidate) { return end }
 
-    // The address in "IPv6:2001:db8::1" doesn't begin at the 6.
-    if starts_word(text, start) and addr.parse(candidate) is not none { return end }
+    // The address in "IPv6:2001:db8::1" doesn't begin at the 6, but the one in "ip2001:db8::1" does
+    // begin at the 2.
+    may_begin = starts_word(text, start) or candidate.find(':') == 4
+    if may_begin and addr.parse(candidate) is not none { return end }
   }
 
   start
@@ -240,7 +242,7 @@ spec fn is_address(text: [u8], start: Int, end: Int) -> Bool {
     and is_boundary(text, end)
     and match addr.parse_spec(text[start..end]) {
       some(:v4(_)) => true
-      some(:v6(_, _)) => starts_word(text, start)
+      some(:v6(_, _)) => starts_word(text, start) or text[start..end].find(':') == 4
       none => false
     }
 }

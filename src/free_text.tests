@@ -64,6 +64,7 @@ test "addresses are found without being known" {
     ("10.0.0.1:22->10.0.0.2:80", "«10.0.0.1»:22->«10.0.0.2»:80"),
     ("ip10.0.0.1 in 10.0.0.0/8.", "ip«10.0.0.1» in «10.0.0.0»/8."),
     ("[2001:DB8::1]:22 IPv6:2001:db8::2: gone", "[«2001:db8::1»]:22 IPv6:«2001:db8::2»: gone"),
+    ("ip2001:db8:1:2:3:4:5:6 toFD00::1", "ip«2001:db8:1:2:3:4:5:6» to«fd00::1»"),
     ("::1 ::ffff:10.0.0.1", "«::1» «::ffff:10.0.0.1»"),
     ("010.000.000.001 10.0.0.1.443", "‹010.000.000.001› ‹10.0.0.1.443›"),
     ("12:30:45 v1.2.3 std::bad a :: b", "12:30:45 v1.2.3 std::bad a :: b"),
@@ -156,6 +157,7 @@ table Scrap | text: Str {
   digit     | "7"
   address   | "10.0.0.1"
   v6        | "fe80::1"
+  global    | "2001:db8::1"
   space     | " "
   dot       | "."
   colon     | ":"
@@ -197,7 +199,9 @@ fn must_be_hidden(text: Str, start: Int, end: Int, names: [Text]) -> Bool {
   numbers = stretch.split('.').list()
   is_quad =
     numbers.size == 4 and numbers.all(it => it.size <= 3 and it.parse_digits(10) is not none)
-  is_v6 = begins_word and stretch != "::" and addr.parse(stretch) is some(:v6(_, _))
+  is_v6 = (begins_word or stretch.find(':') == 4)
+    and stretch != "::"
+    and addr.parse(stretch) is some(:v6(_, _))
   breaks_run(text, end) and (is_quad or is_v6)
 }
 
