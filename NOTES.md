@@ -11,6 +11,9 @@
   `ERR not_json`, as one that isn't UTF-8 does. Reading each half as U+FFFD would give different
   names one stand-in, against rule 3. But Python writes some file names this way, and such a record
   reaches no reviewer unless its publisher escapes them.
+- **Should `ΝΊΚΟΣ` in text be hidden if `Νίκος` is known?** It's shown, since case is compared a
+  letter at a time, and `Σ` lowers to `σ` and not `ς`. So is `STRASSE` for `Straße`. Folding more
+  would change how known names are saved, so those already saved would have to be converted.
 
 ## Rules that must always hold
 1. A reviewer never gets a field that its policy doesn't keep or replace.

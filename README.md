@@ -58,9 +58,9 @@ Each message is a line of UTF-8. The first is `AUTH role token`, which gets `OK`
 | `team` | `LOOKUP reviewer stand-in` | `OK` and the original as a JSON string, or `ERR` and `no_reviewer` or `not_found`. |
 
 A record is a JSON object whose values are strings, numbers, booleans, nulls or lists of those. Its
-line may take 64 KiB. The connection is closed after any refused `AUTH` or `WATCH`, and after
-`ERR unknown`, `ERR too_long` or `ERR busy`. A client that gets `ERR busy` or `ERR try_later` may try
-again.
+line may take 64 KiB, and can't escape half of a surrogate pair. The connection is closed after any
+refused `AUTH` or `WATCH`, and after `ERR unknown`, `ERR too_long` or `ERR busy`. A client that gets
+`ERR busy` or `ERR try_later` may try again.
 
 A feed may have to save a new stand-in before it can send a record. If it can't, say because the
 disk or memory is full, the reviewer gets the records before that one and then `ERR try_later`, and
@@ -71,7 +71,7 @@ the feed is closed. Nothing is skipped, so send `WATCH` with the next number to 
 - **A name** becomes an alias such as `kobit-sanul`.
 - **A path** is replaced part by part, at `/` and `\`, so its ancestry shows.
 - **An address,** IPv4 or IPv6, becomes another, as in Crypto-PAn. A port or a prefix length stays.
-- **In text,** known names are replaced whatever their case, as are all addresses and what look like
+- **In text,** known names are replaced in upper or lower case, as are addresses and what look like
   Unix paths. A name is known once the config or a declared field has had it, so **a name that has
   only ever been in text is shown.** NOTES.md has the finer rules.
 
@@ -80,18 +80,58 @@ every other shares with it, and reviewers who compare feeds can match them up by
 
 ## What's proved
 
+`stet prove --list-claims` lists the claims. They're about calls that return, so they don't rule out
+a panic or running out of memory, and they take the store's and the standard library's word.
+
+**Stand-ins** (src/disguises.stet), for one reviewer:
+- Looking up the text that's sent for an account or a path gives back exactly that original, so no
+  two share a stand-in. The same goes for an address with any port or prefix length, which comes
+  back in its standard spelling.
 - Two replaced addresses share exactly as many leading bits as the originals did.
-- For one reviewer, whatever replaces an address or a name leads back to it. So different addresses
-  never share a stand-in, and nor do different names.
-- A name keeps the number that its alias is made from, whatever names are added later.
-- A reviewer's view of a record has only fields that its policy keeps or replaces, and has every
-  kept one unchanged. There's always a view if the record has no field to replace.
-- Only the team's `LOOKUP` calls the function that turns a stand-in back into its original.
+- A replaced path begins with another and a separator exactly when the original did.
+- A value keeps its stand-in, whatever names are added later.
+- Of an account, a path or an address, only separators, the parts `.` and `..`, a port and a prefix
+  length stay as they were. Each name becomes an alias.
 
-Every save is checked at run time, and refused if it would change or remove a name's number or a
-reviewer's keys.
+These stop at the lookup's function. Reading the `LOOKUP` line, choosing the reviewer's keys for it
+and writing the reply are only tested.
 
-The rest is only tested. That includes reading and writing JSON and addresses, that a replaced field
-goes through replacement, paths and their ancestry, finding names in text, saving a stand-in before
-it's sent, signing in, the order of a feed, and surviving crashes. That stand-ins can't be reversed
-without the keys rests on SipHash, and no cryptographer has reviewed this use of it.
+**A reviewer's view of a record** (src/views.stet):
+- It has just the fields that the policy keeps or replaces, once each and in order. A kept field is
+  unchanged, and each string or number in a replaced one is its stand-in.
+- A record always has a view once its names have been learned, until another name becomes known.
+- Given the same known names, dropped fields make no difference to it. They can still show in other
+  ways: a declared one makes its names known, and a large one pushes records out of the backlog.
+
+These are about records that have been parsed. Reading and writing JSON are only tested.
+
+**Free text** (src/free_text.stet): each stretch that's shown, apart from slashes, dots and a port,
+is a stretch of the text that has no byte of a known name or of an address. That's for the names and
+addresses that NOTES.md says are found, and for addresses of up to 45 bytes. The proof uses the
+code's own rules for where words begin and end, which are tested against a plain model. It's only
+tested that a field's names become known, that case is ignored, that paths in text are found, and
+that a name has the same stand-in in text as in a field.
+
+**A feed** (src/watching.stet, src/batches.stet):
+- A client's role and name come from a token in that role's list. Its feed is made with the policy
+  and the keys that have that name.
+- From the number in its `OK` on, a feed has each record once and in order, or a `LOST` line for
+  just those that have left the backlog. That holds when a batch stops at a record that's held up.
+- Each batch is made from what's on disk, so the stand-ins in it have been saved.
+- A record is held up only by a name with no number. The feed then saves, and after that save the
+  record needs no other unless a further name becomes known.
+
+It's only tested that a feed starts where it was asked to, wakes for a new record, and stays open.
+
+**Every change to what's saved** (src/state.stet) keeps each name's number and each reviewer's keys,
+and never uses a record's number again. Those three are also checked at run time, on every save. No
+change alters a record in the backlog or leaves a gap there, which isn't checked of a data folder
+when it's opened.
+
+**The compiler checks** that only the team's `LOOKUP` calls the function that turns a stand-in back
+into its original, and that only a reviewer's feed makes a view.
+
+The rest is only tested. That includes the config's checks, that a publisher gets `OK` only once its
+record is on disk, which records leave the backlog, and surviving crashes. That stand-ins differ
+from their originals and between reviewers, and can't be reversed without the keys, rests on
+SipHash. No cryptographer has reviewed this use of it.

@@ -38,6 +38,12 @@ test "a known name is found wherever it isn't part of a longer word" {
   expect marked("用户张伟登录 JOSÉ", ["张伟", "josé"]) == "用户‹张伟›登录 ‹JOSÉ›"
 }
 
+// NOTES.md asks whether this is enough.
+test "case is compared a letter at a time" {
+  expect marked("ΝΊΚΟΣ Νίκος STRASSE Straße", ["νίκος", "straße"])
+    == "ΝΊΚΟΣ ‹Νίκος› STRASSE ‹Straße›"
+}
+
 test "a short name is found only as a whole word" {
   expect marked("al in 3al1f, al_2", ["al"]) == "‹al› in 3al1f, ‹al›_2"
 }
