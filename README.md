@@ -89,7 +89,7 @@ a panic or running out of memory, and they take the store's and the standard lib
   back in its standard spelling.
 - Two replaced addresses share exactly as many leading bits as the originals did.
 - A replaced path begins with another and a separator exactly when the original did.
-- A value keeps its stand-in, whatever names are added later.
+- An account, a path or an address keeps its stand-in, whatever names are added later.
 - Of an account, a path or an address, only separators, the parts `.` and `..`, a port and a prefix
   length stay as they were. Each name becomes an alias.
 
@@ -107,10 +107,10 @@ These are about records that have been parsed. Reading and writing JSON are only
 
 **Free text** (src/free_text.stet): each stretch that's shown, apart from slashes, dots and a port,
 is a stretch of the text that has no byte of a known name or of an address. That's for the names and
-addresses that NOTES.md says are found, and for addresses of up to 45 bytes. The proof uses the
-code's own rules for where words begin and end, which are tested against a plain model. It's only
-tested that a field's names become known, that case is ignored, that paths in text are found, and
-that a name has the same stand-in in text as in a field.
+addresses that NOTES.md says are found, up to 256 bytes for a name and 45 for an address. The proof
+uses the code's own rules for where words begin and end, which are tested against a plain model.
+It's only tested that a field's names become known, that case is ignored, that longer names and
+paths in text are found, and that a name has the same stand-in in text as in a field.
 
 **A feed** (src/watching.stet, src/batches.stet):
 - A client's role and name come from a token in that role's list. Its feed is made with the policy

@@ -50,6 +50,16 @@ pub fn split_address(text: Str) -> List<Piece>? {
     result is some([:address(found)]) and found == address
   }
 
+  // However the address is spelled, the pieces are what the text says.
+  claim match result {
+    some([:address(address)]) => addr.parse_spec(text) == address
+    some([:endpoint(Endpoint { address, port })]) =>
+      addr.parsed_endpoint(text) == some((address, Int(port)))
+    some([:address(address), :plain(suffix)]) =>
+      addr.parse_spec(text.cut('/').0) == address and text == text.cut('/').0 + suffix
+    else => result is none
+  }
+
   proof parsed_address_has(text)
   (network, after_slash) = text.cut('/')
   length = after_slash else return [try read_host(text)]
