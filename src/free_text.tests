@@ -38,6 +38,18 @@ test "a known name is found wherever it isn't part of a longer word" {
   expect marked("用户张伟登录 JOSÉ", ["张伟", "josé"]) == "用户‹张伟›登录 ‹JOSÉ›"
 }
 
+test "a name or an address is found after what real logs write as an escape" {
+  (text, expected) = each(
+    (`CORP\x5Calice`, `CORP\x5C‹alice›`),          // nginx
+    (`\x2210.0.0.1\x22`, `\x22«10.0.0.1»\x22`),    // nginx
+    (`\u003calice\u003e`, `\u003c‹alice›\u003e`),  // Go's JSON
+    ("from#01110.0.0.1", "from#011«10.0.0.1»"),    // rsyslog
+    ("next=%252Falice", "next=%252F‹alice›"),      // a URL inside another
+    ("\u{1b}[32malice", "\u{1b}[32m‹alice›"),      // a colored log
+  )
+  expect marked(text, ["alice"]) == expected
+}
+
 // NOTES.md asks whether this is enough.
 test "case is compared a letter at a time" {
   expect marked("ΝΊΚΟΣ Νίκος STRASSE Straße", ["νίκος", "straße"])
