@@ -152,6 +152,44 @@ test "no byte of a known name or an address that stands by itself is shown" (
   }
 }
 
+// The ways that programs write a character that they don't print as it is.
+type Writer = url | url_in_url | hex | octal | short_octal | json | python | rsyslog | by_letter
+
+fn escaped(character: u8, writer: Writer) -> Text {
+  code = Int(character)
+  hex = if each(true, false) { code.hex(2) } else { code.hex(2).upper_ascii() }
+  letter = "\u{7}\u{8}\u{1b}\u{c}\n\r\t\u{b}".bytes.find(character)
+  match writer {
+    :url => "%{hex}"
+    :url_in_url => "%25{hex}"
+    :hex => `\x` + hex
+    :octal => `\` + code.to_radix(8, 3)
+    :short_octal => `\` + code.to_radix(8, 1)
+    :json => `\u00` + hex
+    :python => `\U000000` + hex
+    :rsyslog => "#{(code % 32).to_radix(8, 3)}"  // It escapes only control characters.
+    :by_letter => if letter is some(i) { `\` + "abefnrtv"[i..i + 1] } else { " " }
+  }
+}
+
+// Expects that what follows `before` is split just as it would be after a space.
+fn expect_breaks_words(before: Str) {
+  names: [Str] = ["alice", "Bob", "al", "9001"]
+  for secret in names + ["192.168.7.7", "fe80::1", "/srv/plan"] {
+    expect marked("x{before}{secret}", names).ends_with(marked(secret, names))
+  }
+}
+
+test "whatever a writer escapes, what follows is hidden as it would be alone" (character: u8) {
+  expect_breaks_words(escaped(character, each(Writer.all)))
+}
+
+test "so is what follows a terminal's control sequence" (numbers: List<u8>) {
+  escape = if each(true, false) { "\u{1b}" } else { escaped(0x1b, each(Writer.all)) }
+  parameters = numbers.map(number => "{number}").join(";")
+  expect_breaks_words("{escape}[{parameters}{each("m", "K")}")
+}
+
 test "nothing of a text is lost or changed, apart from how its addresses are spelled" (
   text: Text,
   names: List<Text>,
