@@ -37,8 +37,11 @@
   publishers get `ERR not_saved`, and a feed that needs a new stand-in gets `ERR try_later`, until
   the broker is given more.
 - A name in text is found unless it begins or ends inside a run of ASCII letters or of digits. A
-  capital after a small letter, and an escape such as `%2F` or `\n`, break a run. So `alice` is found
-  in `alice2` and `aliceBackup`, and not in `malice`.
+  capital after a small letter, and the end of an escape, break a run. So `alice` is found in
+  `alice2`, `aliceBackup` and `CORP\x5Calice`, and not in `malice`.
+- The escapes are those like `%2F`, `%252F`, `\n`, `\x5C`, `\u003c`, `\U0000003c`, `\040` and `#011`,
+  and a terminal's control sequences, such as `\033[32m`. An address takes in an escape's digits if
+  it can, so `%208.8.8.8` gets the stand-in of `208.8.8.8`.
 - An address in text is found where a name would be. But after a letter or a digit, an IPv6 address
   needs a first group of four digits, as in `ip2001:db8::1`. `::` alone is taken for punctuation.
 - A name of one or two bytes is found only as a whole word, and one that's all punctuation never is.

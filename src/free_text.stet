@@ -3,6 +3,7 @@
 part proofs/free_text
 
 import addr
+import ./escapes { ends_with_escape }
 import ./known { Known, fold, max_exact_size }
 import ./pieces { Piece, is_part, is_separator, split_path }
 
@@ -121,11 +122,8 @@ fn starts_word(text: [u8], at: Int) -> Bool {
   not is_alphanumeric_at(text, at - 1) or follows_escape(text, at)
 }
 
-// Logs often quote text that was escaped, as in "%2Falice" or "\nalice".
 fn follows_escape(text: [u8], at: Int) -> Bool {
-  if text.get(at) is some(0x80..=0xbf) { return false }
-  (at >= 2 and text[at - 2] == '\\' and text[at - 1] is 'n' | 'r' | 't')
-    or (at >= 3 and text[at - 3] == '%' and text[at - 2..at].parse_digits(16) is not none)
+  text.get(at) is not some(0x80..=0xbf) and ends_with_escape(text[..at])
 }
 
 fn is_alphanumeric_at(text: [u8], at: Int) -> Bool {

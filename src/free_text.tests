@@ -50,6 +50,16 @@ test "a name or an address is found after what real logs write as an escape" {
   expect marked(text, ["alice"]) == expected
 }
 
+test "what only begins like an escape doesn't break a word" {
+  text = each(`\x5malice`, `\u003malice`, `\malice`, "%2malice", "[1malice", "#1231001", `\81001`)
+  expect marked(text, ["alice", "1001"]) == text
+}
+
+// This could be a space and 8.8.8.8, but reading it that way might show part of an address.
+test "an address takes in the digits of an escape if it can" {
+  expect marked(`%208.8.8.8 %20::1 \\201.2.3.4`) == `%«208.8.8.8» %«20::1» \\«201.2.3.4»`
+}
+
 // NOTES.md asks whether this is enough.
 test "case is compared a letter at a time" {
   expect marked("ΝΊΚΟΣ Νίκος STRASSE Straße", ["νίκος", "straße"])
@@ -219,6 +229,7 @@ table Scrap | text: Str {
   colon     | ":"
   percent   | "%2F"
   backslash | `\`
+  color     | "\u{1b}[1m"
   slash     | "/"
 }
 
@@ -228,9 +239,15 @@ type Scraps = List<Scrap> where it.size <= 10
 data Run { start: u8, length: u8, is_ordinary: Bool }
 type Runs = List<Run> where it.size <= 4
 
+// These are all that scraps can spell, apart from a backslash and up to three octal digits.
+const fixed_escapes: [Str] = ["%2F", `\a`, `\f`, "\u{1b}[1m"]
+
 fn is_after_escape(text: Str, at: Int) -> Bool {
   before = text.bytes[..at]
-  before.ends_with("%2F") or before.ends_with(`\n`)
+  fixed_escapes.any(escape => before.ends_with(escape))
+    or (before.cut_last('\\').1 is some(code)
+      and 1 <= code.size <= 3
+      and code.all(byte => byte is '0'..='7'))
 }
 
 fn breaks_run(text: Str, at: Int) -> Bool {
