@@ -60,10 +60,15 @@ test "an address takes in the digits of an escape if it can" {
   expect marked(`%208.8.8.8 %20::1 \\201.2.3.4`) == `%«208.8.8.8» %«20::1» \\«201.2.3.4»`
 }
 
-// NOTES.md asks whether this is enough.
-test "case is compared a letter at a time" {
-  expect marked("ΝΊΚΟΣ Νίκος STRASSE Straße", ["νίκος", "straße"])
-    == "ΝΊΚΟΣ ‹Νίκος› STRASSE ‹Straße›"
+test "a name is found in capitals and in small letters, in any alphabet" {
+  (name, text) = each(
+    ("Νίκος", "ΝΊΚΟΣ"),
+    ("ΝΊΚΟΣ", "νίκος"),
+    ("Straße", "STRASSE"),
+    ("Işık", "IŞIK"),
+    ("İrem", "irem"),
+  )
+  expect marked(text, [name]) == "‹{text}›"
 }
 
 test "a short name is found only as a whole word" {
