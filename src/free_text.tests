@@ -1,3 +1,4 @@
+import unicode
 import ./pieces { join }
 
 fn knowing(names: [Str]) -> Known {
@@ -69,6 +70,21 @@ test "a name is found in capitals and in small letters, in any alphabet" {
     ("İrem", "irem"),
   )
   expect marked(text, [name]) == "‹{text}›"
+}
+
+fn expect_found_in_either_case(name: Str) {
+  known = knowing([name])
+  for text in [copy name, unicode.upper(name), unicode.lower(name), unicode.lower_simple(name)] {
+    expect split_text(text, known, Set()) == [:name(text)]
+  }
+}
+
+test "that holds for every letter that has a case, at either end of a name" {
+  for code in 0..0x20000 {
+    letter = "{Char.of(u32(code)) else continue}"
+    if unicode.upper(letter) == unicode.lower(letter) { continue }
+    for name in ["{letter}ana", "ana{letter}"] { expect_found_in_either_case(name) }
+  }
 }
 
 test "a short name is found only as a whole word" {
