@@ -11,9 +11,6 @@
   `ERR not_json`, as one that isn't UTF-8 does. Reading each half as U+FFFD would give different
   names one stand-in, against rule 3. But Python writes some file names this way, and such a record
   reaches no reviewer unless its publisher escapes them.
-- **Should `ΝΊΚΟΣ` in text be hidden if `Νίκος` is known?** It's shown, since case is compared a
-  letter at a time, and `Σ` lowers to `σ` and not `ς`. So is `STRASSE` for `Straße`. Folding more
-  would change how known names are saved, so those already saved would have to be converted.
 
 ## Rules that must always hold
 1. A reviewer never gets a field that its policy doesn't keep or replace.
@@ -47,6 +44,8 @@
 - A name of one or two bytes is found only as a whole word, and one that's all punctuation never is.
 - Only whole names and whole parts of paths are known, so `alice@corp` doesn't make `alice` known.
 - `ALICE` and `alice` are different originals, with different stand-ins.
+- A letter whose cases aren't a simple pair is found where the whole name is in capitals or in small
+  letters, as `STRASSE` is for `Straße`. Accents have to match, so `Jose` isn't `José`.
 - Names and addresses that overlap in text get one stand-in together. A name of over 256 bytes takes
   the rest of the text with it. Where 16 or more known names nearly match some text, as much of
   it as might be a name is hidden.

@@ -20,8 +20,36 @@ pub fn Known.add(edit self, name: Str) {
   // Logs write "-" or "?" for nobody, and hiding those would hide all punctuation.
   if name.bytes.all(byte => byte < 0x80 and not byte.is_letter() and not byte.is_digit()) { return }
 
-  key = copy fold(name.trim()).first_bytes(max_key_size)
-  if not @keys.has(key) { @keys.insert(key, Nothing {}) }
+  folded = fold(name.trim())
+  key = folded.first_bytes(max_key_size)
+  if @keys.has(key) { return }
+  @keys.insert(key, Nothing {})
+
+  // allow(may-not-terminate): Changing case again and again soon gives a spelling that's known.
+  for spelling in other_spellings(folded) { @add(spelling) }
+}
+
+// A search compares a letter at a time, but "straße" in capitals is "STRASSE", and "νίκος" is
+// "ΝΊΚΟΣ", whose last letter folds to σ. So those spellings are known too.
+fn other_spellings(folded: Str) -> List<Text> {
+  if folded.is_ascii() { return [] }
+
+  // Lowering a capital sigma gives the form that suits its place in the word.
+  lower = unicode.lower(folded.replace("σ", "Σ"))
+  [unicode.upper(folded), lower, unicode.lower_simple(folded)].filter(
+    spelling => fold(spelling) != folded
+  )
+}
+
+// Earlier releases saved each name without its other spellings.
+pub fn Known.add_missing_spellings(edit self) {
+  var spellings = List<Text>()
+  @keys.scan_from("", (key, _) => {
+    if key.size <= max_exact_size { spellings.append(other_spellings(key)) }
+    true
+  })
+
+  for spelling in spellings { @add(spelling) }
 }
 
 // Returns the size of the longest name that `folded` starts with, of those whose size is accepted.

@@ -46,3 +46,36 @@ test "a name is known without its case and the spaces around it, and punctuation
   expect known.longest_at_start(fold("José left"), _ => true) == 5
   expect known.longest_at_start(each("-", " "), _ => true) is none
 }
+
+// These are the letters whose cases don't come in simple pairs, with some that do.
+table Oddity  | text: Str {
+  ascii       | "a"
+  space       | " "
+  sharp_s     | "ß"
+  big_sharp_s | "ẞ"
+  sigma       | "Σ"
+  final_sigma | "ς"
+  dotless_i   | "ı"
+  dotted_i    | "İ"
+  ligature    | "ﬁ"
+}
+
+type Oddities = List<Oddity> where it.size <= 20
+
+test "a name that an earlier release saved gets its other spellings, and a later one lacks none" (
+  oddities: Oddities,
+) {
+  name = "a{oddities.map(oddity => oddity.text).join("")}".trim()
+  var earlier = Known(), later = Known()
+  earlier.keys.insert(fold(name), Nothing {})
+  later.add(name)
+  expected = later.keys.all().keys()
+
+  earlier.add_missing_spellings()
+  later.add_missing_spellings()
+  expect earlier.keys.all().keys() == expected
+  expect later.keys.all().keys() == expected
+  for text in [unicode.upper(name), unicode.lower(name)] {
+    expect earlier.longest_at_start(fold(text), _ => true) == text.size
+  }
+}

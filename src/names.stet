@@ -86,6 +86,8 @@ pub fn Names.declare(edit self, name: Str) {
   add_known(edit @known, pieces)
 }
 
+pub fn Names.add_missing_spellings(edit self) { @known.add_missing_spellings() }
+
 fn add_numbers(edit numbering: Numbering, pieces: [Piece]) {
   claim are_numbered(pieces, numbering) and numbering.has_names_of(old numbering)
 

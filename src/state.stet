@@ -65,6 +65,7 @@ pub proof fn new_state_is_valid() { claim State {}.is_valid() }
 pub fn State.apply_config(edit self, config: Config) {
   for reviewer, _ in config.reviewers { @enroll(reviewer) }
   for name in config.names { @names.declare(name) }
+  @names.add_missing_spellings()
 }
 
 // Gives a reviewer its keys, unless it has them already.
