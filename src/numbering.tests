@@ -25,3 +25,25 @@ test "the store's check refuses a number that's removed or given to another name
   expect not changed.only_grew_from(before)
   expect not emptied.only_grew_from(before)
 }
+
+// The hashes of these are all under 22. Half a minute's search found 40,000 that are as crowded.
+const crowd = """
+  agdgfhpdj abbgnicga bhmklcike amfihilng beoildlig badgckmom aknfgamcj bnmckagaj bjamaneld
+  bhhinmalk albpaccni boheofjhg bklajncha aihfhocpj aopemmgfa ahahajhnb aefodkkga banmeaafp
+  ahnnknifi afkbpmimp bikjdpbnf bgidejnkc ajbfimhkj abpcblghe bblibojkh abmbfcjjg bpiifnldi
+  bmcpmcohb bhdbhfohj aokfnjdba aiacecadh bjobpilba bbnolkbkp bappjbgic amhkjpoac akaahlfpf
+  ajkbgjaem agolgncpa amfhbajin bbpfhpfbi acaeoojnb amebapjlf ahafbfbdd apebncpel aobkjimog
+  bampfmlja apegkcfpe anelkbimi
+  """
+
+// How many numbers may be looked at to find one name's.
+const max_tries = 40
+
+test "names that were chosen for their hashes are quick to find" {
+  var numbering = Numbering()
+  for name in crowd.words() { numbering.add(name) }
+  for name in crowd.words() {
+    expect numbering.number(name) is some(number) and numbering.name(number) == name
+    expect numbering.choice_for(name) < max_tries
+  }
+}
