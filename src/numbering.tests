@@ -47,3 +47,19 @@ test "names that were chosen for their hashes are quick to find" {
     expect numbering.choice_for(name) < max_tries
   }
 }
+
+// The outsider runs a broker of its own to see which number the name would get, and takes that
+// number in both. One pass over 2^32 names finds one for most numbers, so it may take any.
+test "no outsider can make a name slow to find" (name: Text) {
+  var ours = Numbering(), theirs = Numbering()
+  for i in 0..4 * max_tries {
+    theirs.add(name)
+    number = theirs.number(name) else panic("it was just added")
+    rival = Entry { name: "rival {i} of {name}" }
+    theirs.entries.put(number, rival)
+    ours.entries.put(number, rival)
+  }
+
+  ours.add(name)
+  expect ours.number(name) is not none and ours.choice_for(name) < max_tries
+}
