@@ -132,6 +132,7 @@ when it's opened.
 into its original, and that only a reviewer's feed makes a view.
 
 The rest is only tested. That includes the config's checks, that a publisher gets `OK` only once its
-record is on disk, which records leave the backlog, and surviving crashes. That stand-ins differ
-from their originals and between reviewers, and can't be reversed without the keys, rests on
-SipHash. No cryptographer has reviewed this use of it.
+record is on disk, which records leave the backlog, surviving crashes, and that chosen names can't
+make a name's number slow to find. That stand-ins differ from their originals and between reviewers,
+and can't be reversed without the keys, rests on SipHash. No cryptographer has reviewed this use of
+it.

@@ -5,6 +5,7 @@ import addr { Addr, Endpoint }
 import server/store
 import ./addresses { share_leading_bits }
 import ./aliases
+import ./keys { random_key }
 import ./numbering { Numbering }
 import ./pieces { Piece, is_address, is_path, join, spelling, split_address, split_path }
 
@@ -15,12 +16,6 @@ pub Disguise is store.Row, Equal
 
 pub fn Disguise.random() -> Disguise {
   Disguise { address_key: random_key(), alias_key: random_key() }
-}
-
-fn random_key() -> [u8; 16] {
-  var key: [u8; 16] = [0; 16]
-  for i, byte in Random.bytes(16) { key[i] = byte }
-  key
 }
 
 // A name has no stand-in until it has a number, since no lookup could find it.
@@ -223,6 +218,8 @@ pub proof fn stand_ins_are_kept(
       and disguise.stand_in(originals, after) returns _ {
     prove every piece in originals {
       disguise.hide(piece, before) is some(hidden) and disguise.hide(piece, after) == hidden
+    } by {
+      if piece is :name(name) { numbering.numbers_are_kept(before, after, name) }
     }
   }
 }

@@ -6,6 +6,7 @@ import server/scenarios {
   checkpoint, close, kill, power_loss, send_sigterm, set_disk_fault, start, wait, write_bytes,
   write_bytes_until, write_file,
 }
+import ./samples { crowd }
 
 with scenarios
 
@@ -822,6 +823,22 @@ test "names that are published at once each get one stand-in, in feeds that miss
       expect line.starts_with("RECORD {i + 1} ")
       expect look_up(field_of(line, "user")) == json_reply(field_of(line, "action"))
     }
+  })
+}
+
+// The last few need the numbering's key.
+test "names that were chosen for their hashes keep their stand-ins through a power failure" {
+  with_broker(() => {
+    expect watch("acme") == "OK 1"
+    path = crowd.words().list().join("/")
+    expect publish(json.object().put("file", path).finish()) == "OK 1"
+    seen = receive("acme")
+
+    power_loss()
+    restart(["publisher", "acme"])
+    expect watch("acme", "WATCH 1") == "OK 1\n{seen}"
+    sign_in("team", "team", "tess")
+    expect look_up(field_of(seen, "file")) == json_reply(path)
   })
 }
 

@@ -1,13 +1,22 @@
 // Gives each name a number of its own, for good. All reviewers share it, and none sees it.
 //
 // A name takes the first free number from its hash on. Unlike a counter, that gives nearly every
-// name the same number again after a restore from an old backup.
+// name the same number again after a restore from an old backup. But outsiders can choose names
+// whose hashes crowd together, so only a name's first few choices are ones that they can work out.
 import sha256
+import siphash
 import server/store
+import ./keys { Key, random_key }
+
+// By chance alone, even 400 million names would never need more.
+const public_choices = 32
 
 data Entry { name: Text }
 
-pub type Numbering { entries: store.Table<u32, Entry> = store.Table() }
+pub type Numbering {
+  entries: store.Table<u32, Entry> = store.Table(),
+  key: Key? = none,  // for the later choices. It's made when a name first needs one.
+}
 
 pub Numbering is store.Tables
 
@@ -20,7 +29,7 @@ pub fn Numbering.number(self, name: Str) -> u32? {
   claim if result is some(number) { @name(number) is some(found) and found == name }
   claim (result is not none) == @has(name)
 
-  number = nth_choice(name, @choice_for(name))
+  number = try @nth_choice(name, @choice_for(name))
   if @entries.has(number) { number } else { none }
 }
 
@@ -29,7 +38,8 @@ pub fn Numbering.add(edit self, name: Str) {
   claim @keeps_entries_of(old self)
   claim @has_names_of(old self)
 
-  number = nth_choice(name, @choice_for(name))
+  if @key is none and @choice_for(name) >= public_choices { @key = random_key() }
+  number = @nth_choice(name, @choice_for(name)) else panic("it has a key if it needs one")
   if not @entries.has(number) { @entries.insert(number, Entry { name }) }
 }
 
@@ -38,7 +48,11 @@ pub fn Numbering.only_grew_from(self, before: Numbering) -> Bool {
   // It reads only one change's edits, so both have to be states of the same table in that change.
   claim if @entries.has_same_origin(before.entries) { result == @keeps_entries_of(before) }
 
-  @entries.all_old_rows(before.entries, _ => false)
+  @keeps_key_of(before) and @entries.all_old_rows(before.entries, _ => false)
+}
+
+fn Numbering.keeps_key_of(self, before: Numbering) -> Bool {
+  before.key is none or @key == before.key
 }
 
 // Returns the name's first choice of number that no other name has.
@@ -47,12 +61,21 @@ fn Numbering.choice_for(self, name: Str) -> Int {
   claim every earlier in 0..result { @is_anothers(name, earlier) }
 
   var choice = 0
-  while @entries.get(nth_choice(name, choice)) is some(entry) and entry.name != name { choice += 1 }
+  while @nth_choice(name, choice) is some(number)
+      and @entries.get(number) is some(entry)
+      and entry.name != name {
+    choice += 1
+  }
 
   choice
 }
 
-fn nth_choice(name: Str, choice: Int) -> u32 {
+// Returns none if that takes the key, and there's none yet.
+fn Numbering.nth_choice(self, name: Str, choice: Int) -> u32? {
+  if choice >= public_choices {
+    return u32.wrap(siphash.siphash13(try @key, u64(choice), name))
+  }
+
   hash = sha256.sha256(name).be32(0) else panic("a digest has 32 bytes")
   hash +% u32.wrap(choice)
 }
@@ -60,7 +83,9 @@ fn nth_choice(name: Str, choice: Int) -> u32 {
 // ## The rules
 
 spec fn Numbering.is_anothers(self, name: Str, choice: Int) -> Bool {
-  @entries.row(nth_choice(name, choice)) is some(entry) and entry.name != name
+  @nth_choice(name, choice) is some(number)
+    and @entries.row(number) is some(entry)
+    and entry.name != name
 }
 
 // A name has a number if one of its choices is its own, and all those before it are others'.
@@ -69,7 +94,8 @@ pub spec fn Numbering.has(self, name: Str) -> Bool {
 
   any choice: Int {
     choice >= 0
-      and @entries.row(nth_choice(name, choice)) is some(entry)
+      and @nth_choice(name, choice) is some(number)
+      and @entries.row(number) is some(entry)
       and entry.name == name
       and every earlier in 0..choice { @is_anothers(name, earlier) }
   }
@@ -82,7 +108,7 @@ pub spec fn Numbering.has_names_of(self, before: Numbering) -> Bool {
 }
 
 pub spec fn Numbering.keeps_entries_of(self, before: Numbering) -> Bool {
-  every number: u32 {
+  @keeps_key_of(before) and every number: u32 {
     if before.entries.row(number) is some(entry) { @entries.row(number) == entry }
   }
 }

@@ -1,8 +1,10 @@
+import ./samples { crowd }
+
 test "names with the same hash get different numbers, and keep them" {
   (first, second) = ("user90137", "user118756")
-  expect nth_choice(first, 0) == nth_choice(second, 0)
-
   var numbering = Numbering()
+  expect numbering.nth_choice(first, 0) == numbering.nth_choice(second, 0)
+
   numbering.add(first)
   expect numbering.number(second) is none
 
@@ -25,16 +27,6 @@ test "the store's check refuses a number that's removed or given to another name
   expect not changed.only_grew_from(before)
   expect not emptied.only_grew_from(before)
 }
-
-// The hashes of these are all under 22. Half a minute's search found 40,000 that are as crowded.
-const crowd = """
-  agdgfhpdj abbgnicga bhmklcike amfihilng beoildlig badgckmom aknfgamcj bnmckagaj bjamaneld
-  bhhinmalk albpaccni boheofjhg bklajncha aihfhocpj aopemmgfa ahahajhnb aefodkkga banmeaafp
-  ahnnknifi afkbpmimp bikjdpbnf bgidejnkc ajbfimhkj abpcblghe bblibojkh abmbfcjjg bpiifnldi
-  bmcpmcohb bhdbhfohj aokfnjdba aiacecadh bjobpilba bbnolkbkp bappjbgic amhkjpoac akaahlfpf
-  ajkbgjaem agolgncpa amfhbajin bbpfhpfbi acaeoojnb amebapjlf ahafbfbdd apebncpel aobkjimog
-  bampfmlja apegkcfpe anelkbimi
-  """
 
 // How many numbers may be looked at to find one name's.
 const max_tries = 40
@@ -62,4 +54,26 @@ test "no outsider can make a name slow to find" (name: Text) {
 
   ours.add(name)
   expect ours.number(name) is not none and ours.choice_for(name) < max_tries
+}
+
+// If this changes, the stand-ins of crowded names change with it.
+test "a crowded name's number is the same in every release" {
+  (rivals, expected) = each((31, 0xc29dbc05 + 31), (32, 0x41c99df9))
+  var numbering = Numbering { key: [1; 16] }
+  for i in 0..rivals {
+    numbering.entries.put(u32(0xc29dbc05 + i), Entry { name: "rival {i}" })
+  }
+
+  numbering.add("user90137")
+  expect numbering.number("user90137") == u32(expected)
+}
+
+test "the store's check refuses a key that's changed or removed" {
+  var before = Numbering()
+  for name in crowd.words() { before.add(name) }
+
+  var after = copy before
+  expect after.only_grew_from(before)
+  after.key = each(none, some([1; 16]))
+  expect not after.only_grew_from(before)
 }
