@@ -949,3 +949,18 @@ test "a record may leave the backlog while a feed saves its stand-ins" {
     }
   })
 }
+
+test "the broker starts on a full disk, and the team can still look up" {
+  with_broker(() => {
+    expect watch("acme") == "OK 1"
+    expect publish(sample_record) == "OK 1"
+    seen = receive("acme")
+
+    kill()
+    set_disk_fault(:full)
+    restart(["publisher", "acme"])
+    sign_in("team", "team", "tess")
+    expect look_up(field_of(seen, "user")) == `OK "alice"`
+    expect watch("acme", "WATCH 1") == "OK 1\n{seen}"
+  })
+}
