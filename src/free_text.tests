@@ -215,7 +215,17 @@ test "whatever a writer escapes, what follows is hidden as it would be alone" (c
   expect_breaks_words(escaped(character, each(Writer.all)))
 }
 
-test "so is what follows a terminal's control sequence" (numbers: List<u8>) {
+test "an octal escape has all three of its digits, so the address after it is read rightly" (
+  character: u8,
+  first: u8,
+) {
+  escape = escaped(character, each(Writer.octal, Writer.rsyslog))
+  expect marked("{escape}{first}.0.0.1") == "{escape}«{first}.0.0.1»"
+}
+
+test "what follows a terminal's control sequence is hidden as it would be alone" (
+  numbers: List<u8>,
+) {
   escape = if each(true, false) { "\u{1b}" } else { escaped(0x1b, each(Writer.all)) }
   parameters = numbers.map(number => "{number}").join(";")
   expect_breaks_words("{escape}[{parameters}{each("m", "K")}")
