@@ -3,7 +3,7 @@
 part proofs/free_text
 
 import addr
-import ./escapes { ends_with_escape }
+import ./escapes { follows_escape }
 import ./known { Known, fold, max_exact_size }
 import ./pieces { Piece, is_part, is_separator, split_path }
 
@@ -120,10 +120,6 @@ fn is_boundary(text: [u8], at: Int) -> Bool {
 
 fn starts_word(text: [u8], at: Int) -> Bool {
   not is_alphanumeric_at(text, at - 1) or follows_escape(text, at)
-}
-
-fn follows_escape(text: [u8], at: Int) -> Bool {
-  text.get(at) is not some(0x80..=0xbf) and ends_with_escape(text[..at])
 }
 
 fn is_alphanumeric_at(text: [u8], at: Int) -> Bool {

@@ -186,16 +186,17 @@ test "no byte of a known name or an address that stands by itself is shown" (
 // The ways that programs write a character that they don't print as it is.
 type Writer = url | url_in_url | hex | octal | short_octal | json | python | rsyslog | by_letter
 
-fn escaped(character: u8, writer: Writer) -> Text {
+// `next` is the text that follows it.
+fn escaped(character: u8, writer: Writer, is_upper: Bool = false, next: Str = "") -> Text {
   code = Int(character)
-  hex = if each(true, false) { code.hex(2) } else { code.hex(2).upper_ascii() }
+  hex = if is_upper { code.hex(2).upper_ascii() } else { code.hex(2) }
   letter = "\u{7}\u{8}\u{1b}\u{c}\n\r\t\u{b}".bytes.find(character)
   match writer {
     :url => "%{hex}"
     :url_in_url => "%25{hex}"
     :hex => `\x` + hex
     :octal => `\` + code.to_radix(8, 3)
-    :short_octal => `\` + code.to_radix(8, 1)
+    :short_octal => `\` + code.to_radix(8, if next.get(0) is some('0'..='7') { 3 } else { 1 })
     :json => `\u00` + hex
     :python => `\U000000` + hex
     :rsyslog => "#{(code % 32).to_radix(8, 3)}"  // It escapes only control characters.
@@ -203,16 +204,17 @@ fn escaped(character: u8, writer: Writer) -> Text {
   }
 }
 
-// Expects that what follows `before` is split just as it would be after a space.
-fn expect_breaks_words(before: Str) {
+// Expects that each secret is split as it would be alone, after what `write_before` gives for it.
+fn expect_breaks_words(write_before: fn(Str) -> Text) {
   names: [Str] = ["alice", "Bob", "al", "9001"]
   for secret in names + ["192.168.7.7", "fe80::1", "/srv/plan"] {
-    expect marked("x{before}{secret}", names).ends_with(marked(secret, names))
+    expect marked("x{write_before(secret)}{secret}", names).ends_with(marked(secret, names))
   }
 }
 
 test "whatever a writer escapes, what follows is hidden as it would be alone" (character: u8) {
-  expect_breaks_words(escaped(character, each(Writer.all)))
+  (writer, is_upper) = (each(Writer.all), each(true, false))
+  expect_breaks_words(secret => escaped(character, writer, is_upper, secret))
 }
 
 test "an octal escape has all three of its digits, so the address after it is read rightly" (
@@ -226,9 +228,15 @@ test "an octal escape has all three of its digits, so the address after it is re
 test "what follows a terminal's control sequence is hidden as it would be alone" (
   numbers: List<u8>,
 ) {
-  escape = if each(true, false) { "\u{1b}" } else { escaped(0x1b, each(Writer.all)) }
+  escape = if each(true, false) {
+    "\u{1b}"
+  } else {
+    escaped(0x1b, each(Writer.all), each(true, false))
+  }
+
   parameters = numbers.map(number => "{number}").join(";")
-  expect_breaks_words("{escape}[{parameters}{each("m", "K")}")
+  sequence = "{escape}[{parameters}{each("m", "K")}"
+  expect_breaks_words(_ => sequence)
 }
 
 test "nothing of a text is lost or changed, apart from how its addresses are spelled" (
@@ -278,7 +286,8 @@ fn is_after_escape(text: Str, at: Int) -> Bool {
   fixed_escapes.any(escape => before.ends_with(escape))
     or (before.cut_last('\\').1 is some(code)
       and 1 <= code.size <= 3
-      and code.all(byte => byte is '0'..='7'))
+      and code.all(byte => byte is '0'..='7')
+      and (code.size == 3 or text.get(at) is not some('0'..='7')))
 }
 
 fn breaks_run(text: Str, at: Int) -> Bool {
