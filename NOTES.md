@@ -11,6 +11,23 @@
   `ERR not_json`, as one that isn't UTF-8 does. Reading each half as U+FFFD would give different
   names one stand-in, against rule 3. But Python writes some file names this way, and such a record
   reaches no reviewer unless its publisher escapes them.
+- **Should text hide a name that's written another way?** With `bob@corp`, `Red Kite`, `José` and
+  `db.internal:5432` known, it shows `bob%40corp`, `Red+Kite`, `Jos\u00e9`, a `José` whose accent is a
+  separate character, and `db.internal`. It shows the addresses `ip-10-0-0-1`, `2001%3Adb8%3A%3A1`
+  and `ipfe80::1` too. Each could be searched for, at the cost of hiding more that's harmless.
+- **Should an address with something attached keep its network?** These get an alias, against rules 2
+  and 4: `fe80::1%eth0` and `[2001:db8::1]` in an address field, and `10.0.0.1.443`,
+  `http://[2001:db8::1]/` and `http://bob@10.0.0.1/` in text. So does the `plan.txt:12` of
+  `/srv/plan.txt:12`, which doesn't match `plan.txt`. Splitting them would change stand-ins that were
+  already sent.
+- **May a reviewer replay a record that it has had?** If it read `alice left` before that name was
+  known, the replay shows it the stand-in of `alice`, which it can then follow in every record. The
+  same goes for a field that its policy once kept. Refusing would take a saved position for each
+  reviewer, and one that lost its copy couldn't get another.
+- **Should there be a limit on what outsiders can cost?** Each new part of a path in text, such as a
+  URL that anyone may ask for, takes memory for good, and once that's full nothing is published. And
+  while a reviewer replays on eight connections, each reply to a publisher takes about 0.1 s. The
+  spec gives no limits, and a quota on names would have to drop or hold up records.
 
 ## Rules that must always hold
 1. A reviewer never gets a field that its policy doesn't keep or replace.
@@ -41,7 +58,8 @@
   it can, so `%208.8.8.8` gets the stand-in of `208.8.8.8`.
 - An address in text is found where a name would be. But after a letter or a digit, an IPv6 address
   needs a first group of four digits, as in `ip2001:db8::1`. `::` alone is taken for punctuation.
-- A name of one or two bytes is found only as a whole word, and one that's all punctuation never is.
+- A name of one or two bytes is found only as a whole word, and one that's all ASCII punctuation
+  never is.
 - Only whole names and whole parts of paths are known, so `alice@corp` doesn't make `alice` known.
 - `ALICE` and `alice` are different originals, with different stand-ins.
 - A letter whose cases aren't a simple pair is found where the whole name is in capitals or in small
@@ -63,10 +81,12 @@
 - A reviewer gets no record from before its policy was first loaded, and a replay follows today's
   policy. It gets `{}` for a record of which it may see nothing.
 - A reviewer's keys belong to its name, and outlast its removal. Give a new reviewer a new name.
-- A reviewer's name is one word. It may have eight connections, and sending anything during a feed,
+- A reviewer's name is one word. It may have eight connections, and sending a line during a feed,
   or closing its sending side, ends that feed.
 - A connection is closed after ten silent minutes, unless it's a feed. A feed is closed if the
   reviewer stops reading for a minute while records wait.
+- A publisher has to read its replies. The broker stops reading once the network's buffers are full of
+  them, which took some 300,000 in a trial, and closes the connection a minute later.
 - A record that's sent again after `ERR maybe_saved`, or after no reply, may appear twice.
 - Each successful lookup is logged with who asked, and without the original.
 - The broker won't start if a token has two roles, a reviewer's token has no policy, or a policy

@@ -6,8 +6,8 @@ reviewer sees of them, and the security team can look up the original behind any
 
 ## Running it
 
-Build it with `stet build`. Each variable is a comma-separated list of `name:token`. Real tokens
-should be random.
+Build it with `stet build`. Each variable is a comma-separated list of `name:token`, or `{}` for
+none. Real tokens should be random.
 
     export PUBLISHER_TOKENS=billing:example-publisher-token
     export REVIEWER_TOKENS=acme:example-reviewer-token
@@ -33,7 +33,9 @@ Look up one of the stand-ins that you got, and the reply is `OK "alice"`:
     head -2 <&5
 
 **Back up the data folder, and keep it secret.** It has the reviewers' keys, every name and the
-latest records. There's no TLS, so put a TLS proxy between the broker and outside reviewers.
+latest records. After the first start, set `DATA_THERE=1`, or a broker that can't find its data
+starts afresh with new stand-ins. There's no TLS, so put a TLS proxy between the broker and outside
+reviewers.
 
 ## The config file
 
@@ -106,11 +108,13 @@ and writing the reply are only tested.
 These are about records that have been parsed. Reading and writing JSON are only tested.
 
 **Free text** (src/free_text.stet): each stretch that's shown, apart from slashes, dots and a port,
-is a stretch of the text that has no byte of a known name or of an address. That's for the names and
-addresses that NOTES.md says are found, up to 256 bytes for a name and 45 for an address. The proof
-uses the code's own rules for where words begin and end, which are tested against a plain model.
-It's only tested that a field's names become known, that case is ignored, that longer names and
-paths in text are found, and that a name has the same stand-in in text as in a field.
+reads the same as some stretch of the text that has no byte of a known name or of an address. That's
+for the names and addresses that NOTES.md says are found, up to 256 bytes for a name and 45 for an
+address. The proof uses the code's own rules for where words and escapes begin and end, which are
+tested against a plain model and against the ways that logs write escapes. It's only tested that
+each stretch is shown in its own place and none is lost, that a field's names become known and stay
+known, that case is ignored, that longer names and paths in text are found, and that a name has the
+same stand-in in text as in a field.
 
 **A feed** (src/watching.stet, src/batches.stet):
 - A client's role and name come from a token in that role's list. Its feed is made with the policy
