@@ -505,6 +505,67 @@ test "declaring a field hides its names in the backlog's text too" {
   })
 }
 
+// ## Other spellings
+
+// Starts the broker, with acme watching and "team" signed in.
+fn with_feed(scene: fn()) {
+  with_broker(() => {
+    expect watch("acme") == "OK 1"
+    sign_in("team", "team", "tess")
+    scene()
+  })
+}
+
+// Publishes a record with one field, and returns that as acme sees it.
+fn as_seen(field: Str, value: Str) -> Text {
+  expect publish(json.object().put(field, value).finish()).starts_with("OK ")
+  field_of(receive("acme"), field)
+}
+
+const alias_size = 11
+
+// Returns the text with each alias that the team can look up shown as ‹original›.
+fn with_originals(seen: Str) -> Text {
+  dash = seen.find('-') else return seen
+  start = dash - alias_size / 2
+  original = json.decode<Text>(look_up(seen[start..start + alias_size]).trim_prefix("OK "))
+  "{seen[..start]}‹{original}›{with_originals(seen[start + alias_size..])}"
+}
+
+test "a name that a web log has escaped gets a stand-in of its own, which outlasts a kill" {
+  with_feed(() => {
+    users = [as_seen("user", "bob@corp.example"), as_seen("user", "Red Kite")]
+    seen = as_seen("note", "login=bob%40corp.example&team=Red+Kite&was=RED%20KITE")
+    expected = "login=‹bob%40corp.example›&team=‹Red+Kite›&was=‹RED%20KITE›"
+    expect with_originals(seen) == expected
+    expect not users.any(user => seen.contains(user))
+
+    kill()
+    restart(["publisher", "acme", "team"])
+    sign_in("team", "team", "tess")
+    expect with_originals(seen) == expected
+  })
+}
+
+test "each way to escape a letter is a spelling of its own, and other text keeps its escapes" {
+  with_feed(() => {
+    _ = as_seen("user", "José")
+    for name in ["Jos%C3%A9", `Jos\u00e9`, `Jos\xC3\xA9`, `Jos\303\251`] {
+      expect with_originals(as_seen("note", "{name} left")) == "‹{name}› left"
+    }
+
+    for text in ["Jose left", "caf%C3%A9 is 100%25 a+b"] { expect as_seen("note", text) == text }
+  })
+}
+
+test "a replay hides the escaped spelling of a name that became known later" {
+  with_feed(() => {
+    expect as_seen("note", "to=carol%40corp.example") == "to=carol%40corp.example"
+    _ = as_seen("user", "carol@corp.example")
+    expect with_originals(field_of(replay()[0], "note")) == "to=‹carol%40corp.example›"
+  })
+}
+
 // ## Names that become known after a text has had them
 
 fn message_config(names: [Text] = [], ordinary_words: [Text] = []) -> Text {
