@@ -250,6 +250,84 @@ test "nothing of a text is lost or changed, apart from how its addresses are spe
   if not pieces.any(piece => piece is :address(_)) { expect join(pieces) == text }
 }
 
+// ## Other spellings
+
+// A writer chooses for each character whether to escape it, and how.
+type Way = as_it_is | each_byte(Writer) | latin_1(Writer) | json | python | form | form_in_url
+data Choice { way: Way, is_upper: Bool }
+
+fn written(character: Char, choice: Choice, next: Str) -> Text {
+  (code, plain) = (Int(character), "{character}")
+  hex = if choice.is_upper { code.hex(8).upper_ascii() } else { code.hex(8) }
+  match choice.way {
+    :each_byte(:by_letter) => if character == '\t' { `\t` } else { plain }
+    :each_byte(:rsyslog) => plain.bytes.map(byte => "#{Int(byte).to_radix(8, 3)}").join("")
+    :each_byte(writer) =>
+      plain.bytes.map(byte => escaped(byte, writer, choice.is_upper, next)).join("")
+    :latin_1(writer) if code < 256 and writer is not :by_letter | :rsyslog =>
+      escaped(u8(code), writer, choice.is_upper, next)
+    :json if code < 0x10000 => `\u` + hex[4..]
+    :json => `\u` + (0xd7c0 + (code >> 10)).hex(4) + `\u` + (0xdc00 + (code & 0x3ff)).hex(4)
+    :python => `\U` + hex
+    :form if character == ' ' => "+"
+    :form_in_url if character == ' ' => "%2B"
+    else => plain
+  }
+}
+
+// The choices are used in turn, and again if they run out.
+fn respelled(text: Str, choices: [Choice]) -> Text {
+  if choices.is_empty() { return text }
+  var spelling = ""
+  for i, character in reverse text.char_list() {
+    spelling.insert(0, written(character, choices[i % choices.size], spelling))
+  }
+
+  spelling
+}
+
+// Some of these look like escapes themselves, and some make an escape of a backslash before them.
+table Glyph | text: Str {
+  b         | "b"
+  n_upper   | "N"
+  digits    | "40"
+  at_sign   | "@"
+  space     | " "
+  tab       | "\t"
+  plus      | "+"
+  percent   | "%"
+  twice     | "%25"
+  hash      | "#0"
+  accent    | "é"
+  cyrillic  | "Ж"
+  chinese   | "张"
+  emoji     | "😀"
+}
+
+type Glyphs = List<Glyph> where it.size <= 12
+
+fn name_of(glyphs: [Glyph]) -> Text { glyphs.map(glyph => glyph.text).join("").trim() }
+
+test "however its characters are written, a name is hidden whole, and nothing around it is" (
+  glyphs: Glyphs,
+  choices: List<Choice>,
+) {
+  name = name_of(glyphs)
+  if name.is_ascii() and not has_word_byte(name) { return }
+
+  spelling = respelled(name, choices)
+  (before, after) = each(("", ""), (`CORP\`, `\n`), ("q=x+", "+x"), ("%22", "%22"))
+  expect marked(before + spelling + after, [unicode.lower(name)]) == "{before}‹{spelling}›{after}"
+}
+
+test "escaped text that only begins like a name is sent as it was written" (
+  glyphs: Glyphs,
+  choices: List<Choice>,
+) {
+  text = respelled("{name_of(glyphs)}y", choices)
+  expect marked(text, ["{name_of(glyphs)}z"]) == text
+}
+
 // ## A plain model
 
 // This follows NOTES.md, and tries every stretch of the text. It shares no helper with the search.
