@@ -56,6 +56,9 @@
 - The escapes are those like `%2F`, `%252F`, `\n`, `\x5C`, `\u003c`, `\U0000003c`, `\040` and `#011`,
   and a terminal's control sequences, such as `\033[32m`. An address takes in an escape's digits if
   it can, so `%208.8.8.8` gets the stand-in of `208.8.8.8`.
+- A name is also found where any of its characters are escaped, as UTF-8, Latin-1 or code points, or
+  a space is written `+` or `%2B`. Each such spelling is an original of its own. A control sequence
+  stands for no character, so a name that has one inside it isn't found.
 - An address in text is found where a name would be. But after a letter or a digit, an IPv6 address
   needs a first group of four digits, as in `ip2001:db8::1`. `::` alone is taken for punctuation.
 - A name of one or two bytes is found only as a whole word, and one that's all ASCII punctuation
@@ -66,7 +69,8 @@
   letters, as `STRASSE` is for `Straße`. Accents have to match, so `Jose` isn't `José`.
 - Names and addresses that overlap in text get one stand-in together. A name of over 256 bytes takes
   the rest of the text with it. Where 16 or more known names nearly match some text, as much of
-  it as might be a name is hidden.
+  it as might be a name is hidden. Where names nearly match escaped text so often that the search
+  takes about 16 lookups for each byte, the rest of the text is hidden.
 - In text, a path begins at a slash that doesn't follow a visible word, and ends at white space, a
   quote, a comma or a semicolon. Its parts don't become known names.
 - Text is searched as it's sent, so a replay hides names that became known later. Whatever is

@@ -1,13 +1,16 @@
 // Logs often quote text that was escaped, as in "%2Falice" or "\nalice", or that was colored for a
-// terminal. The letters and digits of an escape aren't part of the word that follows it.
+// terminal.
 
+// ## Where an escape ends
+
+// The letters and digits of an escape aren't part of the word that follows it.
 pub fn follows_escape(text: [u8], at: Int) -> Bool {
   if text.get(at) is some(0x80..=0xbf) { return false }  // inside a character
   follows_escaped_character(text, at) or follows_control_sequence(text, at)
 }
 
 const max_escape_size = 10  // as in "\U0001f600"
-const escape_marks = ascii_set(`\%#`)
+pub const escape_marks = ascii_set(`\%#`)
 
 fn follows_escaped_character(text: [u8], at: Int) -> Bool {
   tail = text[..at].last_items(max_escape_size)
@@ -40,4 +43,77 @@ fn follows_control_sequence(text: [u8], at: Int) -> Bool {
     text[..at - 1].find_last_where(byte => not byte.is_digit() and byte != ';') else return false
   text[bracket] == '['
     and (text.get(bracket - 1) == escape_key or follows_escaped_character(text, bracket))
+}
+
+// ## What an escape stands for
+
+pub data Unescaped { character: Char, end: Int }
+
+// Returns each character that may be escaped at `at`. "%C3%A9" is "é" in UTF-8, but begins with "Ã"
+// in Latin-1, and "%2540" is "@" if it was escaped twice, but begins with "%" if it wasn't.
+pub fn read_escape(text: [u8], at: Int) -> List<Unescaped> {
+  code = read_code(text, at) else return []
+  var readings = [as_character(code), as_utf8(text, code), as_surrogates(text, code)].filter_map(
+    reading => reading
+  )
+  if code.end == at + 5 and text[at] == '%' {
+    readings.push(Unescaped { character: '%', end: at + 3 })
+  }
+
+  readings
+}
+
+// The number that one escape gives, which is a byte or a code point.
+data Code { value: u32, end: Int }
+
+const escape_letters: Str = "abefnrtv"
+const control_characters: Str = "\u{7}\u{8}\u{1b}\u{c}\n\r\t\u{b}"
+const octal_digits = ascii_set("01234567")
+
+fn read_code(text: [u8], at: Int) -> Code? {
+  match text[at..] {
+    ['%', '2', '5', ..] => read_digits(text, at + 3, 2, 16) else read_digits(text, at + 1, 2, 16)
+    ['%', ..] => read_digits(text, at + 1, 2, 16)
+    ['#', ..] => read_digits(text, at + 1, 3, 8)
+    ['\\', 'x', ..] => read_digits(text, at + 2, 2, 16)
+    ['\\', 'u', ..] => read_digits(text, at + 2, 4, 16)
+    ['\\', 'U', ..] => read_digits(text, at + 2, 8, 16)
+    ['\\', '0'..='7', ..] =>
+      read_digits(text, at + 1, text[at + 1..].first_items(3).skip(0, octal_digits), 8)
+    ['\\', letter, ..] => Code {
+      value: control_characters[try escape_letters.find(letter)],
+      end: at + 2,
+    }
+    else => none
+  }
+}
+
+fn read_digits(text: [u8], at: Int, count: Int, radix: Int) -> Code? {
+  digits = try text.slice(at, at + count)
+  Code { value: try u32.of(try digits.parse_digits(radix)), end: at + count }
+}
+
+fn as_character(code: Code) -> Unescaped? {
+  Unescaped { character: try Char.of(code.value), end: code.end }
+}
+
+fn as_utf8(text: [u8], first: Code) -> Unescaped? {
+  if first.value is not 0xc2..=0xf4 { return none }
+  var bytes: List<u8> = [u8(first.value)], end = first.end
+  while bytes.size < 4 {
+    next = try read_code(text, end)
+    bytes.push(try u8.of(next.value))
+    end = next.end
+    if bytes.decode_char(0) is some((character, _)) { return Unescaped { character, end } }
+  }
+
+  none
+}
+
+fn as_surrogates(text: [u8], high: Code) -> Unescaped? {
+  if high.value is not 0xd800..=0xdbff { return none }
+  low = try read_code(text, high.end)
+  if low.value is not 0xdc00..=0xdfff { return none }
+  value = 0x10000 + (high.value - 0xd800) * 0x400 + (low.value - 0xdc00)
+  as_character(Code { value, end: low.end })
 }

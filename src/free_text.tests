@@ -252,6 +252,45 @@ test "nothing of a text is lost or changed, apart from how its addresses are spe
 
 // ## Other spellings
 
+test "a name's own escapes and plus signs aren't read as other characters" {
+  expect marked("a+b%40c a%2Bb@c a%20b%40c a b@c", ["a+b@c"])
+    == "‹a+b%40c› ‹a%2Bb@c› a%20b%40c a b@c"
+  expect marked("50%2541 50A", ["50%41"]) == "‹50%2541› 50A"
+}
+
+test "a name may begin inside what only looks like an escape" {
+  expect marked(`CORP\bob%40corp %2bob%40corp`, ["bob@corp"]) == `CORP\‹bob%40corp› %2‹bob%40corp›`
+  expect marked("%62%2b%2b+x", ["b++"]) == "‹%62%2b%2b+›x"
+}
+
+test "the rules for words, ordinary words, long names and paths hold in any spelling" {
+  long = "é".repeat(200)
+  for (text, expected) in [
+    ("mali%63e al%69ces al%69ce2", "mali%63e al%69ces ‹al%69ce›2"),
+    ("j%6F 3j%6F", "‹j%6F› 3j%6F"),
+    ("l%6Fg", "l%6Fg"),
+    ("by {long.percent_encode()} at noon", "by ‹{long.percent_encode()} at noon›"),
+    ("Red+Kite+Inc", "‹Red+Kite+Inc›"),
+    (`al\x69ce/plan /srv/al\x69ce`, `‹al\x69ce›/‹plan› /‹srv›/‹al›\‹x69ce›`),
+  ] {
+    expect marked(text, ["alice", "jo", "log", long, "Red Kite", "Kite Inc"], ["log"]) == expected
+  }
+}
+
+test "a search that chosen names make too long hides the rest of the text" {
+  text = "q+".repeat(1_000)
+  decoys = List.filled_by(100, i => "q ".repeat(i + 1) + "!")
+  expect marked(text, decoys.map(decoy => decoy[..])).ends_with("{text[1_000..]}›")
+  expect marked(text, [decoys[99]]) == text
+}
+
+test "a name of 256 bytes is found exactly, though its escapes make it longer" {
+  (name, spelling) = each(("x", "%78"), ("1", `\u0031`), ("é", "%C3%A9"), ("q q.", "q+q."))
+  count = 256 / name.size
+  expect marked("{spelling.repeat(count)} left", [name.repeat(count)])
+    == "‹{spelling.repeat(count)}› left"
+}
+
 // A writer chooses for each character whether to escape it, and how.
 type Way = as_it_is | each_byte(Writer) | latin_1(Writer) | json | python | form | form_in_url
 data Choice { way: Way, is_upper: Bool }
@@ -288,8 +327,8 @@ fn respelled(text: Str, choices: [Choice]) -> Text {
 
 // Some of these look like escapes themselves, and some make an escape of a backslash before them.
 table Glyph | text: Str {
-  b         | "b"
-  n_upper   | "N"
+  r         | "r"
+  t_upper   | "T"
   digits    | "40"
   at_sign   | "@"
   space     | " "

@@ -6,7 +6,7 @@ import server/store
 
 // A name over `max_exact_size` is kept, and so found, by its first bytes alone.
 pub const max_exact_size = 256
-const max_key_size = max_exact_size + 4  // The cut can't be inside a character.
+pub const max_key_size = max_exact_size + 4  // The cut can't be inside a character.
 
 data Nothing {}
 
@@ -102,6 +102,11 @@ pub fn Known.longest_at_start(
   }
 
   candidate.size
+}
+
+// Returns the first few keys that begin this way, in order.
+pub fn Known.keys_with(self, beginning: Str, limit: Int) -> List<Text> {
+  @keys.all().with_prefix(beginning).limit(limit).keys()
 }
 
 // This is `first_bytes`, whose own claims don't say that it cuts off as little as it can.
