@@ -558,6 +558,15 @@ test "each way to escape a letter is a spelling of its own, and other text keeps
   })
 }
 
+test "a name is hidden whether its accent is a separate character or not" {
+  (user, name) = each(("José", "Jose\u{301}"), ("Jose\u{301}", "José"))
+  with_feed(() => {
+    _ = as_seen("user", user)
+    expect with_originals(as_seen("note", "{name} left")) == "‹{name}› left"
+    expect as_seen("note", "Jose left") == "Jose left"
+  })
+}
+
 test "a replay hides the escaped spelling of a name that became known later" {
   with_feed(() => {
     expect as_seen("note", "to=carol%40corp.example") == "to=carol%40corp.example"
