@@ -367,6 +367,58 @@ test "escaped text that only begins like a name is sent as it was written" (
   expect marked(text, ["{name_of(glyphs)}z"]) == text
 }
 
+// Each row is one letter, in ways that Unicode says are the same.
+const same_letters: List<List<Text>> = [
+  ["a"],
+  [" "],
+  ["é", "e\u{301}"],
+  ["Å", "A\u{30a}", "\u{212b}"],
+  ["ệ", "e\u{323}\u{302}", "e\u{302}\u{323}", "ê\u{323}", "ẹ\u{302}"],
+  ["İ", "I\u{307}"],
+  ["ǰ", "j\u{30c}"],
+  ["が", "か\u{3099}"],
+  ["한", "\u{1112}\u{1161}\u{11ab}", "하\u{11ab}"],
+  ["\u{958}", "\u{915}\u{93c}"],
+]
+
+data Accented { letter: u8, form_in_name: u8, form_in_text: u8 }
+type Accenteds = List<Accented> where it.size <= 8
+
+fn form_of(letter: u8, form: u8) -> Text {
+  forms = same_letters[letter % same_letters.size]
+  forms[form % forms.size]
+}
+
+test "a name is hidden however it and the text write each accent, in any case, escaped or not" (
+  letters: Accenteds,
+  choices: List<Choice>,
+) {
+  name = letters.map(it => form_of(it.letter, it.form_in_name)).join("").trim()
+  text = letters.map(it => form_of(it.letter, it.form_in_text)).join("").trim()
+  if name == "" { return }
+
+  spelling = respelled(each(copy text, unicode.upper(text), unicode.lower(text)), choices)
+  expect marked("by {spelling}.", [name]) == "by ‹{spelling}›."
+}
+
+test "that holds for every character that Unicode can take apart" {
+  for code in 0..0x30000 {
+    whole = "a{Char.of(u32(code)) else continue}z"
+    apart = unicode.nfd(whole)
+    if apart == whole { continue }
+    expect marked(apart, [whole]) == "‹{apart}›"
+    expect marked(whole, [apart]) == "‹{whole}›"
+  }
+}
+
+test "long names that begin alike are each hidden in a spelling that's shorter" {
+  texts = ["1", "2"].map(version => "한".repeat(40) + version)
+  names = texts.map(text => unicode.nfd(text))
+  for text in texts {
+    expect marked("{text} left", [names[0], names[1]]) == "‹{text}› left"
+  }
+}
+
 // ## A plain model
 
 // This follows NOTES.md, and tries every stretch of the text. It shares no helper with the search.
