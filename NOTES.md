@@ -66,7 +66,8 @@
 - Only whole names and whole parts of paths are known, so `alice@corp` doesn't make `alice` known.
 - `ALICE` and `alice` are different originals, with different stand-ins.
 - A letter whose cases aren't a simple pair is found where the whole name is in capitals or in small
-  letters, as `STRASSE` is for `Straße`. Accents have to match, so `Jose` isn't `José`.
+  letters, as `STRASSE` is for `Straße`. Accents have to match, so `Jose` isn't `José`, but they may
+  be separate characters or not, up to 30 on a letter.
 - Names and addresses that overlap in text get one stand-in together. A name of over 256 bytes takes
   the rest of the text with it. Where 16 or more known names nearly match some text, as much of
   it as might be a name is hidden. Where names nearly match escaped text so often that the search

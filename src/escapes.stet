@@ -47,18 +47,17 @@ fn follows_control_sequence(text: [u8], at: Int) -> Bool {
 
 // ## What an escape stands for
 
-pub data Unescaped { character: Char, end: Int }
+// A character of some text, and where it ends there.
+pub data Character { value: Char, end: Int }
 
 // Returns each character that may be escaped at `at`. "%C3%A9" is "é" in UTF-8, but begins with "Ã"
 // in Latin-1, and "%2540" is "@" if it was escaped twice, but begins with "%" if it wasn't.
-pub fn read_escape(text: [u8], at: Int) -> List<Unescaped> {
+pub fn read_escape(text: [u8], at: Int) -> List<Character> {
   code = read_code(text, at) else return []
   var readings = [as_character(code), as_utf8(text, code), as_surrogates(text, code)].filter_map(
     reading => reading
   )
-  if code.end == at + 5 and text[at] == '%' {
-    readings.push(Unescaped { character: '%', end: at + 3 })
-  }
+  if code.end == at + 5 and text[at] == '%' { readings.push(Character { value: '%', end: at + 3 }) }
 
   readings
 }
@@ -93,24 +92,24 @@ fn read_digits(text: [u8], at: Int, count: Int, radix: Int) -> Code? {
   Code { value: try u32.of(try digits.parse_digits(radix)), end: at + count }
 }
 
-fn as_character(code: Code) -> Unescaped? {
-  Unescaped { character: try Char.of(code.value), end: code.end }
+fn as_character(code: Code) -> Character? {
+  Character { value: try Char.of(code.value), end: code.end }
 }
 
-fn as_utf8(text: [u8], first: Code) -> Unescaped? {
+fn as_utf8(text: [u8], first: Code) -> Character? {
   if first.value is not 0xc2..=0xf4 { return none }
   var bytes: List<u8> = [u8(first.value)], end = first.end
   while bytes.size < 4 {
     next = try read_code(text, end)
     bytes.push(try u8.of(next.value))
     end = next.end
-    if bytes.decode_char(0) is some((character, _)) { return Unescaped { character, end } }
+    if bytes.decode_char(0) is some((value, _)) { return Character { value, end } }
   }
 
   none
 }
 
-fn as_surrogates(text: [u8], high: Code) -> Unescaped? {
+fn as_surrogates(text: [u8], high: Code) -> Character? {
   if high.value is not 0xd800..=0xdbff { return none }
   low = try read_code(text, high.end)
   if low.value is not 0xdc00..=0xdfff { return none }

@@ -196,7 +196,9 @@ fn Search.find_respelled(self) -> Respelled {
     @text,
     @known,
     start => is_boundary(@text, start),
-    (name, start, end) => @is_spelling_of(name, start, end),
+    // An ordinary word is shown as the config spells it, whichever way that writes its accents.
+    (name, start, end) => @is_spelling_of(name, start, end)
+      and not @ordinary_words.has(@folded[start..end]),
   )
   ends.retain((start, end) => end > @end_of_name(start))
   Respelled { ends }

@@ -411,6 +411,12 @@ test "that holds for every character that Unicode can take apart" {
   }
 }
 
+test "an ordinary word is shown with its accent separate, too" {
+  word = "cafe\u{301}"
+  expect marked(word, [word], [word]) == word
+  expect marked(word, ["café"], ["café"]) == word
+}
+
 test "long names that begin alike are each hidden in a spelling that's shorter" {
   texts = ["1", "2"].map(version => "한".repeat(40) + version)
   names = texts.map(text => unicode.nfd(text))

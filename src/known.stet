@@ -17,32 +17,49 @@ pub Known is store.Tables
 pub fn Known.new() -> Known { Known {} }
 
 pub fn Known.add(edit self, name: Str) {
+  // Long names that begin alike share a key, but their other spellings may be short enough not to.
+  if @add_key(name) or name.size > max_exact_size { @add_other_spellings(name) }
+}
+
+// Returns true if it's new.
+fn Known.add_key(edit self, name: Str) -> Bool {
   // Logs write "-" or "?" for nobody, and hiding those would hide all punctuation.
-  if name.bytes.all(byte => byte < 0x80 and not byte.is_letter() and not byte.is_digit()) { return }
+  if name.bytes.all(byte => byte < 0x80 and not byte.is_letter() and not byte.is_digit()) {
+    return false
+  }
 
-  folded = fold(name.trim())
-  key = folded.first_bytes(max_key_size)
-  if @keys.has(key) { return }
+  key = key_of(name)
+  if @keys.has(key) { return false }
   @keys.insert(key, Nothing {})
+  true
+}
 
-  // allow(may-not-terminate): Changing case again and again soon gives a spelling that's known.
-  for spelling in other_spellings(folded) { @add(spelling) }
+fn key_of(name: Str) -> Text { fold(name.trim()).first_bytes(max_key_size) }
+
+fn Known.add_other_spellings(edit self, name: Str) {
+  for spelling in other_spellings(fold(name.trim())) {
+    // allow(may-not-terminate): Respelling again and again soon gives a spelling that's known.
+    if @add_key(spelling) { @add_other_spellings(spelling) }
+  }
 }
 
 // A search compares a letter at a time, but "straße" in capitals is "STRASSE", and "νίκος" is
-// "ΝΊΚΟΣ", whose last letter folds to σ. So those spellings are known too.
+// "ΝΊΚΟΣ", whose last letter folds to σ. So those spellings are known too. So is each in NFC, since
+// that's how a search reads a letter whose accents are separate.
 fn other_spellings(folded: Str) -> List<Text> {
   if folded.is_ascii() { return [] }
 
   // Lowering a capital sigma gives the form that suits its place in the word.
   lower = unicode.lower(folded.replace("σ", "Σ"))
-  [unicode.upper(folded), lower, unicode.lower_simple(folded)].filter(
+  upper = unicode.upper(folded)
+  [upper, lower, unicode.lower_simple(folded), unicode.nfc(folded), unicode.nfc(upper)].filter(
     spelling => fold(spelling) != folded
   )
 }
 
-// Earlier releases saved each name without its other spellings.
-pub fn Known.add_missing_spellings(edit self) {
+// Earlier releases saved each name without some of its other spellings. A long name's key has too
+// little of it, so `long_names` has those in full, among others that aren't known.
+pub fn Known.add_missing_spellings(edit self, long_names: [Text]) {
   var spellings = List<Text>()
   @keys.scan_from("", (key, _) => {
     if key.size <= max_exact_size { spellings.append(other_spellings(key)) }
@@ -50,6 +67,9 @@ pub fn Known.add_missing_spellings(edit self) {
   })
 
   for spelling in spellings { @add(spelling) }
+  for name in long_names {
+    if @keys.has(key_of(name)) { @add_other_spellings(name) }
+  }
 }
 
 // Returns the size of the longest name that `folded` starts with, of those whose size is accepted.

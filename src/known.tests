@@ -58,6 +58,7 @@ table Oddity  | text: Str {
   dotless_i   | "ı"
   dotted_i    | "İ"
   ligature    | "ﬁ"
+  apart       | "e\u{301}"
 }
 
 type Oddities = List<Oddity> where it.size <= 20
@@ -71,11 +72,20 @@ test "a name that an earlier release saved gets its other spellings, and a later
   later.add(name)
   expected = later.keys.all().keys()
 
-  earlier.add_missing_spellings()
-  later.add_missing_spellings()
+  earlier.add_missing_spellings([])
+  later.add_missing_spellings([])
   expect earlier.keys.all().keys() == expected
   expect later.keys.all().keys() == expected
-  for text in [unicode.upper(name), unicode.lower(name)] {
+  for text in [unicode.upper(name), unicode.lower(name), unicode.nfc(name)] {
     expect earlier.longest_at_start(fold(text), _ => true) == text.size
   }
+}
+
+test "so does a long name, of which only the beginning was saved as known" {
+  (name, other) = ("한".repeat(40), "글".repeat(40))
+  var earlier = Known()
+  earlier.keys.insert(key_of(unicode.nfd(name)), Nothing {})
+  earlier.add_missing_spellings([unicode.nfd(name), unicode.nfd(other)])
+  expect earlier.longest_at_start(name, _ => true) == name.size
+  expect earlier.longest_at_start(other, _ => true) is none
 }

@@ -3,7 +3,7 @@
 import server/store
 import ./free_text { split_text }
 import ./disguises { are_numbered }
-import ./known { Known }
+import ./known { Known, max_exact_size }
 import ./numbering { Numbering }
 import ./pieces { Piece, is_address, is_path, spelling, split_address, split_path }
 import ./policies { Config, Kind }
@@ -86,7 +86,9 @@ pub fn Names.declare(edit self, name: Str) {
   add_known(edit @known, pieces)
 }
 
-pub fn Names.add_missing_spellings(edit self) { @known.add_missing_spellings() }
+pub fn Names.add_missing_spellings(edit self) {
+  @known.add_missing_spellings(@numbering.names_longer_than(max_exact_size))
+}
 
 fn add_numbers(edit numbering: Numbering, pieces: [Piece]) {
   claim are_numbered(pieces, numbering) and numbering.has_names_of(old numbering)

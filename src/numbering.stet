@@ -24,6 +24,16 @@ pub fn Numbering.new() -> Numbering { Numbering {} }
 
 pub fn Numbering.name(self, number: u32) -> Text? { @entries.get(number)?.name }
 
+pub fn Numbering.names_longer_than(self, size: Size) -> List<Text> {
+  var names = List<Text>()
+  @entries.scan_from(0, (_, entry) => {
+    if entry.name.size > size { names.push(entry.name) }
+    true
+  })
+
+  names
+}
+
 pub fn Numbering.number(self, name: Str) -> u32? {
   // A number leads back to its name, so different names never share one.
   claim if result is some(number) { @name(number) is some(found) and found == name }

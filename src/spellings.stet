@@ -1,8 +1,10 @@
-// Finds the known names that a text spells another way, such as "bob%40corp" or "Red+Kite".
+// Finds the known names that a text spells another way, such as "bob%40corp", "Red+Kite", or
+// "José" with its accent as a separate character.
 //
 // The text can't just be unescaped first. A name may have a "+" or a "%40" of its own, and the "\b"
 // of "CORP\bob" is no escape. So each place is read in every way that some name goes on.
-import ./escapes { Unescaped, escape_marks, read_escape }
+import unicode
+import ./escapes { Character, escape_marks, read_escape }
 import ./known { Known, fold, max_exact_size, max_key_size }
 
 // Someone who can choose account names could make each search take hundreds of lookups. So once a
@@ -20,7 +22,7 @@ pub fn find_respelled_names(
   accepts: fn(Str, Int, Int) -> Bool,
 ) -> Map<Int, Int> {
   var ends = Map<Int, Int>()
-  if text.find_in(escape_marks) is none and not text.has('+') { return ends }
+  if has_one_reading(text) { return ends }
 
   folded = fold(text)
   others = List.filled_by(text.size, at => other_readings(text, at))
@@ -67,8 +69,9 @@ fn Walk.look_up(edit self, beginning: Str, end: Int) {
   @attempts.push(Attempt { key, is_only_key: keys.size == 1, size: beginning.size, end })
 }
 
-fn Walk.go_on(edit self, attempt: Attempt, letters: Str, end: Int) {
+fn Walk.go_on(edit self, attempt: Attempt, folded: Str, end: Int) {
   @budget -= 1
+  letters = folded.first_bytes(max_key_size - attempt.size)  // A key is cut in the same place.
   if attempt.key[attempt.size..].starts_with(letters) {
     @attempts.push(Attempt { ..attempt, size: attempt.size + letters.size, end })
   } else if not attempt.is_only_key {
@@ -81,15 +84,59 @@ fn Walk.go_on(edit self, attempt: Attempt, letters: Str, end: Int) {
 // What some text may say, and where that text ends.
 data Reading { folded: Text, end: Int }
 
+fn has_one_reading(text: Str) -> Bool {
+  text.find_in(escape_marks) is none
+    and not text.has('+')
+    and (text.is_ascii() or unicode.nfc(text) == text)
+}
+
 // Returns the ways to read the character at `at`, apart from as it's written.
 fn other_readings(text: Str, at: Int) -> List<Reading> {
   if text[at] == '+' { return [Reading { folded: " ", end: at + 1 }] }
+  if text.bytes[at..].first_items(2).all(byte => byte < 0x80 and not escape_marks.has(byte)) {
+    return []
+  }
 
-  var readings = List<Reading>()
-  for Unescaped { character, end } in read_escape(text, at) {
-    readings.push(Reading { folded: fold("{character}"), end })
-    if character == '+' { readings.push(Reading { folded: " ", end }) }  // in a URL inside another
+  var readings = composed_readings(text, read_as_written(text, at) else return [])
+  for escaped in read_escape(text, at) {
+    Character { value, end } = escaped
+    readings.push(Reading { folded: fold("{value}"), end })
+    if value == '+' { readings.push(Reading { folded: " ", end }) }  // in a URL inside another
+    readings.append(composed_readings(text, escaped))
   }
 
   readings
+}
+
+fn read_as_written(text: [u8], at: Int) -> Character? {
+  (value, size) = try text.decode_char(at)
+  Character { value, end: at + size }
+}
+
+// No real text has more on one letter, according to Unicode's stream-safe format.
+const max_accents = 30
+
+// Reads a letter together with its accents, in the form that every name is known in, which is NFC.
+fn composed_readings(text: Str, letter: Character) -> List<Reading> {
+  var readings = List<Reading>(), letters = "{letter.value}", end = letter.end
+  for _ in 0..=max_accents {
+    composed = unicode.nfc(letters)
+    if composed != letters { readings.push(Reading { folded: fold(composed), end }) }
+    if is_accent(letter.value) { break }
+
+    next = read_escape(text, end).first_where(it => is_accent(it.value))
+      else read_as_written(text, end)
+      else break
+    if not is_accent(next.value) { break }
+    letters.push_char(next.value)
+    end = next.end
+  }
+
+  readings
+}
+
+// Some letters of Korean and of Kirat Rai join the one before them, as accents do.
+fn is_accent(character: Char) -> Bool {
+  character is '\u{1161}'..='\u{11c2}' | '\u{16d67}'..='\u{16d68}'
+    or unicode.category(character) is :nonspacing_mark | :spacing_mark | :enclosing_mark
 }
