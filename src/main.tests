@@ -567,6 +567,13 @@ test "a name is hidden whether its accent is a separate character or not" {
   })
 }
 
+test "an address that's escaped gets its usual stand-in" {
+  with_feed(() => {
+    (v6, v4) = (as_seen("from", "2001:db8::1"), as_seen("from", "10.0.0.1"))
+    expect as_seen("note", "ip=2001%3Adb8%3A%3A1&via=10%2E0%2E0%2E1") == "ip={v6}&via={v4}"
+  })
+}
+
 test "a replay hides the escaped spelling of a name that became known later" {
   with_feed(() => {
     expect as_seen("note", "to=carol%40corp.example") == "to=carol%40corp.example"
