@@ -367,6 +367,50 @@ test "escaped text that only begins like a name is sent as it was written" (
   expect marked(text, ["{name_of(glyphs)}z"]) == text
 }
 
+// Small groups and runs of zeros give the short spellings, which are the easiest to misread.
+type Group = zero | small(u8) | large(u16)
+
+fn address_of(groups: [Group; 8], is_v4: Bool) -> addr.Addr {
+  bytes = groups.flat_map(group => match group {
+    :zero => List.filled(2, u8(0))
+    :small(low) => [0, low]
+    :large(both) => copy both.be_bytes()[..]
+  })
+
+  addr.from_bytes(bytes.last_items(if is_v4 { 4 } else { 16 })) else panic("it has 4 or 16 bytes")
+}
+
+test "however its characters are written, an address is found as itself, and nothing around it is" (
+  groups: [Group; 8],
+  is_v4: Bool,
+  choices: List<Choice>,
+) {
+  address = address_of(groups, is_v4)
+  spelling = respelled(each("{address}", "{address}".upper_ascii()), choices)
+  if address == :v6(0, 0) { return }  // "::" alone is taken for punctuation.
+
+  (before, after) = each(("", ""), ("ip=", "&n=1"), ("from ", " left"))
+  expect marked(before + spelling + after) == "{before}«{address}»{after}"
+}
+
+test "an address is found as itself in a text that one writer has escaped throughout" (
+  groups: [Group; 8],
+  is_v4: Bool,
+  mark: u8,
+) {
+  address = address_of(groups, is_v4)
+  if address == :v6(0, 0) { return }
+
+  choice = Choice { way: :each_byte(each(:url, :url_in_url, :hex, :octal, :json)), is_upper: true }
+  around = respelled(" \"[=<"[mark % 5..mark % 5 + 1], [choice])
+  spelling = "{address}".char_list().map(c => match c {
+    '.' | ':' => written(c, choice, "")
+    else => "{c}"
+  })
+
+  expect marked(around + spelling.join("") + around) == "{around}«{address}»{around}"
+}
+
 // Each row is one letter, in ways that Unicode says are the same.
 const same_letters: List<List<Text>> = [
   ["a"],
