@@ -61,6 +61,10 @@
   stands for no character, so a name that has one inside it isn't found.
 - An address in text is found where a name would be. But after a letter or a digit, an IPv6 address
   needs a first group of four digits, as in `ip2001:db8::1`. `::` alone is taken for punctuation.
+- An address with escapes in it gets its usual stand-in, which looks up to its standard spelling. It
+  doesn't take in the digits of a like escape before it, so `%208%2E8%2E8%2E8` has `8.8.8.8`. A whole
+  address doesn't take in a zone that's a known name, as in `fe80::1%31`, or a port from 1024 up that
+  follows `#`, as in BIND's logs.
 - A name of one or two bytes is found only as a whole word, and one that's all ASCII punctuation
   never is.
 - Only whole names and whole parts of paths are known, so `alice@corp` doesn't make `alice` known.

@@ -9,7 +9,7 @@ pub fn follows_escape(text: [u8], at: Int) -> Bool {
   follows_escaped_character(text, at) or follows_control_sequence(text, at)
 }
 
-const max_escape_size = 10  // as in "\U0001f600"
+pub const max_escape_size = 10  // as in "\U0001f600"
 pub const escape_marks = ascii_set(`\%#`)
 
 fn follows_escaped_character(text: [u8], at: Int) -> Bool {

@@ -221,8 +221,15 @@ test "an octal escape has all three of its digits, so the address after it is re
   character: u8,
   first: u8,
 ) {
-  escape = escaped(character, each(Writer.octal, Writer.rsyslog))
-  expect marked("{escape}{first}.0.0.1") == "{escape}«{first}.0.0.1»"
+  writer = each(Writer.octal, Writer.rsyslog)
+  escape = escaped(character, writer)
+
+  // An escaped digit is part of the address, if that makes one.
+  longer = if writer is :octal { addr.parse("{Char(character)}{first}.0.0.1") } else { none }
+  expect marked("{escape}{first}.0.0.1") == match longer {
+    some(address) => "«{address}»"
+    none => "{escape}«{first}.0.0.1»"
+  }
 }
 
 test "what follows a terminal's control sequence is hidden as it would be alone" (
@@ -261,6 +268,7 @@ test "a name's own escapes and plus signs aren't read as other characters" {
 test "a name may begin inside what only looks like an escape" {
   expect marked(`CORP\bob%40corp %2bob%40corp`, ["bob@corp"]) == `CORP\‹bob%40corp› %2‹bob%40corp›`
   expect marked("%62%2b%2b+x", ["b++"]) == "‹%62%2b%2b+›x"
+  expect marked("%25%32%35%25%22", ["%25%"]) == "‹%25%32%35%25%›22"
 }
 
 test "the rules for words, ordinary words, long names and paths hold in any spelling" {
@@ -355,7 +363,7 @@ test "however its characters are written, a name is hidden whole, and nothing ar
   if name.is_ascii() and not has_word_byte(name) { return }
 
   spelling = respelled(name, choices)
-  (before, after) = each(("", ""), (`CORP\`, `\n`), ("q=x+", "+x"), ("%22", "%22"))
+  (before, after) = each(("", ""), (`CORP\`, `\n`), ("q=x+", "+x"), ("%22", `\x22`))
   expect marked(before + spelling + after, [unicode.lower(name)]) == "{before}‹{spelling}›{after}"
 }
 
@@ -365,6 +373,22 @@ test "escaped text that only begins like a name is sent as it was written" (
 ) {
   text = respelled("{name_of(glyphs)}y", choices)
   expect marked(text, ["{name_of(glyphs)}z"]) == text
+}
+
+test "an escaped address is read with care for what's around it" {
+  for (text, expected) in [
+    ("%5B%3A%3A1%5D%3A22 %208%2E8%2E8%2E8", "%5B«::1»%5D%3A22 %20«8.8.8.8»"),
+    (`\fe80%3A%3A1 \\10\x2e0\x2e0\x2e1`, `\«fe80::1» \\«10.0.0.1»`),
+    ("10.0.0.1%3A80 %3A%3Affff%3A10.0.0.1", "«10.0.0.1»%3A80 «::ffff:10.0.0.1»"),
+    ("fe80::1%31 fe80::1%32 ::1#14325", "«fe80::1»%‹31› «fe80::12» «::1»#14325"),
+    (`010\x2e0.0.1 10.0.0.1%2E443`, `‹010\x2e0.0.1› «10.0.0.1»%2E443`),
+    (`\0600.0.0.1 \0610.0.0.1`, `\060«0.0.0.1» «10.0.0.1»`),
+    ("12%3A30%3A45 std%3A%3Abad 1%2E2%2E3", "12%3A30%3A45 std%3A%3Abad 1%2E2%2E3"),
+    ("fe80%3A%3A1/64 fe80%3A%3A1/x", "«fe80::1»/64 «fe80::1»/‹x›"),
+    ("::%32/8/x %310.0.0.1/8/x", "«::2»/‹8›/‹x› «10.0.0.1»/‹8›/‹x›"),
+  ] {
+    expect marked(text, ["31"]) == expected
+  }
 }
 
 // Small groups and runs of zeros give the short spellings, which are the easiest to misread.
@@ -388,6 +412,10 @@ test "however its characters are written, an address is found as itself, and not
   address = address_of(groups, is_v4)
   spelling = respelled(each("{address}", "{address}".upper_ascii()), choices)
   if address == :v6(0, 0) { return }  // "::" alone is taken for punctuation.
+
+  // An ending like "#1412" is taken for a port. No real writer escapes a letter that way.
+  ending = spelling.cut_last('#').1 else ""
+  if ending.starts_with("1") and ending.parse_digits(10) is some(1024..=65535) { return }
 
   (before, after) = each(("", ""), ("ip=", "&n=1"), ("from ", " left"))
   expect marked(before + spelling + after) == "{before}«{address}»{after}"

@@ -1,0 +1,128 @@
+// The names and addresses that a text doesn't write plainly, as in "bob%40corp" or "fe80%3A%3A1".
+// They only add to what's found as it's written.
+part of free_text
+
+type Respelled {
+  ends: Map<Int, Int>,  // by where each begins
+  addresses: Map<(Int, Int), Addr> = Map(),  // by where each begins and ends
+  path_starts: Set<Int> = Set(),  // the slashes after those that don't begin a prefix length
+}
+
+fn Respelled.begins_in(self, start: Int, end: Int) -> Bool {
+  any at in start..end { @ends.has(at) }
+}
+
+fn Search.find_respelled(self) -> Respelled {
+  var found = Respelled { ends: @respelled_names() }
+  if @text.find_in(escape_marks) is none { return found }
+
+  for start in 0..@text.size {
+    EscapedAddress { address, end } = @escaped_address(start) else continue
+    found.ends[start] = max(end, found.ends.get(start) else end)
+    if address is some(standard) { found.addresses[(start, end)] = standard }
+    if @starts_path_as_written(start, end) { found.path_starts.add(end) }
+  }
+
+  found
+}
+
+fn Search.respelled_names(self) -> Map<Int, Int> {
+  var ends = find_respelled_names(
+    @text,
+    @known,
+    start => is_boundary(@text, start),
+    // An ordinary word is shown as the config spells it, whichever way that writes its accents.
+    (name, start, end) => @is_spelling_of(name, start, end)
+      and not @ordinary_words.has(@folded[start..end]),
+  )
+  ends.retain((start, end) => end > @end_of_name(start))
+  ends
+}
+
+// A path begins after an escape or a name, even one that's the end of an address, as in
+// "::%31/8/x".
+fn Search.starts_path_as_written(self, start: Int, slash: Int) -> Bool {
+  @text.get(slash) == '/'
+    and (starts_word(@text, slash) or any at in start..slash {
+      is_boundary(@text, at) and (@end_of_name(at) == slash or end_of_address(@text, at) == slash)
+    })
+}
+
+// ## Addresses
+
+// It has no `address` if that's one like "010.0.0.1", which is hidden as a name.
+data EscapedAddress { address: Addr?, end: Int }
+
+fn Search.escaped_address(self, start: Int) -> EscapedAddress? {
+  found = try read_escaped_address(@text, start)
+  if @has_attachment(start, found.end) or begins_in_escape(@text, start, found.end) { return none }
+
+  // What only looks like an address mustn't cost a real one its stand-in, as in "10.0.0.1%2E443".
+  if found.address is none and overlaps_plain_address(@text, start, found.end) { return none }
+  found
+}
+
+// Returns the longest address at `start` that has an escape in it.
+fn read_escaped_address(text: [u8], start: Int) -> EscapedAddress? {
+  after_plain = text[start..].first_items(max_address_size).skip(0, address_bytes)
+  if not escape_marks.has(try text.get(start + after_plain)) or not is_boundary(text, start) {
+    return none
+  }
+
+  var spelled = List<u8>(), ends: List<Int> = [start]
+  while spelled.size < max_address_size
+      and address_byte(text, ends[spelled.size]) is some((byte, end)) {
+    spelled.push(byte)
+    ends.push(end)
+  }
+
+  for size in reverse max(3, after_plain + 1)..spelled.size + 1 {
+    if is_boundary(text, ends[size]) and is_taken_for_address(spelled[..size], text, start) {
+      return EscapedAddress { address: addr.parse(spelled[..size]), end: ends[size] }
+    }
+  }
+
+  none
+}
+
+// Returns the byte of an address that's written or escaped at `at`, and where it ends.
+fn address_byte(text: [u8], at: Int) -> (u8, Int)? {
+  if address_bytes.has(try text.get(at)) { return (text[at], at + 1) }
+  Character { value, end } = try read_escape(text, at).first()
+  byte = try u8.of(Int(value))
+  if address_bytes.has(byte) { (byte, end) } else { none }
+}
+
+fn overlaps_plain_address(text: [u8], start: Int, end: Int) -> Bool {
+  for at in max(0, start - max_address_size)..end {
+    if not is_boundary(text, at) { continue }
+    plain_end = end_of_address(text, at)
+    if plain_end > start and addr.parse(text[at..plain_end]) is not none { return true }
+  }
+
+  false
+}
+
+// What follows a whole address may only look like an escape, as a known zone does in "fe80::1%31",
+// and a port in BIND's "::1#14325".
+fn Search.has_attachment(self, start: Int, end: Int) -> Bool {
+  mark = end_of_address(@text, start)
+  if mark == start { return false }
+  match @text[mark] {
+    '%' => @end_of_name(mark + 1) >= end
+    '#' => @text[mark + 1] != '0' and @text[mark + 1..end].parse_digits(10) is some(1024..=65535)
+    else => false
+  }
+}
+
+// A writer that has escaped part of an address means its other escapes too. So "%5B%3A%3A1" has ::1
+// in it, and not 5b::1.
+fn begins_in_escape(text: [u8], start: Int, end: Int) -> Bool {
+  any mark in max(0, start - max_escape_size)..start {
+    read_escape(text, mark).first() is some(escape)
+      and start < escape.end < end
+      and text[escape.end..end].has(text[mark])
+      and read_escaped_address(text, escape.end) is some(later)
+      and later.end >= end
+  }
+}
