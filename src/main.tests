@@ -582,6 +582,35 @@ test "a replay hides the escaped spelling of a name that became known later" {
   })
 }
 
+// ## Addresses with something attached
+
+test "an address in brackets or with a zone gets its usual stand-in, and the zone becomes known" {
+  with_feed(() => {
+    (global, local) = (as_seen("from", "2001:db8::1"), as_seen("from", "fe80::1"))
+    for (value, expected) in [
+      ("[2001:db8::1]", "[{global}]"),
+      ("fe80::1%eth0", "{local}%‹eth0›"),
+      ("[fe80::1%eth0]:22", "[{local}%‹eth0›]:22"),
+    ] {
+      seen = as_seen("from", value)
+      expect with_originals(seen) == expected
+      expect look_up(seen) == json_reply(value)
+    }
+
+    expect with_originals(as_seen("note", "via fe80::1%eth0")) == "via {local}%‹eth0›"
+  })
+}
+
+test "each address in a list gets its usual stand-in, and the team can look up the whole list" {
+  with_feed(() => {
+    (first, second) = (as_seen("from", "10.0.0.1"), as_seen("from", "10.0.0.2"))
+    seen = as_seen("from", "10.0.0.1, 10.0.0.2:443,2001:DB8::1")
+    expect seen == "{first}, {second}:443,{as_seen("from", "2001:db8::1")}"
+    expect look_up(seen) == json_reply("10.0.0.1, 10.0.0.2:443,2001:db8::1")
+    expect with_originals(as_seen("from", "10.0.0.1, unknown")) == "‹10.0.0.1, unknown›"
+  })
+}
+
 // ## Names that become known after a text has had them
 
 fn message_config(names: [Text] = [], ordinary_words: [Text] = []) -> Text {
