@@ -7,3 +7,36 @@ pub const crowd = """
   ajkbgjaem agolgncpa amfhbajin bbpfhpfbi acaeoojnb amebapjlf ahafbfbdd apebncpel aobkjimog
   bampfmlja apegkcfpe anelkbimi
   """
+
+// The ways that logs write an address with something attached.
+pub type Form =
+  alone
+  | port(u16)
+  | prefix_length(u8)
+  | brackets
+  | zone(Zone)
+  | zone_and_prefix_length(Zone, u8)
+  | zone_in_brackets(Zone)
+  | zone_and_port(Zone, u16)
+
+pub table Zone | text: Str {
+  interface    | "eth0"
+  number       | "12"
+  vlan         | "br-lan.7"
+}
+
+// `address` is some spelling of one, and `write_zone` gives the text for a zone.
+pub fn spelled_in(form: Form, address: Str, write_zone: fn(Str) -> Text) -> Text {
+  is_v6 = address.has(':')
+  lengths = if is_v6 { 129 } else { 33 }
+  match form {
+    :alone => address
+    :port(port) => if is_v6 { "[{address}]:{port}" } else { "{address}:{port}" }
+    :prefix_length(length) => "{address}/{length % lengths}"
+    :brackets => "[{address}]"
+    :zone(zone) => "{address}%{write_zone(zone.text)}"
+    :zone_and_prefix_length(zone, length) => "{address}%{write_zone(zone.text)}/{length % lengths}"
+    :zone_and_port(zone, port) if is_v6 => "[{address}%{write_zone(zone.text)}]:{port}"
+    :zone_in_brackets(zone) | :zone_and_port(zone, _) => "[{address}%{write_zone(zone.text)}]"
+  }
+}
