@@ -83,6 +83,9 @@
 - `.`, `..` and empty parts of a path stay as they are, and paths aren't normalized.
 - An account is split at slashes as a path is. A part that spells an address in the standard way gets
   that address's stand-in. A value of an address field that isn't an address is treated as a name.
+- In an address field, either kind of address may have brackets or a zone, but only IPv6 has a port
+  after brackets. A zone ends at `]` or `/`, and has no space or comma. The items of a list have one
+  comma between them. Anything else, such as `10.0.0.1 10.0.0.2`, is a name.
 - An address has one stand-in however it's spelled, but `::ffff:10.0.0.1` is an IPv6 address and
   differs from `10.0.0.1`. IPv4 and IPv6 addresses are compared from their first bits.
 - Every address is the stand-in of some address, so looking one up doesn't show that it was sent.

@@ -3,11 +3,12 @@ part proofs/disguises
 
 import addr { Addr, Endpoint }
 import server/store
+import ./address_lists { split_addresses }
 import ./addresses { share_leading_bits }
 import ./aliases
 import ./keys { random_key }
 import ./numbering { Numbering }
-import ./pieces { Piece, is_address, is_path, join, spelling, split_address, split_path }
+import ./pieces { Piece, is_address, is_path, join, spelling, split_path }
 
 // The keys are private, so that no other module can send or log them.
 pub type Disguise { address_key: addresses.Key, alias_key: aliases.Key }
@@ -43,9 +44,9 @@ fn Disguise.hide(self, piece: Piece, numbering: Numbering) -> Piece? {
   }
 }
 
-// Takes the stand-in for a name, a path or an address.
+// Takes the stand-in for a name, a path, an address or a list of addresses.
 pub fn Disguise.original(self, stand_in: Str, numbering: Numbering) -> Text? {
-  @uncover_all(split_address(stand_in) else split_path(stand_in), numbering)
+  @uncover_all(split_addresses(stand_in) else split_path(stand_in), numbering)
 }
 
 fn Disguise.uncover_all(self, hidden: [Piece], numbering: Numbering) -> Text? {

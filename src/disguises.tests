@@ -1,3 +1,5 @@
+import ./pieces { split_address }
+
 const sample = Disguise { address_key: [1; 16], alias_key: [2; 16] }
 
 // Numbers the pieces' names first, as publishing does.

@@ -12,10 +12,15 @@ pub fn serve(edit connection: listener.Connection, member: TeamMember) {
   loop {
     connection.mark_idle()
     line = connection.read_line(max_line_size).utf8_lossy()
-    ["LOOKUP", reviewer, stand_in] =
-      line.words().list() else return connection.send("ERR unknown\n")
+    (reviewer, stand_in) = parse(line) else return connection.send("ERR unknown\n")
     connection.send("{look_up(member, reviewer, stand_in)}\n")
   }
+}
+
+// The stand-in is the rest of the line, since a list of addresses may have spaces.
+fn parse(line: Str) -> (Str, Str)? {
+  ["LOOKUP", reviewer, _, ..] = line.words().list() else return none
+  (reviewer, line.trim().trim_prefix("LOOKUP").trim().trim_prefix(reviewer).trim())
 }
 
 fn look_up(member: TeamMember, reviewer: Str, stand_in: Str) -> Text {

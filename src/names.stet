@@ -1,11 +1,12 @@
 // The names that the broker has met. It learns them from every declared field, whatever the
 // policies say.
 import server/store
+import ./address_lists { split_addresses }
 import ./free_text { split_text }
 import ./disguises { are_numbered }
 import ./known { Known, max_exact_size }
 import ./numbering { Numbering }
-import ./pieces { Piece, is_address, is_path, spelling, split_address, split_path }
+import ./pieces { Piece, is_address, is_path, spelling, split_path }
 import ./policies { Config, Kind }
 import ./records { Field, Record }
 
@@ -16,7 +17,7 @@ pub Names is store.Tables
 pub fn Names.new() -> Names { Names {} }
 
 pub fn Names.split(self, kind: Kind, value: Str, config: Config) -> List<Piece> {
-  spec address = if kind is :address { split_address(value) } else { none }
+  spec address = if kind is :address { split_addresses(value) } else { none }
 
   // Outside free text, nothing stays but separators, dots, a port and a prefix length.
   claim if address is some(pieces) { result == pieces and is_address(result) }
@@ -28,7 +29,7 @@ pub fn Names.split(self, kind: Kind, value: Str, config: Config) -> List<Piece> 
     :account | :path => split_path(value)
 
     // What isn't an address may be a host's name.
-    :address => split_address(value) else split_path(value)
+    :address => split_addresses(value) else split_path(value)
     :text => split_text(value, @known, config.ordinary_words)
   }
 }

@@ -10,7 +10,7 @@ pub const crowd = """
 
 // The ways that logs write an address with something attached.
 pub type Form =
-  alone
+  | alone
   | port(u16)
   | prefix_length(u8)
   | brackets
