@@ -611,6 +611,20 @@ test "each address in a list gets its usual stand-in, and the team can look up t
   })
 }
 
+test "an address that's the host of a URL gets its usual stand-in" {
+  with_feed(() => {
+    (first, second) = (as_seen("from", "10.0.0.1"), as_seen("from", "10.0.0.2"))
+    for (text, expected) in [
+      ("http://[2001:db8::1]/y", "http://[{as_seen("from", "2001:db8::1")}]/‹y›"),
+      ("ssh://bob:pw@10.0.0.1:22/y", "ssh://‹bob:pw›@{first}:22/‹y›"),
+      ("http://10.0.0.2?x=1", "http://{second}?‹x=1›"),
+      ("/srv/bob@10.0.0.1", "/‹srv›/‹bob@10.0.0.1›"),
+    ] {
+      expect with_originals(as_seen("note", text)) == expected
+    }
+  })
+}
+
 // ## Names that become known after a text has had them
 
 fn message_config(names: [Text] = [], ordinary_words: [Text] = []) -> Text {
