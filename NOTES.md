@@ -78,6 +78,9 @@
   takes about 16 lookups for each byte, the rest of the text is hidden.
 - In text, a path begins at a slash that doesn't follow a visible word, and ends at white space, a
   quote, a comma or a semicolon. Its parts don't become known names.
+- A URL's host follows `://` and the last `@` before any `/`, `?` or `#`. If it's an address, it gets
+  that address's stand-in, and what's on either side is replaced as a path's part is. An address with
+  escapes in it anywhere else in a path is part of a name.
 - Text is searched as it's sent, so a replay hides names that became known later. Whatever is
   replaced gets its real stand-in, whenever and however the name became known.
 - `.`, `..` and empty parts of a path stay as they are, and paths aren't normalized.

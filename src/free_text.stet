@@ -1,8 +1,9 @@
 // Finds the known names, the addresses and the paths in free text. Finds that overlap are joined
 // into one name, so that no part of either is shown.
-part respelled, proofs/free_text
+part respelled, urls, proofs/free_text
 
 import addr { Addr }
+import ./address_lists { split_item }
 import ./escapes { Character, escape_marks, follows_escape, max_escape_size, read_escape }
 import ./known { Known, fold, max_exact_size }
 import ./pieces { Piece, is_part, is_separator, split_path }
@@ -68,7 +69,10 @@ fn Search.split_secret(
   }
 
   secret = @text[start..end]
-  if is_in_path { return split_path(secret) }
+  if is_in_path {
+    return @split_url_host(start, end, respelled) else split_path(secret)
+  }
+
   if (addr.parse(secret) else respelled.addresses.get((start, end))) is some(address) {
     return [:address(address)]
   }
@@ -92,6 +96,7 @@ fn Search.end_of_secret(self, start: Int, is_in_path: Bool, respelled: Respelled
 
     if respelled.ends.get(at) is some(respelled_end) { end = max(end, respelled_end) }
     if is_in_path { end = max(end, end_of_part(@text, at)) }
+    if is_unspecified_host(@text, start, at) { end = max(end, at + "[::".size) }
     if end == at { break }
     at += 1
   }

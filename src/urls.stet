@@ -1,0 +1,62 @@
+// A URL is hidden as a path, except that its host keeps its stand-in if that's an address.
+part of free_text
+
+const ends_host = ascii_set("/?#")
+
+// Splits the part of a path that's like "bob@10.0.0.1:22?x=1". Returns none unless it follows "://"
+// and its host is an address.
+fn Search.split_url_host(self, start: Int, end: Int, respelled: Respelled) -> List<Piece>? {
+  if not follows_scheme(@text, start) { return none }
+  limit = start + (@text[start..end].find_in(ends_host) else end - start)
+  host_start = if @text[start..limit].find_last('@') is some(at) { start + at + 1 } else { start }
+  (host, host_end) = @read_host(host_start, limit, respelled)
+
+  var pieces = List<Piece>()
+  if host_start > start {
+    pieces = split_path(@text[start..host_start - 1]) + [:plain("@")]
+  }
+
+  // A closing bracket at the end isn't taken for part of a path, and so it's shown after this.
+  is_left_open =
+    host_end == end and @text.get(end) == ']' and host.starts_with("[") and not host.has(']')
+  pieces.append(try split_host(if is_left_open { host + "]" } else { host }))
+  if is_left_open { _ = pieces.pop() }
+
+  if host_end < end {
+    pieces.push(:plain(@text[host_end..host_end + 1]))
+    pieces.append(split_path(@text[host_end + 1..end]))
+  }
+
+  pieces
+}
+
+// Returns the host with its address unescaped, and where it ends, which may be at a backslash.
+fn Search.read_host(self, start: Int, limit: Int, respelled: Respelled) -> (Text, Int) {
+  first = if @text.get(start) == '[' { start + 1 } else { start }
+  var host = "", rest = start
+  if respelled.ends.get(first) is some(end)
+      and end <= limit
+      and respelled.addresses.get((first, end)) is some(address) {
+    host = "{@text[start..first]}{address}"
+    rest = end
+  }
+
+  end = rest + @text[rest..limit].find_or_end('\\')
+  (host + @text[rest..end], end)
+}
+
+fn split_host(host: Str) -> List<Piece>? {
+  pieces = try split_item(host)
+
+  // In a URL, what follows "10.0.0.1%" is an escape and not a zone.
+  if pieces is [:address(:v4(_)), _, ..] { none } else { pieces }
+}
+
+fn follows_scheme(text: [u8], at: Int) -> Bool { text[..at].ends_with("://") }
+
+// Elsewhere "::" alone is taken for punctuation. `start` is where the path's part begins.
+fn is_unspecified_host(text: [u8], start: Int, at: Int) -> Bool {
+  text[at..].starts_with("[::]")
+    and follows_scheme(text, start)
+    and (at == start or text[at - 1] == '@')
+}
