@@ -1,13 +1,15 @@
 #!/usr/bin/env python3
-"""Runs the built broker under load, with its largest records, and through a kill.
+"""Runs the built broker under load, with its largest records, in replays and through a kill.
 
 The test runner sets PROGRAM and PORT, and starts this in an empty folder.
 """
+import hashlib
 import ipaddress
 import json
 import os
 import random
 import socket
+import statistics
 import subprocess
 import time
 from concurrent.futures import ThreadPoolExecutor
@@ -153,8 +155,58 @@ def check_largest(number):
             assert team.ask(f"LOOKUP acme {stand_in}") == f"OK {json.dumps(value)}"
         number += 2
 
+    reviewer.socket.shutdown(socket.SHUT_RDWR)
     too_long = "PUBLISH " + "x" * (MAX_RECORD_SIZE + 1)
     assert Client("publisher", "billing").ask(too_long) == "ERR too_long"
+
+
+def replay(reviewer, start, count):
+    """Returns a digest of the feed. It does little else, so as not to slow the other threads."""
+    reviewer.socket.sendall(f"WATCH {start}\n".encode())
+    digest, lines_left = hashlib.sha256(), count + 1
+    while lines_left > 0:
+        data = reviewer.socket.recv(1 << 16)
+        assert data, "the feed was closed"
+        if data.count(b"\n") >= lines_left:
+            data = b"\n".join(data.split(b"\n")[:lines_left]) + b"\n"
+        digest.update(data)
+        lines_left -= data.count(b"\n")
+    reviewer.socket.shutdown(socket.SHUT_RDWR)
+    return digest.digest()
+
+
+def check_replays():
+    """A reviewer's eight replays delay a publisher about as little as one does."""
+    count = 100_000
+    publisher = Client("publisher", "billing")
+    start = int(publisher.ask("PUBLISH {}").removeprefix("OK ")) + 1
+    note = "signed in and looked at the reports for last month"
+    publish([
+        {"user": f"staff{i % 2_000}", "from": f"10.{i % 200}.{i % 251}.7", "note": note}
+        for i in range(count)
+    ])
+
+    reviewer = watch("acme", start)
+    lines = [reviewer.read() for _ in range(count)]
+    reviewer.socket.shutdown(socket.SHUT_RDWR)
+    assert all(line.startswith(f"RECORD {start + i} ") for i, line in enumerate(lines))
+    expected = hashlib.sha256("\n".join([f"OK {start}", *lines, ""]).encode()).digest()
+
+    def typical_wait(connections):
+        time.sleep(0.5)  # The broker has to notice that the last feeds have ended.
+        reviewers, waits = [Client("reviewer", "acme") for _ in range(connections)], []
+        with ThreadPoolExecutor(connections) as pool:
+            replays = [pool.submit(replay, reviewer, start, count) for reviewer in reviewers]
+            while not any(each.done() for each in replays):
+                began = time.monotonic()
+                assert publisher.ask("PUBLISH {}").startswith("OK ")
+                waits.append(time.monotonic() - began)
+        assert all(each.result() == expected for each in replays)
+        print(f"{connections} replaying: {statistics.median(waits) * 1000:.1f} ms for each OK")
+        return statistics.median(waits)
+
+    during_one = typical_wait(1)
+    assert typical_wait(8) <= 2 * during_one, "eight replays hold up a publisher"
 
 
 def send_later_names():
@@ -181,6 +233,7 @@ def main():
         again.socket.shutdown(socket.SHUT_RDWR)
 
         check_largest(len(feed) + 3)
+        check_replays()
         broker.terminate()
         assert broker.wait(10) == 0
     finally:
