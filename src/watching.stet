@@ -129,7 +129,9 @@ fn follow(edit connection: listener.Connection, viewer: Viewer, config: Config, 
     connection.send(batch.text())
     next = batch.next
     is_held_up = batch.is_held_up
-    if not tasks.yield_now() { fail listener.EndReason.aborted }
+
+    // With `yield_now`, a publisher would wait for every replay to have had several turns.
+    if tasks.sleep(0s) is not :woke { fail listener.EndReason.aborted }
 
     news = database.watch(state => state.backlog.next > next) catch _ {
       fail listener.EndReason.aborted
