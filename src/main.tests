@@ -878,6 +878,40 @@ test "however names become known, the team can restore each record from what a r
   })
 }
 
+// ## Data from an earlier release
+
+// The build of commit b14aa4e saved these files, and their padding was then cut off. It knew the
+// users Straße and José, and with separate accents Zoë and a long Korean one, each in that spelling
+// alone. It sent acme an alias for [2001:db8::1]. Its backlog has only a record from fe80::1%eth0.
+const earlier_data = embed "../test/earlier_data/"
+
+fn with_earlier_data(scene: fn()) {
+  scenarios.run(main, autostart: false, settings: broker_settings, () => {
+    write_file("config.json", config_json)
+    for (name, bytes) in earlier_data { write_file("data/{name}", bytes) }
+    restart([], ["DATA_THERE=1"])
+    expect watch("acme") == "OK 4"
+    sign_in("team", "team", "tess")
+    scene()
+  })
+}
+
+test "names that an earlier release saved are hidden in their other spellings" {
+  with_earlier_data(() => {
+    for name in ["STRASSE", "Jose\u{301}", "Zoë", "한".repeat(30), "Stra%C3%9Fe"] {
+      expect with_originals(as_seen("note", name)) == "‹{name}›"
+    }
+  })
+}
+
+test "the stand-ins that an earlier release sent still look up, and a name keeps its own" {
+  with_earlier_data(() => {
+    expect look_up("sasal-farok") == json_reply("[2001:db8::1]")
+    expect as_seen("user", "Straße") == "muzot-bifal"
+    expect as_seen("from", "[2001:db8::1]") == "[{as_seen("from", "2001:db8::1")}]"
+  })
+}
+
 // ## Lookups
 
 test "the team finds the original behind each stand-in, even once the reviewer has been removed" {

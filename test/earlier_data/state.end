@@ -1,0 +1,2 @@
+
+3058996234 3946 9 2 2139
