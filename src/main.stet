@@ -52,11 +52,14 @@ fn read_config(file: Path, tokens: access.Tokens) -> Config {
   config.folded()
 }
 
+// Raise this when a release finds names in a field that the last one didn't, as 2 does with zones.
+const learning_version = 2
+
 fn apply_config(config: Config) {
   database.change(rules.no_caller(), (state, _) => state.apply_config(config))
 
   // If a field has just been declared, the backlog has names in it that text would give away.
-  fields = json.encode(config.fields)
+  fields = "{learning_version} {json.encode(config.fields)}"
   if database.state().learned_fields == fields { return }
 
   var next = database.state().backlog.first

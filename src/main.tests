@@ -912,6 +912,12 @@ test "the stand-ins that an earlier release sent still look up, and a name keeps
   })
 }
 
+test "a zone in an earlier release's backlog is known before any feed has read its record" {
+  with_earlier_data(() => {
+    expect with_originals(as_seen("note", "eth0 is down")) == "‹eth0› is down"
+  })
+}
+
 // ## Lookups
 
 test "the team finds the original behind each stand-in, even once the reviewer has been removed" {

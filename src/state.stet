@@ -14,7 +14,7 @@ pub type State {
   pub readonly backlog: Backlog = Backlog(),
   pub readonly names: Names = Names(),
   reviewers: store.Table<Text, Enrollment> = store.Table(),
-  // The config's `fields` that the backlog's names were learned by, as JSON.
+  // What the backlog's names were learned by: a version, and the config's `fields` as JSON.
   pub learned_fields: Text = "",
 }
 
