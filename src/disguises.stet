@@ -3,12 +3,12 @@ part proofs/disguises
 
 import addr { Addr, Endpoint }
 import server/store
-import ./address_lists { split_addresses }
+import ./address_lists { has_only_aliases, is_gap, is_list, split_addresses }
 import ./addresses { share_leading_bits }
 import ./aliases
 import ./keys { random_key }
 import ./numbering { Numbering }
-import ./pieces { Piece, is_address, is_path, join, spelling, split_path }
+import ./pieces { Piece, is_path, join, spelling, split_path }
 
 // The keys are private, so that no other module can send or log them.
 pub type Disguise { address_key: addresses.Key, alias_key: aliases.Key }
@@ -124,21 +124,25 @@ pub proof fn paths_are_found(disguise: Disguise, path: Str, numbering: Numbering
     spec hidden = disguise.hidden(original, numbering)
     hidden_path_is_a_path(disguise, original, numbering)
     pieces.paths_split_one_way(hidden, split_path(sent))
-    pieces.paths_are_not_misread(hidden, sent)
+    address_lists.paths_are_not_misread(hidden, sent)
     pieces_are_uncovered(disguise, original, numbering)
   }
 }
 
-// So does looking up what's sent for an address, which comes back in its standard spelling.
-pub proof fn addresses_are_found(disguise: Disguise, address: [Piece], numbering: Numbering) {
-  require is_address(address)
-  claim disguise.stand_in(address, numbering) returns sent
+// So does looking up what's sent for an address or a list of them, whatever each has attached. The
+// addresses come back in their standard spellings.
+pub proof fn addresses_are_found(disguise: Disguise, list: List<Piece>, numbering: Numbering) {
+  require is_list(list), are_numbered(list, numbering)
+  claim disguise.stand_in(list, numbering) returns sent
     and disguise.original(sent, numbering) is some(found)
-    and found == spelling(address)
+    and found == spelling(list)
 
-  if disguise.stand_in(address, numbering) returns sent {
-    pieces.addresses_read_back(disguise.hidden(address, numbering), sent)
-    pieces_are_uncovered(disguise, address, numbering)
+  if disguise.stand_in(list, numbering) returns sent {
+    spec hidden = disguise.hidden(list, numbering)
+    same_sorts_make_a_list(list, hidden)
+    prove has_only_aliases(hidden)
+    prove split_addresses(sent) is some(found) and found == hidden
+    pieces_are_uncovered(disguise, list, numbering)
   }
 }
 

@@ -3,7 +3,7 @@
 part respelled, urls, proofs/free_text
 
 import addr { Addr }
-import ./address_lists { split_item }
+import ./address_lists { is_bracket_and_port, split_item }
 import ./escapes { Character, escape_marks, follows_escape, max_escape_size, read_escape }
 import ./known { Known, fold, max_exact_size }
 import ./pieces { Piece, is_part, is_separator, split_path }
@@ -14,7 +14,8 @@ type Search { text: Str, folded: Str, known: read Known, ordinary_words: read Se
 // `ordinary_words` has been folded. They're left alone, except in a path.
 pub fn split_text(text: Str, known: Known, ordinary_words: Set<Text>) -> List<Piece> {
   // Whatever is shown is a stretch of the text with no byte of a known name or an address in it,
-  // or else the slashes and dots of a path. It trusts `is_boundary`, `is_name` and `starts_word`.
+  // or else the punctuation of a path or a URL. That's for names and addresses as they're written,
+  // and it trusts `is_boundary`, `is_name` and `starts_word`.
   claim every piece in result {
     Search { text, folded: fold(text), known, ordinary_words }.is_safe(piece)
   }
@@ -64,9 +65,7 @@ fn Search.split_secret(
   is_in_path: Bool,
   respelled: Respelled,
 ) -> List<Piece> {
-  claim every piece in result {
-    piece is not :plain(_) or is_part(piece) or is_separator(piece)
-  }
+  claim every piece in result { gives_nothing_away(piece) }
 
   secret = @text[start..end]
   if is_in_path {
@@ -234,9 +233,18 @@ fn separates_parts(byte: u8) -> Bool { byte == '/' or ends_path.has(byte) }
 
 spec fn Search.is_safe(self, piece: Piece) -> Bool {
   :plain(shown) = piece else return true
-  is_part(piece) or is_separator(piece) or any from in 0..@text.size {
+  gives_nothing_away(piece) or any from in 0..@text.size {
     appears_at(@text, shown, from) and every start in 0..from + shown.size { @ends_by(start, from) }
   }
+}
+
+// It's replaced, or it's a path's slash or dots, or a URL's punctuation or port.
+spec fn gives_nothing_away(piece: Piece) -> Bool {
+  :plain(shown) = piece else return true
+  is_part(piece)
+    or is_separator(piece)
+    or shown is "@" | "?" | "#" | "[" | "]" | "%"
+    or is_bracket_and_port(shown)
 }
 
 // Every name or address that begins at `start` has ended by `limit`.

@@ -1,12 +1,12 @@
 // The names that the broker has met. It learns them from every declared field, whatever the
 // policies say.
 import server/store
-import ./address_lists { split_addresses }
+import ./address_lists { is_list, split_addresses }
 import ./free_text { split_text }
 import ./disguises { are_numbered }
 import ./known { Known, max_exact_size }
 import ./numbering { Numbering }
-import ./pieces { Piece, is_address, is_path, spelling, split_path }
+import ./pieces { Piece, is_path, spelling, split_path }
 import ./policies { Config, Kind }
 import ./records { Field, Record }
 
@@ -19,8 +19,8 @@ pub fn Names.new() -> Names { Names {} }
 pub fn Names.split(self, kind: Kind, value: Str, config: Config) -> List<Piece> {
   spec address = if kind is :address { split_addresses(value) } else { none }
 
-  // Outside free text, nothing stays but separators, dots, a port and a prefix length.
-  claim if address is some(pieces) { result == pieces and is_address(result) }
+  // Outside free text, nothing stays but punctuation, a port and a prefix length.
+  claim if address is some(pieces) { result == pieces and is_list(result) }
   claim if kind is not :text and address is none { is_path(result) and spelling(result) == value }
   claim if kind is :text { result == split_text(value, @known, config.ordinary_words) }
 

@@ -141,7 +141,7 @@ pub spec fn is_address(pieces: [Piece]) -> Bool {
   }
 }
 
-spec fn is_prefix_length(suffix: [u8], max_length: Int) -> Bool {
+pub spec fn is_prefix_length(suffix: [u8], max_length: Int) -> Bool {
   suffix.size > 1
     and suffix[0] == '/'
     and suffix[1..].parse_digits(10) is some(length)
@@ -215,3 +215,39 @@ pub proof fn ancestry_goes_by_pieces(outer: [Piece], separator: Piece, inner: [P
     ancestry_goes_by_pieces(outer[2..], separator, inner[2..])
   }
 }
+
+// An address is written with hexadecimal digits, colons and dots, and a port may add brackets.
+pub proof fn host_has(piece: Piece) {
+  spec text = text_of(piece)
+  claim if piece is :address(address) {
+    addr.parse_spec(text) == address
+      and text.size > 0
+      and every byte in text { is_address_byte(byte) }
+  }
+
+  claim if piece is :endpoint(_) {
+    text.size > 0
+      and text[text.size - 1] != ']'
+      and every byte in text { is_address_byte(byte) or byte is '[' | ']' }
+  }
+
+  if piece is :address(address) | :endpoint(Endpoint { address, .. }) {
+    address_reads_back(address)
+    addr.address_characters(addr.text_of(address), address)
+    prove every byte in addr.text_of(address) { is_address_byte(byte) }
+  }
+}
+
+// So it is in any spelling, and a prefix length adds a slash.
+pub proof fn address_text_has(text: Str) {
+  claim if split_address(text) is not none {
+    not text.ends_with("]")
+      and every byte in text.bytes { is_address_byte(byte) or byte is '[' | ']' | '/' }
+  }
+
+  spelled_address_has(text)
+  spelled_address_has(text.cut('/').0)
+  spelled_endpoint_has(text)
+}
+
+pub spec fn is_address_byte(byte: u8) -> Bool { byte is '0'..=':' | '.' | 'a'..='f' | 'A'..='F' }

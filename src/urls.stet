@@ -6,10 +6,17 @@ const ends_host = ascii_set("/?#")
 // Splits the part of a path that's like "bob@10.0.0.1:22?x=1". Returns none unless it follows "://"
 // and its host is an address.
 fn Search.split_url_host(self, start: Int, end: Int, respelled: Respelled) -> List<Piece>? {
+  claim if result is some(found) {
+    every piece in found { gives_nothing_away(piece) }
+  }
+
   if not follows_scheme(@text, start) { return none }
   limit = start + (@text[start..end].find_in(ends_host) else end - start)
   host_start = if @text[start..limit].find_last('@') is some(at) { start + at + 1 } else { start }
   (host, host_end) = @read_host(host_start, limit, respelled)
+
+  prove not host.has('/')
+  prove host_end == end or @text[host_end] is '/' | '?' | '#' | '\\'
 
   var pieces = List<Piece>()
   if host_start > start {
@@ -32,11 +39,16 @@ fn Search.split_url_host(self, start: Int, end: Int, respelled: Respelled) -> Li
 
 // Returns the host with its address unescaped, and where it ends, which may be at a backslash.
 fn Search.read_host(self, start: Int, limit: Int, respelled: Respelled) -> (Text, Int) {
+  require 0 <= start <= limit <= @text.size
+  claim if not @text[start..limit].has('/') { not result.0.has('/') }
+  claim result.1 == limit or (start <= result.1 < limit and @text[result.1] == '\\')
+
   first = if @text.get(start) == '[' { start + 1 } else { start }
   var host = "", rest = start
   if respelled.ends.get(first) is some(end)
-      and end <= limit
+      and first < end <= limit
       and respelled.addresses.get((first, end)) is some(address) {
+    proof pieces.host_has(:address(address))
     host = "{@text[start..first]}{address}"
     rest = end
   }
@@ -46,6 +58,10 @@ fn Search.read_host(self, start: Int, limit: Int, respelled: Respelled) -> (Text
 }
 
 fn split_host(host: Str) -> List<Piece>? {
+  claim if result is some(found) and not host.has('/') {
+    every piece in found { gives_nothing_away(piece) }
+  }
+
   pieces = try split_item(host)
 
   // In a URL, what follows "10.0.0.1%" is an escape and not a zone.

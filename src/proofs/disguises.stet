@@ -18,9 +18,7 @@ proof fn hidden_path_is_a_path(disguise: Disguise, path: [Piece], numbering: Num
 
   spec hidden = disguise.hidden(path, numbering)
   claim is_path(hidden)
-  claim every piece in hidden {
-    if piece is :name(name) { name.has('-') }
-  }
+  claim has_only_aliases(hidden)
 
   prove every piece in hidden {
     if piece is :name(name) { aliases.is_alias(name) }
@@ -33,4 +31,17 @@ proof fn hiding_keeps_prefixes(disguise: Disguise, a: [Piece], b: [Piece], numbe
     == a.is_prefix_of(b)
 
   pieces_are_uncovered(disguise, a, numbering)
+}
+
+proof fn same_sorts_make_a_list(list: [Piece], hidden: [Piece]) {
+  require is_list(list), hidden.size == list.size
+  require every i, piece in list { is_same_sort(piece, hidden[i]) }
+  claim is_list(hidden)
+
+  prove every i, piece in list { is_gap(piece) == is_gap(hidden[i]) }
+
+  spec gap = list.find_where(piece => is_gap(piece)) else list.size
+  prove (hidden.find_where(piece => is_gap(piece)) else list.size) == gap
+  prove address_lists.is_item(hidden[..gap])
+  if gap < list.size { same_sorts_make_a_list(list[gap + 1..], hidden[gap + 1..]) }
 }
