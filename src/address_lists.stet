@@ -179,14 +179,7 @@ pub proof fn paths_are_not_misread(path: [Piece], text: Str) {
 
   spec last = path[path.size - 1]
   pieces.host_has(last)
-  prove path == path[..path.size - 1] + [last]
-  prove text.bytes == spelling(path[..path.size - 1]) + text_of(last)
-  if path.size > 1 {
-    prove path[..path.size - 1] == path[..path.size - 2] + [path[path.size - 2]]
-  }
 
-  prove not text.ends_with("]")
-  prove split_attached(text) is none
   pieces.paths_are_not_misread(path, text)
 }
 

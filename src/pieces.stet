@@ -60,7 +60,6 @@ pub fn split_address(text: Str) -> List<Piece>? {
     else => result is none
   }
 
-  proof parsed_address_has(text)
   (network, after_slash) = text.cut('/')
   length = after_slash else return [try read_host(text)]
   if addr.parse_net_masked(text) is none { return none }
@@ -246,7 +245,6 @@ pub proof fn address_text_has(text: Str) {
   }
 
   spelled_address_has(text)
-  spelled_address_has(text.cut('/').0)
   spelled_endpoint_has(text)
 }
 

@@ -15,9 +15,6 @@ fn Search.split_url_host(self, start: Int, end: Int, respelled: Respelled) -> Li
   host_start = if @text[start..limit].find_last('@') is some(at) { start + at + 1 } else { start }
   (host, host_end) = @read_host(host_start, limit, respelled)
 
-  prove not host.has('/')
-  prove host_end == end or @text[host_end] is '/' | '?' | '#' | '\\'
-
   var pieces = List<Piece>()
   if host_start > start {
     pieces = split_path(@text[start..host_start - 1]) + [:plain("@")]

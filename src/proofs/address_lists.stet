@@ -2,18 +2,11 @@ part of address_lists
 
 // ## Items
 
-proof fn item_has_no_gap(item: [Piece]) {
-  require is_item(item)
-  claim every piece in item { not is_gap(piece) }
-}
-
 proof fn item_has_no_marks(item: [Piece]) {
   require is_item(item), has_only_aliases(item)
   claim spelling(item).size > 0 and has_no_marks(spelling(item))
 
   prove every piece in item { has_no_marks(text_of(piece)) } by { pieces.host_has(piece) }
-
-  pieces.host_has(item[0])
 }
 
 proof fn item_reads_back(item: [Piece], text: Str) {
@@ -37,10 +30,8 @@ proof fn brackets_read_back(address: Addr, text: Str) {
 
   spec host = addr.text_of(address)
   pieces.host_has(:address(address))
-  pieces.address_text_has(text)
   prove split_address(text) is none
   prove text[1..].find_in(ends_zone) == host.size
-  prove text.bytes[1..][..host.size] == host
   prove not host.has('%')
 }
 
@@ -58,17 +49,13 @@ proof fn zone_reads_back(open: Text, address: Addr, zone: Text, ending: Text, te
   pieces.host_has(:address(address))
   pieces.address_text_has(text)
   alias_is_a_name(zone)
-  prove text[open.size + host.size] == '%'
   prove split_address(text) is none
   prove text.starts_with("[") == (open == "[")
 
   spec inside = text.bytes[open.size..]
   spec end = host.size + 1 + zone.size
-  prove inside[..end] == host + "%" + zone.bytes
   prove inside[end..] == ending
-  prove every byte in inside[..end] { not ends_zone.has(byte) }
   prove (inside.find_in(ends_zone) else inside.size) == end
-  prove inside[..end].find('%') == host.size
   prove inside[..end].cut('%').0 == host
   prove inside[..end].cut('%').1 is some(after) and after == zone
 }
@@ -87,7 +74,6 @@ proof fn list_grows(before: [Piece], item: [Piece]) {
   require if before.last() is some(last) { is_gap(last) and is_list(before[..before.size - 1]) }
   claim is_list(before + item)
 
-  item_has_no_gap(item)
   if before.find_where(piece => is_gap(piece)) is some(gap) { list_grows(before[gap + 1..], item) }
 }
 
@@ -122,15 +108,10 @@ proof fn list_begins(list: [Piece], text: Str, end: Int) {
     spec first = spelling(list[..gap])
     spec marks = text_of(list[gap])
     spec rest = list[gap + 1..]
-    prove list == list[..gap] + [list[gap]] + rest
     prove text.bytes == first + marks + spelling(rest)
-    prove marks.size > 0
     prove text.bytes[..first.size] == first
     prove list_marks.has(text.bytes[first.size])
-    prove end == first.size
     list_has_no_mark_first(rest)
-    prove text.bytes[end..end + marks.size] == marks
-    prove text.bytes[end + marks.size..] == spelling(rest)
     prove text.skip(end, list_marks) == end + marks.size
   }
 }
@@ -141,6 +122,4 @@ proof fn list_has_no_mark_first(list: [Piece]) {
 
   spec gap = list.find_where(piece => is_gap(piece)) else list.size
   item_has_no_marks(list[..gap])
-  prove list == list[..gap] + list[gap..]
-  prove spelling(list) == spelling(list[..gap]) + spelling(list[gap..])
 }

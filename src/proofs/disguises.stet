@@ -42,6 +42,5 @@ proof fn same_sorts_make_a_list(list: [Piece], hidden: [Piece]) {
 
   spec gap = list.find_where(piece => is_gap(piece)) else list.size
   prove (hidden.find_where(piece => is_gap(piece)) else list.size) == gap
-  prove address_lists.is_item(hidden[..gap])
   if gap < list.size { same_sorts_make_a_list(list[gap + 1..], hidden[gap + 1..]) }
 }

@@ -6,11 +6,6 @@ proof fn parsed_address_has(text: [u8]) {
   claim if addr.parse_spec(text) is not none {
     is_one_part(text) and not is_dots(text) and (text.has('.') or text.has(':'))
   }
-
-  if addr.parse_spec(text) is some(address) {
-    addr.address_characters(text, address)
-    ip_spelled(text)
-  }
 }
 
 proof fn parsed_endpoint_has(text: [u8]) {
@@ -29,8 +24,6 @@ proof fn spelled_endpoint_has(text: [u8]) {
   claim if addr.parsed_endpoint(text) is not none {
     not text.ends_with("]") and every byte in text { is_address_byte(byte) or byte is '[' | ']' }
   }
-
-  if addr.host_and_port_of(text) is some((host, _)) { spelled_address_has(host) }
 }
 
 proof fn address_reads_back(address: Addr) {
