@@ -547,6 +547,12 @@ test "whatever a URL has around its host, an address there is found as itself" (
     == "(at ssh://{user.split}{found}{ending.split}"
 }
 
+test "a known name across a URL's host leaves only the punctuation, and a port is shown" {
+  names: [Str] = ["bob@10.0.0.1", "%2F", "1001"]
+  expect marked("ssh://bob@10.0.0.1:1001 x://fe80::1%2F", names)
+    == "ssh://‹bob›@«10.0.0.1»:1001 x://«fe80::1»%‹2F›"
+}
+
 test "a URL whose host isn't an address is a path like any other" {
   part = each(
     "bob@db.internal",
@@ -656,6 +662,8 @@ test "the search hides what trying every stretch would, and outside a path nothi
   if join(pieces) != text { return }  // A respelled address moves what follows it.
   hidden = pieces.flat_map(piece => List.filled(join([piece]).size, piece is not :plain(_)))
   for at in 0..text.size {
+    // The mark before a host's zone stays, even if it's a byte of some known name.
+    if text[at] == '%' and text.bytes[..at].contains("://") and not hidden[at] { continue }
     expect hidden[at] == expected[at] or (hidden[at] and text.bytes[..at].has('/'))
   }
 }

@@ -143,9 +143,15 @@ def check_largest(number):
         ("names that begin alike", "note", "q-"),
         ("names that overlap", "note", "w-"),
         ("plain words", "note", "b "),
+        ("a list of addresses", "from", "::,"),
+        ("escaped addresses", "note", "%31%3A"),
+        ("escaped names that begin alike", "note", "q%2D"),
+        ("many URLs", "note", "x://a@[::1]?b "),
     ]:
         decoys = ["q-" * i + "!" for i in range(1, 128)] + ["w-" * 127 + "w"]
         value = (unit * MAX_RECORD_SIZE)[:MAX_RECORD_SIZE - len(compact({field: ""}))]
+        if field == "from":
+            value = value[:value.rindex(",")]
         began = time.monotonic()
         publish([{"user": decoys}, {field: value}])
         reviewer.read_record(number)
