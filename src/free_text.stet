@@ -76,8 +76,15 @@ fn Search.split_secret(
     return [:address(address)]
   }
 
-  // The backslash of "Jos\u00e9" doesn't separate anything.
-  if respelled.begins_in(start, end) { [:name(secret)] } else { split_path(secret) }
+  // Split at its backslashes, a name like "\u0416\u0430\u043d" would have an alias for each letter.
+  // But that's how an account is split, so one that was spelled this way has to keep its stand-in.
+  parts = split_path(secret)
+  if respelled.begins_in(start, end)
+      and parts.any(part => part is :name(name) and not @known.has(name)) {
+    return [:name(secret)]
+  }
+
+  parts
 }
 
 // Returns the end of what has to be hidden from `start` on, which is `start` if there's nothing.

@@ -34,6 +34,8 @@ fn Known.add_key(edit self, name: Str) -> Bool {
   true
 }
 
+pub fn Known.has(self, name: Str) -> Bool { @keys.has(key_of(name)) }
+
 fn key_of(name: Str) -> Text { fold(name.trim()).first_bytes(max_key_size) }
 
 fn Known.add_other_spellings(edit self, name: Str) {
@@ -68,7 +70,7 @@ pub fn Known.add_missing_spellings(edit self, long_names: [Text]) {
 
   for spelling in spellings { @add(spelling) }
   for name in long_names {
-    if @keys.has(key_of(name)) { @add_other_spellings(name) }
+    if @has(name) { @add_other_spellings(name) }
   }
 }
 

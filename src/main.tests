@@ -558,6 +558,16 @@ test "each way to escape a letter is a spelling of its own, and other text keeps
   })
 }
 
+test "a spelling that an account has had too has that account's stand-in in text" {
+  with_feed(() => {
+    _ = as_seen("user", "José")
+    for name in ["Jos%C3%A9", `Jos\u00e9`, `\112os\303\251`] {
+      account = as_seen("user", name)
+      expect as_seen("note", "{name} left") == "{account} left"
+    }
+  })
+}
+
 test "a name is hidden whether its accent is a separate character or not" {
   (user, name) = each(("José", "Jose\u{301}"), ("Jose\u{301}", "José"))
   with_feed(() => {
