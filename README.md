@@ -60,9 +60,14 @@ Each message is a line of UTF-8. The first is `AUTH role token`, which gets `OK`
 | `team` | `LOOKUP reviewer stand-in` | `OK` and the original as a JSON string, or `ERR` and `no_reviewer` or `not_found`. |
 
 A record is a JSON object whose values are strings, numbers, booleans, nulls or lists of those. Its
-line may take 64 KiB, and can't escape half of a surrogate pair. The connection is closed after any
-refused `AUTH` or `WATCH`, and after `ERR unknown`, `ERR too_long` or `ERR busy`. A client that gets
-`ERR busy` or `ERR try_later` may try again.
+line may take 64 KiB. One with half of a surrogate pair, such as `\udc80`, gets `ERR not_json` and
+reaches no reviewer. Python writes file names that aren't UTF-8 that way, so **a publisher has to
+escape such names,** as `urllib.parse.quote(os.fsencode(name))` does.
+
+A lookup's stand-in is the rest of its line, so it may be a list of addresses with spaces in it.
+
+The connection is closed after any refused `AUTH` or `WATCH`, and after `ERR unknown`,
+`ERR too_long` or `ERR busy`. A client that gets `ERR busy` or `ERR try_later` may try again.
 
 A feed may have to save a new stand-in before it can send a record. If it can't, say because the
 disk or memory is full, the reviewer gets the records before that one and then `ERR try_later`, and
@@ -73,12 +78,33 @@ the feed is closed. Nothing is skipped, so send `WATCH` with the next number to 
 - **A name** becomes an alias such as `kobit-sanul`.
 - **A path** is replaced part by part, at `/` and `\`, so its ancestry shows.
 - **An address,** IPv4 or IPv6, becomes another, as in Crypto-PAn. A port or a prefix length stays.
+  An address field may also have brackets, a zone or a list, as in `[fe80::1%eth0]:22, 10.0.0.1`.
+  The punctuation stays, and a zone is a name.
 - **In text,** known names are replaced in upper or lower case, as are addresses and what look like
-  Unix paths. A name is known once the config or a declared field has had it, so **a name that has
-  only ever been in text is shown.** NOTES.md has the finer rules.
+  Unix paths or URLs. That includes spellings like `bob%40corp`, `Red+Kite`, `Jos\u00e9` and
+  `2001%3Adb8%3A%3A1`, and accents that are separate characters. Each spelling of a name has a
+  stand-in of its own. A name is known once the config or a declared field has had it, so **a name
+  that has only ever been in text is shown.** NOTES.md has the finer rules.
 
-Stand-ins don't hide patterns. A reviewer who recognizes one address learns how many leading bits
-every other shares with it, and reviewers who compare feeds can match them up by record number.
+## Limits
+
+- **Stand-ins don't hide patterns.** A reviewer who recognizes one address learns how many leading
+  bits every other shares with it, and reviewers who compare feeds can match them up by record
+  number.
+- **A replay can give away a stand-in.** A reviewer who read `alice left` before that name was known
+  can replay the record, see her stand-in and follow it in every other record. The same goes for a
+  field that its policy once kept. To prevent that, list names in the config's `names` before any
+  text has them, and keep `backlog_bytes` small. Once it has happened, give the reviewer a new name.
+  It then has new stand-ins, and can't replay anything from before.
+- **Text still shows** `ip-10-0-0-1`, `ipfe80::1` and a piece of a known name, such as `db.internal`
+  when only `db.internal:5432` is known. List such a piece in `names` to hide it. A port in an
+  address field, a path or a URL is shown even if it's a known name.
+- **Some spellings don't match up.** The account `0::1`, and `10.0.0.1.443` in text, get aliases, so
+  their networks are lost. `/srv/plan.txt:12` doesn't end in the alias of `plan.txt`.
+- **Names have no quota, and stay in memory for good.** A million names of 24 bytes take about 70
+  MB, and of 100 bytes about 260 MB. Each new part of a path in text counts too, at about 45 MB for
+  a million of 24 bytes, so anyone who can get a URL logged can use memory up. Once it's full,
+  nothing can be published until the broker is given more.
 
 ## What's proved
 
@@ -87,16 +113,18 @@ a panic or running out of memory, and they take the store's and the standard lib
 
 **Stand-ins** (src/disguises.stet), for one reviewer:
 - Looking up the text that's sent for an account or a path gives back exactly that original, so no
-  two share a stand-in. The same goes for an address with any port or prefix length, which comes
-  back in its standard spelling.
+  two share a stand-in. The same goes for an address or a list of them, with any brackets, zone,
+  port or prefix length. Each address comes back in its standard spelling.
 - Two replaced addresses share exactly as many leading bits as the originals did.
 - A replaced path begins with another and a separator exactly when the original did.
 - An account, a path or an address keeps its stand-in, whatever names are added later.
-- Of an account, a path or an address, only separators, the parts `.` and `..`, a port and a prefix
-  length stay as they were. Each name becomes an alias.
+- Of an account, a path or an address, only separators, the parts `.` and `..`, brackets, a zone's
+  `%`, a list's commas and spaces, a port and a prefix length stay as they were. Each name becomes
+  an alias.
 
 These stop at the lookup's function. Reading the `LOOKUP` line, choosing the reviewer's keys for it
-and writing the reply are only tested.
+and writing the reply are only tested. So is that an address with a zone, in bare brackets or in a
+list is recognized, and read as its text says.
 
 **A reviewer's view of a record** (src/views.stet):
 - It has just the fields that the policy keeps or replaces, once each and in order. A kept field is
@@ -107,14 +135,16 @@ and writing the reply are only tested.
 
 These are about records that have been parsed. Reading and writing JSON are only tested.
 
-**Free text** (src/free_text.stet): each stretch that's shown, apart from slashes, dots and a port,
-reads the same as some stretch of the text that has no byte of a known name or of an address. That's
-for the names and addresses that NOTES.md says are found, up to 256 bytes for a name and 45 for an
-address. The proof uses the code's own rules for where words and escapes begin and end, which are
-tested against a plain model and against the ways that logs write escapes. It's only tested that
-each stretch is shown in its own place and none is lost, that a field's names become known and stay
-known, that case is ignored, that longer names and paths in text are found, and that a name has the
-same stand-in in text as in a field.
+**Free text** (src/free_text.stet): each stretch that's shown, apart from a port and the punctuation
+of a path or a URL, reads the same as some stretch of the text that has no byte of a known name or
+of an address. That's for the names and addresses that NOTES.md says are found, where they're
+written plainly, up to 256 bytes for a name and 45 for an address. The proof uses the code's own
+rules for where words and escapes begin and end, which are tested against a plain model and against
+the ways that logs write escapes. Finding a name or an address that's escaped, or whose spaces or
+accents are written another way, is only tested, on spellings drawn a character at a time. It's also
+only tested that each stretch is shown in its own place and none is lost, that a field's names
+become known and stay known, that case is ignored, that longer names, paths and a URL's host are
+found, and that a name has the same stand-in in text as in a field.
 
 **A feed** (src/watching.stet, src/batches.stet):
 - A client's role and name come from a token in that role's list. Its feed is made with the policy
@@ -136,7 +166,8 @@ when it's opened.
 into its original, and that only a reviewer's feed makes a view.
 
 The rest is only tested. That includes the config's checks, that a publisher gets `OK` only once its
-record is on disk, which records leave the backlog, surviving crashes, and that chosen names can't
-make a name's number slow to find. That stand-ins differ from their originals and between reviewers,
+record is on disk, which records leave the backlog, surviving crashes, starting on an earlier
+release's data, that replays don't hold up publishers, and that chosen names can't make a name's
+number slow to find. That stand-ins differ from their originals and between reviewers,
 and can't be reversed without the keys, rests on SipHash. No cryptographer has reviewed this use of
 it.
