@@ -1,19 +1,18 @@
 # Notes
 
 ## Open questions
-- **Should a port be shown everywhere in text?** With the account `1001` known,
-  `http://10.0.0.1:1001/` shows it, as the owner ruled. But `10.0.0.1:1001` outside a path hides it,
-  since what was hidden was to stay hidden.
-- **Should an account or a path be split at the backslash of an escape?** The account `Jos\u00e9` is
-  two parts with an alias each, and so is that spelling inside a path. Elsewhere in text it's one
-  alias, until both parts are known names, and from then on it matches the account. That one change
-  is against rule 2. Joining the parts would change stand-ins that were already sent, and always
-  splitting would give a name that's all escapes an alias for each letter.
+- **Are `/a/DB.corp.example` and `/a/db.corp.example` one directory?** A host's case is ignored
+  wherever it's found, so they count as one original and share a stand-in. A file system may have
+  both. Telling them apart in a path would give a host two stand-ins, against rule 2.
+- **Should `CORP\bob@corp.example` show its `b`?** In text an escape counts as its character, so
+  that's a backspace and the user `ob`, unless `bob` is a known name. Reading it the other way would
+  give `\nalice@corp.example` the user `nalice`.
 
 ## Rules that must always hold
 1. A reviewer never gets a field that its policy doesn't keep or replace.
 2. For one reviewer, the same original always has the same stand-in, in text as in any other field,
-   even after a crash.
+   even after a crash, and whatever domains are listed or unlisted. The one exception is a name with
+   backslash escapes, below. An internal host is one original in any case.
 3. For one reviewer, different originals never share a stand-in. The team can look up every
    stand-in from the moment it's sent, even if the broker is killed right after, or upgraded.
 4. Two replaced addresses share exactly as many leading bits as the originals did, and a replaced
@@ -24,6 +23,10 @@
    it's shown even if it's a known name, as it is in an address field.
 6. Only the team can look up an original, and a reviewer gets no feed but its own.
 7. A reviewer gets every confirmed record once and in order, or is told which ones it missed.
+8. Replaced text never shows a label or the user of an internal host or email address where it
+   stands, whether or not a field has had it.
+9. Two internal hosts' stand-ins end in exactly as many equal labels as the originals did, unless
+   one keeps an earlier alias.
 
 ## Other rules
 - A directory's name is a known name, so `/srv/falcon` also hides "deploying falcon", and `/var/log`
@@ -57,7 +60,12 @@
 - A name of one or two bytes is found only as a whole word, and one that's all ASCII punctuation
   never is.
 - Only whole names and whole parts of paths are known, so `alice@corp` doesn't make `alice` known,
-  and `db.internal:5432` doesn't hide `db.internal`.
+  and `db.other:5432` doesn't hide `db.other`. Internal hosts and email addresses differ, as below.
+- Outside a path or a URL, text hides a port that's a known name, as in `10.0.0.1:1001` once the
+  account `1001` is known.
+- An account or a path is split at the backslash of an escape, so the account `Jos\u00e9` is two
+  parts with an alias each. Outside a path, text gives that spelling one alias until both parts are
+  known names, and from then on it matches the account. So does the user of an email address.
 - `ALICE` and `alice` are different originals, with different stand-ins.
 - A letter whose cases aren't a simple pair is found where the whole name is in capitals or in small
   letters, as `STRASSE` is for `Straße`. Accents have to match, so `Jose` isn't `José`, but they may
@@ -69,9 +77,9 @@
 - In text, a path begins at a slash that doesn't follow a visible word, and ends at white space, a
   quote, a comma or a semicolon. Its parts don't become known names. `plan.txt:12` is one part,
   whose alias isn't that of `plan.txt`.
-- A URL's host follows `://` and the last `@` before any `/`, `?` or `#`. If it's an address, it
-  gets that address's stand-in, and what's on either side is replaced as a path's part is. An
-  address with escapes in it anywhere else in a path is part of a name.
+- A URL's host follows `://` and the last `@` before any `/`, `?` or `#`. If it's an address or
+  an internal host, it gets its usual stand-in, and what's on either side is replaced as a path's
+  part is. One with escapes in it anywhere else in a path is part of a name.
 - Text is searched as it's sent, so a replay hides names that became known later. Whatever is
   replaced gets its real stand-in, whenever and however the name became known.
 - `.`, `..` and empty parts of a path stay as they are, and paths aren't normalized.
@@ -99,3 +107,26 @@
 - Each successful lookup is logged with who asked, and without the original.
 - The broker won't start if a token has two roles, a reviewer's token has no policy, or a policy
   replaces an undeclared field.
+
+### Internal domains
+- A user may have accents, separate or not, and the digits of any script. It gets the stand-in that
+  it would as an account, even if it spells an address or an internal host.
+- A value or a part with anything more than a port attached stays one name, as `db.corp.example.`,
+  `db.corp.example:022` and a list of hosts do. A zone that's an internal host is sent as one.
+- In text, one takes in all the labels and the whole user before it, and ends with the last listed
+  domain that no ASCII letter or digit follows. So `corp.example.evil.net` and `corp.example登录`
+  have one, and `corp.examples` doesn't.
+- There an escape counts as its character, read from left to right, so `\\files.corp.example` has no
+  `\f`. But a `#` may always follow one, as in BIND's `ns.corp.example#14325`, and a terminal's
+  control sequence ends a label or a user.
+- An escaped host or `@` is sent as it would be unescaped, unless that very spelling had an alias.
+  An escaped user is a spelling of its own.
+- A known name, an address or an ordinary word that's wholly inside one makes no difference. One
+  that reaches outside is joined with it, and so are two email addresses that overlap.
+- When `names` or a field other than text has one, its user and the labels before its longest listed
+  domain become known names. Listing a domain does the same for those that were known already.
+- A spelling that had an alias when its domain was first listed keeps it, and so does one with a
+  port. A host keeps its alias before a new port or after a new user. `bob:pw@git.corp.example` is
+  neither a host nor an email address, so a URL has it split even if it had an alias.
+- Once a domain is listed, `LOOKUP` takes any aliases that are joined as a host's or an email
+  address's are, whether or not they were sent that way.
