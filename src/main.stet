@@ -13,6 +13,7 @@ import server/rules
 import server/saved_state
 import ./access
 import ./disguises
+import ./domains { is_domain }
 import ./lookups
 import ./policies { Config }
 import ./state { database }
@@ -47,6 +48,10 @@ fn read_config(file: Path, tokens: access.Tokens) -> Config {
 
   if config.undeclared_field() is some(field) {
     fail exit_error(2, "a policy replaces {field}, which isn't listed in fields")
+  }
+
+  for domain in config.domains {
+    if not is_domain(domain) { fail exit_error(2, "{domain} in domains isn't a domain") }
   }
 
   config.folded()

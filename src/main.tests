@@ -888,6 +888,51 @@ test "however names become known, the team can restore each record from what a r
   })
 }
 
+// ## Internal domains
+
+const usual_domains: List<Text> = ["corp.example", "internal"]
+
+fn domains_config(domains: [Text], names: [Text] = []) -> Text {
+  policy = `{"user": "replace", "host": "replace", "file": "replace", "message": "replace"}`
+  """
+    \{
+      "fields": \{"user": "account", "host": "address", "file": "path", "message": "text"},
+      "domains": {json.encode(domains)},
+      "names": {json.encode(names)},
+      "ordinary_words": ["mail"],
+      "reviewers": \{"acme": {policy}, "zeta": {policy}}
+    }
+    """
+}
+
+// Starts the broker, with acme watching and "team" signed in.
+fn with_domains(domains: [Text], scene: fn()) {
+  with_messages(domains_config(domains), () => {
+    expect watch("acme") == "OK 1"
+    scene()
+  })
+}
+
+fn restart_with_domains(domains: [Text], names: [Text] = []) {
+  start_with(domains_config(domains, names), dropped: ["publisher", "team", "acme"])
+  expect watch("acme").starts_with("OK ")
+}
+
+test "the broker names an entry that isn't a domain, won't start, and lists none of the others" {
+  entry: Text = each("*.corp.example", ".corp.example", "corp..example", "10.0.0.1", "")
+  with_domains([], () => {
+    kill()
+    write_file("config.json", domains_config(["internal", entry]))
+    since = checkpoint()
+    start(["REVIEWER_TOKENS=acme:token-of-acme-0123"])
+    expect since.exit_codes() == [2]
+    expect since.was_logged("\"{entry}\" in domains")
+
+    restart_with_domains([])
+    expect with_originals(as_seen("host", "db.internal")) == "‹db.internal›"
+  })
+}
+
 // ## Data from an earlier release
 
 // The build of commit b14aa4e saved these files, and their padding was then cut off. It knew the

@@ -4,13 +4,18 @@ import server/store
 import ./address_lists { is_list, split_addresses }
 import ./free_text { split_text }
 import ./disguises { are_numbered }
+import ./domains { Domains }
 import ./known { Known, max_exact_size }
 import ./numbering { Numbering }
 import ./pieces { Piece, is_path, spelling, split_path }
 import ./policies { Config, Kind }
 import ./records { Field, Record }
 
-pub type Names { pub readonly numbering: Numbering = Numbering(), known: Known = Known() }
+pub type Names {
+  pub readonly numbering: Numbering = Numbering(),
+  known: Known = Known(),
+  pub readonly domains: Domains = Domains(),
+}
 
 pub Names is store.Tables
 
@@ -86,6 +91,8 @@ pub fn Names.declare(edit self, name: Str) {
   add_numbers(edit @numbering, pieces)
   add_known(edit @known, pieces)
 }
+
+pub fn Names.list(edit self, domains: [Text]) { @domains.list(domains) }
 
 pub fn Names.add_missing_spellings(edit self) {
   @known.add_missing_spellings(@numbering.names_longer_than(max_exact_size))

@@ -15,6 +15,7 @@ pub data Config is Json {
   reviewers: Map<Text, Policy>,
   names: List<Text> = [],             // These are hidden in text before any field has had them.
   ordinary_words: Set<Text> = Set(),  // These are shown in text even if they're names too.
+  domains: List<Text> = [],           // Hosts and email addresses under these are internal.
   backlog_bytes: Size = 64 << 20,
 }
 

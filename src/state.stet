@@ -38,6 +38,10 @@ pub State is saved_state.Stored {
     kept_keys = tx.keeps_rule("a reviewer's keys are never changed or removed", keys_are_kept)
     proved require kept_keys
 
+    domains_are_kept = after.names.domains.only_grew_from(before.names.domains)
+    kept_domains = tx.keeps_rule("a domain is never unlisted", domains_are_kept)
+    proved require kept_domains
+
     // These are in the words that the other proofs use, and never run. Only tests skip them.
     if not tx.skips_proof {
       proved require after.names.numbering.keeps_entries_of(before.names.numbering)
@@ -64,6 +68,7 @@ pub proof fn new_state_is_valid() { claim State {}.is_valid() }
 
 pub fn State.apply_config(edit self, config: Config) {
   for reviewer, _ in config.reviewers { @enroll(reviewer) }
+  @names.list(config.domains)
   for name in config.names { @names.declare(name) }
   @names.add_missing_spellings()
 }
