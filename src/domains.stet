@@ -13,6 +13,8 @@ pub fn Domains.list(edit self, domains: [Text]) {
   for domain in domains { @listed.add(domain.lower_ascii()) }
 }
 
+pub fn Domains.size(self) -> Size { @listed.size }
+
 // The store checks this of every change.
 pub fn Domains.only_grew_from(self, before: Domains) -> Bool { @listed.has_all(before.listed) }
 

@@ -16,6 +16,8 @@ pub Known is store.Tables
 
 pub fn Known.new() -> Known { Known {} }
 
+pub fn Known.size(self) -> Size { @keys.size() }
+
 pub fn Known.add(edit self, name: Str) {
   // Long names that begin alike share a key, but their other spellings may be short enough not to.
   if @add_key(name) or name.size > max_exact_size { @add_other_spellings(name) }

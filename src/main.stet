@@ -61,7 +61,10 @@ fn read_config(file: Path, tokens: access.Tokens) -> Config {
 const learning_version = 2
 
 fn apply_config(config: Config) {
-  database.change(rules.no_caller(), (state, _) => state.apply_config(config))
+  database.change(rules.no_caller(), (state, _) => state.apply_config(config)) catch failure {
+    // After a crash on a full disk, the store may refuse even a change that has nothing to save.
+    if not database.state().has_applied(config) { fail failure }
+  }
 
   // If a field has just been declared, the backlog has names in it that text would give away.
   fields = "{learning_version} {json.encode(config.fields)}"

@@ -1179,3 +1179,22 @@ test "the broker starts on a full disk, and the team can still look up" {
     expect watch("acme", "WATCH 1") == "OK 1\n{seen}"
   })
 }
+
+// If the last save ended near the edge of a sector, the store is read-only until it has room.
+test "it starts on a full disk wherever its last save ended, unless its config has more to save" {
+  padding = "x".repeat(8 * each(0..64))
+  with_broker(() => {
+    expect publish(json.object().put("action", padding).finish()) == "OK 1"
+    kill()
+    set_disk_fault(:full)
+    restart(["publisher"])
+
+    kill()
+    for more in [`"Falcon", "Osprey"]`, `"Falcon"], "domains": ["internal"]`] {
+      write_file("config.json", config_json.replace(`"Falcon"]`, more))
+      since = checkpoint()
+      start([])
+      expect since.exit_codes() == [1]
+    }
+  })
+}

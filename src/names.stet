@@ -21,6 +21,8 @@ pub Names is store.Tables
 
 pub fn Names.new() -> Names { Names {} }
 
+pub fn Names.size(self) -> Int { @numbering.size() + @known.size() + @domains.size() }
+
 pub fn Names.split(self, kind: Kind, value: Str, config: Config) -> List<Piece> {
   spec address = if kind is :address { split_addresses(value) } else { none }
 

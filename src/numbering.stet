@@ -22,6 +22,8 @@ pub Numbering is store.Tables
 
 pub fn Numbering.new() -> Numbering { Numbering {} }
 
+pub fn Numbering.size(self) -> Size { @entries.size() }
+
 pub fn Numbering.name(self, number: u32) -> Text? { @entries.get(number)?.name }
 
 pub fn Numbering.names_longer_than(self, size: Size) -> List<Text> {

@@ -73,6 +73,19 @@ pub fn State.apply_config(edit self, config: Config) {
   @names.add_missing_spellings()
 }
 
+pub fn State.has_applied(self, config: Config) -> Bool {
+  applied = @with_config(config)
+
+  // Applying a config only ever adds.
+  applied.reviewers.size() == @reviewers.size() and applied.names.size() == @names.size()
+}
+
+fn State.with_config(self, config: Config) -> State {
+  var draft = copy self
+  draft.apply_config(config)
+  draft
+}
+
 // Gives a reviewer its keys, unless it has them already.
 fn State.enroll(edit self, reviewer: Str) {
   if @reviewers.has(reviewer) { return }
