@@ -4,6 +4,8 @@ import siphash
 
 pub type Key = [u8; 16]
 
+pub const size = 11
+
 pub fn alias(key: Key, number: u32) -> Text {
   claim is_alias(result)
 
@@ -13,7 +15,7 @@ pub fn alias(key: Key, number: u32) -> Text {
 
 // Returns none if the text isn't shaped like an alias.
 pub fn number_behind(key: Key, text: Str) -> u32? {
-  if text.size != 11 or text[5] != '-' { return none }
+  if text.size != size or text[5] != '-' { return none }
   unshuffle(key, join(try read(text.bytes[..5]), try read(text.bytes[6..])))
 }
 

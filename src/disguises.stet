@@ -6,6 +6,8 @@ import server/store
 import ./address_lists { has_only_aliases, is_gap, is_list, split_addresses }
 import ./addresses { share_leading_bits }
 import ./aliases
+import ./domains { Domains }
+import ./internals
 import ./keys { random_key }
 import ./numbering { Numbering }
 import ./pieces { Piece, is_path, join, spelling, split_path }
@@ -32,7 +34,7 @@ pub fn Disguise.stand_in(self, pieces: [Piece], numbering: Numbering) -> Text {
 }
 
 fn Disguise.hide(self, piece: Piece, numbering: Numbering) -> Piece? {
-  claim (result is none) == (piece is :name(name) and not numbering.has(name))
+  claim (result is not none) == is_numbered(piece, numbering)
   claim if result is some(hidden) { is_same_sort(piece, hidden) }
 
   match piece {
@@ -40,13 +42,36 @@ fn Disguise.hide(self, piece: Piece, numbering: Numbering) -> Piece? {
     :address(address) => :address(addresses.stand_in(@address_key, address))
     :endpoint(Endpoint { address, port }) =>
       :endpoint(Endpoint { address: addresses.stand_in(@address_key, address), port })
-    :name(name) => :name(aliases.alias(@alias_key, try numbering.number(name)))
+    :name(name) => :name(try @alias(name, numbering))
+    :internal(inner) => {
+      hidden = try inner.replaced(
+        name => @alias(name, numbering),
+        address => addresses.stand_in(@address_key, address),
+      )
+      :name(hidden.spelled())
+    }
   }
 }
 
+fn Disguise.alias(self, name: Str, numbering: Numbering) -> Text? {
+  aliases.alias(@alias_key, try numbering.number(name))
+}
+
 // Takes the stand-in for a name, a path, an address or a list of addresses.
-pub fn Disguise.original(self, stand_in: Str, numbering: Numbering) -> Text? {
-  @uncover_all(split_addresses(stand_in) else split_path(stand_in), numbering)
+pub fn Disguise.original(
+  self,
+  stand_in: Str,
+  numbering: Numbering,
+  domains: Domains = Domains(),
+) -> Text? {
+  hidden = split_addresses(stand_in) else split_path(stand_in)
+
+  // Until a domain is listed, no stand-in has aliases that are joined.
+  if domains.is_empty() and hidden.any(piece => piece is :name(name) and is_joined(name)) {
+    return none
+  }
+
+  @uncover_all(hidden, numbering)
 }
 
 fn Disguise.uncover_all(self, hidden: [Piece], numbering: Numbering) -> Text? {
@@ -66,15 +91,34 @@ fn Disguise.uncover(self, piece: Piece, numbering: Numbering) -> Piece? {
     :address(address) => :address(addresses.original(@address_key, address))
     :endpoint(Endpoint { address, port }) =>
       :endpoint(Endpoint { address: addresses.original(@address_key, address), port })
-    :name(alias) => :name(try numbering.name(try aliases.number_behind(@alias_key, alias)))
+    :name(joined) if is_joined(joined) => :internal(
+      try internals.parse(joined).replaced(
+        alias => @name_behind(alias, numbering),
+        address => addresses.original(@address_key, address),
+      )
+    )
+    :name(alias) => :name(try @name_behind(alias, numbering))
+    :internal(_) => none
   }
+}
+
+fn is_joined(stand_in: Str) -> Bool { stand_in.size > aliases.size }
+
+fn Disguise.name_behind(self, alias: Str, numbering: Numbering) -> Text? {
+  numbering.name(try aliases.number_behind(@alias_key, alias))
 }
 
 // ## The rules
 
 pub spec fn are_numbered(pieces: [Piece], numbering: Numbering) -> Bool {
-  every piece in pieces {
-    if piece is :name(name) { numbering.has(name) }
+  every piece in pieces { is_numbered(piece, numbering) }
+}
+
+pub spec fn is_numbered(piece: Piece, numbering: Numbering) -> Bool {
+  match piece {
+    :name(name) => numbering.has(name)
+    :internal(inner) => every name in inner.names() { numbering.has(name) }
+    :plain(_) | :address(_) | :endpoint(_) => true
   }
 }
 
@@ -94,6 +138,7 @@ spec fn is_same_sort(piece: Piece, hidden: Piece) -> Bool {
     :name(_) => hidden is :name(alias) and aliases.is_alias(alias)
     :address(address) => hidden is :address(other) and (other is :v4(_)) == (address is :v4(_))
     :endpoint(endpoint) => hidden is :endpoint(other) and other.port == endpoint.port
+    :internal(_) => hidden is :name(_)
   }
 }
 
@@ -104,7 +149,7 @@ pub proof fn originals_are_found(disguise: Disguise, piece: Piece, numbering: Nu
   }
 
   match piece {
-    :plain(_) => {}
+    :plain(_) | :internal(_) => {}
     :address(address) | :endpoint(Endpoint { address, .. }) =>
       addresses.original_is_found(disguise.address_key, address)
     :name(name) => if numbering.number(name) is some(number) {

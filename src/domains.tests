@@ -15,3 +15,34 @@ test "the store's check refuses a domain that's unlisted" {
   expect listing(["a.b", "C"]).only_grew_from(listing(["c"]))
   expect not listing(["a.b"]).only_grew_from(listing(["c"]))
 }
+
+fn is_split(name: Str) -> Bool {
+  listing(["corp.example", "internal"]).split_names([:name(name)]) is [:internal(_)]
+}
+
+test "a name is split only if all of it is an internal host or email address, or that and a port" {
+  for name in [
+    "corp.example",
+    "a.INTERNAL",
+    "_a.-.internal:0",
+    "a.internal:65535",
+    "o'neil+hr@corp.example",
+    "_@a.internal:22",
+    "7.-@a.internal",
+    "Jose\u{301}@a.internal",
+    "हिन्दी@a.internal",
+    "张伟@a.internal",
+  ] {
+    expect is_split(name)
+  }
+
+  for name in [
+    "internal", "bob@internal", "mycorp.example", "corp.examples", "corp.example.", ".corp.example",
+    "a..corp.example", "é.corp.example", "corp.example:", "corp.example:022", "corp.example:65536",
+    "corp.example:1:2", "[corp.example]", " corp.example", "a.internal,b.internal", "@corp.example",
+    ".a@corp.example", "-a@corp.example", "+a@corp.example", "'a@corp.example", "a b@corp.example",
+    "a@b@corp.example", "a:b@corp.example", "a%40corp.example", "a.internal@other.example",
+  ] {
+    expect not is_split(name)
+  }
+}

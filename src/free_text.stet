@@ -218,7 +218,7 @@ fn starts_path(text: [u8], at: Int, hidden_before: Piece?) -> Bool {
   match hidden_before {
     none => starts_word(text, at)
     some(:address(_)) => not is_prefix_length(text[at + 1..end_of_part(text, at + 1)])
-    some(:name(_) | :endpoint(_) | :plain(_)) => true
+    some(:name(_) | :endpoint(_) | :internal(_) | :plain(_)) => true
   }
 }
 

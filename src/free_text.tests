@@ -16,6 +16,7 @@ fn marked(text: Str, names: [Str] = [], ordinary_words: [Text] = []) -> Text {
       :name(name) => "‹{name}›"
       :address(address) => "«{address}»"
       :endpoint(addr.Endpoint { address, port }) => "«{address}»:{port}"
+      :internal(_) => panic("the search leaves that to `split_names`")
     })
     .join("")
 }

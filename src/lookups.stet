@@ -26,7 +26,8 @@ fn parse(line: Str) -> (Str, Str)? {
 fn look_up(member: TeamMember, reviewer: Str, stand_in: Str) -> Text {
   state = database.state()
   disguise = state.enrollment(reviewer)?.disguise else return "ERR no_reviewer"
-  original = disguise.original(stand_in, state.names.numbering) else return "ERR not_found"
+  original = disguise.original(stand_in, state.names.numbering, state.names.domains)
+    else return "ERR not_found"
   Log.line("{member.name} looked up {stand_in.first_bytes(200)} for {reviewer}")
   "OK {json.quote(original)}"
 }

@@ -933,6 +933,67 @@ test "the broker names an entry that isn't a domain, won't start, and lists none
   })
 }
 
+// Publishes each value in turn, and compares what acme gets with the text beside it.
+fn expect_seen(field: Str, cases: [(Str, Str)]) {
+  for (value, expected) in cases { expect with_originals(as_seen(field, value)) == expected }
+}
+
+test "an internal host has an alias for each label, and looks up whole, even after a kill" {
+  with_domains(usual_domains, () => {
+    seen = as_seen("host", "DB1.EU.Corp.Example:5432")
+    expect with_originals(seen) == "‹db1›.‹eu›.‹corp›.‹example›:5432"
+    expect look_up(seen) == json_reply("db1.eu.corp.example:5432")
+
+    kill()
+    restart_with_domains(usual_domains)
+    expect look_up(seen) == json_reply("db1.eu.corp.example:5432")
+    expect_seen("message", [("db1 in eu is an example", "‹db1› in ‹eu› is an example")])
+    expect_seen("host", [("www.other.example", "‹www.other.example›")])
+  })
+}
+
+test "an internal email address has its account's stand-in and its host's, in a path too" {
+  with_domains(usual_domains, () => {
+    seen = as_seen("user", "Bob@CORP.example")
+    expect with_originals(seen) == "‹Bob›@‹corp›.‹example›"
+    expect look_up(seen) == json_reply("Bob@corp.example")
+    expect_seen("message", [("Bob is here", "‹Bob› is here")])
+    expect_seen(each("file", "message"), [
+      ("/mail/Bob@corp.example", "/‹mail›/‹Bob›@‹corp›.‹example›"),
+      ("/old/db1.corp.example.tar", "/‹old›/‹db1.corp.example.tar›"),
+    ])
+  })
+}
+
+test "a user that spells an address or a host gets that account's stand-in, and so does a zone" {
+  with_domains(usual_domains, () => {
+    host = as_seen("host", "corp.example")
+    for user in ["10.0.0.1", "a.internal"] {
+      seen = as_seen("user", "{user}@corp.example")
+      expect seen == "{as_seen("user", user)}@{host}"
+      expect look_up(seen) == json_reply("{user}@corp.example")
+    }
+
+    seen = as_seen("host", "fe80::1%corp.example")
+    expect seen == "{as_seen("host", "fe80::1")}%{host}"
+    expect look_up(seen) == json_reply("fe80::1%corp.example")
+  })
+}
+
+test "the config's names make a user and the labels before the longest domain known" {
+  with_domains([], () => {
+    restart_with_domains(["example", "EU.corp.example"], names: ["ann@db.eu.corp.example"])
+    expect_seen("message", [("ann db eu corp example", "‹ann› ‹db› eu corp example")])
+  })
+}
+
+test "aliases that are joined don't look up until a domain is listed" {
+  with_domains([], () => {
+    alias = as_seen("user", "bob")
+    expect look_up("{alias}{each(".{alias}", "@{alias}", ":22")}") == "ERR not_found"
+  })
+}
+
 // ## Data from an earlier release
 
 // The build of commit b14aa4e saved these files, and their padding was then cut off. It knew the

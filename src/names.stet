@@ -24,6 +24,11 @@ pub fn Names.new() -> Names { Names {} }
 pub fn Names.size(self) -> Int { @numbering.size() + @known.size() + @domains.size() }
 
 pub fn Names.split(self, kind: Kind, value: Str, config: Config) -> List<Piece> {
+  @domains.split_names(@find(kind, value, config))
+}
+
+// An internal host or email address is still one name here.
+fn Names.find(self, kind: Kind, value: Str, config: Config) -> List<Piece> {
   spec address = if kind is :address { split_addresses(value) } else { none }
 
   // Outside free text, nothing stays but punctuation, a port and a prefix length.
@@ -79,19 +84,19 @@ fn Names.learn_field(edit self, field: Field, config: Config) {
     invariant if kind is :text { identical(@known, old @known) }
     invariant every text in texts[..done] { @can_replace_text(kind, text, config) }
 
-    pieces = @split(kind, value, config)
-    add_numbers(edit @numbering, pieces)
+    pieces = @find(kind, value, config)
+    add_numbers(edit @numbering, @domains.split_names(pieces))
 
     // What only a text has needs a number, but isn't searched for in other texts. Otherwise anyone
     // who asked a web server for /not/found would have those words hidden for good.
-    if kind is not :text { add_known(edit @known, pieces) }
+    if kind is not :text { add_known(edit @known, pieces, @domains) }
   }
 }
 
 pub fn Names.declare(edit self, name: Str) {
   pieces = split_path(name)
-  add_numbers(edit @numbering, pieces)
-  add_known(edit @known, pieces)
+  add_numbers(edit @numbering, @domains.split_names(pieces))
+  add_known(edit @known, pieces, @domains)
 }
 
 pub fn Names.list(edit self, domains: [Text]) { @domains.list(domains) }
@@ -107,12 +112,16 @@ fn add_numbers(edit numbering: Numbering, pieces: [Piece]) {
     invariant are_numbered(pieces[..done], numbering) and numbering.has_names_of(old numbering)
 
     if piece is :name(name) { numbering.add(name) }
+    if piece is :internal(inner) {
+      for name in inner.names() { numbering.add(name) }
+    }
   }
 }
 
-fn add_known(edit known: Known, pieces: [Piece]) {
+fn add_known(edit known: Known, pieces: [Piece], domains: Domains) {
   for piece in pieces {
-    if piece is :name(name) { known.add(name) }
+    :name(whole) = piece else continue
+    for name in domains.names_to_know(whole) { known.add(name) }
   }
 }
 

@@ -2,8 +2,10 @@
 part proofs/pieces
 
 import addr { Addr, Endpoint }
+import ./internals { Internal }
 
-pub type Piece = plain(Text) | name(Text) | address(Addr) | endpoint(Endpoint)
+// A value is first split with no regard to domains, which then turn some of its names `internal`.
+pub type Piece = plain(Text) | name(Text) | address(Addr) | endpoint(Endpoint) | internal(Internal)
 
 // Each part of a path is replaced by itself, which keeps its ancestry.
 pub fn split_path(path: Str) -> List<Piece> {
@@ -81,6 +83,7 @@ pub fn join(pieces: [Piece]) -> Text {
       :plain(part) | :name(part) => text.add(part)
       :address(address) => text.add("{address}")
       :endpoint(endpoint) => text.add("{endpoint}")
+      :internal(inner) => text.add(inner.spelled())
     }
   }
 
@@ -94,6 +97,7 @@ pub spec fn text_of(piece: Piece) -> [u8] {
     :plain(part) | :name(part) => part.bytes
     :address(address) => addr.text_of(address)
     :endpoint(endpoint) => addr.endpoint_text(endpoint)
+    :internal(inner) => inner.spelled().bytes
   }
 }
 
@@ -118,6 +122,7 @@ pub spec fn is_part(piece: Piece) -> Bool {
     :plain(part) => is_dots(part)
     :name(part) => is_one_part(part) and not is_dots(part) and not spells_host(part)
     :address(_) | :endpoint(_) => true
+    :internal(_) => false
   }
 }
 
