@@ -1,13 +1,19 @@
 // The team's internal domains. One stays listed for good, since stand-ins depend on it.
 import addr
+import sha256
 import unicode
 import server/store
 import ./internals { Internal, Parts, User, labels_of }
 import ./pieces { Piece }
 
+data Nothing {}
+
 pub type Domains {
   listed: Set<Text> = Set(),  // in small letters
   longest: Int = 0,           // the size of the longest
+  // The spellings that had an alias before they were internal. A key is a hash, since a spelling
+  // may be too long for one. Having a number isn't enough, since some get one later, as in a path.
+  kept: store.Table<[u8; 32], Nothing> = store.Table(),
 }
 
 pub Domains is store.Tables
@@ -21,12 +27,28 @@ pub fn Domains.list(edit self, domains: [Text]) {
   }
 }
 
-pub fn Domains.size(self) -> Size { @listed.size }
+pub fn Domains.with_more(self, domains: [Text]) -> Domains {
+  var wider = copy self
+  wider.list(domains)
+  wider
+}
+
+pub fn Domains.has(self, domain: Str) -> Bool { @listed.has(domain.lower_ascii()) }
 
 pub fn Domains.is_empty(self) -> Bool { @listed.is_empty() }
 
+pub fn Domains.keep(edit self, spelling: Str) {
+  if not @keeps(spelling) { @kept.insert(sha256.sha256(spelling), Nothing {}) }
+}
+
+pub fn Domains.keeps(self, spelling: Str) -> Bool {
+  @kept.size() > 0 and @kept.has(sha256.sha256(spelling))
+}
+
 // The store checks this of every change.
-pub fn Domains.only_grew_from(self, before: Domains) -> Bool { @listed.has_all(before.listed) }
+pub fn Domains.only_grew_from(self, before: Domains) -> Bool {
+  @listed.has_all(before.listed) and @kept.all_old_rows(before.kept, _ => false)
+}
 
 // ## Whole names
 
@@ -39,7 +61,21 @@ pub fn Domains.split_names(self, take pieces: List<Piece>) -> List<Piece> {
 fn Domains.split_name(self, piece: Piece) -> Piece {
   :name(name) = piece else return piece
   Parts { user, host, port } = @read(name) else return piece
-  :internal(Internal { user: user.map(it => @split_user(it)), host: @split_host(host), port })
+  if @keeps(name) { return piece }
+
+  // Of the stretches that keep an alias, the one that begins first is taken, and then the longest.
+  host_start = if user is some(it) { it.size + 1 } else { 0 }
+  without_port = name[..host_start + host.size]
+  if port is not none and @keeps(without_port) {
+    return :internal(Internal { user: none, host: [without_port], port })
+  }
+
+  sender = user.map(it => @split_user(it))
+  if port is not none and @keeps(name[host_start..]) {
+    return :internal(Internal { user: sender, host: [name[host_start..]], port: none })
+  }
+
+  :internal(Internal { user: sender, host: @split_host(host), port })
 }
 
 fn Domains.split_user(self, user: Str) -> User {
@@ -47,17 +83,25 @@ fn Domains.split_user(self, user: Str) -> User {
   :names(if @is_host(user) { @split_host(user) } else { [user] })
 }
 
-fn Domains.split_host(self, host: Str) -> List<Text> { labels_of(host.lower_ascii()) }
+fn Domains.split_host(self, host: Str) -> List<Text> {
+  if @keeps(host) { [host] } else { labels_of(host.lower_ascii()) }
+}
 
 // Returns the names that become known when a field has this one.
 pub fn Domains.names_to_know(self, name: Str) -> List<Text> {
   Parts { user, host, .. } = @read(name) else return [name]
   domain = @start_of_domain(host.lower_ascii()) else panic("an internal host ends in a domain")
-  labels = if domain > 0 { labels_of(host[..domain - 1]) } else { [] }
+  var names = if domain > 0 { labels_of(host[..domain - 1]) } else { [] }
 
   // allow(may-not-terminate): The user is shorter than the name.
-  if user is some(it) and addr.parse(it) is none { @names_to_know(it) + labels } else { labels }
+  if user is some(it) and addr.parse(it) is none { names.append(@names_to_know(it)) }
+
+  // Otherwise text wouldn't take in a port that's part of an earlier alias.
+  if @keeps(name) { names.push(name) }
+  names
 }
+
+pub fn Domains.is_internal(self, spelling: Str) -> Bool { @read(spelling) is not none }
 
 // Returns none unless the whole name is an internal host or email address, apart from any port.
 fn Domains.read(self, name: Str) -> Parts? {

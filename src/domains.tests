@@ -16,6 +16,16 @@ test "the store's check refuses a domain that's unlisted" {
   expect not listing(["a.b"]).only_grew_from(listing(["c"]))
 }
 
+test "it refuses an earlier alias that's no longer kept" {
+  var before = listing(["c"])
+  before.keep("a.c")
+
+  var grown = copy before, emptied = copy before
+  grown.keep("b.c")
+  emptied.kept.clear()
+  expect grown.only_grew_from(before) and not emptied.only_grew_from(before)
+}
+
 fn is_split(name: Str) -> Bool {
   listing(["corp.example", "internal"]).split_names([:name(name)]) is [:internal(_)]
 }

@@ -60,7 +60,17 @@ fn read_config(file: Path, tokens: access.Tokens) -> Config {
 // Raise this when a release finds names in a field that the last one didn't, as 2 does with zones.
 const learning_version = 2
 
+fn list_domains(config: Config) {
+  if config.domains.all(domain => database.state().names.domains.has(domain)) { return }
+
+  var next: u32? = 0
+  while next is some(start) {
+    next = database.change(rules.no_caller(), (state, _) => state.list_domains(config, start))
+  }
+}
+
 fn apply_config(config: Config) {
+  list_domains(config)  // Otherwise a host that's new in the config's names would keep one alias.
   database.change(rules.no_caller(), (state, _) => state.apply_config(config)) catch failure {
     // After a crash on a full disk, the store may refuse even a change that has nothing to save.
     if not database.state().has_applied(config) { fail failure }

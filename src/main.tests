@@ -994,6 +994,71 @@ test "aliases that are joined don't look up until a domain is listed" {
   })
 }
 
+test "only the exact spelling that had an alias keeps it, with a new port or user too" {
+  with_domains([], () => {
+    for host in ["a.internal", "b.internal:22", "bob@c.internal"] { _ = as_seen("host", host) }
+    for domains in [usual_domains, []] {
+      restart_with_domains(domains)
+      for (value, expected) in [
+        ("a.internal", "‹a.internal›"),
+        ("A.internal", "‹a›.‹internal›"),
+        ("x.a.internal", "‹x›.‹a›.‹internal›"),
+        ("a.internal:22", "‹a.internal›:22"),
+        ("ann@a.internal", "‹ann›@‹a.internal›"),
+        ("b.internal", "‹b›.‹internal›"),
+        ("b.internal:22", "‹b.internal:22›"),
+        ("ann@b.internal:22", "‹ann›@‹b.internal:22›"),
+        ("bob@c.internal:22", "‹bob@c.internal›:22"),
+        ("Bob@c.internal", "‹Bob›@‹c›.‹internal›"),
+      ] {
+        seen = as_seen("host", value)
+        expect with_originals(seen) == expected
+        expect look_up(seen) == json_reply(expected.replace("‹", "").replace("›", ""))
+      }
+    }
+  })
+}
+
+test "listing a domain makes names known from the fields that had it, and not from text" {
+  with_domains([], () => {
+    _ = as_seen("user", "bob@db.internal")
+    _ = as_seen("message", "/home/ann@web.internal")
+    restart_with_domains(usual_domains)
+    expect_seen("message", [("bob db ann web internal", "‹bob› ‹db› ann web internal")])
+    expect_seen("user", [("ann@web.internal", "‹ann@web.internal›")])
+    expect_seen("message", [("ann web internal", "‹ann› ‹web› internal")])
+  })
+}
+
+test "a host that's first in the config's names along with its domain has no alias to keep" {
+  with_domains([], () => {
+    restart_with_domains(usual_domains, names: ["corp.example"])
+    expect_seen("user", [("corp.example", "‹corp›.‹example›")])
+  })
+}
+
+test "earlier aliases are kept even if they're too many for one change, and too long for keys" {
+  with_domains([], () => {
+    hosts = List.filled_by(12, i => "x".repeat(60_000) + "{i}.internal")
+    before = hosts.map(host => as_seen("host", host))
+    restart_with_domains(usual_domains)
+    expect hosts.map(host => as_seen("host", host)) == before
+  })
+}
+
+test "whatever fails while a domain is listed, an earlier alias is kept" {
+  with_domains([], () => {
+    before = as_seen("host", "db.internal")
+    kill()
+    write_file("config.json", domains_config(usual_domains))
+    simulate(() => start(["REVIEWER_TOKENS=acme:token-of-acme-0123"]))
+
+    power_loss()
+    restart_with_domains(usual_domains)
+    expect as_seen("host", "db.internal") == before
+  })
+}
+
 // ## Data from an earlier release
 
 // The build of commit b14aa4e saved these files, and their padding was then cut off. It knew the
@@ -1025,6 +1090,15 @@ test "the stand-ins that an earlier release sent still look up, and a name keeps
     expect look_up("sasal-farok") == json_reply("[2001:db8::1]")
     expect as_seen("user", "Straße") == "muzot-bifal"
     expect as_seen("from", "[2001:db8::1]") == "[{as_seen("from", "2001:db8::1")}]"
+  })
+}
+
+test "a domain can be listed on an earlier release's data" {
+  with_earlier_data(() => {
+    write_file("config.json", config_json.replace(`"names"`, `"domains": ["internal"], "names"`))
+    restart(["publisher", "acme"])
+    expect watch("acme") == "OK 4"
+    expect as_seen("user", "Straße@a.internal") == "muzot-bifal@{as_seen("from", "a.internal")}"
   })
 }
 

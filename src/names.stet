@@ -21,7 +21,7 @@ pub Names is store.Tables
 
 pub fn Names.new() -> Names { Names {} }
 
-pub fn Names.size(self) -> Int { @numbering.size() + @known.size() + @domains.size() }
+pub fn Names.size(self) -> Int { @numbering.size() + @known.size() }
 
 pub fn Names.split(self, kind: Kind, value: Str, config: Config) -> List<Piece> {
   @domains.split_names(@find(kind, value, config))
@@ -99,7 +99,22 @@ pub fn Names.declare(edit self, name: Str) {
   add_known(edit @known, pieces, @domains)
 }
 
-pub fn Names.list(edit self, domains: [Text]) { @domains.list(domains) }
+const listed_per_change = 256 << 10
+
+// Lists some domains, which takes a call for each batch of the names that have numbers. It returns
+// the number to go on from, or none once they're listed. Until then no stand-in changes.
+pub fn Names.list(edit self, domains: [Text], start: u32) -> u32? {
+  wider = @domains.with_more(domains)
+  (names, next) = @numbering.names_from(start, listed_per_change)
+  for name in names {
+    if not wider.is_internal(name) or @domains.is_internal(name) { continue }
+    @domains.keep(name)
+    if @known.has(name) { add_known(edit @known, [:name(name)], wider) }
+  }
+
+  if next is none { @domains.list(domains) }
+  next
+}
 
 pub fn Names.add_missing_spellings(edit self) {
   @known.add_missing_spellings(@numbering.names_longer_than(max_exact_size))

@@ -36,6 +36,18 @@ pub fn Numbering.names_longer_than(self, size: Size) -> List<Text> {
   names
 }
 
+// Returns about `max_size` bytes of names, from the number `start` on, and the next number in use.
+pub fn Numbering.names_from(self, start: u32, max_size: Size) -> (List<Text>, u32?) {
+  var names = List<Text>(), size = 0, next: u32? = none
+  @entries.scan_from(start, (number, entry) => {
+    if size < max_size { names.push(entry.name) } else { next = number }
+    size += entry.name.size
+    next is none
+  })
+
+  (names, next)
+}
+
 pub fn Numbering.number(self, name: Str) -> u32? {
   // A number leads back to its name, so different names never share one.
   claim if result is some(number) { @name(number) is some(found) and found == name }

@@ -39,7 +39,8 @@ pub State is saved_state.Stored {
     proved require kept_keys
 
     domains_are_kept = after.names.domains.only_grew_from(before.names.domains)
-    kept_domains = tx.keeps_rule("a domain is never unlisted", domains_are_kept)
+    kept_domains =
+      tx.keeps_rule("a domain or an alias that it keeps is never dropped", domains_are_kept)
     proved require kept_domains
 
     // These are in the words that the other proofs use, and never run. Only tests skip them.
@@ -66,9 +67,12 @@ spec fn State.is_valid(self) -> Bool {
 
 pub proof fn new_state_is_valid() { claim State {}.is_valid() }
 
+pub fn State.list_domains(edit self, config: Config, start: u32) -> u32? {
+  @names.list(config.domains, start)
+}
+
 pub fn State.apply_config(edit self, config: Config) {
   for reviewer, _ in config.reviewers { @enroll(reviewer) }
-  @names.list(config.domains)
   for name in config.names { @names.declare(name) }
   @names.add_missing_spellings()
 }
