@@ -1,4 +1,6 @@
 // The team's internal domains. One stays listed for good, since stand-ins depend on it.
+part mentions
+
 import addr
 import sha256
 import unicode

@@ -1059,6 +1059,67 @@ test "whatever fails while a domain is listed, an earlier alias is kept" {
   })
 }
 
+test "text hides an internal host or email address that no field has had, and learns nothing" {
+  with_domains(usual_domains, () => expect_seen("message", [
+    (
+      "to=<carol@corp.example>, relay=vault.corp.example.",
+      "to=<‹carol›@‹corp›.‹example›>, relay=‹vault›.‹corp›.‹example›.",
+    ),
+    ("carol opened the vault", "carol opened the vault"),
+    (
+      "ip-10-1-2-3.ec2.internal had an internal error",
+      "‹ip-10-1-2-3›.‹ec2›.‹internal› had an internal error",
+    ),
+    ("'o'neil+hr@corp.example'", "'‹o'neil+hr›@‹corp›.‹example›'"),
+    ("José@corp.example", "‹José›@‹corp›.‹example›"),
+  ]))
+}
+
+test "only a name or an address that reaches outside one makes a difference to it" {
+  with_domains(usual_domains, () => {
+    for user in ["Red Kite", "mail", "Bob@CORP.example", "db1.eu.corp.example", "1001"] {
+      _ = as_seen("user", user)
+    }
+
+    others = "mycorp.example corp.examples ann@other.example"
+    expect_seen("message", [
+      ("Bob is Bob@corp.example", "‹Bob› is ‹Bob›@‹corp›.‹example›"),
+      ("db2.eu.corp.example", "‹db2›.‹eu›.‹corp›.‹example›"),
+      ("mail for mail.corp.example", "mail for ‹mail›.‹corp›.‹example›"),
+      ("corp.example.evil.net", "‹corp›.‹example›.evil.net"),
+      (others, others),
+      ("Red Kite.corp.example", "‹Red Kite.corp.example›"),
+      ("10.0.0.1.internal", "‹10›.‹0›.‹0›.‹1›.‹internal›"),
+      ("fe80::1.internal", "‹fe80::1.internal›"),
+      ("a@b.internal+c@d.internal", "‹a@b.internal+c@d.internal›"),
+      ("a.internal:22 a.internal:1001", "‹a›.‹internal›:22 ‹a›.‹internal›:‹1001›"),
+      ("/home/o'neil@a.internal:1001.", "/‹home›/‹o'neil›@‹a›.‹internal›:1001."),
+    ])
+  })
+}
+
+test "a replay hides what's under a later domain, and earlier aliases outlast its unlisting" {
+  with_domains([], () => {
+    (x, y) = (as_seen("user", "bob@corp.example"), as_seen("user", "corp.example"))
+    expect with_originals("{x} {y}") == "‹bob@corp.example› ‹corp.example›"
+    expect as_seen("message", "ping vault.corp.example") == "ping vault.{y}"
+
+    restart_with_domains(usual_domains)
+    feed = replay()
+    expect field_of(feed[0], "user") == x and field_of(feed[1], "user") == y
+    expect with_originals(field_of(feed[2], "message")) == "ping ‹vault›.‹corp›.‹example›"
+    expect as_seen("user", "bob@corp.example") == x
+
+    message = "bob, bob@corp.example, carol@corp.example"
+    seen = as_seen("message", message)
+    expect with_originals(seen) == "‹bob›, ‹bob@corp.example›, ‹carol›@‹corp.example›"
+
+    restart_with_domains([])
+    expect as_seen("message", message) == seen
+    expect_seen("message", [("new.corp.example", "‹new›.‹corp›.‹example›")])
+  })
+}
+
 // ## Data from an earlier release
 
 // The build of commit b14aa4e saved these files, and their padding was then cut off. It knew the

@@ -34,7 +34,9 @@ fn Names.find(self, kind: Kind, value: Str, config: Config) -> List<Piece> {
   // Outside free text, nothing stays but punctuation, a port and a prefix length.
   claim if address is some(pieces) { result == pieces and is_list(result) }
   claim if kind is not :text and address is none { is_path(result) and spelling(result) == value }
-  claim if kind is :text { result == split_text(value, @known, config.ordinary_words) }
+  claim if kind is :text {
+    result == split_text(value, @known, config.ordinary_words, @domains)
+  }
 
   match kind {
     // An account such as "corp/alice" is split too, so that a text has one stand-in as either kind.
@@ -42,7 +44,7 @@ fn Names.find(self, kind: Kind, value: Str, config: Config) -> List<Piece> {
 
     // What isn't an address may be a host's name.
     :address => split_addresses(value) else split_path(value)
-    :text => split_text(value, @known, config.ordinary_words)
+    :text => split_text(value, @known, config.ordinary_words, @domains)
   }
 }
 
