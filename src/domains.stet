@@ -5,6 +5,7 @@ import addr
 import sha256
 import unicode
 import server/store
+import ./escapes { Unescaped, may_have_escapes, unescape }
 import ./internals { Internal, Parts, User, labels_of }
 import ./pieces { Piece }
 
@@ -103,7 +104,12 @@ pub fn Domains.names_to_know(self, name: Str) -> List<Text> {
   names
 }
 
-pub fn Domains.is_internal(self, spelling: Str) -> Bool { @read(spelling) is not none }
+// A spelling may have escapes and a port.
+pub fn Domains.is_internal(self, spelling: Str) -> Bool {
+  if may_have_escapes(spelling) { @read_escaped(spelling) is not none } else { @is_plain(spelling) }
+}
+
+pub fn Domains.is_plain(self, name: Str) -> Bool { @read(name) is not none }
 
 // Returns none unless the whole name is an internal host or email address, apart from any port.
 fn Domains.read(self, name: Str) -> Parts? {

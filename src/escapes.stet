@@ -116,3 +116,47 @@ fn as_surrogates(text: [u8], high: Code) -> Character? {
   value = 0x10000 + (high.value - 0xd800) * 0x400 + (low.value - 0xdc00)
   as_character(Code { value, end: low.end })
 }
+
+// ## A text with its escapes read
+
+// `starts` has the place in the original for each byte's character, and then for the end.
+pub data Unescaped { text: Text, starts: List<Int> }
+
+pub fn may_have_escapes(text: [u8]) -> Bool {
+  text.find_in(escape_marks) is not none or text.has(escape_key)
+}
+
+// Reads from left to right, and takes each escape in its longest reading.
+pub fn unescape(original: Str) -> Unescaped {
+  var text = "", starts = List<Int>(), at = 0
+  while read_character(original, at) is some(Character { value, end }) {
+    // The letter that ends a control sequence isn't part of the word after it.
+    is_final = value is 'a'..='z' | 'A'..='Z' and is_in_control_sequence(text)
+    text.push_char(if is_final { ' ' } else { value })
+    starts.grow_to(text.size, at)
+    at = end
+  }
+
+  Unescaped { text, starts: starts + [at] }
+}
+
+fn read_character(text: [u8], at: Int) -> Character? {
+  if text[at..].starts_with(`\\`) { return Character { value: '\\', end: at + 2 } }
+  if escape_marks.has(try text.get(at))
+      and read_escape(text, at).max_by(it => it.end) is some(longest) {
+    return longest
+  }
+
+  read_as_written(text, at)
+}
+
+pub fn read_as_written(text: [u8], at: Int) -> Character? {
+  (value, size) = try text.decode_char(at)
+  Character { value, end: at + size }
+}
+
+fn is_in_control_sequence(before: [u8]) -> Bool {
+  before.find_last_where(byte => not byte.is_digit() and byte != ';') is some(bracket)
+    and before[bracket] == '['
+    and before.get(bracket - 1) == escape_key
+}

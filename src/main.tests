@@ -1120,6 +1120,55 @@ test "a replay hides what's under a later domain, and earlier aliases outlast it
   })
 }
 
+test "an escaped host or @ is sent as usual, and an escaped user is a spelling of its own" {
+  with_domains(usual_domains, () => {
+    expect_seen("message", [
+      ("to%3Dfrank%40corp%2Eexample", "to%3D‹frank›@‹corp›.‹example›"),
+      ("Jos%C3%A9%40corp.example", "‹Jos%C3%A9›@‹corp›.‹example›"),
+      (`\nJos\u00e9\u0040V\x41ULT.internal\n`, `\n‹Jos\u00e9›@‹vault›.‹internal›\n`),
+      ("%27bob%2540a.internal%27", "%27‹bob›@‹a›.‹internal›%27"),
+      ("corp.example%73 my%63orp.example", "corp.example%73 my%63orp.example"),
+      (`\\files.internal\share`, `\\‹files›.‹internal›\share`),
+      ("ns.internal#14325", "‹ns›.‹internal›#14325"),
+      (
+        "\u{1b}[1;32mdb.internal\u{1b}[0m[a.internal]",
+        "\u{1b}[1;32m‹db›.‹internal›\u{1b}[0m[‹a›.‹internal›]",
+      ),
+      (`\033[32mann@a.internal`, `\033[32m‹ann›@‹a›.‹internal›`),
+    ])
+
+    seen = as_seen("message", "Jos%C3%A9%40corp.example")
+    expect look_up(seen) == json_reply("Jos%C3%A9@corp.example")
+
+    for user in ["Red Kite", "bob"] { _ = as_seen("user", user) }
+    expect_seen("message", [
+      (`Red Kite\x2ecorp.example`, `‹Red Kite\x2ecorp.example›`),
+      (`CORP\bob%40corp.example`, `CORP\‹bob›@‹corp›.‹example›`),
+    ])
+  })
+}
+
+test "an escaped spelling keeps an alias only if it had one before its domain was listed" {
+  with_domains([], () => {
+    for user in ["bob@a.internal", "b.internal", `Jos\u00e9@a.internal`] {
+      _ = as_seen("user", user)
+    }
+
+    earlier = `bob%40a.internal b%2Einternal Jos\u00e9@a.internal`
+    before = as_seen("message", earlier)
+
+    restart_with_domains(["internal"])
+    expect_seen("message", [("/ann%40a.internal", "/‹ann%40a.internal›")])
+    restart_with_domains(["a.internal"])
+    expect as_seen("message", earlier) == before
+    expect_seen("message", [
+      ("ann%40a.internal", "‹ann›@‹a›.‹internal›"),
+      ("bob@a%2Einternal", "‹bob@a.internal›"),
+      ("ann@b%2Einternal", "‹ann›@‹b%2Einternal›"),
+    ])
+  })
+}
+
 // ## Data from an earlier release
 
 // The build of commit b14aa4e saved these files, and their padding was then cut off. It knew the

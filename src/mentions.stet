@@ -3,13 +3,21 @@ part of domains
 
 // Returns where each ends, by where it begins. A user may overlap the host before it.
 pub fn Domains.find_in(self, text: Str) -> Map<Int, Int> {
-  var ends = Map<Int, Int>()
-  if @is_empty() { return ends }
+  if @is_empty() { return Map() }
+  if not may_have_escapes(text) { return @find_unescaped(text, _ => false) }
 
-  var start = 0
+  // What follows a "#" is more likely a port or a URL's fragment than an escaped letter.
+  unescaped = unescape(text)
+  ends = @find_unescaped(unescaped.text, at => text[unescaped.starts[at]] == '#')
+  Map.of_pairs(ends.map((start, end) => (unescaped.starts[start], unescaped.starts[end])))
+}
+
+// A host may end at a letter or a digit that `breaks_word` accepts the place of.
+fn Domains.find_unescaped(self, text: Str, breaks_word: fn(Int) -> Bool) -> Map<Int, Int> {
+  var ends = Map<Int, Int>(), start = 0
   while start < text.size {
     end = end_of_labels(text, start)
-    if @end_of_host(text, start, end) is some(host_end) {
+    if @end_of_host(text, start, end, breaks_word) is some(host_end) {
       ends[start_of_user(text, start)] = host_end
     }
 
@@ -30,11 +38,20 @@ fn end_of_labels(text: [u8], start: Int) -> Int {
 }
 
 // Returns the end of the last domain in these labels that no letter or digit follows.
-fn Domains.end_of_host(self, text: Str, start: Int, limit: Int) -> Int? {
+fn Domains.end_of_host(
+  self,
+  text: Str,
+  start: Int,
+  limit: Int,
+  breaks_word: fn(Int) -> Bool,
+) -> Int? {
   first_dot = try text.bytes[start..limit].find('.')
   labels = text[start..limit].lower_ascii()
   for size in reverse first_dot + 2..labels.size + 1 {
-    if labels.get(size) is some('a'..='z' | '0'..='9') { continue }
+    if labels.get(size) is some('a'..='z' | '0'..='9') and not breaks_word(start + size) {
+      continue
+    }
+
     if @start_of_domain(labels[..size]) is not none { return start + size }
   }
 
@@ -47,4 +64,23 @@ fn start_of_user(text: Str, host: Int) -> Int {
   (_, run) = unicode.split_suffix_where(before, c => may_be_in_user(c))
   (_, user) = unicode.split_prefix_where(run, c => not may_begin_user(c))
   if user == "" { host } else { before.size - user.size }
+}
+
+// An internal host or email address as it's sent. The user is as it was written. The host has any
+// port, and is unescaped unless its spelling keeps an alias.
+pub data Mention { user: Str?, host: Text }
+
+// Returns none unless the whole spelling is one, apart from a port that isn't escaped.
+pub fn Domains.read_escaped(self, spelling: Str) -> Mention? {
+  if @is_empty() { return none }
+  Unescaped { text, starts } = unescape(spelling)
+  Parts { user, port, .. } = try @read(text)
+  if port is some(number) and not spelling.ends_with(":{number}") { return none }
+
+  host_start = if user is some(it) { it.size + 1 } else { 0 }
+  written = spelling[starts[host_start]..]
+  Mention {
+    user: if host_start > 0 { spelling[..starts[host_start - 1]] } else { none },
+    host: if @keeps(written) { written } else { text[host_start..] },
+  }
 }

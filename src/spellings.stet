@@ -4,7 +4,7 @@
 // The text can't just be unescaped first. A name may have a "+" or a "%40" of its own, and the "\b"
 // of "CORP\bob" is no escape. So each place is read in every way that some name goes on.
 import unicode
-import ./escapes { Character, escape_marks, read_escape }
+import ./escapes { Character, escape_marks, read_as_written, read_escape }
 import ./known { Known, fold, max_exact_size, max_key_size }
 
 // Someone who can choose account names could make each search take hundreds of lookups. So once a
@@ -106,11 +106,6 @@ fn other_readings(text: Str, at: Int) -> List<Reading> {
   }
 
   readings
-}
-
-fn read_as_written(text: [u8], at: Int) -> Character? {
-  (value, size) = try text.decode_char(at)
-  Character { value, end: at + size }
 }
 
 // No real text has more on one letter, according to Unicode's stream-safe format.
