@@ -1169,6 +1169,39 @@ test "an escaped spelling keeps an alias only if it had one before its domain wa
   })
 }
 
+test "a URL's internal host gets its usual stand-in, and what's around it is replaced as parts are" {
+  with_domains(usual_domains, () => expect_seen("message", [
+    (
+      "https://bob:pw@git.corp.example:8443/osprey",
+      "https://‹bob:pw›@‹git›.‹corp›.‹example›:8443/‹osprey›",
+    ),
+    (
+      "(http://A.internal?to=bob@a.internal#top).",
+      "(http://‹a›.‹internal›?‹to=bob@a.internal#top›).",
+    ),
+    (`"ssh://CORP\bob@a\x2einternal:22\" left`, `"ssh://‹CORP›\‹bob›@‹a›.‹internal›:22\" left`),
+    ("http://a%2Einternal#top/a%2Einternal", "http://‹a›.‹internal›#‹top›/‹a%2Einternal›"),
+    ("http://@a.internal", "http://@‹a›.‹internal›"),
+    ("http://a.internal.evil.net/x", "http://‹a.internal.evil.net›/‹x›"),
+    ("http://a.internal:x/x", "http://‹a.internal:x›/‹x›"),
+    ("http://a.internal@evil.net/x", "http://‹a.internal@evil.net›/‹x›"),
+    ("http://bob%40a.internal/x", "http://‹bob%40a.internal›/‹x›"),
+  ]))
+}
+
+test "a URL keeps the earlier alias of its host, with any port, or of its user and host" {
+  with_domains([], () => {
+    urls = "x://a.internal/y x://b.internal:22 x://bob@c.internal:22 x://b%2Bb@d%2Einternal"
+    before = as_seen("message", urls)
+    restart_with_domains(usual_domains)
+    expect as_seen("message", urls) == before
+    expect_seen("message", [
+      ("x://u:p@a.internal:80?y", "x://‹u:p›@‹a.internal›:80?‹y›"),
+      ("x://u:p@b.internal:22?y", "x://‹u:p›@‹b.internal:22›?‹y›"),
+    ])
+  })
+}
+
 // ## Data from an earlier release
 
 // The build of commit b14aa4e saved these files, and their padding was then cut off. It knew the
