@@ -53,8 +53,8 @@ pub fn Numbering.number(self, name: Str) -> u32? {
   claim if result is some(number) { @name(number) is some(found) and found == name }
   claim (result is not none) == @has(name)
 
-  number = try @nth_choice(name, @choice_for(name))
-  if @entries.has(number) { number } else { none }
+  choice = @choice_for(name)
+  if choice.is_own { choice.number } else { none }
 }
 
 pub fn Numbering.add(edit self, name: Str) {
@@ -62,9 +62,14 @@ pub fn Numbering.add(edit self, name: Str) {
   claim @keeps_entries_of(old self)
   claim @has_names_of(old self)
 
-  if @key is none and @choice_for(name) >= public_choices { @key = random_key() }
-  number = @nth_choice(name, @choice_for(name)) else panic("it has a key if it needs one")
-  if not @entries.has(number) { @entries.insert(number, Entry { name }) }
+  var choice = @choice_for(name)
+  if choice.number is none {
+    @key = random_key()
+    choice = @choice_for(name)
+  }
+
+  number = choice.number else panic("it has a key if it needs one")
+  if not choice.is_own { @entries.insert(number, Entry { name }) }
 }
 
 // The store checks this of every change.
@@ -79,19 +84,23 @@ fn Numbering.keeps_key_of(self, before: Numbering) -> Bool {
   before.key is none or @key == before.key
 }
 
+// `is_own` says whether the name has that number already.
+data Choice { index: Int, number: u32?, is_own: Bool }
+
 // Returns the name's first choice of number that no other name has.
-fn Numbering.choice_for(self, name: Str) -> Int {
-  claim result >= 0 and not @is_anothers(name, result)
-  claim every earlier in 0..result { @is_anothers(name, earlier) }
+fn Numbering.choice_for(self, name: Str) -> Choice {
+  claim result.index >= 0 and not @is_anothers(name, result.index)
+  claim every earlier in 0..result.index { @is_anothers(name, earlier) }
+  claim result.number == @nth_choice(name, result.index)
+  claim result.is_own == (result.number is some(number) and @entries.row(number) is not none)
 
-  var choice = 0
-  while @nth_choice(name, choice) is some(number)
-      and @entries.get(number) is some(entry)
-      and entry.name != name {
-    choice += 1
+  var index = 0
+  loop {
+    number = @nth_choice(name, index) else return Choice { index, number: none, is_own: false }
+    is_own = @entries.read(number, entry => entry.name == name)
+    if is_own is not some(false) { return Choice { index, number, is_own: is_own is not none } }
+    index += 1
   }
-
-  choice
 }
 
 // Returns none if that takes the key, and there's none yet.

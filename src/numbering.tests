@@ -36,7 +36,7 @@ test "names that were chosen for their hashes are quick to find" {
   for name in crowd.words() { numbering.add(name) }
   for name in crowd.words() {
     expect numbering.number(name) is some(number) and numbering.name(number) == name
-    expect numbering.choice_for(name) < max_tries
+    expect numbering.choice_for(name).index < max_tries
   }
 }
 
@@ -53,7 +53,7 @@ test "no outsider can make a name slow to find" (name: Text) {
   }
 
   ours.add(name)
-  expect ours.number(name) is not none and ours.choice_for(name) < max_tries
+  expect ours.number(name) is not none and ours.choice_for(name).index < max_tries
 }
 
 // If this changes, the stand-ins of crowded names change with it.
