@@ -8,6 +8,7 @@ import ipaddress
 import json
 import os
 import random
+import shutil
 import socket
 import statistics
 import subprocess
@@ -19,16 +20,18 @@ PUBLISHERS, RECORDS_EACH = 4, 5_000
 MAX_RECORD_SIZE = 65_536 - len("PUBLISH ")
 REVIEWERS = ["acme", "birch"]
 FIELDS = {"user": "account", "from": "address", "file": "path", "note": "text"}
+DOMAINS = ["internal", *(f"site{i}.example" for i in range(99))]
 
 
 def token(name):
     return f"token-of-{name}-0123456789"
 
 
-def start_broker():
+def start_broker(domains=()):
     policy = {"id": "keep", **{field: "replace" for field in FIELDS}}
+    reviewers = {name: policy for name in REVIEWERS}
     with open("config.json", "w") as file:
-        json.dump({"fields": FIELDS, "reviewers": {name: policy for name in REVIEWERS}}, file)
+        json.dump({"fields": FIELDS, "reviewers": reviewers, "domains": domains}, file)
 
     environment = {
         **os.environ,
@@ -131,32 +134,49 @@ def check_load():
     return feeds[0]
 
 
-def check_largest(number):
+# Each unit is repeated to fill a record.
+SLOW_VALUES = [
+    ("one name", "user", "x"),
+    ("a deep path", "file", "/a"),
+    ("a path of addresses", "file", "/::"),
+    ("many addresses", "note", "::1 "),
+    ("near addresses", "note", "1:1."),
+    ("names that begin alike", "note", "q-"),
+    ("names that overlap", "note", "w-"),
+    ("plain words", "note", "b "),
+    ("a list of addresses", "from", "::,"),
+    ("escaped addresses", "note", "%31%3A"),
+    ("escaped names that begin alike", "note", "q%2D"),
+    ("many URLs", "note", "x://a@[::1]?b "),
+]
+SLOW_INTERNAL_VALUES = [
+    ("a host of many labels", "from", "a."),
+    ("a path of hosts", "file", "a.internal/"),
+    ("many labels", "note", "a."),
+    ("many places for a host to end", "note", "a.internal-"),
+    ("many email addresses", "note", "a@b.internal "),
+    ("email addresses that overlap", "note", "a@b.internal+"),
+    ("escaped email addresses", "note", "a%40b%2Einternal%20"),
+    ("many internal URLs", "note", "x://u:p@a%2Einternal?b "),
+]
+
+
+def check_largest(number, values, ending=""):
     """Each record is as long as a line may be, and is made to be slow."""
     reviewer, team = watch("acme", number), Client("team", "tess")
-    for label, field, unit in [
-        ("one name", "user", "x"),
-        ("a deep path", "file", "/a"),
-        ("a path of addresses", "file", "/::"),
-        ("many addresses", "note", "::1 "),
-        ("near addresses", "note", "1:1."),
-        ("names that begin alike", "note", "q-"),
-        ("names that overlap", "note", "w-"),
-        ("plain words", "note", "b "),
-        ("a list of addresses", "from", "::,"),
-        ("escaped addresses", "note", "%31%3A"),
-        ("escaped names that begin alike", "note", "q%2D"),
-        ("many URLs", "note", "x://a@[::1]?b "),
-    ]:
+    for label, field, unit in values:
         decoys = ["q-" * i + "!" for i in range(1, 128)] + ["w-" * 127 + "w"]
-        value = (unit * MAX_RECORD_SIZE)[:MAX_RECORD_SIZE - len(compact({field: ""}))]
-        if field == "from":
+        value = (unit * MAX_RECORD_SIZE)[:MAX_RECORD_SIZE - len(compact({field: ending}))]
+        if ending:
+            value = value.rstrip(".") + ending
+        elif field == "from":
             value = value[:value.rindex(",")]
         began = time.monotonic()
         publish([{"user": decoys}, {field: value}])
         reviewer.read_record(number)
         stand_in = reviewer.read_record(number + 1)[field]
         print(f"{label}: {time.monotonic() - began:.2f} s")
+        assert "internal" not in stand_in
         if field != "note":
             assert team.ask(f"LOOKUP acme {stand_in}") == f"OK {json.dumps(value)}"
         number += 2
@@ -225,6 +245,44 @@ def send_later_names():
     return path, watch("birch", number).read_record(number)["note"]
 
 
+def processor_time(broker):
+    """Unlike the clock, this doesn't depend on the disk or on the client."""
+    with open(f"/proc/{broker.pid}/stat") as file:
+        fields = file.read().split()
+    return (int(fields[13]) + int(fields[14])) / os.sysconf("SC_CLK_TCK")
+
+
+def time_internal_records(domains):
+    """Returns the broker's time to publish and to replay, on an empty data folder."""
+    def record(i):
+        domain = DOMAINS[i % len(DOMAINS)]
+        note = f"staff{i % 2_000}@{domain} signed in to web{i % 300}.eu.{domain} and read the report"
+        return {"from": f"db{i % 5_000}.eu.{domain}", "note": note.ljust(80, ".")[:80]}
+
+    count = 100_000
+    shutil.rmtree("data")
+    broker = start_broker(domains)
+    try:
+        began = processor_time(broker)
+        publish([record(i) for i in range(count)])
+        published = processor_time(broker)
+        replay(Client("reviewer", "acme"), 1, count)
+        times = published - began, processor_time(broker) - published
+        print(f"{len(domains)} domains: {times[0]:.2f} s to publish, {times[1]:.2f} s to replay")
+        if domains:
+            check_largest(count + 1, SLOW_INTERNAL_VALUES, ".internal")
+        return times
+    finally:
+        broker.kill()
+        broker.wait()
+
+
+def check_domains():
+    """A hundred domains make publishing and replays take no more than about twice as long."""
+    for without, with_domains in zip(time_internal_records([]), time_internal_records(DOMAINS)):
+        assert with_domains <= 2.5 * without, "domains make the broker much slower"
+
+
 def main():
     broker = start_broker()
     try:
@@ -238,12 +296,14 @@ def main():
         assert [again.read_record(number + 1) for number in range(len(feed))] == feed
         again.socket.shutdown(socket.SHUT_RDWR)
 
-        check_largest(len(feed) + 3)
+        check_largest(len(feed) + 3, SLOW_VALUES)
         check_replays()
         broker.terminate()
         assert broker.wait(10) == 0
     finally:
         broker.kill()
+
+    check_domains()
 
 
 main()
