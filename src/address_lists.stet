@@ -3,7 +3,7 @@
 part proofs/address_lists
 
 import addr { Addr }
-import ./aliases { is_alias }
+import ./internals { is_stand_in }
 import ./pieces {
   Piece, is_address, is_path, is_prefix_length, spelling, split_address, split_path, text_of,
 }
@@ -154,19 +154,19 @@ pub spec fn has_no_marks(text: [u8]) -> Bool {
   every byte in text { byte is not ',' | ' ' }
 }
 
-pub spec fn has_only_aliases(pieces: [Piece]) -> Bool {
+pub spec fn has_only_stand_ins(pieces: [Piece]) -> Bool {
   every piece in pieces {
-    if piece is :name(name) { is_alias(name) }
+    if piece is :name(name) { is_stand_in(name) }
   }
 }
 
 pub spec fn is_sent_as(list: [Piece], text: [u8]) -> Bool {
-  is_list(list) and has_only_aliases(list) and spelling(list) == text
+  is_list(list) and has_only_stand_ins(list) and spelling(list) == text
 }
 
 // A path that was sent to a reviewer is never mistaken for a list, or for something attached.
 pub proof fn paths_are_not_misread(path: [Piece], text: Str) {
-  require is_path(path), has_only_aliases(path), spelling(path) == text
+  require is_path(path), has_only_stand_ins(path), spelling(path) == text
   claim if split_addresses(text) is some(found) { found == path }
 
   prove every piece in path {

@@ -3,11 +3,11 @@ part proofs/disguises
 
 import addr { Addr, Endpoint }
 import server/store
-import ./address_lists { has_only_aliases, is_gap, is_list, split_addresses }
+import ./address_lists { has_only_stand_ins, is_gap, is_list, split_addresses }
 import ./addresses { share_leading_bits }
 import ./aliases
-import ./domains { Domains }
-import ./internals
+import ./domains { Domains, are_split_as, differ_only_in_case, splitting_keeps_spelling }
+import ./internals { Internal }
 import ./keys { random_key }
 import ./numbering { Numbering }
 import ./pieces { Piece, is_path, join, spelling, split_path }
@@ -36,6 +36,9 @@ pub fn Disguise.stand_in(self, pieces: [Piece], numbering: Numbering) -> Text {
 fn Disguise.hide(self, piece: Piece, numbering: Numbering) -> Piece? {
   claim (result is not none) == is_numbered(piece, numbering)
   claim if result is some(hidden) { is_same_sort(piece, hidden) }
+  claim if piece is :internal(inner) and result is some(:name(sent)) {
+    @hide_internal(inner, numbering) is some(hidden) and sent == hidden.spelling()
+  }
 
   match piece {
     :plain(_) => piece
@@ -44,17 +47,40 @@ fn Disguise.hide(self, piece: Piece, numbering: Numbering) -> Piece? {
       :endpoint(Endpoint { address: addresses.stand_in(@address_key, address), port })
     :name(name) => :name(try @alias(name, numbering))
     :internal(inner) => {
-      hidden = try inner.replaced(
-        name => @alias(name, numbering),
-        address => addresses.stand_in(@address_key, address),
-      )
+      hidden = try @hide_internal(inner, numbering)
+      proof internals.stand_in_has(hidden)
       :name(hidden.spelled())
     }
   }
 }
 
+fn Disguise.hide_internal(self, inner: Internal, numbering: Numbering) -> Internal? {
+  claim (result is not none) == is_numbered(:internal(inner), numbering)
+  claim if result is some(hidden) {
+    hidden.has_only_aliases() and @hides_as(inner, hidden, numbering)
+  }
+
+  prove if inner.user is some(:address(address)) {
+    addresses.original(@address_key, addresses.stand_in(@address_key, address)) == address
+  } by {
+    if inner.user is some(:address(address)) { addresses.original_is_found(@address_key, address) }
+  }
+
+  inner.replaced(
+    name => @alias(name, numbering),
+    address => addresses.stand_in(@address_key, address),
+  )
+}
+
 fn Disguise.alias(self, name: Str, numbering: Numbering) -> Text? {
-  aliases.alias(@alias_key, try numbering.number(name))
+  claim (result is not none) == numbering.has(name)
+  claim if result is some(alias) {
+    aliases.is_alias(alias) and @name_behind(alias, numbering) == name
+  }
+
+  number = try numbering.number(name)
+  proof aliases.number_is_found(@alias_key, number)
+  aliases.alias(@alias_key, number)
 }
 
 // Takes the stand-in for a name, a path, an address or a list of addresses.
@@ -80,26 +106,56 @@ fn Disguise.uncover_all(self, hidden: [Piece], numbering: Numbering) -> Text? {
     text == spelling(hidden.map(piece => @uncover(piece, numbering) else piece))
   }
 
+  claim every sent_for: List<Piece> {
+    if @hides_all(sent_for, numbering) and @hidden(sent_for, numbering) == hidden {
+      result is some(text) and text == spelling(sent_for)
+    }
+  }
+
   var originals = List<Piece>()
-  for piece in hidden { originals.push(try @uncover(piece, numbering)) }
+  for done, piece in hidden {
+    invariant every sent_for: List<Piece> {
+      if @hides_all(sent_for, numbering) and @hidden(sent_for, numbering) == hidden {
+        originals == sent_for[..done]
+      }
+    }
+
+    originals.push(try @uncover(piece, numbering))
+  }
+
   join(originals)
 }
 
 fn Disguise.uncover(self, piece: Piece, numbering: Numbering) -> Piece? {
+  claim every original: Piece {
+    if @hide(original, numbering) == piece { result == original }
+  } by {
+    if original is :address(address) | :endpoint(Endpoint { address, .. }) {
+      addresses.original_is_found(@address_key, address)
+    }
+  }
+
   match piece {
     :plain(_) => piece
     :address(address) => :address(addresses.original(@address_key, address))
     :endpoint(Endpoint { address, port }) =>
       :endpoint(Endpoint { address: addresses.original(@address_key, address), port })
-    :name(joined) if is_joined(joined) => :internal(
-      try internals.parse(joined).replaced(
-        alias => @name_behind(alias, numbering),
-        address => addresses.original(@address_key, address),
-      )
-    )
+    :name(joined) if is_joined(joined) =>
+      :internal(try @uncover_internal(try internals.parse(joined), numbering))
     :name(alias) => :name(try @name_behind(alias, numbering))
     :internal(_) => none
   }
+}
+
+fn Disguise.uncover_internal(self, hidden: Internal, numbering: Numbering) -> Internal? {
+  claim every inner: Internal {
+    if @hides_as(inner, hidden, numbering) { result == inner }
+  }
+
+  hidden.replaced(
+    alias => @name_behind(alias, numbering),
+    address => addresses.original(@address_key, address),
+  )
 }
 
 fn is_joined(stand_in: Str) -> Bool { stand_in.size > aliases.size }
@@ -117,7 +173,8 @@ pub spec fn are_numbered(pieces: [Piece], numbering: Numbering) -> Bool {
 pub spec fn is_numbered(piece: Piece, numbering: Numbering) -> Bool {
   match piece {
     :name(name) => numbering.has(name)
-    :internal(inner) => every name in inner.names() { numbering.has(name) }
+    :internal(inner) => (every name in inner.user_names() { numbering.has(name) })
+      and every name in inner.host { numbering.has(name) }
     :plain(_) | :address(_) | :endpoint(_) => true
   }
 }
@@ -138,7 +195,28 @@ spec fn is_same_sort(piece: Piece, hidden: Piece) -> Bool {
     :name(_) => hidden is :name(alias) and aliases.is_alias(alias)
     :address(address) => hidden is :address(other) and (other is :v4(_)) == (address is :v4(_))
     :endpoint(endpoint) => hidden is :endpoint(other) and other.port == endpoint.port
-    :internal(_) => hidden is :name(_)
+    :internal(_) =>
+      hidden is :name(sent) and internals.is_stand_in(sent) and sent.size > aliases.size
+  }
+}
+
+// Each of its names is sent as that name's alias, and only its punctuation and port stay.
+spec fn Disguise.hides_as(self, inner: Internal, hidden: Internal, numbering: Numbering) -> Bool {
+  hidden.port == inner.port
+    and @are_aliases(inner.host, hidden.host, numbering)
+    and match inner.user {
+      some(:address(address)) => hidden.user is some(:address(other))
+        and other == addresses.stand_in(@address_key, address)
+        and addresses.original(@address_key, other) == address
+      some(:names(names)) =>
+        hidden.user is some(:names(sent)) and @are_aliases(names, sent, numbering)
+      none => hidden.user is none
+    }
+}
+
+spec fn Disguise.are_aliases(self, names: [Text], sent: [Text], numbering: Numbering) -> Bool {
+  sent.size == names.size and every i, name in names {
+    @alias(name, numbering) == sent[i] and @name_behind(sent[i], numbering) == name
   }
 }
 
@@ -158,67 +236,135 @@ pub proof fn originals_are_found(disguise: Disguise, piece: Piece, numbering: Nu
   }
 }
 
-// Looking up the text that's sent for an account or a path gives it back, so no two share one.
-pub proof fn paths_are_found(disguise: Disguise, path: Str, numbering: Numbering) {
-  claim if disguise.stand_in(split_path(path), numbering) returns sent {
-    disguise.original(sent, numbering) == path
+// Looking up the text that's sent for an account or a path gives it back, so no two share one. But
+// an internal host or email address in it may come back with some letters in another case.
+pub proof fn paths_are_found(
+  disguise: Disguise,
+  path: Str,
+  numbering: Numbering,
+  domains: Domains,
+) {
+  spec whole = split_path(path)
+  spec original = domains.split_names(whole)
+  claim if disguise.stand_in(original, numbering) returns sent {
+    disguise.original(sent, numbering, domains) is some(found)
+      and found == spelling(original)
+      and differ_only_in_case(found, path)
+      and if (every piece in original { piece is not :internal(_) }) { found == path }
   }
 
-  spec original = split_path(path)
   if disguise.stand_in(original, numbering) returns sent {
     spec hidden = disguise.hidden(original, numbering)
-    hidden_path_is_a_path(disguise, original, numbering)
+    hidden_path_is_a_path(disguise, whole, original, numbering)
     pieces.paths_split_one_way(hidden, split_path(sent))
     address_lists.paths_are_not_misread(hidden, sent)
-    pieces_are_uncovered(disguise, original, numbering)
+    hidden_is_found(disguise, original, sent, numbering, domains)
+    splitting_keeps_spelling(whole, original)
+    prove if (every piece in original { piece is not :internal(_) }) { original == whole }
   }
 }
 
 // So does looking up what's sent for an address or a list of them, whatever each has attached. The
-// addresses come back in their standard spellings.
-pub proof fn addresses_are_found(disguise: Disguise, list: List<Piece>, numbering: Numbering) {
-  require is_list(list), are_numbered(list, numbering)
-  claim disguise.stand_in(list, numbering) returns sent
-    and disguise.original(sent, numbering) is some(found)
-    and found == spelling(list)
+// addresses come back in their standard spellings, and a zone as a part of a path does.
+pub proof fn addresses_are_found(
+  disguise: Disguise,
+  list: List<Piece>,
+  numbering: Numbering,
+  domains: Domains,
+) {
+  require is_list(list), are_numbered(domains.split_names(list), numbering)
 
-  if disguise.stand_in(list, numbering) returns sent {
-    spec hidden = disguise.hidden(list, numbering)
+  spec original = domains.split_names(list)
+  claim disguise.stand_in(original, numbering) returns sent
+    and disguise.original(sent, numbering, domains) is some(found)
+    and found == spelling(original)
+    and differ_only_in_case(found, spelling(list))
+    and if (every piece in original { piece is not :internal(_) }) { found == spelling(list) }
+
+  if disguise.stand_in(original, numbering) returns sent {
+    spec hidden = disguise.hidden(original, numbering)
+    sorts_are_kept(disguise, list, original, numbering)
     same_sorts_make_a_list(list, hidden)
-    prove has_only_aliases(hidden)
+    list_has_no_internal(list)
+    prove has_only_stand_ins(hidden)
     prove split_addresses(sent) is some(found) and found == hidden
-    pieces_are_uncovered(disguise, list, numbering)
+    hidden_is_found(disguise, original, sent, numbering, domains)
+    splitting_keeps_spelling(list, original)
+    prove if (every piece in original { piece is not :internal(_) }) { original == list }
   }
 }
 
-// A replaced path is inside another exactly when the original was.
+// A replaced path is inside another exactly when the original was, if no part of the outer one is
+// an internal host or email address. If one is, its case may make no difference.
 pub proof fn ancestry_is_kept(
   disguise: Disguise,
   outer: Str,
   inner: Str,
   separator: Text,
   numbering: Numbering,
+  domains: Domains,
 ) {
   require separator == "/" or separator == `\`
-  claim if disguise.stand_in(split_path(outer), numbering) returns sent_outer
-      and disguise.stand_in(split_path(inner), numbering) returns sent_inner {
-    sent_inner.bytes.starts_with(sent_outer + separator)
-      == inner.bytes.starts_with(outer + separator)
+
+  spec a = domains.split_names(split_path(outer))
+  spec b = domains.split_names(split_path(inner))
+  claim if disguise.stand_in(a, numbering) returns sent_outer
+      and disguise.stand_in(b, numbering) returns sent_inner {
+    spec is_inside = sent_inner.bytes.starts_with(sent_outer + separator)
+    (if inner.bytes.starts_with(outer + separator) { is_inside })
+      and (if is_inside {
+        inner.bytes.lower_ascii().starts_with((outer.bytes + separator.bytes).lower_ascii())
+      })
+      and if is_inside and (every piece in a { piece is not :internal(_) }) {
+        inner.bytes.starts_with(outer + separator)
+      }
   }
 
-  spec a = split_path(outer)
-  spec b = split_path(inner)
   if disguise.hides_all(a, numbering) and disguise.hides_all(b, numbering) {
-    hidden_path_is_a_path(disguise, a, numbering)
-    hidden_path_is_a_path(disguise, b, numbering)
-    pieces.ancestry_goes_by_pieces(a, :plain(separator), b)
+    hidden_path_is_a_path(disguise, split_path(outer), a, numbering)
+    hidden_path_is_a_path(disguise, split_path(inner), b, numbering)
+    pieces.ancestry_goes_by_pieces(split_path(outer), :plain(separator), split_path(inner))
     pieces.ancestry_goes_by_pieces(
       disguise.hidden(a, numbering),
       :plain(separator),
       disguise.hidden(b, numbering),
     )
     hiding_keeps_prefixes(disguise, a + [:plain(separator)], b, numbering)
+    splitting_keeps_prefixes(
+      domains,
+      split_path(outer) + [:plain(separator)],
+      split_path(inner),
+      a + [:plain(separator)],
+      b,
+    )
   }
+}
+
+// Two hosts' stand-ins end in exactly as many equal labels as they did, unless one keeps an alias.
+pub proof fn domains_are_kept(
+  disguise: Disguise,
+  a: Text,
+  b: Text,
+  count: Size,
+  numbering: Numbering,
+  domains: Domains,
+) {
+  require domains.is_split_host(a), domains.is_split_host(b)
+  claim if disguise.stand_in(domains.split_names([:name(a)]), numbering) returns sent_a
+      and disguise.stand_in(domains.split_names([:name(b)]), numbering) returns sent_b {
+    share_last_labels(sent_a, sent_b, count)
+      == share_last_labels(a.bytes.lower_ascii(), b.bytes.lower_ascii(), count)
+  }
+
+  if disguise.stand_in(domains.split_names([:name(a)]), numbering) returns sent_a
+      and disguise.stand_in(domains.split_names([:name(b)]), numbering) returns sent_b {
+    labels_match_as_they_did(disguise, a, b, sent_a, sent_b, numbering, domains)
+  }
+}
+
+spec fn share_last_labels(a: [u8], b: [u8], count: Int) -> Bool {
+  (x, y) = (a.parts('.'), b.parts('.'))
+  count <= min(x.size, y.size) and every i in 1..count + 1 { x[x.size - i] == y[y.size - i] }
 }
 
 // Wherever two addresses are found, with a port or without, their stand-ins share exactly as many
@@ -260,8 +406,14 @@ pub proof fn stand_ins_are_kept(
     disguise.stand_in(originals, after) == sent
   }
 
+  prove every name: Text {
+    if before.has(name) { after.has(name) }
+  } by {
+    numbering.numbers_are_kept(before, after, name)
+  }
+
   prove every piece in originals {
-    if piece is :name(name) and before.has(name) { after.has(name) }
+    if is_numbered(piece, before) { is_numbered(piece, after) }
   }
 
   if disguise.stand_in(originals, before) returns _
@@ -270,6 +422,7 @@ pub proof fn stand_ins_are_kept(
       disguise.hide(piece, before) is some(hidden) and disguise.hide(piece, after) == hidden
     } by {
       if piece is :name(name) { numbering.numbers_are_kept(before, after, name) }
+      if piece is :internal(inner) { internal_stand_in_is_kept(disguise, inner, before, after) }
     }
   }
 }

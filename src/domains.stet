@@ -6,8 +6,8 @@ import sha256
 import unicode
 import server/store
 import ./escapes { Unescaped, may_have_escapes, unescape }
-import ./internals { Internal, Parts, User, labels_of }
-import ./pieces { Piece }
+import ./internals { Dotted, Internal, Parts, User, dotted, labels_of, user_spelling }
+import ./pieces { Piece, spelling, split_path, text_of }
 
 data Nothing {}
 
@@ -24,7 +24,11 @@ pub Domains is store.Tables
 pub fn Domains.new() -> Domains { Domains {} }
 
 pub fn Domains.list(edit self, domains: [Text]) {
+  claim @grew_from(old self)
+
   for domain in domains {
+    invariant @grew_from(old self)
+
     @listed.add(domain.lower_ascii())
     @longest = max(@longest, domain.size)
   }
@@ -41,7 +45,9 @@ pub fn Domains.has(self, domain: Str) -> Bool { @listed.has(domain.lower_ascii()
 pub fn Domains.is_empty(self) -> Bool { @listed.is_empty() }
 
 pub fn Domains.keep(edit self, spelling: Str) {
-  if not @keeps(spelling) { @kept.insert(sha256.sha256(spelling), Nothing {}) }
+  claim @grew_from(old self)
+
+  if not @kept.has(sha256.sha256(spelling)) { @kept.insert(sha256.sha256(spelling), Nothing {}) }
 }
 
 pub fn Domains.keeps(self, spelling: Str) -> Bool {
@@ -50,6 +56,8 @@ pub fn Domains.keeps(self, spelling: Str) -> Bool {
 
 // The store checks this of every change.
 pub fn Domains.only_grew_from(self, before: Domains) -> Bool {
+  claim if @grew_from(before) { result }
+
   @listed.has_all(before.listed) and @kept.all_old_rows(before.kept, _ => false)
 }
 
@@ -57,11 +65,23 @@ pub fn Domains.only_grew_from(self, before: Domains) -> Bool {
 
 // Takes apart each name that's an internal host or email address, with or without a port.
 pub fn Domains.split_names(self, take pieces: List<Piece>) -> List<Piece> {
+  claim are_split_as(old pieces, result)
+  claim every i, piece in old pieces { result[i] == @split_name(piece) }
+  claim if @is_empty() { result == old pieces }
+
   if @is_empty() { return pieces }
   pieces.map(piece => @split_name(piece))
 }
 
-fn Domains.split_name(self, piece: Piece) -> Piece {
+pub fn Domains.split_name(self, piece: Piece) -> Piece {
+  claim is_split_as(piece, result)
+
+  // A host by itself becomes its labels in small letters, unless it keeps an alias.
+  claim if piece is :name(name) and @is_split_host(name) {
+    result is :internal(Internal { user: none, host, port: none })
+      and host.map(label => label.bytes) == name.bytes.lower_ascii().parts('.')
+  }
+
   :name(name) = piece else return piece
   Parts { user, host, port } = @read(name) else return piece
   if @keeps(name) { return piece }
@@ -69,12 +89,19 @@ fn Domains.split_name(self, piece: Piece) -> Piece {
   // Of the stretches that keep an alias, the one that begins first is taken, and then the longest.
   host_start = if user is some(it) { it.size + 1 } else { 0 }
   without_port = name[..host_start + host.size]
+  prove name.bytes == without_port.bytes + internals.port_spelling(port)
   if port is not none and @keeps(without_port) {
+    prove dotted([without_port]) == without_port
     return :internal(Internal { user: none, host: [without_port], port })
   }
 
   sender = user.map(it => @split_user(it))
+  spec before_host = if sender is some(it) { user_spelling(it) + "@" } else { "" }
+  prove differ_only_in_case(before_host, name.bytes[..host_start])
+  prove name.bytes == name.bytes[..host_start] + name.bytes[host_start..]
+  prove name.bytes[host_start..] == host.bytes + internals.port_spelling(port)
   if port is not none and @keeps(name[host_start..]) {
+    prove dotted([name[host_start..]]) == name.bytes[host_start..]
     return :internal(Internal { user: sender, host: [name[host_start..]], port: none })
   }
 
@@ -82,11 +109,16 @@ fn Domains.split_name(self, piece: Piece) -> Piece {
 }
 
 fn Domains.split_user(self, user: Str) -> User {
-  if addr.parse(user) is some(address) { return :address(address) }
+  claim differ_only_in_case(user_spelling(result), user)
+
+  if split_path(user) is [:address(address)] { return :address(address) }
   :names(if @is_host(user) { @split_host(user) } else { [user] })
 }
 
-fn Domains.split_host(self, host: Str) -> List<Text> {
+fn Domains.split_host(self, host: Str) -> Dotted {
+  claim differ_only_in_case(dotted(result), host)
+
+  proof parts_rejoin(host.bytes.lower_ascii(), host.bytes.lower_ascii().parts('.'), ".")
   if @keeps(host) { [host] } else { labels_of(host.lower_ascii()) }
 }
 
@@ -94,7 +126,7 @@ fn Domains.split_host(self, host: Str) -> List<Text> {
 pub fn Domains.names_to_know(self, name: Str) -> List<Text> {
   Parts { user, host, .. } = @read(name) else return [name]
   domain = @start_of_domain(host.lower_ascii()) else panic("an internal host ends in a domain")
-  var names = if domain > 0 { labels_of(host[..domain - 1]) } else { [] }
+  var names: List<Text> = if domain > 0 { labels_of(host[..domain - 1]) } else { [] }
 
   // allow(may-not-terminate): The user is shorter than the name.
   if user is some(it) and addr.parse(it) is none { names.append(@names_to_know(it)) }
@@ -159,4 +191,47 @@ fn may_be_in_user(c: Char) -> Bool {
   c is '.' | '-' | '+' | '\''
     or may_begin_user(c)
     or unicode.category(c) is :nonspacing_mark | :spacing_mark | :enclosing_mark
+}
+
+// ## The rules
+
+// It's a later state in the same change, with every domain and earlier alias that it had.
+pub spec fn Domains.grew_from(self, before: Domains) -> Bool {
+  @kept.has_same_origin(before.kept)
+    and (every domain: Text {
+      if before.listed.has(domain) { @listed.has(domain) }
+    })
+    and every hash: [u8; 32] {
+      if before.kept.row(hash) is not none { @kept.row(hash) is not none }
+    }
+}
+
+pub spec fn Domains.is_split_host(self, name: Str) -> Bool {
+  @is_plain(name) and not name.has('@') and not name.has(':') and not @keeps(name)
+}
+
+pub spec fn differ_only_in_case(a: [u8], b: [u8]) -> Bool { a.lower_ascii() == b.lower_ascii() }
+
+// Only a name is ever taken apart, and all that it can lose is the case of its ASCII letters.
+pub spec fn is_split_as(whole: Piece, split: Piece) -> Bool {
+  split == whole
+    or (whole is :name(name)
+      and split is :internal(inner)
+      and differ_only_in_case(inner.spelling(), name))
+}
+
+pub spec fn are_split_as(wholes: [Piece], splits: [Piece]) -> Bool {
+  splits.size == wholes.size and every i, whole in wholes { is_split_as(whole, splits[i]) }
+}
+
+pub proof fn splitting_keeps_spelling(wholes: [Piece], splits: [Piece]) {
+  require are_split_as(wholes, splits)
+  claim differ_only_in_case(spelling(splits), spelling(wholes))
+
+  if wholes.size > 0 {
+    spec last = wholes.size - 1
+    splitting_keeps_spelling(wholes[..last], splits[..last])
+    prove spelling(wholes) == spelling(wholes[..last]) + text_of(wholes[last])
+    prove spelling(splits) == spelling(splits[..last]) + text_of(splits[last])
+  }
 }

@@ -24,6 +24,8 @@ pub fn Names.new() -> Names { Names {} }
 pub fn Names.size(self) -> Int { @numbering.size() + @known.size() }
 
 pub fn Names.split(self, kind: Kind, value: Str, config: Config) -> List<Piece> {
+  claim result == @domains.split_names(@find(kind, value, config))
+
   @domains.split_names(@find(kind, value, config))
 }
 
@@ -51,10 +53,10 @@ fn Names.find(self, kind: Kind, value: Str, config: Config) -> List<Piece> {
 // The text comes last, since it may mention a name that's in a later field of the same record.
 pub fn Names.learn(edit self, record: Record, config: Config) {
   claim @can_replace_all(record, config)
-  claim @numbering.has_names_of(old @numbering)
+  claim @numbering.grew_from(old @numbering)
 
   for done, field in record.fields {
-    invariant @numbering.has_names_of(old @numbering)
+    invariant @numbering.grew_from(old @numbering)
     invariant every earlier in record.fields[..done] {
       is_text(earlier, config) or @can_replace(earlier, config)
     }
@@ -63,7 +65,7 @@ pub fn Names.learn(edit self, record: Record, config: Config) {
   }
 
   for done, field in record.fields {
-    invariant @numbering.has_names_of(old @numbering)
+    invariant @numbering.grew_from(old @numbering)
     invariant every i, other in record.fields {
       (i >= done and is_text(other, config)) or @can_replace(other, config)
     }
@@ -76,13 +78,13 @@ fn is_text(field: Field, config: Config) -> Bool { config.fields.get(field.name)
 
 fn Names.learn_field(edit self, field: Field, config: Config) {
   claim @can_replace(field, config)
-  claim @numbering.has_names_of(old @numbering)
+  claim @numbering.grew_from(old @numbering)
   claim if is_text(field, config) { identical(@known, old @known) }
 
   kind = config.fields.get(field.name) else return
   texts = field.value.texts()
   for done, value in texts {
-    invariant @numbering.has_names_of(old @numbering)
+    invariant @numbering.grew_from(old @numbering)
     invariant if kind is :text { identical(@known, old @known) }
     invariant every text in texts[..done] { @can_replace_text(kind, text, config) }
 
@@ -96,6 +98,8 @@ fn Names.learn_field(edit self, field: Field, config: Config) {
 }
 
 pub fn Names.declare(edit self, name: Str) {
+  claim @numbering.grew_from(old @numbering)
+
   pieces = split_path(name)
   add_numbers(edit @numbering, @domains.split_names(pieces))
   add_known(edit @known, pieces, @domains)
@@ -106,9 +110,13 @@ const listed_per_change = 256 << 10
 // Lists some domains, which takes a call for each batch of the names that have numbers. It returns
 // the number to go on from, or none once they're listed. Until then no stand-in changes.
 pub fn Names.list(edit self, domains: [Text], start: u32) -> u32? {
+  claim @domains.grew_from(old @domains)
+
   wider = @domains.with_more(domains)
   (names, next) = @numbering.names_from(start, listed_per_change)
   for name in names {
+    invariant @domains.grew_from(old @domains)
+
     if not wider.is_internal(name) or @domains.is_internal(name) { continue }
     @domains.keep(name)
     if @known.has(name) { add_known(edit @known, [:name(name)], wider) }
@@ -123,15 +131,27 @@ pub fn Names.add_missing_spellings(edit self) {
 }
 
 fn add_numbers(edit numbering: Numbering, pieces: [Piece]) {
-  claim are_numbered(pieces, numbering) and numbering.has_names_of(old numbering)
+  claim are_numbered(pieces, numbering) and numbering.grew_from(old numbering)
 
   for done, piece in pieces {
-    invariant are_numbered(pieces[..done], numbering) and numbering.has_names_of(old numbering)
+    invariant are_numbered(pieces[..done], numbering) and numbering.grew_from(old numbering)
 
     if piece is :name(name) { numbering.add(name) }
     if piece is :internal(inner) {
-      for name in inner.names() { numbering.add(name) }
+      add_each(edit numbering, inner.user_names())
+      add_each(edit numbering, inner.host)
     }
+  }
+}
+
+fn add_each(edit numbering: Numbering, names: [Text]) {
+  claim (every name in names { numbering.has(name) }) and numbering.grew_from(old numbering)
+
+  for done, name in names {
+    invariant (every earlier in names[..done] { numbering.has(earlier) })
+      and numbering.grew_from(old numbering)
+
+    numbering.add(name)
   }
 }
 

@@ -59,8 +59,7 @@ pub fn Numbering.number(self, name: Str) -> u32? {
 
 pub fn Numbering.add(edit self, name: Str) {
   claim @number(name) is not none and @has(name)
-  claim @keeps_entries_of(old self)
-  claim @has_names_of(old self)
+  claim @grew_from(old self)
 
   var choice = @choice_for(name)
   if choice.number is none {
@@ -138,6 +137,11 @@ pub spec fn Numbering.has_names_of(self, before: Numbering) -> Bool {
   every name: Text {
     if before.has(name) { @has(name) }
   }
+}
+
+// It's a later state of the same table in one change, so the store's check passes.
+pub spec fn Numbering.grew_from(self, before: Numbering) -> Bool {
+  @entries.has_same_origin(before.entries) and @keeps_entries_of(before) and @has_names_of(before)
 }
 
 pub spec fn Numbering.keeps_entries_of(self, before: Numbering) -> Bool {

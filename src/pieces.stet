@@ -97,7 +97,7 @@ pub spec fn text_of(piece: Piece) -> [u8] {
     :plain(part) | :name(part) => part.bytes
     :address(address) => addr.text_of(address)
     :endpoint(endpoint) => addr.endpoint_text(endpoint)
-    :internal(inner) => inner.spelled().bytes
+    :internal(inner) => inner.spelling()
   }
 }
 
@@ -242,7 +242,18 @@ pub proof fn host_has(piece: Piece) {
   }
 }
 
-// So it is in any spelling, and a prefix length adds a slash.
+// So what has a dash and no separator is a name.
+pub proof fn dash_makes_a_name(text: Text) {
+  require text.has('-'), is_one_part(text)
+  claim is_part(:name(text))
+
+  prove every address: Addr { addr.text_of(address) != text } by { host_has(:address(address)) }
+  prove every endpoint: Endpoint { addr.endpoint_text(endpoint) != text } by {
+    host_has(:endpoint(endpoint))
+  }
+}
+
+// An address has those bytes in any spelling, and a prefix length adds a slash.
 pub proof fn address_text_has(text: Str) {
   claim if split_address(text) is not none {
     not text.ends_with("]")

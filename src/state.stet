@@ -120,16 +120,23 @@ const relearned_per_change = 64 << 10
 // Learns the names in some of the backlog's records again, and returns where to go on from. It
 // passes over any that have left the backlog.
 pub fn State.relearn(edit self, start: Int, config: Config) -> Int {
+  claim @names.numbering.grew_from(old @names.numbering)
+
   first = max(start, @backlog.first)
   end = @backlog.end_of_batch(first, relearned_per_change)
-  for number in first..end { @learn_again(number, config) }
+  for number in first..end {
+    invariant @names.numbering.grew_from(old @names.numbering)
+
+    @learn_again(number, config)
+  }
+
   end
 }
 
 // Saves the names that a feed needs for this record, and for some that follow it. This one comes
 // last, since the others might make more names known.
 pub fn State.make_ready(edit self, number: Int, config: Config) {
-  claim @is_ready(number, config)
+  claim @is_ready(number, config) and @names.numbering.grew_from(old @names.numbering)
 
   _ = @relearn(number + 1, config)
   @learn_again(number, config)
@@ -141,7 +148,7 @@ pub spec fn State.is_ready(self, number: Int, config: Config) -> Bool {
 }
 
 fn State.learn_again(edit self, number: Int, config: Config) {
-  claim @is_ready(number, config)
+  claim @is_ready(number, config) and @names.numbering.grew_from(old @names.numbering)
 
   if @backlog.record(number) is some(record) { @names.learn(record, config) }
 }

@@ -3,14 +3,14 @@ part of address_lists
 // ## Items
 
 proof fn item_has_no_marks(item: [Piece]) {
-  require is_item(item), has_only_aliases(item)
+  require is_item(item), has_only_stand_ins(item)
   claim spelling(item).size > 0 and has_no_marks(spelling(item))
 
   prove every piece in item { has_no_marks(text_of(piece)) } by { pieces.host_has(piece) }
 }
 
 proof fn item_reads_back(item: [Piece], text: Str) {
-  require is_item(item), has_only_aliases(item), spelling(item) == text
+  require is_item(item), has_only_stand_ins(item), spelling(item) == text
   claim split_item(text) is some(found) and found == item
 
   match item {
@@ -36,7 +36,7 @@ proof fn brackets_read_back(address: Addr, text: Str) {
 }
 
 proof fn zone_reads_back(open: Text, address: Addr, zone: Text, ending: Text, text: Str) {
-  require open == "" or open == "[", is_alias(zone), may_end(address, open == "[", ending)
+  require open == "" or open == "[", is_stand_in(zone), may_end(address, open == "[", ending)
   require text.bytes == open.bytes + addr.text_of(address) + "%" + zone.bytes + ending.bytes
 
   claim split_item(text) is some(found)
@@ -48,7 +48,7 @@ proof fn zone_reads_back(open: Text, address: Addr, zone: Text, ending: Text, te
   spec host = addr.text_of(address)
   pieces.host_has(:address(address))
   pieces.address_text_has(text)
-  alias_is_a_name(zone)
+  stand_in_is_a_name(zone)
   prove split_address(text) is none
   prove text.starts_with("[") == (open == "[")
 
@@ -60,11 +60,11 @@ proof fn zone_reads_back(open: Text, address: Addr, zone: Text, ending: Text, te
   prove inside[..end].cut('%').1 is some(after) and after == zone
 }
 
-proof fn alias_is_a_name(alias: Text) {
-  require is_alias(alias)
-  claim split_path(alias) is [:name(_)]
+proof fn stand_in_is_a_name(sent: Text) {
+  require is_stand_in(sent)
+  claim split_path(sent) is [:name(_)]
 
-  pieces.paths_split_one_way([:name(alias)], split_path(alias))
+  pieces.paths_split_one_way([:name(sent)], split_path(sent))
 }
 
 // ## Lists
@@ -86,7 +86,7 @@ spec fn begins_with_item(list: [Piece], text: Str, end: Int) -> Bool {
   item = first_item(list)
   next = text.skip(end, list_marks)
   is_item(item)
-    and has_only_aliases(item)
+    and has_only_stand_ins(item)
     and spelling(item) == text.bytes[..end]
     and if item.size == list.size {
       end == text.size
@@ -117,7 +117,7 @@ proof fn list_begins(list: [Piece], text: Str, end: Int) {
 }
 
 proof fn list_has_no_mark_first(list: [Piece]) {
-  require is_list(list), has_only_aliases(list)
+  require is_list(list), has_only_stand_ins(list)
   claim spelling(list).size > 0 and not list_marks.has(spelling(list)[0])
 
   spec gap = list.find_where(piece => is_gap(piece)) else list.size
