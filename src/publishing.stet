@@ -58,7 +58,12 @@ fn parse(source: [u8]) -> Request {
 // Returns a line for each request.
 fn publish(requests: [Request], config: Config) -> Text {
   database.change(rules.no_caller(), (state, _) => {
-    replies(requests, record => "OK {state.publish(record, config)}")
+    spec before = state
+    replies(requests, record => {
+      invariant state.only_published_since(before)
+
+      "OK {state.publish(record, config)}"
+    })
   }) catch failure {
     reply = reply_to_failed_save(failure)
     replies(requests, _ => reply)

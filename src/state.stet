@@ -110,9 +110,19 @@ pub fn State.publish(edit self, record: Record, config: Config) -> Int {
   }
 
   claim @names.can_replace_all(record, config)
+  claim @only_published_since(old self)
 
   @names.learn(record, config)
   @backlog.push(record, config.backlog_bytes)
+}
+
+// This gives the rules' proof what it needs to know of any number of records.
+pub spec fn State.only_published_since(self, before: State) -> Bool {
+  @names.numbering.grew_from(before.names.numbering)
+    and identical(@names.domains, before.names.domains)
+    and identical(@reviewers, before.reviewers)
+    and @backlog.continues(before.backlog)
+    and if before.backlog.has_no_gaps() { @backlog.has_no_gaps() }
 }
 
 const relearned_per_change = 64 << 10
