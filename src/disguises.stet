@@ -113,15 +113,7 @@ fn Disguise.uncover_all(self, hidden: [Piece], numbering: Numbering) -> Text? {
   }
 
   var originals = List<Piece>()
-  for done, piece in hidden {
-    invariant every sent_for: List<Piece> {
-      if @hides_all(sent_for, numbering) and @hidden(sent_for, numbering) == hidden {
-        originals == sent_for[..done]
-      }
-    }
-
-    originals.push(try @uncover(piece, numbering))
-  }
+  for piece in hidden { originals.push(try @uncover(piece, numbering)) }
 
   join(originals)
 }
@@ -260,7 +252,6 @@ pub proof fn paths_are_found(
     address_lists.paths_are_not_misread(hidden, sent)
     hidden_is_found(disguise, original, sent, numbering, domains)
     splitting_keeps_spelling(whole, original)
-    prove if (every piece in original { piece is not :internal(_) }) { original == whole }
   }
 }
 
@@ -288,9 +279,8 @@ pub proof fn addresses_are_found(
     list_has_no_internal(list)
     prove has_only_stand_ins(hidden)
     prove split_addresses(sent) is some(found) and found == hidden
-    hidden_is_found(disguise, original, sent, numbering, domains)
+    hidden_is_found(disguise, original, sent, numbering, domains)  // as for a path
     splitting_keeps_spelling(list, original)
-    prove if (every piece in original { piece is not :internal(_) }) { original == list }
   }
 }
 
@@ -408,12 +398,6 @@ pub proof fn stand_ins_are_kept(
 
   prove every name: Text {
     if before.has(name) { after.has(name) }
-  } by {
-    numbering.numbers_are_kept(before, after, name)
-  }
-
-  prove every piece in originals {
-    if is_numbered(piece, before) { is_numbered(piece, after) }
   }
 
   if disguise.stand_in(originals, before) returns _

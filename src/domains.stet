@@ -27,8 +27,6 @@ pub fn Domains.list(edit self, domains: [Text]) {
   claim @grew_from(old self)
 
   for domain in domains {
-    invariant @grew_from(old self)
-
     @listed.add(domain.lower_ascii())
     @longest = max(@longest, domain.size)
   }

@@ -56,7 +56,6 @@ pub fn Names.learn(edit self, record: Record, config: Config) {
   claim @numbering.grew_from(old @numbering)
 
   for done, field in record.fields {
-    invariant @numbering.grew_from(old @numbering)
     invariant every earlier in record.fields[..done] {
       is_text(earlier, config) or @can_replace(earlier, config)
     }
@@ -65,7 +64,6 @@ pub fn Names.learn(edit self, record: Record, config: Config) {
   }
 
   for done, field in record.fields {
-    invariant @numbering.grew_from(old @numbering)
     invariant every i, other in record.fields {
       (i >= done and is_text(other, config)) or @can_replace(other, config)
     }
@@ -115,8 +113,6 @@ pub fn Names.list(edit self, domains: [Text], start: u32) -> u32? {
   wider = @domains.with_more(domains)
   (names, next) = @numbering.names_from(start, listed_per_change)
   for name in names {
-    invariant @domains.grew_from(old @domains)
-
     if not wider.is_internal(name) or @domains.is_internal(name) { continue }
     @domains.keep(name)
     if @known.has(name) { add_known(edit @known, [:name(name)], wider) }

@@ -248,9 +248,7 @@ pub proof fn dash_makes_a_name(text: Text) {
   claim is_part(:name(text))
 
   prove every address: Addr { addr.text_of(address) != text } by { host_has(:address(address)) }
-  prove every endpoint: Endpoint { addr.endpoint_text(endpoint) != text } by {
-    host_has(:endpoint(endpoint))
-  }
+  prove every endpoint: Endpoint { addr.endpoint_text(endpoint) != text }
 }
 
 // An address has those bytes in any spelling, and a prefix length adds a slash.

@@ -134,11 +134,7 @@ pub fn State.relearn(edit self, start: Int, config: Config) -> Int {
 
   first = max(start, @backlog.first)
   end = @backlog.end_of_batch(first, relearned_per_change)
-  for number in first..end {
-    invariant @names.numbering.grew_from(old @names.numbering)
-
-    @learn_again(number, config)
-  }
+  for number in first..end { @learn_again(number, config) }
 
   end
 }

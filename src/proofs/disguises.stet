@@ -33,7 +33,6 @@ proof fn hidden_path_is_a_path(
   claim is_path(hidden)
   claim has_only_stand_ins(hidden)
 
-  sorts_are_kept(disguise, path, split, numbering)
   prove every piece in hidden {
     if piece is :name(name) { internals.is_stand_in(name) and pieces.is_part(piece) }
   } by {
@@ -69,10 +68,6 @@ proof fn splitting_keeps_prefixes(
 
   splitting_keeps_spelling(outer, a)
   splitting_keeps_spelling(inner, b)
-  if a.is_prefix_of(b) {
-    prove b == a + b[a.size..]
-    prove spelling(b) == spelling(a) + spelling(b[a.size..])
-  }
 }
 
 proof fn labels_become_aliases(
@@ -190,10 +185,6 @@ proof fn pieces_are_hidden_apart(disguise: Disguise, a: Piece, b: Piece, numberi
     addresses.original_is_found(disguise.address_key, address)
   }
 
-  if b is :address(address) | :endpoint(Endpoint { address, .. }) {
-    addresses.original_is_found(disguise.address_key, address)
-  }
-
   if a is :internal(x)
       and b is :internal(y)
       and disguise.hide_internal(x, numbering) is some(sent_x)
@@ -208,8 +199,6 @@ proof fn same_sorts_make_a_list(list: [Piece], hidden: [Piece]) {
   require is_list(list), hidden.size == list.size
   require every i, piece in list { is_like(piece, hidden[i]) }
   claim is_list(hidden)
-
-  prove every i, piece in list { is_gap(piece) == is_gap(hidden[i]) }
 
   spec gap = list.find_where(piece => is_gap(piece)) else list.size
   prove (hidden.find_where(piece => is_gap(piece)) else list.size) == gap
@@ -230,10 +219,4 @@ proof fn hidden_is_found(
 
   require (split_addresses(sent) else split_path(sent)) == disguise.hidden(splits, numbering)
   claim disguise.original(sent, numbering, domains) is some(found) and found == spelling(splits)
-
-  spec hidden = disguise.hidden(splits, numbering)
-  prove every i, piece in hidden { is_same_sort(splits[i], piece) }
-  prove if domains.is_empty() {
-    every piece in hidden { not (piece is :name(name) and is_joined(name)) }
-  }
 }

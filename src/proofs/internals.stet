@@ -14,12 +14,7 @@ proof fn user_has(user: User) {
       addr.text_round_trip(address)
       addr.address_characters(addr.text_of(address), address)
     }
-    :names(names) => {
-      dotted_aliases_have(names)
-      if addr.parse_spec(dotted(names)) is some(address) {
-        addr.address_characters(dotted(names), address)
-      }
-    }
+    :names(names) => dotted_aliases_have(names)
   }
 }
 
@@ -55,14 +50,6 @@ proof fn reads_back(sent: Internal, text: Str) {
   prove not after_user.has('@')
   if sent.user is some(user) {
     user_has(user)
-    if user is :names(names) { dotted_aliases_have(names) }
     cut_join(user_spelling(user), '@', after_user)
   }
-
-  prove rest == after_user
-  cut_join(
-    dotted(sent.host),
-    ':',
-    if sent.port is some(port) { signed_decimal(Int(port)) } else { "" },
-  )
 }
