@@ -35,7 +35,7 @@ Look up one of the stand-ins that you got, and the reply is `OK "alice"`:
 **Back up the data folder, and keep it secret.** It has the reviewers' keys, every name and the
 latest records. After the first start, set `DATA_THERE=1`, or a broker that can't find its data
 starts afresh with new stand-ins. There's no TLS, so put a TLS proxy between the broker and outside
-reviewers.
+reviewers. Once a domain is listed, a release from before `domains` refuses the data folder.
 
 ## The config file
 
@@ -46,8 +46,15 @@ It's read at startup, as the tokens are.
 | `fields` | What each field holds: `account`, `address`, `path` or `text`. Declare a field even if no reviewer gets it, so that its names are hidden in text. |
 | `reviewers` | Each reviewer's policy, which gives fields `keep`, `drop` or `replace`. A field that it doesn't mention is dropped. A kept field is sent as it is, with any names in it. |
 | `names` | More names to hide in text, such as projects and hosts. |
+| `domains` | Internal domains, such as `corp.example` or `internal`. Each is labels of ASCII letters, digits, `-` and `_`, joined by dots, and the last isn't all digits. One stays listed even if it leaves the config. |
 | `ordinary_words` | Words to show in text even though they're names, such as `log` in `/var/log`. |
 | `backlog_bytes` | How much of the latest records to keep for catching up. It's 64 MiB by default. |
+
+**List your domains early, before any record has them.** A host or an email address that already has
+an alias keeps it, since a reviewer may be following it, and so it never shows its domain or its
+user. And until the domain is listed, text shows the `vault` of `vault.corp.example`, which a replay
+can then match with its alias. The start that first lists a domain reads every name, and takes about
+ten seconds and 90 MB more if a million of them are under it.
 
 ## The protocol
 
@@ -80,6 +87,12 @@ the feed is closed. Nothing is skipped, so send `WATCH` with the next number to 
 - **An address,** IPv4 or IPv6, becomes another, as in Crypto-PAn. A port or a prefix length stays.
   An address field may also have brackets, a zone or a list, as in `[fe80::1%eth0]:22, 10.0.0.1`.
   The punctuation stays, and a zone is a name.
+- **An internal host** has two labels or more, and ends in a listed domain, in any case. Each label
+  becomes the alias of that name in small letters, and the dots and any port stay. **An internal
+  email address** has its user's stand-in as an account, `@` and its host's. They're found as an
+  address field's value, as a whole part of an account or a path, as a URL's host, and anywhere else
+  in text, escaped or not, even if no field has had them. `LOOKUP` takes the whole stand-in or any
+  alias in it, and labels come back in small letters.
 - **In text,** known names are replaced in upper or lower case, as are addresses and what look like
   Unix paths or URLs. That includes spellings like `bob%40corp`, `Red+Kite`, `Jos\u00e9` and
   `2001%3Adb8%3A%3A1`, and accents that are separate characters. Each spelling of a name has a
@@ -96,9 +109,18 @@ the feed is closed. Nothing is skipped, so send `WATCH` with the next number to 
   field that its policy once kept. To prevent that, list names in the config's `names` before any
   text has them, and keep `backlog_bytes` small. Once it has happened, give the reviewer a new name.
   It then has new stand-ins, and can't replay anything from before.
-- **Text still shows** `ip-10-0-0-1`, `ipfe80::1` and a piece of a known name, such as `db.internal`
-  when only `db.internal:5432` is known. List such a piece in `names` to hide it. A port in an
-  address field, a path or a URL is shown even if it's a known name.
+- **Text still shows** `ip-10-0-0-1`, `ipfe80::1` and a piece of a known name, such as `db.other`
+  when only `db.other:5432` is known. List such a piece in `names`, or its domain in `domains`, to
+  hide it. A port in an address field, a path or a URL is shown even if it's a known name.
+- **What looks like an escape is read as one** around an internal host or email address. So text
+  shows the `b` of `CORP\bob@corp.example` unless `bob` is known, and all of `db.corp.example%41`.
+  It also shows what comes before a color code inside one, or before a letter that no label may
+  have, as in `münchen.corp.example`.
+- **A name with backslash escapes can change its stand-in in text.** The account `Jos\u00e9` is
+  split at its backslash, into two aliases. Outside a path, text gives that spelling one alias until
+  both parts are known names, and from then on it matches the account.
+- **Paths that differ only in the case of an internal host share a stand-in,** as
+  `/a/DB.corp.example` and `/a/db.corp.example` do.
 - **Some spellings don't match up.** The account `0::1`, and `10.0.0.1.443` in text, get aliases, so
   their networks are lost. `/srv/plan.txt:12` doesn't end in the alias of `plan.txt`.
 - **Names have no quota, and stay in memory for good.** A million names of 24 bytes take about 70
@@ -114,17 +136,23 @@ a panic or running out of memory, and they take the store's and the standard lib
 **Stand-ins** (src/disguises.stet), for one reviewer:
 - Looking up the text that's sent for an account or a path gives back exactly that original, so no
   two share a stand-in. The same goes for an address or a list of them, with any brackets, zone,
-  port or prefix length. Each address comes back in its standard spelling.
+  port or prefix length. Each address comes back in its standard spelling. If the value has an
+  internal host or email address, it comes back apart from the case of ASCII letters.
 - Two replaced addresses share exactly as many leading bits as the originals did.
-- A replaced path begins with another and a separator exactly when the original did.
-- An account, a path or an address keeps its stand-in, whatever names are added later.
+- Two internal hosts' stand-ins end in exactly as many equal labels as the hosts did, ignoring case,
+  unless one keeps an earlier alias. That's for hosts with no user or port.
+- A replaced path begins with another and a separator exactly when the original did. If the other
+  has an internal host or email address, the originals may differ in case.
+- With the same domains listed, an account, a path or an address keeps its stand-in, whatever names
+  are added later.
 - Of an account, a path or an address, only separators, the parts `.` and `..`, brackets, a zone's
-  `%`, a list's commas and spaces, a port and a prefix length stay as they were. Each name becomes
-  an alias.
+  `%`, a list's commas and spaces, a port, a prefix length, and the dots and `@` of an internal host
+  or email address stay as they were. Each name becomes an alias.
 
 These stop at the lookup's function. Reading the `LOOKUP` line, choosing the reviewer's keys for it
 and writing the reply are only tested. So is that an address with a zone, in bare brackets or in a
-list is recognized, and read as its text says.
+list is recognized, and read as its text says. It's also only tested that an internal host or email
+address is recognized, that a user keeps its case, and that listing a domain changes no stand-in.
 
 **A reviewer's view of a record** (src/views.stet):
 - It has just the fields that the policy keeps or replaces, once each and in order. A kept field is
@@ -144,7 +172,9 @@ the ways that logs write escapes. Finding a name or an address that's escaped, o
 accents are written another way, is only tested, on spellings drawn a character at a time. It's also
 only tested that each stretch is shown in its own place and none is lost, that a field's names
 become known and stay known, that case is ignored, that longer names, paths and a URL's host are
-found, and that a name has the same stand-in in text as in a field.
+found, and that a name has the same stand-in in text as in a field. A stretch that's shown also has
+no byte of an internal host or email address that was found. Finding them is only tested, against a
+plain model and on drawn escapes.
 
 **A feed** (src/watching.stet, src/batches.stet):
 - A client's role and name come from a token in that role's list. Its feed is made with the policy
@@ -157,17 +187,17 @@ found, and that a name has the same stand-in in text as in a field.
 
 It's only tested that a feed starts where it was asked to, wakes for a new record, and stays open.
 
-**Every change to what's saved** (src/state.stet) keeps each name's number and each reviewer's keys,
-and never uses a record's number again. Those three are also checked at run time, on every save. No
-change alters a record in the backlog or leaves a gap there, which isn't checked of a data folder
-when it's opened.
+**Every change to what's saved** (src/state.stet) keeps each name's number, each reviewer's keys,
+each listed domain and each spelling that's marked to keep its alias, and never uses a record's
+number again. Those are also checked at run time, on every save. No change alters a record in the
+backlog or leaves a gap there, which isn't checked of a data folder when it's opened.
 
 **The compiler checks** that only the team's `LOOKUP` calls the function that turns a stand-in back
 into its original, and that only a reviewer's feed makes a view.
 
 The rest is only tested. That includes the config's checks, that a publisher gets `OK` only once its
 record is on disk, which records leave the backlog, surviving crashes, starting on an earlier
-release's data, that replays don't hold up publishers, and that chosen names can't make a name's
-number slow to find. That stand-ins differ from their originals and between reviewers,
-and can't be reversed without the keys, rests on SipHash. No cryptographer has reviewed this use of
-it.
+release's data, that replays don't hold up publishers, what a hundred domains cost, and that chosen
+names can't make a name's number slow to find. That stand-ins differ from their originals and
+between reviewers, and can't be reversed without the keys, rests on SipHash. No cryptographer has
+reviewed this use of it.

@@ -1,6 +1,7 @@
 {
   "fields": {"user": "account", "from": "address", "file": "path", "message": "text"},
   "names": ["Falcon"],
+  "domains": ["corp.example"],
   "ordinary_words": ["home", "log"],
   "reviewers": {
     "acme": {
