@@ -3,7 +3,7 @@
 import server/store
 import ./address_lists { is_list, split_addresses }
 import ./free_text { split_text }
-import ./disguises { are_numbered }
+import ./disguises { are_numbered, is_numbered }
 import ./domains { Domains }
 import ./known { Known, max_exact_size }
 import ./numbering { Numbering }
@@ -132,11 +132,20 @@ fn add_numbers(edit numbering: Numbering, pieces: [Piece]) {
   for done, piece in pieces {
     invariant are_numbered(pieces[..done], numbering) and numbering.grew_from(old numbering)
 
-    if piece is :name(name) { numbering.add(name) }
-    if piece is :internal(inner) {
-      add_each(edit numbering, inner.user_names())
-      add_each(edit numbering, inner.host)
-    }
+    number_piece(edit numbering, piece)
+  }
+}
+
+fn number_piece(edit numbering: Numbering, piece: Piece) {
+  claim is_numbered(piece, numbering) and numbering.grew_from(old numbering)
+  claim every other: Piece {
+    if is_numbered(other, old numbering) { is_numbered(other, numbering) }
+  }
+
+  if piece is :name(name) { numbering.add(name) }
+  if piece is :internal(inner) {
+    add_each(edit numbering, inner.user_names())
+    add_each(edit numbering, inner.host)
   }
 }
 
