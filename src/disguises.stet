@@ -278,8 +278,8 @@ pub proof fn addresses_are_found(
     same_sorts_make_a_list(list, hidden)
     list_has_no_internal(list)
     prove has_only_stand_ins(hidden)
-    prove split_addresses(sent) is some(found) and found == hidden
-    hidden_is_found(disguise, original, sent, numbering, domains)  // as for a path
+    prove split_addresses(sent) is some(found) and found == hidden  // It reads back as sent.
+    hidden_is_found(disguise, original, sent, numbering, domains)   // as for a path
     splitting_keeps_spelling(list, original)
   }
 }

@@ -47,7 +47,6 @@ proof fn reads_back(sent: Internal, text: Str) {
 
   dotted_aliases_have(sent.host)
   spec after_user = dotted(sent.host) + port_spelling(sent.port)
-  prove not after_user.has('@')
   if sent.user is some(user) {
     user_has(user)
     cut_join(user_spelling(user), '@', after_user)
