@@ -1,12 +1,13 @@
 # Notes
 
 ## Open questions
-- **Are `/a/DB.corp.example` and `/a/db.corp.example` one directory?** A host's case is ignored
-  wherever it's found, so they count as one original and share a stand-in. A file system may have
-  both. Telling them apart in a path would give a host two stand-ins, against rule 2.
-- **Should `CORP\bob@corp.example` show its `b`?** In text an escape counts as its character, so
-  that's a backspace and the user `ob`, unless `bob` is a known name. Reading it the other way would
-  give `\nalice@corp.example` the user `nalice`.
+- **Should a reviewer from before loopback was shown see it too?** It doesn't, until it's given a
+  new name. Under its keys each loopback address is already the stand-in of some other address, and
+  the broker doesn't record which it has sent. Showing loopback would give two originals one
+  stand-in, or change a stand-in and its lookup, against rules 2 and 3.
+- **Is it all right that `0.0.0.0`, `0.0.0.1` and `::` are their own stand-ins where loopback is
+  shown?** Rules 3 and 4 leave them no other, since only `::1` may be sent as `::1`. For the same
+  reason every stand-in shows how many leading bits its original shares with loopback, as below.
 
 ## Rules that must always hold
 1. A reviewer never gets a field that its policy doesn't keep or replace.
@@ -20,13 +21,17 @@
    brackets, with a zone, in a list and as a URL's host too.
 5. Replaced free text never shows a known name or an address, even with its characters escaped, a
    space as `+` or its accents separate. But a port belongs to its address, and in a path or a URL
-   it's shown even if it's a known name, as it is in an address field.
+   it's shown even if it's a known name, as it is in an address field. And an address may be its own
+   stand-in, as under "Loopback addresses".
 6. Only the team can look up an original, and a reviewer gets no feed but its own.
 7. A reviewer gets every confirmed record once and in order, or is told which ones it missed.
 8. Replaced text never shows a label or the user of an internal host or email address where it
    stands, whether or not a field has had it.
 9. Two internal hosts' stand-ins end in exactly as many equal labels as the originals did, unless
    one keeps an earlier alias.
+10. A loopback address that's sent as it is looks up to itself, and a reviewer that gets loopback as
+    it is gets no other address as a loopback one.
+11. A name next to a loopback address, or attached to one, is hidden as it is with any address.
 
 ## Other rules
 - A directory's name is a known name, so `/srv/falcon` also hides "deploying falcon", and `/var/log`
@@ -108,7 +113,18 @@
 - The broker won't start if a token has two roles, a reviewer's token has no policy, or a policy
   replaces an undeclared field.
 
+### Loopback addresses
+- Loopback is `127.0.0.0/8` and `::1`, and not `::ffff:127.0.0.1`. It's its own stand-in wherever an
+  address is found, even if one of its numbers is a known name. What's treated as a name still is.
+- That's for a reviewer whose name was first loaded by a release that shows loopback. An earlier one
+  keeps every stand-in that it had, so a `127.0.0.1` in its feed stands for some other address.
+- Rule 4 holds for loopback too, so an address keeps the leading bits that it shares with a loopback
+  address, and the next one. So `10.0.0.0/8` stays within `8.0.0.0/5`, `126.0.0.0/8` keeps its 126,
+  and an IPv6 address in the unassigned `7f00::/8` keeps 32 bits. The rest are replaced as usual.
+
 ### Internal domains
+- A host's case is ignored in a path too, so `/a/DB.corp.example` and `/a/db.corp.example` are one
+  original and share a stand-in.
 - A user may have accents, separate or not, and the digits of any script. It gets the stand-in that
   it would as an account, even if it spells an address or an internal host.
 - A value or a part with anything more than a port attached stays one name, as `db.corp.example.`,
@@ -119,6 +135,8 @@
 - There an escape counts as its character, read from left to right, so `\\files.corp.example` has no
   `\f`. But a `#` may always follow one, as in BIND's `ns.corp.example#14325`, and a terminal's
   control sequence ends a label or a user.
+- So `CORP\bob@corp.example` in text has a backspace and the user `ob`, and shows its `b`, unless
+  `bob` is a known name.
 - An escaped host or `@` is sent as it would be unescaped, unless that very spelling had an alias.
   An escaped user is a spelling of its own.
 - A known name, an address or an ordinary word that's wholly inside one makes no difference. One
