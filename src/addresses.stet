@@ -7,31 +7,47 @@ import siphash
 
 pub type Key = [u8; 16]
 
+// If it keeps loopback, each loopback address is its own stand-in, and so is no other's.
+pub data Cipher { key: Key, keeps_loopback: Bool }
+
 type Bit = u8 where it <= 1
 
-pub fn stand_in(key: Key, original: Addr) -> Addr {
-  claim is_flipped(key, bits_of(original), bits_of(result))
+pub fn stand_in(cipher: Cipher, original: Addr) -> Addr {
+  claim is_flipped(cipher, bits_of(original), bits_of(result))
 
   bits = bits_of(original)
-  from_bits(List<Bit>.filled_by(bits.size, i => bits[i] ^ flip_after(key, bits[..i])))
+  from_bits(List<Bit>.filled_by(bits.size, i => bits[i] ^ flip_after(cipher, bits[..i])))
 }
 
 // Every address is the stand-in of exactly one other, so nothing has to be saved to find it.
-pub fn original(key: Key, disguised: Addr) -> Addr {
-  claim is_flipped(key, bits_of(result), bits_of(disguised))
+pub fn original(cipher: Cipher, disguised: Addr) -> Addr {
+  claim is_flipped(cipher, bits_of(result), bits_of(disguised))
 
   flipped = bits_of(disguised)
   var bits = List<Bit>()
   for i, bit in flipped {
-    invariant is_flipped(key, bits, flipped[..i])
+    invariant is_flipped(cipher, bits, flipped[..i])
 
-    bits.push(bit ^ flip_after(key, bits))
+    bits.push(bit ^ flip_after(cipher, bits))
   }
 
   from_bits(bits)
 }
 
-fn flip_after(key: Key, prefix: [Bit]) -> Bit { u8(siphash.siphash(key, prefix) & 1) }
+// Just passing loopback through would leave it the stand-in of some other address too. With no flip
+// on the way to it, every address still has a stand-in of its own, and prefixes are still kept.
+fn flip_after(cipher: Cipher, prefix: [Bit]) -> Bit {
+  if cipher.keeps_loopback and leads_to_loopback(prefix) { return 0 }
+  u8(siphash.siphash(cipher.key, prefix) & 1)
+}
+
+const loopback_network: [Bit] = [0, 1, 1, 1, 1, 1, 1, 1]  // 127
+
+// Whether "::1" or an address in 127.0.0.0/8 begins with these bits, and has more after them.
+fn leads_to_loopback(prefix: [Bit]) -> Bool {
+  prefix.all(bit => bit == 0)
+    or (prefix.size < 32 and loopback_network.starts_with(prefix.first_items(8)))
+}
 
 // Returns 32 or 128 bits, with the leading one first.
 fn bits_of(address: Addr) -> List<Bit> {
@@ -98,30 +114,30 @@ pub spec fn share_leading_bits(a: Addr, b: Addr, count: Int) -> Bool {
 }
 
 // Two replaced addresses share exactly as many leading bits as the originals did.
-pub proof fn prefixes_are_kept(key: Key, a: Addr, b: Addr, count: Size) {
-  claim share_leading_bits(stand_in(key, a), stand_in(key, b), count)
+pub proof fn prefixes_are_kept(cipher: Cipher, a: Addr, b: Addr, count: Size) {
+  claim share_leading_bits(stand_in(cipher, a), stand_in(cipher, b), count)
     == share_leading_bits(a, b, count)
 
   if count <= min(bit_count(a), bit_count(b)) {
     flips_keep_prefixes(
-      key,
+      cipher,
       bits_of(a),
       bits_of(b),
-      bits_of(stand_in(key, a)),
-      bits_of(stand_in(key, b)),
+      bits_of(stand_in(cipher, a)),
+      bits_of(stand_in(cipher, b)),
       count,
     )
   }
 }
 
 // A lookup finds the original, so different addresses never share a stand-in.
-pub proof fn original_is_found(key: Key, address: Addr) {
-  claim original(key, stand_in(key, address)) == address
+pub proof fn original_is_found(cipher: Cipher, address: Addr) {
+  claim original(cipher, stand_in(cipher, address)) == address
 
-  spec disguised = stand_in(key, address)
-  spec found = original(key, disguised)
+  spec disguised = stand_in(cipher, address)
+  spec found = original(cipher, disguised)
   flips_keep_prefixes(
-    key,
+    cipher,
     bits_of(found),
     bits_of(address),
     bits_of(disguised),
@@ -131,7 +147,7 @@ pub proof fn original_is_found(key: Key, address: Addr) {
   same_bits_same_address(found, address)
 }
 
-spec fn is_flipped(key: Key, plain: [Bit], flipped: [Bit]) -> Bool {
+spec fn is_flipped(cipher: Cipher, plain: [Bit], flipped: [Bit]) -> Bool {
   flipped.size == plain.size
-    and every i in 0..plain.size { flipped[i] == plain[i] ^ flip_after(key, plain[..i]) }
+    and every i in 0..plain.size { flipped[i] == plain[i] ^ flip_after(cipher, plain[..i]) }
 }

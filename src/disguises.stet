@@ -4,7 +4,7 @@ part proofs/disguises
 import addr { Addr, Endpoint }
 import server/store
 import ./address_lists { has_only_stand_ins, is_gap, is_list, split_addresses }
-import ./addresses { share_leading_bits }
+import ./addresses { Cipher, share_leading_bits }
 import ./aliases
 import ./domains { Domains, are_split_as, differ_only_in_case, splitting_keeps_spelling }
 import ./internals { Internal }
@@ -20,6 +20,8 @@ pub Disguise is store.Row, Equal
 pub fn Disguise.random() -> Disguise {
   Disguise { address_key: random_key(), alias_key: random_key() }
 }
+
+fn Disguise.cipher(self) -> Cipher { Cipher { key: @address_key, keeps_loopback: false } }
 
 // A name has no stand-in until it has a number, since no lookup could find it.
 pub data Unnumbered {}
@@ -42,9 +44,9 @@ fn Disguise.hide(self, piece: Piece, numbering: Numbering) -> Piece? {
 
   match piece {
     :plain(_) => piece
-    :address(address) => :address(addresses.stand_in(@address_key, address))
+    :address(address) => :address(addresses.stand_in(@cipher(), address))
     :endpoint(Endpoint { address, port }) =>
-      :endpoint(Endpoint { address: addresses.stand_in(@address_key, address), port })
+      :endpoint(Endpoint { address: addresses.stand_in(@cipher(), address), port })
     :name(name) => :name(try @alias(name, numbering))
     :internal(inner) => {
       hidden = try @hide_internal(inner, numbering)
@@ -61,15 +63,12 @@ fn Disguise.hide_internal(self, inner: Internal, numbering: Numbering) -> Intern
   }
 
   prove if inner.user is some(:address(address)) {
-    addresses.original(@address_key, addresses.stand_in(@address_key, address)) == address
+    addresses.original(@cipher(), addresses.stand_in(@cipher(), address)) == address
   } by {
-    if inner.user is some(:address(address)) { addresses.original_is_found(@address_key, address) }
+    if inner.user is some(:address(address)) { addresses.original_is_found(@cipher(), address) }
   }
 
-  inner.replaced(
-    name => @alias(name, numbering),
-    address => addresses.stand_in(@address_key, address),
-  )
+  inner.replaced(name => @alias(name, numbering), address => addresses.stand_in(@cipher(), address))
 }
 
 fn Disguise.alias(self, name: Str, numbering: Numbering) -> Text? {
@@ -123,15 +122,15 @@ fn Disguise.uncover(self, piece: Piece, numbering: Numbering) -> Piece? {
     if @hide(original, numbering) == piece { result == original }
   } by {
     if original is :address(address) | :endpoint(Endpoint { address, .. }) {
-      addresses.original_is_found(@address_key, address)
+      addresses.original_is_found(@cipher(), address)
     }
   }
 
   match piece {
     :plain(_) => piece
-    :address(address) => :address(addresses.original(@address_key, address))
+    :address(address) => :address(addresses.original(@cipher(), address))
     :endpoint(Endpoint { address, port }) =>
-      :endpoint(Endpoint { address: addresses.original(@address_key, address), port })
+      :endpoint(Endpoint { address: addresses.original(@cipher(), address), port })
     :name(joined) if is_joined(joined) =>
       :internal(try @uncover_internal(try internals.parse(joined), numbering))
     :name(alias) => :name(try @name_behind(alias, numbering))
@@ -146,7 +145,7 @@ fn Disguise.uncover_internal(self, hidden: Internal, numbering: Numbering) -> In
 
   hidden.replaced(
     alias => @name_behind(alias, numbering),
-    address => addresses.original(@address_key, address),
+    address => addresses.original(@cipher(), address),
   )
 }
 
@@ -198,8 +197,8 @@ spec fn Disguise.hides_as(self, inner: Internal, hidden: Internal, numbering: Nu
     and @are_aliases(inner.host, hidden.host, numbering)
     and match inner.user {
       some(:address(address)) => hidden.user is some(:address(other))
-        and other == addresses.stand_in(@address_key, address)
-        and addresses.original(@address_key, other) == address
+        and other == addresses.stand_in(@cipher(), address)
+        and addresses.original(@cipher(), other) == address
       some(:names(names)) =>
         hidden.user is some(:names(sent)) and @are_aliases(names, sent, numbering)
       none => hidden.user is none
@@ -221,7 +220,7 @@ pub proof fn originals_are_found(disguise: Disguise, piece: Piece, numbering: Nu
   match piece {
     :plain(_) | :internal(_) => {}
     :address(address) | :endpoint(Endpoint { address, .. }) =>
-      addresses.original_is_found(disguise.address_key, address)
+      addresses.original_is_found(disguise.cipher(), address)
     :name(name) => if numbering.number(name) is some(number) {
       aliases.number_is_found(disguise.alias_key, number)
     }
@@ -373,7 +372,7 @@ pub proof fn networks_are_kept(
   }
 
   if address_in(a) is some(x) and address_in(b) is some(y) {
-    addresses.prefixes_are_kept(disguise.address_key, x, y, count)
+    addresses.prefixes_are_kept(disguise.cipher(), x, y, count)
   }
 }
 

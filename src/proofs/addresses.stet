@@ -1,10 +1,10 @@
 part of addresses
 
-proof fn flips_keep_prefixes(key: Key, a: [Bit], b: [Bit], x: [Bit], y: [Bit], count: Size) {
-  require is_flipped(key, a, x), is_flipped(key, b, y), count <= min(a.size, b.size)
+proof fn flips_keep_prefixes(cipher: Cipher, a: [Bit], b: [Bit], x: [Bit], y: [Bit], count: Size) {
+  require is_flipped(cipher, a, x), is_flipped(cipher, b, y), count <= min(a.size, b.size)
   claim (x[..count] == y[..count]) == (a[..count] == b[..count])
 
-  if count > 0 { flips_keep_prefixes(key, a, b, x, y, count - 1) }
+  if count > 0 { flips_keep_prefixes(cipher, a, b, x, y, count - 1) }
 }
 
 proof fn same_bits_same_address(a: Addr, b: Addr) {

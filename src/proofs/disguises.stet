@@ -182,7 +182,7 @@ proof fn pieces_are_hidden_apart(disguise: Disguise, a: Piece, b: Piece, numberi
   claim if disguise.hide(a, numbering) == disguise.hide(b, numbering) { a == b }
 
   if a is :address(address) | :endpoint(Endpoint { address, .. }) {
-    addresses.original_is_found(disguise.address_key, address)
+    addresses.original_is_found(disguise.cipher(), address)
   }
 
   if a is :internal(x)
