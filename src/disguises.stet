@@ -13,15 +13,22 @@ import ./numbering { Numbering }
 import ./pieces { Piece, is_path, join, spelling, split_path }
 
 // The keys are private, so that no other module can send or log them.
-pub type Disguise { address_key: addresses.Key, alias_key: aliases.Key }
+pub type Disguise {
+  address_key: addresses.Key,
+  alias_key: aliases.Key,
+  // An earlier release's keys don't, since they may have sent a loopback address for some other.
+  keeps_loopback: Bool = false,
+}
 
 pub Disguise is store.Row, Equal
 
 pub fn Disguise.random() -> Disguise {
-  Disguise { address_key: random_key(), alias_key: random_key() }
+  Disguise { address_key: random_key(), alias_key: random_key(), keeps_loopback: true }
 }
 
-fn Disguise.cipher(self) -> Cipher { Cipher { key: @address_key, keeps_loopback: false } }
+fn Disguise.cipher(self) -> Cipher {
+  Cipher { key: @address_key, keeps_loopback: @keeps_loopback }
+}
 
 // A name has no stand-in until it has a number, since no lookup could find it.
 pub data Unnumbered {}

@@ -1202,6 +1202,104 @@ test "a URL keeps the earlier alias of its host, with any port, or of its user a
   })
 }
 
+// ## Loopback addresses
+
+test "a loopback address reaches each reviewer as it is and looks up to itself, even after a kill" {
+  with_domains([], () => {
+    hosts: List<Text> = ["127.0.0.1", "127.0.0.53", "127.255.255.254", "::1"]
+    for host in hosts { expect as_seen("host", host) == host }
+    expect as_seen("host", "0:0:0:0:0:0:0:1") == "::1"
+
+    if each(false, true) {
+      kill()
+      restart_with_domains([])
+    }
+
+    for reviewer in ["acme", "zeta"] {
+      expect replay(reviewer).map(line => field_of(line, "host")) == hosts + ["::1"]
+      expect send("team", "LOOKUP {reviewer} 127.0.0.53") == `OK "127.0.0.53"`
+    }
+  })
+}
+
+test "it keeps what's attached to it, but a zone is still a name" {
+  with_domains([], () => {
+    for host in ["127.0.0.1:5432", "[::1]:22", "127.0.0.0/8", "127.0.0.1, ::1", "[::1]"] {
+      expect as_seen("host", host) == host
+      expect look_up(host) == json_reply(host)
+    }
+
+    seen = as_seen("host", "::1%lo0")
+    expect with_originals(seen) == "::1%‹lo0›"
+    expect look_up(seen) == json_reply("::1%lo0")
+
+    mixed = as_seen("host", "127.0.0.1, 10.0.0.1")
+    expect mixed == "127.0.0.1, {as_seen("host", "10.0.0.1")}"
+    expect look_up(mixed) == json_reply("127.0.0.1, 10.0.0.1")
+  })
+}
+
+test "text shows it in its standard spelling, and hides the names around it" {
+  with_domains([], () => {
+    for user in ["alice", "1001", "127"] { _ = as_seen("user", user) }
+    expect_seen("message", [
+      (
+        "Accepted password for alice from 127.0.0.1 port 51234",
+        "Accepted password for ‹alice› from 127.0.0.1 port 51234",
+      ),
+      ("GET http://[::1]:8080/osprey", "GET http://[::1]:8080/‹osprey›"),
+      ("ip=%3A%3A1", "ip=::1"),
+      ("127%2E0%2E0%2E1 0::1", "127.0.0.1 ::1"),
+      ("alice@127.0.0.1:1001", "‹alice›@127.0.0.1:‹1001›"),
+      ("127.0.0.1/osprey", "127.0.0.1/‹osprey›"),
+      ("ssh://bob:pw@127.0.0.1?x=1", "ssh://‹bob:pw›@127.0.0.1?‹x=1›"),
+    ])
+  })
+}
+
+test "it's shown as a part of an account or a path, and as the user of an email address" {
+  with_domains(each([], usual_domains), () => {
+    expect as_seen("user", "127.0.0.1") == "127.0.0.1"
+    seen = as_seen("file", "/spool/127.0.0.1/x")
+    expect with_originals(seen) == "/‹spool›/127.0.0.1/‹x›"
+    expect look_up(seen) == json_reply("/spool/127.0.0.1/x")
+
+    restart_with_domains(usual_domains)
+    email = as_seen("user", "127.0.0.1@a.internal")
+    expect with_originals(email) == "127.0.0.1@‹a›.‹internal›"
+    expect look_up(email) == json_reply("127.0.0.1@a.internal")
+  })
+}
+
+test "what only resembles a loopback address is still replaced" {
+  with_domains([], () => {
+    expect_seen("host", [("localhost", "‹localhost›")])
+    expect_seen("user", [("0::1", "‹0::1›")])
+    expect_seen("message", [("127.0.0.1.443", "‹127.0.0.1.443›")])
+
+    mapped = as_seen("host", "::ffff:127.0.0.1")
+    expect not mapped.contains("127.0.0.1") and not mapped.contains("7f00:1")
+    expect look_up(mapped) == json_reply("::ffff:127.0.0.1")
+  })
+}
+
+test "a policy that doesn't mention a field drops its loopback address" {
+  with_config(domains_config([]).replace(`"zeta"`, `"birch": {"user": "replace"}, "zeta"`), () => {
+    expect watch("birch") == "OK 1"
+    expect publish(`{"host":"127.0.0.1"}`) == "OK 1"
+    expect receive("birch") == `RECORD 1 {}`
+  })
+}
+
+test "no other network is sent as the loopback one" {
+  with_domains([], () => {
+    hosts = List.filled_by(256, i => "{i}.0.0.1").join(",")
+    seen = as_seen("host", hosts)
+    for i, host in seen.split(',').list() { expect host.starts_with("127.") == (i == 127) }
+    expect look_up(seen) == json_reply(hosts)
+  })
+}
+
 // ## Data from an earlier release
 
 // The build of commit b14aa4e saved these files, and their padding was then cut off. It knew the
@@ -1233,6 +1331,35 @@ test "the stand-ins that an earlier release sent still look up, and a name keeps
     expect look_up("sasal-farok") == json_reply("[2001:db8::1]")
     expect as_seen("user", "Straße") == "muzot-bifal"
     expect as_seen("from", "[2001:db8::1]") == "[{as_seen("from", "2001:db8::1")}]"
+  })
+}
+
+// These are what the release before loopback was shown sent on the same data.
+const earlier_addresses: [(Str, Str)] = [
+  ("48.148.247.23", "127.0.0.1"),
+  ("6c6b:d49a:a759:121:7a12:c52b:bddd:b133", "::1"),
+  ("127.0.0.1", "23.133.74.203"),
+  ("::1", "4fda:c397:f6c4:6d93:b7f0:1950:519d:d38a"),
+  ("10.0.0.1", "68.181.187.183"),
+  ("2001:db8::1", "6414:83e2:5b2c:aa34:7f5d:8d9c:b28a:217c"),
+]
+
+test "an earlier release's reviewer keeps every address's stand-in, and a new one sees loopback" {
+  with_earlier_data(() => {
+    write_file("config.json", config_json.replace("birch", "cedar"))
+    restart(
+      ["publisher", "acme", "team"],
+      ["REVIEWER_TOKENS=acme:token-of-acme-0123,cedar:token-of-cedar-0123"],
+    )
+    sign_in("team", "team", "tess")
+    for reviewer in ["acme", "cedar"] { expect watch(reviewer) == "OK 4" }
+
+    for (original, stand_in) in earlier_addresses {
+      expect look_up(stand_in) == json_reply(original)
+      expect as_seen("from", original) == stand_in
+      is_shown = field_of(receive("cedar"), "from") == original
+      expect is_shown == (original is "127.0.0.1" | "::1")
+    }
   })
 }
 

@@ -14,7 +14,7 @@ fn seen(record: Str, action: Action?, kind: Kind) -> Text {
 
 test "a field is sent as it was only if it's kept, and left out only if it's dropped" {
   kind = each(Kind.all)
-  record = each(`{"x":"/srv"}`, `{"x":"10.0.0.1"}`, `{"x":[null,"[::1]:22"]}`)
+  record = each(`{"x":"/srv"}`, `{"x":"10.0.0.1"}`, `{"x":[null,"[2001:db8::1]:22"]}`)
   expect seen(record, :keep, kind) == record
   expect seen(record, each(none, some(Action.drop)), kind) == `{}`
 

@@ -139,12 +139,16 @@ SLOW_VALUES = [
     ("one name", "user", "x"),
     ("a deep path", "file", "/a"),
     ("a path of addresses", "file", "/::"),
+    ("a path of addresses that grow", "file", "/f::"),
+    ("a path of loopback addresses", "file", "/127.0.0.1/::1"),
     ("many addresses", "note", "::1 "),
+    ("many addresses that grow", "note", "f:: "),
     ("near addresses", "note", "1:1."),
     ("names that begin alike", "note", "q-"),
     ("names that overlap", "note", "w-"),
     ("plain words", "note", "b "),
     ("a list of addresses", "from", "::,"),
+    ("a list of addresses that grow", "from", "f::,"),
     ("escaped addresses", "note", "%31%3A"),
     ("escaped names that begin alike", "note", "q%2D"),
     ("many URLs", "note", "x://a@[::1]?b "),
