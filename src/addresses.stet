@@ -147,6 +147,26 @@ pub proof fn original_is_found(cipher: Cipher, address: Addr) {
   same_bits_same_address(found, address)
 }
 
+pub spec fn is_loopback(address: Addr) -> Bool {
+  match address {
+    :v4(word) => 0x7f00_0000 <= word <= 0x7fff_ffff
+    :v6(high, low) => high == 0 and low == 1
+  }
+}
+
+// A loopback address is its own stand-in, and no other address is ever sent as a loopback one.
+pub proof fn loopback_is_kept(cipher: Cipher, address: Addr) {
+  require cipher.keeps_loopback
+  claim if is_loopback(address) { stand_in(cipher, address) == address }
+  claim is_loopback(stand_in(cipher, address)) == is_loopback(address)
+
+  spec disguised = stand_in(cipher, address)
+  loopback_is_not_flipped(cipher, address)
+  loopback_is_not_flipped(cipher, disguised)
+  original_is_found(cipher, address)
+  original_is_found(cipher, disguised)
+}
+
 spec fn is_flipped(cipher: Cipher, plain: [Bit], flipped: [Bit]) -> Bool {
   flipped.size == plain.size
     and every i in 0..plain.size { flipped[i] == plain[i] ^ flip_after(cipher, plain[..i]) }

@@ -4,7 +4,7 @@ part proofs/disguises
 import addr { Addr, Endpoint }
 import server/store
 import ./address_lists { has_only_stand_ins, is_gap, is_list, split_addresses }
-import ./addresses { Cipher, share_leading_bits }
+import ./addresses { Cipher, is_loopback, share_leading_bits }
 import ./aliases
 import ./domains { Domains, are_split_as, differ_only_in_case, splitting_keeps_spelling }
 import ./internals { Internal }
@@ -23,6 +23,8 @@ pub type Disguise {
 pub Disguise is store.Row, Equal
 
 pub fn Disguise.random() -> Disguise {
+  claim result.keeps_loopback
+
   Disguise { address_key: random_key(), alias_key: random_key(), keeps_loopback: true }
 }
 
@@ -381,6 +383,21 @@ pub proof fn networks_are_kept(
   if address_in(a) is some(x) and address_in(b) is some(y) {
     addresses.prefixes_are_kept(disguise.cipher(), x, y, count)
   }
+}
+
+// With new keys, a loopback address is sent as it is, with any port, and leads back to itself. No
+// other address is sent as a loopback one.
+pub proof fn loopback_is_shown(disguise: Disguise, piece: Piece, numbering: Numbering) {
+  require disguise.keeps_loopback
+  claim if address_in(piece) is some(address) and is_loopback(address) {
+    disguise.hide(piece, numbering) == piece and disguise.uncover(piece, numbering) == piece
+  }
+
+  claim if address_in(disguise.hide(piece, numbering)) is some(sent) and is_loopback(sent) {
+    address_in(piece) == sent
+  }
+
+  if address_in(piece) is some(address) { addresses.loopback_is_kept(disguise.cipher(), address) }
 }
 
 spec fn address_in(piece: Piece?) -> Addr? {

@@ -23,3 +23,14 @@ proof fn same_bits_same_address(a: Addr, b: Addr) {
     else => {}
   }
 }
+
+proof fn loopback_is_not_flipped(cipher: Cipher, address: Addr) {
+  require cipher.keeps_loopback
+  claim if is_loopback(address) { stand_in(cipher, address) == address }
+
+  if is_loopback(address) {
+    spec bits = bits_of(address)
+    prove every i in 0..bits.size { leads_to_loopback(bits[..i]) }
+    same_bits_same_address(stand_in(cipher, address), address)
+  }
+}
