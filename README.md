@@ -25,7 +25,7 @@ Then, from another bash, publish a record and read it as the reviewer. Your stan
 
 The reviewer gets `OK`, `OK 1` and a line like this:
 
-    RECORD 1 {"action":"read","user":"kobit-sanul","from":"201.77.9.140","file":"/dihov-rupam/kobit-sanul","message":"kobit-sanul left zafud-migos"}
+    RECORD 1 {"action":"read","user":"kobit-sanul","from":"13.77.9.140","file":"/dihov-rupam/kobit-sanul","message":"kobit-sanul left zafud-migos"}
 
 Look up one of the stand-ins that you got, and the reply is `OK "alice"`:
 
@@ -35,7 +35,8 @@ Look up one of the stand-ins that you got, and the reply is `OK "alice"`:
 **Back up the data folder, and keep it secret.** It has the reviewers' keys, every name and the
 latest records. After the first start, set `DATA_THERE=1`, or a broker that can't find its data
 starts afresh with new stand-ins. There's no TLS, so put a TLS proxy between the broker and outside
-reviewers. Once a domain is listed, a release from before `domains` refuses the data folder.
+reviewers. Once a domain is listed, a release from before `domains` refuses the data folder. So does
+one from before loopback was shown, once a reviewer has been added.
 
 ## The config file
 
@@ -87,6 +88,13 @@ the feed is closed. Nothing is skipped, so send `WATCH` with the next number to 
 - **An address,** IPv4 or IPv6, becomes another, as in Crypto-PAn. A port or a prefix length stays.
   An address field may also have brackets, a zone or a list, as in `[fe80::1%eth0]:22, 10.0.0.1`.
   The punctuation stays, and a zone is a name.
+- **A loopback address,** which is `::1` or any in `127.0.0.0/8`, is sent as it is, in its standard
+  spelling, wherever an address is found. It looks up to itself, and no other address is sent as
+  one. A zone or any other name around it is still replaced, and so are `localhost` and
+  `::ffff:127.0.0.1`. **A reviewer that an earlier release added doesn't get this.** It keeps all
+  its stand-ins, and a `127.0.0.1` in its feed stands for some other address. To show it loopback,
+  give it a new name. It then has new stand-ins and can't replay anything from before, and its old
+  reports still look up under the old name.
 - **An internal host** has two labels or more, and ends in a listed domain, in any case. Each label
   becomes the alias of that name in small letters, and the dots and any port stay. **An internal
   email address** has its user's stand-in as an account, `@` and its host's. They're found as an
@@ -104,6 +112,9 @@ the feed is closed. Nothing is skipped, so send `WATCH` with the next number to 
 - **Stand-ins don't hide patterns.** A reviewer who recognizes one address learns how many leading
   bits every other shares with it, and reviewers who compare feeds can match them up by record
   number.
+- **Loopback is an address that a reviewer recognizes.** So where it's shown, every address keeps
+  the leading bits that it shares with loopback, and the next one. That's one bit of `192.168.0.1`
+  and five of `10.0.0.1`, and all of `0.0.0.0`, `0.0.0.1` and `::`, which are sent as they are.
 - **A replay can give away a stand-in.** A reviewer who read `alice left` before that name was known
   can replay the record, see her stand-in and follow it in every other record. The same goes for a
   field that its policy once kept. To prevent that, list names in the config's `names` before any
@@ -139,6 +150,8 @@ a panic or running out of memory, and they take the store's and the standard lib
   port or prefix length. Each address comes back in its standard spelling. If the value has an
   internal host or email address, it comes back apart from the case of ASCII letters.
 - Two replaced addresses share exactly as many leading bits as the originals did.
+- With keys that this release makes, a loopback address is its own stand-in and leads back to
+  itself, and no other address has a loopback one for its stand-in.
 - Two internal hosts' stand-ins end in exactly as many equal labels as the hosts did, ignoring case,
   unless one keeps an earlier alias. That's for hosts with no user or port.
 - A replaced path begins with another and a separator exactly when the original did. If the other
@@ -153,6 +166,7 @@ These stop at the lookup's function. Reading the `LOOKUP` line, choosing the rev
 and writing the reply are only tested. So is that an address with a zone, in bare brackets or in a
 list is recognized, and read as its text says. It's also only tested that an internal host or email
 address is recognized, that a user keeps its case, and that listing a domain changes no stand-in.
+So is that a new reviewer gets such keys, and that an earlier one keeps its addresses' stand-ins.
 
 **A reviewer's view of a record** (src/views.stet):
 - It has just the fields that the policy keeps or replaces, once each and in order. A kept field is
@@ -166,15 +180,15 @@ These are about records that have been parsed. Reading and writing JSON are only
 **Free text** (src/free_text.stet): each stretch that's shown, apart from a port and the punctuation
 of a path or a URL, reads the same as some stretch of the text that has no byte of a known name or
 of an address. That's for the names and addresses that NOTES.md says are found, where they're
-written plainly, up to 256 bytes for a name and 45 for an address. The proof uses the code's own
-rules for where words and escapes begin and end, which are tested against a plain model and against
-the ways that logs write escapes. Finding a name or an address that's escaped, or whose spaces or
-accents are written another way, is only tested, on spellings drawn a character at a time. It's also
-only tested that each stretch is shown in its own place and none is lost, that a field's names
-become known and stay known, that case is ignored, that longer names, paths and a URL's host are
-found, and that a name has the same stand-in in text as in a field. A stretch that's shown also has
-no byte of an internal host or email address that was found. Finding them is only tested, against a
-plain model and on drawn escapes.
+written plainly, up to 256 bytes for a name and 45 for an address. A loopback address counts as
+replaced, by itself. The proof uses the code's own rules for where words and escapes begin and end,
+which are tested against a plain model and against the ways that logs write escapes. Finding a name
+or an address that's escaped, or whose spaces or accents are written another way, is only tested, on
+spellings drawn a character at a time. It's also only tested that each stretch is shown in its own
+place and none is lost, that a field's names become known and stay known, that case is ignored, that
+longer names, paths and a URL's host are found, and that a name has the same stand-in in text as in
+a field. A stretch that's shown also has no byte of an internal host or email address that was
+found. Finding them is only tested, against a plain model and on drawn escapes.
 
 **A feed** (src/watching.stet, src/batches.stet):
 - A client's role and name come from a token in that role's list. Its feed is made with the policy
@@ -199,5 +213,5 @@ The rest is only tested. That includes the config's checks, that a publisher get
 record is on disk, which records leave the backlog, surviving crashes, starting on an earlier
 release's data, that replays don't hold up publishers, what a hundred domains cost, and that chosen
 names can't make a name's number slow to find. That stand-ins differ from their originals and
-between reviewers, and can't be reversed without the keys, rests on SipHash. No cryptographer has
-reviewed this use of it.
+between reviewers, apart from the bits that loopback fixes, and can't be reversed without the keys,
+rests on SipHash. No cryptographer has reviewed this use of it.
