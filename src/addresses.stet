@@ -160,11 +160,11 @@ pub proof fn loopback_is_kept(cipher: Cipher, address: Addr) {
   claim if is_loopback(address) { stand_in(cipher, address) == address }
   claim is_loopback(stand_in(cipher, address)) == is_loopback(address)
 
-  spec disguised = stand_in(cipher, address)
-  loopback_is_not_flipped(cipher, address)
-  loopback_is_not_flipped(cipher, disguised)
+  loopback_is_not_flipped(cipher, address)  // the first claim
+
+  // A loopback stand-in is also that of itself, and a stand-in has only one original.
+  loopback_is_not_flipped(cipher, stand_in(cipher, address))
   original_is_found(cipher, address)
-  original_is_found(cipher, disguised)
 }
 
 spec fn is_flipped(cipher: Cipher, plain: [Bit], flipped: [Bit]) -> Bool {
