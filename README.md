@@ -144,29 +144,31 @@ the feed is closed. Nothing is skipped, so send `WATCH` with the next number to 
 `stet prove --list-claims` lists the claims. They're about calls that return, so they don't rule out
 a panic or running out of memory, and they take the store's and the standard library's word.
 
-**Stand-ins** (src/disguises.stet), for one reviewer:
-- Looking up the text that's sent for an account or a path gives back exactly that original, so no
-  two share a stand-in. The same goes for an address or a list of them, with any brackets, zone,
-  port or prefix length. Each address comes back in its standard spelling. If the value has an
-  internal host or email address, it comes back apart from the case of ASCII letters.
+**Stand-ins** (src/disguises.stet), for one reviewer, in account, path and address fields:
+- Looking up the stand-in of an account or a path gives back exactly that original, so no two share
+  one. The same goes for an address or a list of them, with any brackets, zone, port or prefix
+  length. Each address comes back in its standard spelling. If the value has an internal host or
+  email address, it comes back apart from the case of ASCII letters.
 - Two replaced addresses share exactly as many leading bits as the originals did.
-- With keys that this release makes, a loopback address is its own stand-in and leads back to
-  itself, and no other address has a loopback one for its stand-in.
+- For a reviewer that this release added, a loopback address is sent as it is and looks up to
+  itself, and no other address is sent as a loopback one.
 - Two internal hosts' stand-ins end in exactly as many equal labels as the hosts did, ignoring case,
   unless one keeps an earlier alias. That's for hosts with no user or port.
-- A replaced path begins with another and a separator exactly when the original did. If the other
-  has an internal host or email address, the originals may differ in case.
-- With the same domains listed, an account, a path or an address keeps its stand-in, whatever names
-  are added later.
-- Of an account, a path or an address, only separators, the parts `.` and `..`, brackets, a zone's
-  `%`, a list's commas and spaces, a port, a prefix length, and the dots and `@` of an internal host
-  or email address stay as they were. Each name becomes an alias.
+- One replaced path is inside another exactly when the original was. If the outer one has an
+  internal host or email address, the originals may differ in case.
+- With the same domains listed, a value keeps its stand-in, whatever names are added later.
+- Each name becomes an alias, and each address its stand-in, which may be itself, as loopback's is.
+  All else that's shown is separators, the parts `.` and `..`, brackets, a zone's `%`, a list's
+  commas and spaces, a port, a prefix length, and the dots and `@` of an internal host or email
+  address.
 
-These stop at the lookup's function. Reading the `LOOKUP` line, choosing the reviewer's keys for it
-and writing the reply are only tested. So is that an address with a zone, in bare brackets or in a
-list is recognized, and read as its text says. It's also only tested that an internal host or email
-address is recognized, that a user keeps its case, and that listing a domain changes no stand-in.
-So is that a new reviewer gets such keys, and that an earlier one keeps its addresses' stand-ins.
+These are only tested:
+- Reading the `LOOKUP` line, choosing the reviewer's keys for it and writing the reply.
+- Reading an address that has a zone, is in brackets with no port, or is in a list.
+- Recognizing an internal host or email address, and keeping its user's case.
+- That listing a domain changes no stand-in.
+- That a new reviewer gets the keys that show loopback, and an earlier one keeps its addresses'
+  stand-ins.
 
 **A reviewer's view of a record** (src/views.stet):
 - It has just the fields that the policy keeps or replaces, once each and in order. A kept field is
@@ -177,32 +179,36 @@ So is that a new reviewer gets such keys, and that an earlier one keeps its addr
 
 These are about records that have been parsed. Reading and writing JSON are only tested.
 
-**Free text** (src/free_text.stet): each stretch that's shown, apart from a port and the punctuation
-of a path or a URL, reads the same as some stretch of the text that has no byte of a known name or
-of an address. That's for the names and addresses that NOTES.md says are found, where they're
-written plainly, up to 256 bytes for a name and 45 for an address. A loopback address counts as
-replaced, by itself. The proof uses the code's own rules for where words and escapes begin and end,
-which are tested against a plain model and against the ways that logs write escapes. Finding a name
-or an address that's escaped, or whose spaces or accents are written another way, is only tested, on
-spellings drawn a character at a time. It's also only tested that each stretch is shown in its own
-place and none is lost, that a field's names become known and stay known, that case is ignored, that
-longer names, paths and a URL's host are found, and that a name has the same stand-in in text as in
-a field. A stretch that's shown also has no byte of an internal host or email address that was
-found. Finding them is only tested, against a plain model and on drawn escapes.
+**Free text** (src/free_text.stet) is proved to hide things, but not to give them the right
+stand-ins. Each stretch that's shown reads the same as a stretch of the original with no byte of:
+- A known name of up to 256 bytes that's written plainly, unless it's in `ordinary_words`.
+- An address of up to 45 bytes that's written plainly. Loopback counts as replaced, by itself.
+- An internal host or email address that was found.
+
+That leaves out a port and the punctuation of a path or a URL, and covers names and addresses only
+where NOTES.md says that they're found. These are only tested:
+- **That a name or an address has the same stand-in in text as in a field.** So the rules under
+  "Stand-ins" aren't proved of text. REVIEWS.md has a case that fails: `\\64.12.1.9\share` gets the
+  stand-in of `4.12.1.9`.
+- Where words and escapes begin and end, for which the proof takes the code's word.
+- Finding a name or an address that's escaped, or whose case, spaces or accents differ.
+- Finding internal hosts and email addresses, longer names, paths and a URL's host.
+- That a field's names become known and stay known.
+- That each stretch is shown in its own place, and none is lost.
 
 **A feed** (src/watching.stet, src/batches.stet):
 - A client's role and name come from a token in that role's list. Its feed is made with the policy
   and the keys that have that name.
 - From the number in its `OK` on, a feed has each record once and in order, or a `LOST` line for
-  just those that have left the backlog. That holds when a batch stops at a record that's held up.
-- Each batch is made from what's on disk, so the stand-ins in it have been saved.
-- A record is held up only by a name with no number. The feed then saves, and after that save the
-  record needs no other unless a further name becomes known.
+  just those that have left the backlog.
+- Every stand-in is saved before it's sent.
+- A record is held up only by a name whose stand-in hasn't been saved. The feed then saves it, and
+  the record needs no other save unless a further name becomes known.
 
 It's only tested that a feed starts where it was asked to, wakes for a new record, and stays open.
 
-**Every change to what's saved** (src/state.stet) keeps each name's number, each reviewer's keys,
-each listed domain and each spelling that's marked to keep its alias, and never uses a record's
+**Every change to what's saved** (src/state.stet) keeps each name's alias, each reviewer's keys,
+each listed domain, and the list of spellings that keep an earlier alias. It never uses a record's
 number again. Those are also checked at run time, on every save. No change alters a record in the
 backlog or leaves a gap there, which isn't checked of a data folder when it's opened.
 
@@ -212,6 +218,6 @@ into its original, and that only a reviewer's feed makes a view.
 The rest is only tested. That includes the config's checks, that a publisher gets `OK` only once its
 record is on disk, which records leave the backlog, surviving crashes, starting on an earlier
 release's data, that replays don't hold up publishers, what a hundred domains cost, and that chosen
-names can't make a name's number slow to find. That stand-ins differ from their originals and
+names can't make other names slow to find. That stand-ins differ from their originals and
 between reviewers, apart from the bits that loopback fixes, and can't be reversed without the keys,
 rests on SipHash. No cryptographer has reviewed this use of it.
