@@ -1300,6 +1300,26 @@ test "no other network is sent as the loopback one" {
   })
 }
 
+// ## Terminals, quoting and Windows shares
+
+test "what follows a terminal's control sequence is replaced, and the sequence stays" {
+  with_domains(["corp.example"], () => {
+    _ = as_seen("user", "alice")
+    expect_seen("message", [
+      ("\u{1b}[?2004halice@web1:~$", "\u{1b}[?2004h‹alice›@web1:~$"),
+      (`\033[?25lalice #033[?25lalice`, `\033[?25l‹alice› #033[?25l‹alice›`),
+      ("\u{1b}[38:5:196malice", "\u{1b}[38:5:196m‹alice›"),
+      ("\u{1b}[2 qalice", "\u{1b}[2 q‹alice›"),
+      ("\u{1b}(Balice", "\u{1b}(B‹alice›"),
+      ("\u{1b}[alice", "\u{1b}[‹alice›"),
+      ("[?25lalice \u{1b}[?25lmalice", "[?25lalice \u{1b}[?25lmalice"),
+      ("\u{1b}[?25lfe80::1", "\u{1b}[?25l{as_seen("host", "fe80::1")}"),
+      ("\u{1b}[?25h/srv/osprey", "\u{1b}[?25h/‹srv›/‹osprey›"),
+      ("\u{1b}[?2004hbob@db.corp.example", "\u{1b}[?2004h‹bob›@‹db›.‹corp›.‹example›"),
+    ])
+  })
+}
+
 // ## Data from an earlier release
 
 // The build of commit b14aa4e saved these files, and their padding was then cut off. It knew the
