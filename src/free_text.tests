@@ -9,8 +9,8 @@ fn knowing(names: [Str]) -> Known {
 }
 
 // Shows each name as ‹name›, and each address as «address».
-fn marked(text: Str, names: [Str] = [], ordinary_words: [Text] = []) -> Text {
-  split_text(text, knowing(names), Set.of(ordinary_words))
+fn marked(text: Str, names: [Str] = [], ordinary_words: [Text] = [], domains: [Text] = []) -> Text {
+  split_text(text, knowing(names), Set.of(ordinary_words), Domains().with_more(domains))
     .map(piece => match piece {
       :plain(shown) => shown
       :name(name) => "‹{name}›"
@@ -749,4 +749,76 @@ test "however its characters are written, one is found whole, with its host and 
   pieces = split_under_domains(before + written_user + written_host + after)
   expect join(pieces) == before + written_user + host + after
   expect join(pieces.filter(piece => piece is :plain(shown) and shown != "@")) == before + after
+}
+
+// ## Control sequences
+
+type Parameter = u8 where ' ' <= it <= '?'
+type Parameters = List<Parameter> where it.size <= 6
+
+fn escape_keys() -> List<Text> {
+  Writer.all.map(writer => escaped(0x1b, writer)) + ["\u{1b}", `\\033`]
+}
+
+// Returns each sequence that has these parameters, without its escape key.
+fn sequences_with(parameters: Str) -> List<Text> {
+  List.filled_by('~' - '@' + 1, i => "[{parameters}{Char(u8('@' + i))}")
+}
+
+const secrets: [Str] = [
+  "alice",
+  "al",
+  "9001",
+  "al%69ce",
+  "192.168.7.7",
+  "fe80::1",
+  "fe80%3A%3A1",
+  "/srv/plan",
+  "corp.example",
+  "bob@db.corp.example",
+]
+
+fn marked_secrets(text: Str) -> Text { marked(text, ["alice", "al", "9001"], [], listed_domains) }
+
+test "after any control sequence, a secret is split as it would be alone" (drawn: Parameters) {
+  parameters = drawn.map(byte => "{Char(byte)}").join("")
+  for sequence in sequences_with(parameters).map(it => "\u{1b}{it}") {
+    // A sequence may have a path or an address of its own, which may go on into the secret.
+    is_harmless = not sequence.has('/') and marked_secrets(sequence) == sequence
+    for secret in secrets {
+      seen = marked_secrets(sequence + secret)
+      expect seen.ends_with("›") or seen.ends_with("»")
+      if is_harmless { expect seen == sequence + marked_secrets(secret) }
+    }
+  }
+}
+
+test "that holds for each kind of sequence, however its escape key is written" {
+  (key, bracket) = (each(escape_keys()), each("(", ")"))
+  character_sets = "09azABZ".chars.map(c => "{bracket}{c}")
+  for sequence in (sequences_with(each("", "?25", "2 ")) + character_sets).map(it => key + it) {
+    for secret in secrets + ["10.0.0.1", "::1", "64:ff9b::1", "%3A%3A1"] {
+      expect marked_secrets(sequence + secret) == sequence + marked_secrets(secret)
+    }
+  }
+}
+
+test "a secret is hidden whole though its first letter would end a sequence" {
+  for secret in ["alice", "10.0.0.1", "fe80::1", "2001:db8::1", "/srv/plan"] {
+    for beginning in ["\u{1b}[", "\u{1b}[?", `\033[ `, `\e(`] {
+      expect marked_secrets(beginning + secret) == beginning + marked_secrets(secret)
+    }
+  }
+
+  expect marked_secrets("\u{1b}(corp.example \u{1b}[?a.internal")
+    == "\u{1b}(‹corp.example› \u{1b}[?‹a.internal›"
+}
+
+test "what only resembles a control sequence doesn't break a word" {
+  text = each(`\n(malice)`, "%20[ malice", "\u{1b}((Balice", "\u{1b}[é1malice", "\u{1b}[?25lmalice")
+  expect marked_secrets(text) == text
+}
+
+test "any escape may stand for the key before a color's code" {
+  expect marked_secrets(`\u241b[1;32malice`) == `\u241b[1;32m‹alice›`
 }
