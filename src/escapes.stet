@@ -6,7 +6,9 @@
 // The letters and digits of an escape aren't part of the word that follows it.
 pub fn follows_escape(text: [u8], at: Int) -> Bool {
   if text.get(at) is some(0x80..=0xbf) { return false }  // inside a character
-  follows_escaped_character(text, at) or follows_control_sequence(text, at)
+  follows_escaped_character(text, at)
+    or start_of_sequence(text, at) is not none
+    or (start_of_color(text, at) is some(bracket) and follows_escaped_character(text, bracket))
 }
 
 pub const max_escape_size = 10  // as in "\U0001f600"
@@ -33,16 +35,45 @@ fn is_hex(digits: [u8], size: Int) -> Bool {
   digits.size == size and digits.parse_digits(16) is not none
 }
 
+// ## A terminal's control sequences
+
 const escape_key: u8 = 0x1b
 
-// One is the escape key, a bracket, some numbers and a letter. The key may be escaped itself, as in
-// "\033[1;32m".
-fn follows_control_sequence(text: [u8], at: Int) -> Bool {
-  if text.get(at - 1) is not some('a'..='z' | 'A'..='Z') { return false }
-  bracket =
-    text[..at - 1].find_last_where(byte => not byte.is_digit() and byte != ';') else return false
-  text[bracket] == '['
-    and (text.get(bracket - 1) == escape_key or follows_escaped_character(text, bracket))
+// Returns the bracket of the sequence that ends at `end`, such as "\033[?25l" or "\033(B".
+pub fn start_of_sequence(text: [u8], end: Int) -> Int? {
+  bracket = match text[..end] {
+    [.., '(' | ')', '0'..='9' | 'a'..='z' | 'A'..='Z'] if follows_escape_key(text, end - 2) =>
+      return end - 2
+    [.., '@'..='~'] => try text[..end - 1].find_last_where(byte => byte is not ' '..='?')
+    else => return none
+  }
+
+  if text[bracket] == '[' and follows_escape_key(text, bracket) { bracket } else { none }
+}
+
+fn follows_escape_key(text: [u8], at: Int) -> Bool {
+  text.get(at - 1) == escape_key or any mark in max(0, at - max_escape_size)..at {
+    read_code(text, mark) == Code { value: escape_key, end: at }
+  }
+}
+
+// Returns the bracket of a code like "[1;32m" that ends at `end`. That's distinct enough to count
+// after any escape, as in "\u241b[32m", and with its own characters escaped.
+fn start_of_color(text: [u8], end: Int) -> Int? {
+  if text.get(end - 1) is not some('a'..='z' | 'A'..='Z') { return none }
+  bracket = try text[..end - 1].find_last_where(byte => not byte.is_digit() and byte != ';')
+  if text[bracket] == '[' { bracket } else { none }
+}
+
+// Returns the text with a space for each byte of a sequence that follows its escape key.
+pub fn blank_sequences(text: Str) -> Text {
+  var blanked: List<u8> = copy text.bytes
+  for end in 0..=text.size {
+    bracket = start_of_sequence(text, end) else continue
+    for at in bracket..end { blanked[at] = ' ' }
+  }
+
+  blanked.into_text() else panic("a sequence is all ASCII")
 }
 
 // ## What an escape stands for
@@ -130,9 +161,14 @@ pub fn may_have_escapes(text: [u8]) -> Bool {
 pub fn unescape(original: Str) -> Unescaped {
   var text = "", starts = List<Int>(), at = 0
   while read_character(original, at) is some(Character { value, end }) {
-    // The letter that ends a control sequence isn't part of the word after it.
-    is_final = value is 'a'..='z' | 'A'..='Z' and is_in_control_sequence(text)
-    text.push_char(if is_final { ' ' } else { value })
+    text.push_char(value)
+
+    // The letter that ends a color's code isn't part of the word after it.
+    if start_of_color(text, text.size) is some(bracket) and text.get(bracket - 1) == escape_key {
+      _ = text.pop()
+      text.push(' ')
+    }
+
     starts.grow_to(text.size, at)
     at = end
   }
@@ -153,10 +189,4 @@ fn read_character(text: [u8], at: Int) -> Character? {
 pub fn read_as_written(text: [u8], at: Int) -> Character? {
   (value, size) = try text.decode_char(at)
   Character { value, end: at + size }
-}
-
-fn is_in_control_sequence(before: [u8]) -> Bool {
-  before.find_last_where(byte => not byte.is_digit() and byte != ';') is some(bracket)
-    and before[bracket] == '['
-    and before.get(bracket - 1) == escape_key
 }

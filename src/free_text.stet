@@ -7,6 +7,7 @@ import ./address_lists { is_bracket_and_port, split_item }
 import ./domains { Domains, Mention }
 import ./escapes {
   Character, escape_marks, follows_escape, max_escape_size, may_have_escapes, read_escape,
+  start_of_sequence,
 }
 import ./known { Known, fold, max_exact_size }
 import ./pieces { Piece, is_part, is_separator, join, split_path }
@@ -211,6 +212,7 @@ fn is_alphanumeric_at(text: [u8], at: Int) -> Bool {
 
 // ## Addresses
 
+const hex_digits = ascii_set("0123456789abcdefABCDEF")
 const address_bytes = ascii_set("0123456789abcdefABCDEF:.")
 const max_address_size = 45
 
@@ -235,12 +237,27 @@ fn end_of_address(text: [u8], start: Int) -> Int {
 
 // `candidate` is what the text says from `start` on.
 fn is_taken_for_address(candidate: [u8], text: [u8], start: Int) -> Bool {
+  if borrows_from_sequence(candidate, text, start) { return false }
   if is_dotted_quad(candidate) { return true }
 
   // The address in "IPv6:2001:db8::1" doesn't begin at the 6, but the one in "ip2001:db8::1" does
   // begin at the 2.
   may_begin = starts_word(text, start) or candidate.find(':') == 4
   may_begin and addr.parse(candidate) is not none
+}
+
+// The address in "\033(B::1" isn't b::1, and the one in "\033(010.0.0.1" isn't 010.0.0.1. But one
+// of a usual form takes in the end of a sequence, or "\033[fe80::1" would show a part of it.
+fn borrows_from_sequence(candidate: [u8], text: [u8], start: Int) -> Bool {
+  claim if addr.parse_spec(candidate) is some(:v4(_)) { not result }
+
+  first_group = candidate.first_items(4).skip(0, hex_digits)
+  first_group < 4 and any size in 1..=first_group {
+    text[start..].starts_with(candidate[..size])
+      and start_of_sequence(text, start + size) is not none
+      and addr.parse(candidate[size..]) is not none
+      and addr.parse(candidate) is not some(:v4(_))
+  }
 }
 
 // This takes "010.000.000.001" too, which isn't a standard address and is hidden as a name.
@@ -332,7 +349,8 @@ spec fn is_address(text: [u8], start: Int, end: Int) -> Bool {
     and is_boundary(text, end)
     and match addr.parse_spec(text[start..end]) {
       some(:v4(_)) => true
-      some(:v6(_, _)) => starts_word(text, start) or text[start..end].find(':') == 4
+      some(:v6(_, _)) => text[start..end].find(':') == 4
+        or (starts_word(text, start) and not borrows_from_sequence(text[start..end], text, start))
       none => false
     }
 }

@@ -797,7 +797,7 @@ test "that holds for each kind of sequence, however its escape key is written" {
   (key, bracket) = (each(escape_keys()), each("(", ")"))
   character_sets = "09azABZ".chars.map(c => "{bracket}{c}")
   for sequence in (sequences_with(each("", "?25", "2 ")) + character_sets).map(it => key + it) {
-    for secret in secrets + ["10.0.0.1", "::1", "64:ff9b::1", "%3A%3A1"] {
+    for secret in secrets + ["10.0.0.1", "::1", "fd::1", "%3A%3A1"] {
       expect marked_secrets(sequence + secret) == sequence + marked_secrets(secret)
     }
   }
@@ -812,6 +812,11 @@ test "a secret is hidden whole though its first letter would end a sequence" {
 
   expect marked_secrets("\u{1b}(corp.example \u{1b}[?a.internal")
     == "\u{1b}(‹corp.example› \u{1b}[?‹a.internal›"
+}
+
+test "sequences may overlap, since an escaped key may be among the parameters" {
+  sequences = each("\u{1b}[#033[0m", "\u{1b}[#033(0m")
+  expect marked_secrets("{sequences}db.internal") == "{sequences}‹db.internal›"
 }
 
 test "what only resembles a control sequence doesn't break a word" {

@@ -6,6 +6,20 @@ pub fn Domains.find_in(self, text: Str) -> Map<Int, Int> {
   if @is_empty() { return Map() }
   if not may_have_escapes(text) { return @find_unescaped(text, _ => false) }
 
+  blanked = blank_sequences(text)
+  var ends = @find_escaped(blanked)
+  if blanked == text { return ends }
+
+  // A sequence that was cut short mustn't hide one from the search, as in "\033(corp.example".
+  found = Set.of(ends.values())
+  for start, end in @find_escaped(text) {
+    if not found.has(end) { ends[start] = max(end, ends.get(start) else end) }
+  }
+
+  ends
+}
+
+fn Domains.find_escaped(self, text: Str) -> Map<Int, Int> {
   // What follows a "#" is more likely a port or a URL's fragment than an escaped letter.
   unescaped = unescape(text)
   ends = @find_unescaped(unescaped.text, at => text[unescaped.starts[at]] == '#')
