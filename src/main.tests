@@ -1320,6 +1320,43 @@ test "what follows a terminal's control sequence is replaced, and the sequence s
   })
 }
 
+test "a name with a backslash or a doubled apostrophe has an alias that outlasts a kill" {
+  with_domains(["corp.example"], () => {
+    for user in ["Doe, Jane", "o'brien", "Red Kite"] { _ = as_seen("user", user) }
+    cases: [(Str, Str)] = [
+      (`CN=Doe\, Jane,OU=x`, `CN=‹Doe\, Jane›,OU=x`),
+      (`'o\'brien'`, `'‹o\'brien›'`),
+      ("'o''brien'", "'‹o''brien›'"),
+      (`mail Red\ Kite`, `mail ‹Red\ Kite›`),
+      (`cd /home/Red\ Kite`, `cd /‹home›/‹Red›\‹ Kite›`),
+    ]
+    seen = cases.map(((message, _)) => as_seen("message", message))
+
+    kill()
+    restart_with_domains(["corp.example"])
+    for i, (_, expected) in cases { expect with_originals(seen[i]) == expected }
+  })
+}
+
+test "a name with HTML's entities or a doubled backslash has an alias, and other text keeps them" {
+  with_domains(["corp.example"], () => {
+    for user in ["o'brien", "R&D", "José"] { _ = as_seen("user", user) }
+    for name in [
+      "o&#39;brien",
+      "O&#x27;BRIEN",
+      "o&apos;brien",
+      "R&amp;D",
+      "Jos&#233;",
+      `Jos\\u00e9`,
+    ] {
+      expect with_originals(as_seen("message", name)) == "‹{name}›"
+    }
+
+    other = `it\'s AT&amp;T, isn''t it`
+    expect as_seen("message", other) == other
+  })
+}
+
 // ## Data from an earlier release
 
 // The build of commit b14aa4e saved these files, and their padding was then cut off. It knew the
