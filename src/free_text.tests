@@ -827,3 +827,92 @@ test "what only resembles a control sequence doesn't break a word" {
 test "any escape may stand for the key before a color's code" {
   expect marked_secrets(`\u241b[1;32malice`) == `\u241b[1;32m‹alice›`
 }
+
+// ## Quoting
+
+// A writer may quote each character in one of these ways, or else escape it or leave it.
+type Quoting = backslash | twice | entity | number(Numeral) | doubled(Choice) | other(Choice)
+data Numeral { is_hex: Bool, is_upper: Bool, width: Width }
+type Width = Int where 0 <= it <= 9
+
+fn quoted(character: Char, quoting: Quoting, next: Str) -> Text {
+  (code, plain) = (Int(character), "{character}")
+  match quoting {
+    :backslash if character is ' '..='~' and not has_word_byte(plain) => `\` + plain
+    :twice if character == '\'' => "''"
+    :entity => match character {
+      '&' => "&amp;"
+      '<' => "&lt;"
+      '>' => "&gt;"
+      '"' => "&quot;"
+      '\'' => "&apos;"
+      else => plain
+    }
+    :number(Numeral { is_hex, is_upper, width }) => {
+      entity: Text = if is_hex { "&#x{code.hex(width)};" } else { "&#{code.zero_pad(width)};" }
+      if is_upper { entity.upper_ascii() } else { entity }
+    }
+    :doubled(choice) => written(character, choice, next).replace(`\`, `\\`)
+    :other(choice) => written(character, choice, next)
+    else => plain
+  }
+}
+
+// The quotings are used in turn, and again if they run out.
+fn requoted(text: Str, quotings: [Quoting]) -> Text {
+  if quotings.is_empty() { return text }
+  var spelling = ""
+  for i, character in reverse text.char_list() {
+    spelling.insert(0, quoted(character, quotings[i % quotings.size], spelling))
+  }
+
+  spelling
+}
+
+// Some of these look like quoting themselves.
+const quotables: [Str] = ["'", "''", "&", "&amp;", "&#39;", "<>", "\"", ", ", "\t", "7", "é", "😀"]
+
+type Quotables = List<u8> where it.size <= 6
+
+fn quotable_name(picks: [u8]) -> Text {
+  "o{picks.map(pick => quotables[pick % quotables.size]).join("")}Neil"
+}
+
+test "however its characters are quoted, a name is hidden whole, and nothing around it is" (
+  picks: Quotables,
+  quotings: List<Quoting>,
+) {
+  name = quotable_name(picks)
+  spelling = requoted(each(copy name, unicode.nfd(name), unicode.upper(name)), quotings)
+  (before, after) = each(("", ""), ("''", "''"), ("&quot;", "&#34;"), (`CN=\"`, `\,`))
+  expect marked(before + spelling + after, [name]) == "{before}‹{spelling}›{after}"
+}
+
+test "that holds for a backslash before each character that isn't a letter or a digit" {
+  for code in 0x20..0x7f {
+    mark = "{Char(u8(code))}"
+    text = `ann\` + mark + "lee"
+    expect marked(text, ["ann{mark}lee"]) == if has_word_byte(mark) { text } else { "‹{text}›" }
+  }
+}
+
+test "quoted text that only begins like a name is sent as it was written" (
+  picks: Quotables,
+  quotings: List<Quoting>,
+) {
+  text = requoted("{quotable_name(picks)}y", quotings)
+  expect marked(text, ["{quotable_name(picks)}z"]) == text
+}
+
+test "what only resembles quoting isn't read, and only a name is found through it" {
+  text = each(
+    "o&#39brien o&#;brien o&apos brien o&#99999999999999999999;brien o'''brien",
+    `10\.0\.0\.1 10&#46;0.0.1 10\\x2e0.0.1 corp\.example corp&#46;example corp\\x2eexample`,
+  )
+  expect marked(text, ["o'brien"], [], listed_domains) == text
+}
+
+test "a backslash before a name that's written plainly isn't part of it" {
+  expect marked(`C:\x\.ssh CORP\_svc@corp.example`, [".ssh", "_svc"], [], listed_domains)
+    == `C:\x\‹.ssh› CORP\‹_svc@corp.example›`
+}
