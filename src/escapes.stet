@@ -84,10 +84,17 @@ pub data Character { value: Char, end: Int }
 // Returns each character that may be escaped at `at`. "%C3%A9" is "é" in UTF-8, but begins with "Ã"
 // in Latin-1, and "%2540" is "@" if it was escaped twice, but begins with "%" if it wasn't.
 pub fn read_escape(text: [u8], at: Int) -> List<Character> {
-  code = read_code(text, at) else return []
-  var readings = [as_character(code), as_utf8(text, code), as_surrogates(text, code)].filter_map(
-    reading => reading
-  )
+  read_with(text, at, place => read_code(text, place))
+}
+
+// `code_at` reads one escape, and a character may take several.
+fn read_with(text: [u8], at: Int, code_at: fn(Int) -> Code?) -> List<Character> {
+  code = code_at(at) else return []
+  var readings = [
+    as_character(code),
+    as_utf8(code, code_at),
+    as_surrogates(code, code_at),
+  ].filter_map(reading => reading)
   if code.end == at + 5 and text[at] == '%' { readings.push(Character { value: '%', end: at + 3 }) }
 
   readings
@@ -127,11 +134,11 @@ fn as_character(code: Code) -> Character? {
   Character { value: try Char.of(code.value), end: code.end }
 }
 
-fn as_utf8(text: [u8], first: Code) -> Character? {
+fn as_utf8(first: Code, code_at: fn(Int) -> Code?) -> Character? {
   if first.value is not 0xc2..=0xf4 { return none }
   var bytes: List<u8> = [u8(first.value)], end = first.end
   while bytes.size < 4 {
-    next = try read_code(text, end)
+    next = try code_at(end)
     bytes.push(try u8.of(next.value))
     end = next.end
     if bytes.decode_char(0) is some((value, _)) { return Character { value, end } }
@@ -140,12 +147,70 @@ fn as_utf8(text: [u8], first: Code) -> Character? {
   none
 }
 
-fn as_surrogates(text: [u8], high: Code) -> Character? {
+fn as_surrogates(high: Code, code_at: fn(Int) -> Code?) -> Character? {
   if high.value is not 0xd800..=0xdbff { return none }
-  low = try read_code(text, high.end)
+  low = try code_at(high.end)
   if low.value is not 0xdc00..=0xdfff { return none }
   value = 0x10000 + (high.value - 0xd800) * 0x400 + (low.value - 0xdc00)
   as_character(Code { value, end: low.end })
+}
+
+// ## Quoting
+
+pub const quoting_marks = ascii_set(`\%#&'`)
+
+// Like `read_escape`, but it also reads "\,", "''", "&amp;", "&#39;" and "\\u00e9". Plain text has
+// those too often for anything but a known name to be found through them.
+pub fn read_quoted(text: [u8], at: Int) -> List<Character> {
+  var readings = read_with(text, at, place => read_quoted_code(text, place))
+  match text[at..] {
+    ['\'', '\'', ..] => readings.push(Character { value: '\'', end: at + 2 })
+    ['\\', mark, ..] if mark is ' '..='~' and not mark.is_letter() and not mark.is_digit() =>
+      readings.push(Character { value: Char(mark), end: at + 2 })
+    else => {}
+  }
+
+  readings
+}
+
+pub fn may_have_quoting(text: [u8]) -> Bool {
+  text.find_in(escape_marks) is not none or text.contains("''") or (text.has('&') and text.has(';'))
+}
+
+fn read_quoted_code(text: [u8], at: Int) -> Code? {
+  match text[at..] {
+    ['\\', '\\', ..] => read_code(text, at + 1)
+    ['&', '#', 'x' | 'X', ..] => read_numbered_entity(text, at + 3, 16)
+    ['&', '#', ..] => read_numbered_entity(text, at + 2, 10)
+    ['&', ..] => read_named_entity(text, at + 1)
+    else => read_code(text, at)
+  }
+}
+
+pub const hex_digits = ascii_set("0123456789abcdefABCDEF")
+
+fn read_numbered_entity(text: [u8], at: Int, radix: Int) -> Code? {
+  end = text.skip(at, hex_digits)
+  if text.get(end) != ';' { return none }
+  Code { ..try read_digits(text, at, end - at, radix), end: end + 1 }
+}
+
+const named_entities: [(Str, u8)] = [
+  ("amp;", '&'),
+  ("lt;", '<'),
+  ("gt;", '>'),
+  ("quot;", '"'),
+  ("apos;", '\''),
+]
+
+fn read_named_entity(text: [u8], at: Int) -> Code? {
+  for (name, value) in named_entities {
+    if text[at..].first_items(name.size).equals_no_case_ascii(name) {
+      return Code { value, end: at + name.size }
+    }
+  }
+
+  none
 }
 
 // ## A text with its escapes read

@@ -6,8 +6,8 @@ import addr { Addr }
 import ./address_lists { is_bracket_and_port, split_item }
 import ./domains { Domains, Mention }
 import ./escapes {
-  Character, escape_marks, follows_escape, max_escape_size, may_have_escapes, read_escape,
-  start_of_sequence,
+  Character, escape_marks, follows_escape, hex_digits, max_escape_size, may_have_escapes,
+  read_escape, start_of_sequence,
 }
 import ./known { Known, fold, max_exact_size }
 import ./pieces { Piece, is_part, is_separator, join, split_path }
@@ -212,7 +212,6 @@ fn is_alphanumeric_at(text: [u8], at: Int) -> Bool {
 
 // ## Addresses
 
-const hex_digits = ascii_set("0123456789abcdefABCDEF")
 const address_bytes = ascii_set("0123456789abcdefABCDEF:.")
 const max_address_size = 45
 

@@ -27,7 +27,7 @@ fn Search.find_respelled(self) -> Respelled {
 }
 
 fn Search.respelled_names(self) -> Map<Int, Int> {
-  var ends = find_respelled_names(
+  found = find_respelled_names(
     @text,
     @known,
     start => is_boundary(@text, start),
@@ -35,8 +35,22 @@ fn Search.respelled_names(self) -> Map<Int, Int> {
     (name, start, end) => @is_spelling_of(name, start, end)
       and not @ordinary_words.has(@folded[start..end]),
   )
-  ends.retain((start, end) => end > @end_of_name(start))
+
+  var ends = Map<Int, Int>()
+  for start, end in found {
+    first = if may_begin_with_separator(@text[start..end]) { start + 1 } else { start }
+    if first > start and found.get(first) == end { continue }
+    if end > @end_of_name(first) { ends[start] = end }
+  }
+
   ends
+}
+
+// The backslash in "CORP\_svc" isn't part of the name. The first in "\(ops\)" or "\\u00c9mile" is.
+fn may_begin_with_separator(spelling: [u8]) -> Bool {
+  rest = spelling.strip_prefix(`\`) else return false
+  not rest.starts_with(`\`)
+    and every at, byte in rest { byte != '\\' or is_alphanumeric_at(rest, at + 1) }
 }
 
 // A path begins after an escape or a name, even one that's the end of an address, as in

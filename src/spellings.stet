@@ -1,10 +1,10 @@
-// Finds the known names that a text spells another way, such as "bob%40corp", "Red+Kite", or
-// "José" with its accent as a separate character.
+// Finds the known names that a text spells another way, such as "bob%40corp", "Red+Kite",
+// "R&amp;D", or "José" with its accent as a separate character.
 //
 // The text can't just be unescaped first. A name may have a "+" or a "%40" of its own, and the "\b"
 // of "CORP\bob" is no escape. So each place is read in every way that some name goes on.
 import unicode
-import ./escapes { Character, escape_marks, read_as_written, read_escape }
+import ./escapes { Character, may_have_quoting, quoting_marks, read_as_written, read_quoted }
 import ./known { Known, fold, max_exact_size, max_key_size }
 
 // Someone who can choose account names could make each search take hundreds of lookups. So once a
@@ -85,7 +85,7 @@ fn Walk.go_on(edit self, attempt: Attempt, folded: Str, end: Int) {
 data Reading { folded: Text, end: Int }
 
 fn has_one_reading(text: Str) -> Bool {
-  text.find_in(escape_marks) is none
+  not may_have_quoting(text)
     and not text.has('+')
     and (text.is_ascii() or unicode.nfc(text) == text)
 }
@@ -93,12 +93,12 @@ fn has_one_reading(text: Str) -> Bool {
 // Returns the ways to read the character at `at`, apart from as it's written.
 fn other_readings(text: Str, at: Int) -> List<Reading> {
   if text[at] == '+' { return [Reading { folded: " ", end: at + 1 }] }
-  if text.bytes[at..].first_items(2).all(byte => byte < 0x80 and not escape_marks.has(byte)) {
+  if text.bytes[at..].first_items(2).all(byte => byte < 0x80 and not quoting_marks.has(byte)) {
     return []
   }
 
   var readings = composed_readings(text, read_as_written(text, at) else return [])
-  for escaped in read_escape(text, at) {
+  for escaped in read_quoted(text, at) {
     Character { value, end } = escaped
     readings.push(Reading { folded: fold("{value}"), end })
     if value == '+' { readings.push(Reading { folded: " ", end }) }  // in a URL inside another
@@ -119,7 +119,7 @@ fn composed_readings(text: Str, letter: Character) -> List<Reading> {
     if composed != letters { readings.push(Reading { folded: fold(composed), end }) }
     if is_accent(letter.value) { break }
 
-    next = read_escape(text, end).first_where(it => is_accent(it.value))
+    next = read_quoted(text, end).first_where(it => is_accent(it.value))
       else read_as_written(text, end)
       else break
     if not is_accent(next.value) { break }
