@@ -804,8 +804,10 @@ fn marked_secrets(text: Str) -> Text { marked(text, ["alice", "al", "9001"], [],
 test "after any control sequence, a secret is split as it would be alone" (drawn: Parameters) {
   parameters = drawn.map(byte => "{Char(byte)}").join("")
   for sequence in sequences_with(parameters).map(it => "\u{1b}{it}") {
-    // A sequence may have a path or an address of its own, which may go on into the secret.
-    is_harmless = not sequence.has('/') and marked_secrets(sequence) == sequence
+    // A sequence may have a path, an escaped colon or an address, which may go on into the secret.
+    is_harmless = not sequence.has('/')
+      and not ["%3A", "%253A"].any(colon => sequence.upper_ascii().ends_with(colon))
+      and marked_secrets(sequence) == sequence
     for secret in secrets {
       seen = marked_secrets(sequence + secret)
       expect seen.ends_with("›") or seen.ends_with("»")
@@ -817,7 +819,9 @@ test "after any control sequence, a secret is split as it would be alone" (drawn
 test "that holds for each kind of sequence, however its escape key is written" {
   (key, bracket) = (each(escape_keys()), each("(", ")"))
   character_sets = "09azABZ".chars.map(c => "{bracket}{c}")
-  for sequence in (sequences_with(each("", "?25", "2 ")) + character_sets).map(it => key + it) {
+  for sequence in (sequences_with(each("", "?25", "2 ", "1%")) + character_sets).map(
+    it => key + it
+  ) {
     for secret in secrets + ["10.0.0.1", "::1", "fd::1", "%3A%3A1"] {
       expect marked_secrets(sequence + secret) == sequence + marked_secrets(secret)
     }
