@@ -1357,6 +1357,17 @@ test "a name with HTML's entities or a doubled backslash has an alias, and other
   })
 }
 
+test "a share's internal host is hidden, even if its folder begins like an escape" {
+  with_domains(["corp.example"], () => expect_seen("message", [
+    (`\\files.corp.example\x64\setup.exe`, `\\‹files›.‹corp›.‹example›\x64\setup.exe`),
+    (`\\files.corp.example\64bit`, `\\‹files›.‹corp›.‹example›\64bit`),
+    (`smb://files.corp.example\64bit`, `smb://‹files›.‹corp›.‹example›\‹64bit›`),
+    (`vault\x2Edb.corp.example`, "‹vault›.‹db›.‹corp›.‹example›"),
+    (`a.corp.example\x2Ecorp.example`, "‹a›.‹corp›.‹example›.‹corp›.‹example›"),
+    ("corp.examples", "corp.examples"),
+  ]))
+}
+
 // ## Data from an earlier release
 
 // The build of commit b14aa4e saved these files, and their padding was then cut off. It knew the
