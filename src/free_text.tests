@@ -946,3 +946,18 @@ test "a backslash before a name is part of it only if it's doubled, or the name 
     expect marked(text, [".ssh", "_svc", "(ops)"], [], listed_domains) == expected
   }
 }
+
+// ## Windows shares
+
+// Returns a backslash and a folder whose name begins as the character's escape would.
+fn folder_like(character: u8) -> Text {
+  rest = each("", "bit", "523", `\setup.exe`)
+  escaped(character, each(:hex, :octal, :short_octal, :json, :python), false, rest) + rest
+}
+
+test "whatever a backslash begins, an internal host or email address before it is hidden" {
+  folder = folder_like(u8(each(0..128)))
+  for secret in ["files.corp.example", "Corp.Example", "bob@db.internal"] {
+    expect marked(`\\` + secret + folder, [], [], listed_domains) == `\\` + "‹{secret}›{folder}"
+  }
+}
