@@ -20,9 +20,10 @@ pub fn Domains.find_in(self, text: Str) -> Map<Int, Int> {
 }
 
 fn Domains.find_escaped(self, text: Str) -> Map<Int, Int> {
-  // What follows a "#" is more likely a port or a URL's fragment than an escaped letter.
+  // What follows a "#" is more likely a port or a URL's fragment than an escaped letter, and what
+  // follows a backslash is more likely a share's folder.
   unescaped = unescape(text)
-  ends = @find_unescaped(unescaped.text, at => text[unescaped.starts[at]] == '#')
+  ends = @find_unescaped(unescaped.text, at => text[unescaped.starts[at]] is '#' | '\\')
   Map.of_pairs(ends.map((start, end) => (unescaped.starts[start], unescaped.starts[end])))
 }
 
