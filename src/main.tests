@@ -1368,6 +1368,24 @@ test "a share's internal host is hidden, even if its folder begins like an escap
   ]))
 }
 
+test "an address in a share's path gets its own stand-in, and the backslashes stay" {
+  with_domains(["corp.example"], () => {
+    for (before, address, after) in [
+      (`net use \\`, "64.12.1.9", `\share`),
+      (`C:\logs\`, "71.2.3.4", `\x`),
+      (`\\`, "10.0.0.5", `\64bit`),
+      (`\\`, "10.0.0.5", `\061523`),
+      ("\u{1b}[\\", "64:ff9b::1", ""),
+    ] {
+      expect as_seen("message", before + address + after)
+        == before + as_seen("host", address) + after
+    }
+
+    expect as_seen("message", `\\127.0.0.1\64bit`) == `\\127.0.0.1\64bit`
+    expect as_seen("message", `\061\060.0.0.1`) == as_seen("host", "10.0.0.1")
+  })
+}
+
 // ## Data from an earlier release
 
 // The build of commit b14aa4e saved these files, and their padding was then cut off. It knew the
