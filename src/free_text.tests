@@ -961,3 +961,49 @@ test "whatever a backslash begins, an internal host or email address before it i
     expect marked(`\\` + secret + folder, [], [], listed_domains) == `\\` + "‹{secret}›{folder}"
   }
 }
+
+// Each of these may be read as a part of an address or a name, with the backslash after it.
+const parent_folders: [Str] = ["", `\`, `C:\logs`, `C:\10`, `C:\1.2.3.`, `C:\fe80:`, `C:\web`]
+
+// Numbers that are also the octal codes of digits, hexadecimal letters, a dot and a colon.
+const octal_lookalikes: [Int] = [56, 60, 61, 64, 67, 70, 71, 72, 101, 106, 141, 146]
+
+fn expect_own_stand_in(address: Str, folder: Str) {
+  // An escaped digit would join each of these to the address.
+  names: [Str] = ["4", "web1", "web4", "54", "5d", "1d", "5 x"]
+  for parent in parent_folders {
+    seen = marked("{parent}\\{address}{folder}", names)
+    expect seen.replace("‹", "").replace("›", "") == "{parent}\\«{address}»{folder}"
+  }
+}
+
+test "whatever a backslash after a whole address begins, the address is found as itself" {
+  folder = folder_like(u8(each(0x20..0x68)))
+  for address in ["10.0.0.5", "fe80::1", "2001:db8::", "::ffff:10.0.0.5"] {
+    expect_own_stand_in(address, folder)
+  }
+}
+
+test "so it is whatever the backslash before it begins, and beside another address" (
+  rest: [u8; 3],
+) {
+  for first in octal_lookalikes {
+    v4 = "{first}.{rest[0]}.{rest[1]}.{rest[2]}"
+    for address in [copy v4, "{first}::f{Int(rest[0]).hex(1)}"] {
+      expect_own_stand_in(address, `\share`)
+      expect marked("{v4}\\{address}") == "«{v4}»\\«{address}»"
+    }
+  }
+}
+
+test "an address that isn't whole as it's written still has its escapes read" {
+  for (text, expected) in [
+    (`\061\060.0.0.1\share`, `«10.0.0.1»\share`),
+    (`\x66e80::\x31`, "«fe80::1»"),
+    (`10%2E0%2E0%2E5\64.1.2.3`, `«10.0.0.5»\«64.1.2.3»`),
+    (`10.0.0.\x35 \x3a\x3affff\x3a10.0.0.1`, "«10.0.0.5» «::ffff:10.0.0.1»"),
+    (`::ffff:10\x2e0\x2e0\x2e1`, "«::ffff:10.0.0.1»"),
+  ] {
+    expect marked(text) == expected
+  }
+}
