@@ -113,10 +113,12 @@ fn Search.split_secret(
 
 // Split at its backslashes, a name like "\u0416\u0430\u043d" would have an alias for each letter.
 // But that's how an account is split, so one that was spelled this way has to keep its stand-in.
+// So does an address between backslashes.
 fn Search.split_spelling(self, spelling: Str) -> List<Piece> {
   claim every piece in result { gives_nothing_away(piece) }
 
   parts = split_path(spelling)
+  if parts.any(part => part is :address(_)) { return parts }
   if parts.any(part => part is :name(name) and not @known.has(name)) {
     [:name(spelling)]
   } else {

@@ -415,6 +415,16 @@ fn address_of(groups: [Group; 8], is_v4: Bool) -> addr.Addr {
   addr.from_bytes(bytes.last_items(if is_v4 { 4 } else { 16 })) else panic("it has 4 or 16 bytes")
 }
 
+// Such an address is found in place of the longer one that the backslash would make.
+fn has_address_beside_backslash(spelling: Str) -> Bool {
+  parts = spelling.split('\\').list()
+  (parts.size > 1 and parts[0] != "::" and addr.parse(parts[0]) is not none)
+    or parts[1..].any(
+      part => not part.starts_with("0")
+        and any end in 3..=part.size { addr.parse(part[..end]) is not none }
+    )
+}
+
 test "however its characters are written, an address is found as itself, and nothing around it is" (
   groups: [Group; 8],
   is_v4: Bool,
@@ -427,6 +437,7 @@ test "however its characters are written, an address is found as itself, and not
   // An ending like "#1412" is taken for a port. No real writer escapes a letter that way.
   ending = spelling.cut_last('#').1 else ""
   if ending.starts_with("1") and ending.parse_digits(10) is some(1024..=65535) { return }
+  if has_address_beside_backslash(spelling) { return }
 
   (before, after) = each(("", ""), ("ip=", "&n=1"), ("from ", " left"))
   expect marked(before + spelling + after) == "{before}«{address}»{after}"
@@ -686,6 +697,10 @@ test "the search hides what trying every stretch would, and outside a path nothi
   for at in 0..text.size {
     // The mark before a host's zone stays, even if it's a byte of some known name.
     if text[at] == '%' and text.bytes[..at].contains("://") and not hidden[at] { continue }
+
+    // So do a quoted name's backslash and a part that's a dot, if it's split as an account is.
+    is_in_account = text[at] == '\\' or text.bytes[..at + 1].ends_with(`\.`)
+    if is_in_account and not hidden[at] { continue }
     expect hidden[at] == expected[at] or (hidden[at] and text.bytes[..at].has('/'))
   }
 }
@@ -999,7 +1014,7 @@ test "so it is whatever the backslash before it begins, and beside another addre
 test "an address that isn't whole as it's written still has its escapes read" {
   for (text, expected) in [
     (`\061\060.0.0.1\share`, `«10.0.0.1»\share`),
-    (`\x66e80::\x31`, "«fe80::1»"),
+    (`\x66e80::\x31 fe8\060::1`, "«fe80::1» «fe80::1»"),
     (`10%2E0%2E0%2E5\64.1.2.3`, `«10.0.0.5»\«64.1.2.3»`),
     (`10.0.0.\x35 \x3a\x3affff\x3a10.0.0.1`, "«10.0.0.5» «::ffff:10.0.0.1»"),
     (`::ffff:10\x2e0\x2e0\x2e1`, "«::ffff:10.0.0.1»"),

@@ -70,6 +70,7 @@ data EscapedAddress { address: Addr?, end: Int }
 fn Search.escaped_address(self, start: Int) -> EscapedAddress? {
   found = try read_escaped_address(@text, start)
   if @has_attachment(start, found.end) or begins_in_escape(@text, start, found.end) { return none }
+  if goes_on_into_folder(@text, start, found) { return none }
 
   // What only looks like an address mustn't cost a real one its stand-in, as in "10.0.0.1%2E443".
   if found.address is none and overlaps_plain_address(@text, start, found.end) { return none }
@@ -102,19 +103,41 @@ fn read_escaped_address(text: [u8], start: Int) -> EscapedAddress? {
 // Returns the byte of an address that's written or escaped at `at`, and where it ends.
 fn address_byte(text: [u8], at: Int) -> (u8, Int)? {
   if address_bytes.has(try text.get(at)) { return (text[at], at + 1) }
+
+  // The backslash before a whole address is a separator, as in "\\64.12.1.9\share". Nobody writes
+  // one with a leading zero, so "fe8\060::1" has an escape.
+  if text[at..] is ['\\', '1'..='7', ..] and end_of_whole_address(text, at + 1) is not none {
+    return none
+  }
+
   Character { value, end } = try read_escape(text, at).first()
   byte = try u8.of(Int(value))
   if address_bytes.has(byte) { (byte, end) } else { none }
 }
 
 fn overlaps_plain_address(text: [u8], start: Int, end: Int) -> Bool {
-  for at in max(0, start - max_address_size)..end {
-    if not is_boundary(text, at) { continue }
-    plain_end = end_of_address(text, at)
-    if plain_end > start and addr.parse(text[at..plain_end]) is not none { return true }
+  any at in max(0, start - max_address_size)..end {
+    end_of_whole_address(text, at) is some(plain_end) and plain_end > start
+  }
+}
+
+// Returns none unless a real address is written plainly at `start`.
+fn end_of_whole_address(text: [u8], start: Int) -> Int? {
+  if not is_boundary(text, start) { return none }
+  end = end_of_address(text, start)
+  if addr.parse(text[start..end]) is none { none } else { end }
+}
+
+// The backslash after a whole address is a separator too, as in "\\10.0.0.5\64bit". But the
+// "::ffff:10" of "::ffff:10\x2e0\x2e0\x2e1" isn't whole.
+fn goes_on_into_folder(text: [u8], start: Int, found: EscapedAddress) -> Bool {
+  mark = text.skip(start, address_bytes)
+  if mark == start or text[mark] != '\\' { return false }
+  if found.address is some(:v6(_, _)) and address_byte(text, mark) is some(('.', _)) {
+    return false
   }
 
-  false
+  any at in max(0, mark - max_address_size)..=start { end_of_whole_address(text, at) == mark }
 }
 
 // What follows a whole address may only look like an escape, as a known zone does in "fe80::1%31",
