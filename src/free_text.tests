@@ -910,7 +910,7 @@ fn requoted(text: Str, quotings: [Quoting]) -> Text {
 }
 
 // Some of these look like quoting themselves.
-const quotables: [Str] = ["'", "''", "&", "&amp;", "&#39;", "<>", "\"", ", ", "\t", "7", "é", "😀"]
+const quotables: [Str] = ["'", "&", "&amp;", "&#39;", "<>", "\"", ", ", "\t", "7", "é", "😀"]
 
 type Quotables = List<u8> where it.size <= 6
 
@@ -928,7 +928,12 @@ test "however its characters are quoted, a name is hidden whole, and nothing aro
   expect marked(before + spelling + after, [name]) == "{before}‹{spelling}›{after}"
 }
 
-test "that holds for a backslash before each character that isn't a letter or a digit" {
+test "a name with so many apostrophes in a row that the search gives up hides the rest of the text" {
+  text = "o{"''".repeat(20)}Neil left"
+  expect marked(text, ["o{"'".repeat(20)}Neil"]) == "‹{text}›"
+}
+
+test "a name is found with a backslash before each character that isn't a letter or a digit" {
   for code in 0x20..0x7f {
     mark = "{Char(u8(code))}"
     text = `ann\` + mark + "lee"
