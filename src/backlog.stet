@@ -24,6 +24,9 @@ pub fn Backlog.push(edit self, record: Record, max_size: Size) -> Int {
     @has_no_gaps() and @json(result) is some(json) and json == record.json()
   }
 
+  // Whatever `max_size` is, and was before, the work is in proportion to the record's size.
+  claim @first - old @first <= record.json().size / row_overhead + 2
+
   number = @next
   published = Published { json: record.json() }
   @size += published.size()

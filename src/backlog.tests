@@ -25,3 +25,19 @@ test "the backlog has as many of the latest records as fit, and always the last"
     }
   }
 }
+
+data Push { padding: Hundreds, room: u8 }
+
+test "however the size changes, a record pushes out no more than it needs room for" (
+  pushes: List<Push>,
+) {
+  var backlog = Backlog()
+  for i in 0..20 { _ = backlog.push(record_of(i, 0), 1 << 20) }
+  for i, Push { padding, room } in pushes {
+    first = backlog.first
+    _ = backlog.push(record_of(i, 100 * padding), 100 * Int(room))
+
+    // Each record that leaves frees at least 200 bytes.
+    expect backlog.first - first <= (padding + 2).ceil_div(2)
+  }
+}
