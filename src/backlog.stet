@@ -16,7 +16,8 @@ pub Backlog is store.Tables
 
 pub fn Backlog.new() -> Backlog { Backlog {} }
 
-// Returns the record's number. Older records are dropped until the rest fit in `max_size`.
+// Returns the record's number. Older records are dropped until the rest fit in `max_size`. A
+// backlog that's larger already is only kept from growing, and `shrink` does the rest.
 pub fn Backlog.push(edit self, record: Record, max_size: Size) -> Int {
   claim result == old @next and @next == result + 1
   claim @continues(old self)
@@ -28,18 +29,45 @@ pub fn Backlog.push(edit self, record: Record, max_size: Size) -> Int {
   claim @first - old @first <= record.json().size / row_overhead + 2
 
   number = @next
+  room = max(max_size, @size)
   published = Published { json: record.json() }
   @size += published.size()
   @rows.insert(number, published)
   @next += 1
+  @drop_down_to(room)
+  number
+}
 
-  while @size > max_size and @first < number {
+// The latest record is kept even if it doesn't fit.
+pub fn Backlog.is_over(self, max_size: Int) -> Bool { @size > max_size and @first + 1 < @next }
+
+// Drops up to about `step` bytes of the oldest records, of those that don't fit in `max_size`.
+pub fn Backlog.shrink(edit self, max_size: Size, step: Size) {
+  claim @next == old @next and @continues(old self)
+  claim if (old self).has_no_gaps() { @has_no_gaps() }
+
+  // Each call gets somewhere, and none has much to do.
+  claim (@first > old @first) == (step > 0 and (old self).is_over(max_size))
+  claim @first - old @first <= step / row_overhead + 1
+
+  @drop_down_to(max(max_size, @size - step))
+}
+
+fn Backlog.drop_down_to(edit self, max_size: Int) {
+  claim @next == old @next and @continues(old self)
+  claim if (old self).has_no_gaps() { @has_no_gaps() }
+  claim (@first > old @first) == (old self).is_over(max_size)
+  claim if @first > old @first {
+    @first < @next and (@first - old @first - 1) * row_overhead < old @size - max_size
+  }
+
+  while @is_over(max_size) {
+    invariant @size <= old @size - (@first - old @first) * row_overhead
+
     @size -= @size_of(@first)
     @rows.remove(@first)
     @first += 1
   }
-
-  number
 }
 
 // Returns none if the record has left the backlog, or hasn't been published yet.
@@ -69,6 +97,8 @@ pub fn Backlog.end_of_batch(self, start: Int, max_size: Size) -> Int {
 }
 
 fn Backlog.size_of(self, number: Int) -> Int {
+  claim result >= row_overhead
+
   @rows.read(number, published => published.size()) else panic("the backlog has no gaps")
 }
 

@@ -41,3 +41,21 @@ test "however the size changes, a record pushes out no more than it needs room f
     expect backlog.first - first <= (padding + 2).ceil_div(2)
   }
 }
+
+test "shrinking in steps leaves what a backlog of that size would have had all along" (
+  paddings: Sizes,
+  later_paddings: Sizes,
+  room: Hundreds,
+  step: Hundreds,
+) {
+  var lowered = Backlog(), steady = Backlog()
+  for i, padding in paddings + later_paddings {
+    record = record_of(i, 100 * padding)
+    _ = steady.push(record, 200 * room)
+    _ = lowered.push(record, if i < paddings.size { 1 << 20 } else { 200 * room })
+    if i >= paddings.size { lowered.shrink(200 * room, 100 * step) }
+  }
+
+  while lowered.is_over(200 * room) { lowered.shrink(200 * room, 100 * step + 1) }
+  expect (lowered.first, lowered.next, lowered.size) == (steady.first, steady.next, steady.size)
+}

@@ -88,6 +88,19 @@ fn apply_config(config: Config) {
   database.change(rules.no_caller(), (state, _) => state.learned_fields = fields)
 }
 
+// A backlog may be too large to drop in one change, and publishers get a turn after each.
+fn shrink_backlog(config: Config) {
+  while database.state().backlog.is_over(config.backlog_bytes) {
+    var pause = 0s
+    database.change(rules.no_caller(), (state, _) => state.shrink_backlog(config)) catch failure {
+      Log.line("can't shrink the backlog: {failure}")
+      pause = 5s
+    }
+
+    if tasks.sleep(pause) is not :woke { return }
+  }
+}
+
 fn run_listener(address: net.Address, tokens: access.Tokens, config: Config) {
   has_listened = listener.serve(
     address.host,
@@ -96,6 +109,7 @@ fn run_listener(address: net.Address, tokens: access.Tokens, config: Config) {
     port => Console.line("listening on {address.line_with_port(port)}"),
     connection => talk.handle_connection(edit connection, tokens, config),
     talk.send_goodbye,
+    background: () => shrink_backlog(config),
   )
   if not has_listened { tasks.quit(1) }
 }

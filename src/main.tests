@@ -334,6 +334,64 @@ test "a feed that falls behind the backlog is told just what it missed, and goes
   })
 }
 
+// Fills a backlog that takes a few steps to shrink, and lowers the setting for the next start.
+fn with_lowered_backlog(scene: fn()) {
+  with_config(config_json.replace("300000", "4000000"), () => {
+    large = `{"other":"` + "x".repeat(59_000) + `"}`
+    for number in 1..=50 { expect publish(large) == "OK {number}" }
+    kill()
+    write_file("config.json", config_json)
+    scene()
+  })
+}
+
+fn expect_only_latest(next: Int) {
+  records = List.filled_by(next - 46, i => "RECORD {i + 46} \{}")
+  expect watch("acme", "WATCH 1") == "OK 1\nLOST 1 45\n{records.join("\n")}"
+}
+
+test "a backlog shrinks to a lower setting though nothing is published, once the disk allows" {
+  with_lowered_backlog(() => {
+    set_disk_fault(each(:ok, :full))
+    restart(["publisher"])
+    set_disk_fault(:ok)
+    wait(10s)
+    expect_only_latest(51)
+  })
+}
+
+test "records are published and sent while it shrinks, and a stop partway changes nothing" {
+  with_lowered_backlog(() => {
+    set_disk_fault(:slow(500ms))
+    restart(["publisher"])
+    sign_in("acme", "reviewer", "acme")
+    (reply, feed) = tasks.all(() => publish(`{}`), () => send("acme", "WATCH 1"))
+    expect reply == "OK 51"
+
+    // The feed has each record or says that it's lost, and the backlog hasn't finished shrinking.
+    var next = 1
+    for line in feed.lines()[1..] {
+      [word, first, last] = line.words().list() else panic("it has three words")
+      expect first == "{next}"
+      next = (if word == "LOST" { last.to_int() else 0 } else { next }) + 1
+    }
+
+    expect next > 50 and feed.contains("RECORD 45 ")
+
+    match each(0..3) {
+      0 => kill()
+      1 => power_loss()
+      else => send_sigterm()
+    }
+
+    set_disk_fault(:ok)
+    restart(["publisher", "acme"])
+    expect publish(`{}`) == "OK 52"
+    wait(10s)
+    expect_only_latest(53)
+  })
+}
+
 // A padded record fills half a batch. A mention holds a feed up once its name has been introduced.
 type Event = plain | padded | mention | introduction | read(Bool) | reconnect(Bool) | crash
 type Events = List<Event> where it.size <= 10

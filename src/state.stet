@@ -125,6 +125,13 @@ pub spec fn State.only_published_since(self, before: State) -> Bool {
     and if before.backlog.has_no_gaps() { @backlog.has_no_gaps() }
 }
 
+const dropped_per_change = 1 << 20
+
+// Takes one step toward a `backlog_bytes` that has been lowered.
+pub fn State.shrink_backlog(edit self, config: Config) {
+  @backlog.shrink(config.backlog_bytes, dropped_per_change)
+}
+
 const relearned_per_change = 64 << 10
 
 // Learns the names in some of the backlog's records again, and returns where to go on from. It
