@@ -250,15 +250,21 @@ fn is_taken_for_address(candidate: [u8], text: [u8], start: Int) -> Bool {
 // The address in "\033(B::1" isn't b::1, and the one in "\033(010.0.0.1" isn't 010.0.0.1. But one
 // of a usual form takes in the end of a sequence, or "\033[fe80::1" would show a part of it.
 fn borrows_from_sequence(candidate: [u8], text: [u8], start: Int) -> Bool {
-  claim if addr.parse_spec(candidate) is some(:v4(_)) { not result }
-
-  first_group = candidate.first_items(4).skip(0, hex_digits)
-  first_group < 4 and any size in 1..=first_group {
-    text[start..].starts_with(candidate[..size])
-      and start_of_sequence(text, start + size) is not none
-      and addr.parse(candidate[size..]) is not none
-      and addr.parse(candidate) is not some(:v4(_))
+  claim if result {
+    candidate.find(':') != 4
+      and addr.parse_spec(candidate) is not some(:v4(_))
+      and has_address_after_sequence(candidate, text, start)
   }
+
+  for size in 1..=candidate.first_items(3).skip(0, hex_digits) {
+    if text[start..].starts_with(candidate[..size])
+        and start_of_sequence(text, start + size) is not none
+        and addr.parse(candidate[size..]) is not none {
+      return candidate.find(':') != 4 and addr.parse(candidate) is not some(:v4(_))
+    }
+  }
+
+  false
 }
 
 // This takes "010.000.000.001" too, which isn't a standard address and is hidden as a name.
@@ -351,7 +357,16 @@ spec fn is_address(text: [u8], start: Int, end: Int) -> Bool {
     and match addr.parse_spec(text[start..end]) {
       some(:v4(_)) => true
       some(:v6(_, _)) => text[start..end].find(':') == 4
-        or (starts_word(text, start) and not borrows_from_sequence(text[start..end], text, start))
+        or (starts_word(text, start)
+          and not has_address_after_sequence(text[start..end], text, start))
       none => false
     }
+}
+
+// A control sequence ends within its first three bytes, and the rest is an address by itself.
+spec fn has_address_after_sequence(candidate: [u8], text: [u8], start: Int) -> Bool {
+  any size in 1..=min(3, candidate.size) {
+    start_of_sequence(text, start + size) is not none
+      and addr.parse_spec(candidate[size..]) is not none
+  }
 }
