@@ -152,6 +152,10 @@ SLOW_VALUES = [
     ("escaped addresses", "note", "%31%3A"),
     ("escaped names that begin alike", "note", "q%2D"),
     ("many URLs", "note", "x://a@[::1]?b "),
+    ("control sequences", "note", "\\e[?1A::1"),
+    ("quoted names that begin alike", "note", "q\\-q&#45;"),
+    ("apostrophes", "note", "'"),
+    ("addresses beside backslashes", "note", "1:1::1\\61"),
 ]
 SLOW_INTERNAL_VALUES = [
     ("a host of many labels", "from", "a."),
@@ -161,6 +165,7 @@ SLOW_INTERNAL_VALUES = [
     ("many email addresses", "note", "a@b.internal "),
     ("email addresses that overlap", "note", "a@b.internal+"),
     ("escaped email addresses", "note", "a%40b%2Einternal%20"),
+    ("hosts in control sequences", "note", "\\e(a.internal\\x64"),
     ("many internal URLs", "note", "x://u:p@a%2Einternal?b "),
 ]
 
@@ -170,7 +175,10 @@ def check_largest(number, values, ending=""):
     reviewer, team = watch("acme", number), Client("team", "tess")
     for label, field, unit in values:
         decoys = ["q-" * i + "!" for i in range(1, 128)] + ["w-" * 127 + "w"]
-        value = (unit * MAX_RECORD_SIZE)[:MAX_RECORD_SIZE - len(compact({field: ending}))]
+        room = MAX_RECORD_SIZE - len(compact({field: ending}))
+        value = (unit * room)[:room * len(unit) // (len(compact(unit)) - 2)]
+        while len(compact(value)) - 2 > room:  # JSON doubles a backslash.
+            value = value[:-1]
         if ending:
             value = value.rstrip(".") + ending
         elif field == "from":
