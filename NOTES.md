@@ -1,13 +1,11 @@
 # Notes
 
 ## Open questions
-- **Should a reviewer from before loopback was shown see it too?** It doesn't, until it's given a
-  new name. Under its keys each loopback address is already the stand-in of some other address, and
-  the broker doesn't record which it has sent. Showing loopback would give two originals one
-  stand-in, or change a stand-in and its lookup, against rules 2 and 3.
-- **Is it all right that `0.0.0.0`, `0.0.0.1` and `::` are their own stand-ins where loopback is
-  shown?** Rules 3 and 4 leave them no other, since only `::1` may be sent as `::1`. For the same
-  reason every stand-in shows how many leading bits its original shares with loopback, as below.
+- **Is it all right that an address of a usual form takes in the end of a control sequence?**
+  `ESC(110.0.0.1` may be `ESC(1` and `10.0.0.1`, but gets the stand-in of `110.0.0.1`. Reading the
+  sequence first would show the start of `ESC[2001:db8::1`, and all of `ESC(10.0.0.1`, against rule
+  5. An internal host or email address can't be told apart that way, so there the sequence comes
+  first, and `ESC(db.corp.example` shows its `d`.
 
 ## Rules that must always hold
 1. A reviewer never gets a field that its policy doesn't keep or replace.
@@ -18,15 +16,18 @@
    stand-in from the moment it's sent, even if the broker is killed right after, or upgraded.
 4. Two replaced addresses share exactly as many leading bits as the originals did, and a replaced
    path is inside another exactly when the original was. An address has its one stand-in in
-   brackets, with a zone, in a list and as a URL's host too.
-5. Replaced free text never shows a known name or an address, even with its characters escaped, a
-   space as `+` or its accents separate. But a port belongs to its address, and in a path or a URL
-   it's shown even if it's a known name, as it is in an address field. And an address may be its own
+   brackets, with a zone, in a list and as a URL's host too. A backslash next to an address that's
+   whole as it's written never changes its stand-in.
+5. Replaced free text never shows a known name or an address, even after a terminal's control
+   sequence, or with its characters escaped. Nor does it show a name that's quoted, or has a space
+   as `+` or its accents separate. But a port belongs to its address, and in a path or a URL it's
+   shown even if it's a known name, as it is in an address field. And an address may be its own
    stand-in, as under "Loopback addresses".
 6. Only the team can look up an original, and a reviewer gets no feed but its own.
 7. A reviewer gets every confirmed record once and in order, or is told which ones it missed.
+   Whatever `backlog_bytes` is changed to, that holds and publishing goes on.
 8. Replaced text never shows a label or the user of an internal host or email address where it
-   stands, whether or not a field has had it.
+   stands, whether or not a field has had it, even after a control sequence or before a backslash.
 9. Two internal hosts' stand-ins end in exactly as many equal labels as the originals did, unless
    one keeps an earlier alias.
 10. A loopback address that's sent as it is looks up to itself, and a reviewer that gets loopback as
@@ -49,11 +50,22 @@
   capital after a small letter, and the end of an escape, break a run. So `alice` is found in
   `alice2`, `aliceBackup` and `CORP\x5Calice`, and not in `malice`.
 - The escapes are those like `%2F`, `%252F`, `\n`, `\x5C`, `\u003c`, `\U0000003c`, `\040` and
-  `#011`, and a terminal's control sequences, such as `\033[32m`. An address takes in an escape's
-  digits if it can, so `%208.8.8.8` gets the stand-in of `208.8.8.8`.
+  `#011`, and a terminal's control sequences. An address takes in an escape's digits if it can, so
+  `%208.8.8.8` gets the stand-in of `208.8.8.8`.
+- A control sequence is `ESC[`, any characters from space to `?` and one from `@` to `~`, or else
+  `ESC(` or `ESC)` and a letter or a digit. `ESC` is the byte 0x1b, which may be escaped. Any escape
+  will do before `[` if only digits, semicolons and a letter follow.
+- A name, a path or an address that begins inside a sequence is still hidden, as in `ESC[alice`. But
+  if an address follows the sequence, only an IPv4 address or one whose first group has four digits
+  takes in its end. So `ESC(B::1` has `::1`, and `ESC[fe80::1` has `fe80::1`.
 - A name is also found where any of its characters are escaped, as UTF-8, Latin-1 or code points, or
   a space is written `+` or `%2B`. Each such spelling is an original of its own. A control sequence
   stands for no character, so a name that has one inside it isn't found.
+- A name is found where it's quoted, too: with a backslash before a space or ASCII punctuation, a
+  doubled apostrophe, `&amp;`, `&lt;`, `&gt;`, `&quot;`, `&apos;`, a number as in `&#39;` and
+  `&#xE9;`, or an escape whose backslash is doubled. Addresses and internal hosts aren't. A
+  backslash before a name's first character stays outside its spelling, as in `CORP\_svc`, unless
+  it doubles an escape or the name has another like it, as in `\(ops\)`.
 - An address in text is found where a name would be. But after a letter or a digit, an IPv6 address
   needs a first group of four digits, as in `ip2001:db8::1`. `::` alone is taken for punctuation,
   unless it's a URL's host. So `ipfe80::1` is shown, as is `ip-10-0-0-1`, and `10.0.0.1.443` is a
@@ -62,6 +74,9 @@
   doesn't take in the digits of a like escape before it, so `%208%2E8%2E8%2E8` has `8.8.8.8`. A
   whole address doesn't take in a zone that's a known name, as in `fe80::1%31`, or a port from 1024
   up that follows `#`, as in BIND's logs.
+- A backslash next to a whole address stays, and isn't read as an escape, so `\\64.12.1.9\64bit` has
+  `64.12.1.9`. One with a leading zero isn't whole after a backslash, so `\061\060.0.0.1` is
+  `10.0.0.1`. Nor is the `::ffff:10` of `::ffff:10\x2e0\x2e0\x2e1`.
 - A name of one or two bytes is found only as a whole word, and one that's all ASCII punctuation
   never is.
 - Only whole names and whole parts of paths are known, so `alice@corp` doesn't make `alice` known,
@@ -70,7 +85,8 @@
   account `1001` is known.
 - An account or a path is split at the backslash of an escape, so the account `Jos\u00e9` is two
   parts with an alias each. Outside a path, text gives that spelling one alias until both parts are
-  known names, and from then on it matches the account. So does the user of an email address.
+  known names, and from then on it matches the account. So does the user of an email address, and a
+  name that's quoted with backslashes. A spelling that has an address for a part is always split.
 - `ALICE` and `alice` are different originals, with different stand-ins.
 - A letter whose cases aren't a simple pair is found where the whole name is in capitals or in small
   letters, as `STRASSE` is for `Straße`. Accents have to match, so `Jose` isn't `José`, but they may
@@ -117,7 +133,10 @@
 - Loopback is `127.0.0.0/8` and `::1`, and not `::ffff:127.0.0.1`. It's its own stand-in wherever an
   address is found, even if one of its numbers is a known name. What's treated as a name still is.
 - That's for a reviewer whose name was first loaded by a release that shows loopback. An earlier one
-  keeps every stand-in that it had, so a `127.0.0.1` in its feed stands for some other address.
+  keeps every stand-in that it had, so a `127.0.0.1` in its feed stands for some other address. It
+  sees loopback only once it's given a new name, since anything else would break rule 2 or 3.
+- Where loopback is shown, `0.0.0.0`, `0.0.0.1` and `::` are their own stand-ins. Rules 3 and 4
+  leave them no other.
 - Rule 4 holds for loopback too, so an address keeps the leading bits that it shares with a loopback
   address, and the next one. So `10.0.0.0/8` stays within `8.0.0.0/5`, `126.0.0.0/8` keeps its 126,
   and an IPv6 address in the unassigned `7f00::/8` keeps 32 bits. The rest are replaced as usual.
@@ -133,8 +152,8 @@
   domain that no ASCII letter or digit follows. So `corp.example.evil.net` and `corp.example登录`
   have one, and `corp.examples` doesn't.
 - There an escape counts as its character, read from left to right, so `\\files.corp.example` has no
-  `\f`. But a `#` may always follow one, as in BIND's `ns.corp.example#14325`, and a terminal's
-  control sequence ends a label or a user.
+  `\f`. But a `#` or a backslash may always follow one, as in BIND's `ns.corp.example#14325` and
+  `\\files.corp.example\x64`, and a terminal's control sequence ends a label or a user.
 - So `CORP\bob@corp.example` in text has a backspace and the user `ob`, and shows its `b`, unless
   `bob` is a known name.
 - An escaped host or `@` is sent as it would be unescaped, unless that very spelling had an alias.

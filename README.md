@@ -33,10 +33,14 @@ Look up one of the stand-ins that you got, and the reply is `OK "alice"`:
     head -2 <&5
 
 **Back up the data folder, and keep it secret.** It has the reviewers' keys, every name and the
-latest records. After the first start, set `DATA_THERE=1`, or a broker that can't find its data
-starts afresh with new stand-ins. There's no TLS, so put a TLS proxy between the broker and outside
-reviewers. Once a domain is listed, a release from before `domains` refuses the data folder. So does
-one from before loopback was shown, once a reviewer has been added.
+latest records. **A plain copy of a running broker's folder may silently lack records and lookups.**
+To back it up, stop the broker with SIGTERM, wait for it to exit, copy the whole folder and start it
+again. To restore it, put the copy in the folder's place while the broker is stopped.
+
+After the first start, set `DATA_THERE=1`, or a broker that can't find its data starts afresh with
+new stand-ins. There's no TLS, so put a TLS proxy between the broker and outside reviewers. Once a
+domain is listed, a release from before `domains` refuses the data folder. So does one from before
+loopback was shown, once a reviewer has been added.
 
 ## The config file
 
@@ -49,7 +53,13 @@ It's read at startup, as the tokens are.
 | `names` | More names to hide in text, such as projects and hosts. |
 | `domains` | Internal domains, such as `corp.example` or `internal`. Each is labels of ASCII letters, digits, `-` and `_`, joined by dots, and the last isn't all digits. One stays listed even if it leaves the config. |
 | `ordinary_words` | Words to show in text even though they're names, such as `log` in `/var/log`. |
-| `backlog_bytes` | How much of the latest records to keep for catching up. It's 64 MiB by default. |
+| `backlog_bytes` | How much of the latest records to keep for catching up. It's 64 MiB by default. They're kept in memory, so leave room for them. |
+
+**A lower `backlog_bytes` takes effect in steps,** oldest records first, from when the broker
+listens and whether or not anything is published. Publishing and feeds go on meanwhile, and a feed
+may get several `LOST` lines. Each step drops about 1 MiB and waits for the disk, so the backlog
+reaches its new size after about five seconds for each GiB that it's over, on a fast disk. After a
+stop or a kill, it goes on at the next start.
 
 **List your domains early, before any record has them.** A host or an email address that already has
 an alias keeps it, since a reviewer may be following it, and so it never shows its domain or its
@@ -103,9 +113,10 @@ the feed is closed. Nothing is skipped, so send `WATCH` with the next number to 
   alias in it, and labels come back in small letters.
 - **In text,** known names are replaced in upper or lower case, as are addresses and what look like
   Unix paths or URLs. That includes spellings like `bob%40corp`, `Red+Kite`, `Jos\u00e9` and
-  `2001%3Adb8%3A%3A1`, and accents that are separate characters. Each spelling of a name has a
-  stand-in of its own. A name is known once the config or a declared field has had it, so **a name
-  that has only ever been in text is shown.** NOTES.md has the finer rules.
+  `2001%3Adb8%3A%3A1`, accents that are separate characters, quoted names like `Doe\, Jane`,
+  `o''brien` and `R&amp;D`, and whatever follows a terminal's control sequence. Each spelling of a
+  name has a stand-in of its own. A name is known once the config or a declared field has had it, so
+  **a name that has only ever been in text is shown.** NOTES.md has the finer rules.
 
 ## Limits
 
@@ -120,13 +131,26 @@ the feed is closed. Nothing is skipped, so send `WATCH` with the next number to 
   field that its policy once kept. To prevent that, list names in the config's `names` before any
   text has them, and keep `backlog_bytes` small. Once it has happened, give the reviewer a new name.
   It then has new stand-ins, and can't replay anything from before.
+- **A reviewer who can get a URL logged learns the stand-in of any name or address that it
+  guesses.** One request for `/bob/carol/10.0.0.5` gives it all three.
+- **Whoever can choose an account name, as in a failed login, can hide that phrase in text.** After
+  the user `Accepted password`, reviewers get an alias for those words, until they're put in
+  `ordinary_words`.
+- **A reviewer that's removed and put back can replay what was published meanwhile,** as far back as
+  the backlog goes. To prevent that, put it back under a new name.
+- **A plain copy of a running broker's data folder may silently lack records and lookups.** Stop the
+  broker before you copy it, as under "Running it".
+- **Text shows other disguises of a name or an address,** such as `&eacute;`, Turkish capitals
+  (`ÇELİK` for `Çelik`), `10[.]0[.]0[.]1` and `10\.0\.0\.1`. It also shows the unknown parts of a
+  Windows path, as in `C:\Users\dave\merger.docx`, or of an escaped one, as in `%2Fsrv%2Fosprey`.
 - **Text still shows** `ip-10-0-0-1`, `ipfe80::1` and a piece of a known name, such as `db.other`
   when only `db.other:5432` is known. List such a piece in `names`, or its domain in `domains`, to
   hide it. A port in an address field, a path or a URL is shown even if it's a known name.
 - **What looks like an escape is read as one** around an internal host or email address. So text
   shows the `b` of `CORP\bob@corp.example` unless `bob` is known, and all of `db.corp.example%41`.
-  It also shows what comes before a color code inside one, or before a letter that no label may
-  have, as in `münchen.corp.example`.
+  It also shows a first letter that would end a control sequence, as in `\033(db.corp.example`, and
+  what comes before a sequence inside one, or before a letter that no label may have, as in
+  `münchen.corp.example`.
 - **A name with backslash escapes can change its stand-in in text.** The account `Jos\u00e9` is
   split at its backslash, into two aliases. Outside a path, text gives that spelling one alias until
   both parts are known names, and from then on it matches the account.
@@ -134,6 +158,9 @@ the feed is closed. Nothing is skipped, so send `WATCH` with the next number to 
   `/a/DB.corp.example` and `/a/db.corp.example` do.
 - **Some spellings don't match up.** The account `0::1`, and `10.0.0.1.443` in text, get aliases, so
   their networks are lost. `/srv/plan.txt:12` doesn't end in the alias of `plan.txt`.
+- **Some addresses don't match up.** `%278.8.8.8` gets an alias, and `ip%3D::1` and `::1:5432` are
+  read as other addresses. A reverse DNS name doesn't get its address's stand-in, and neither does
+  an address with something else attached in a path or a field, as in `/srv/x|10.0.0.1`.
 - **Names have no quota, and stay in memory for good.** A million names of 24 bytes take about 70
   MB, and of 100 bytes about 260 MB. Each new part of a path in text counts too, at about 45 MB for
   a million of 24 bytes, so anyone who can get a URL logged can use memory up. Once it's full,
@@ -182,16 +209,18 @@ These are about records that have been parsed. Reading and writing JSON are only
 **Free text** (src/free_text.stet) is proved to hide things, but not to give them the right
 stand-ins. Each stretch that's shown reads the same as a stretch of the original with no byte of:
 - A known name of up to 256 bytes that's written plainly, unless it's in `ordinary_words`.
-- An address of up to 45 bytes that's written plainly. Loopback counts as replaced, by itself.
+- An address of up to 45 bytes that's written plainly. Loopback counts as replaced, by itself. That
+  leaves out an IPv6 address that's a control sequence's end and another address, as `B::1` is in
+  `\033(B::1`.
 - An internal host or email address that was found.
 
 That leaves out a port and the punctuation of a path or a URL, and covers names and addresses only
 where NOTES.md says that they're found. These are only tested:
 - **That a name or an address has the same stand-in in text as in a field.** So the rules under
-  "Stand-ins" aren't proved of text. REVIEWS.md has a case that fails: `\\64.12.1.9\share` gets the
-  stand-in of `4.12.1.9`.
-- Where words and escapes begin and end, for which the proof takes the code's word.
-- Finding a name or an address that's escaped, or whose case, spaces or accents differ.
+  "Stand-ins" aren't proved of text.
+- Where words, escapes and control sequences begin and end, for which the proof takes the code's
+  word.
+- Finding a name or an address that's escaped or quoted, or whose case, spaces or accents differ.
 - Finding internal hosts and email addresses, longer names, paths and a URL's host.
 - That a field's names become known and stay known.
 - That each stretch is shown in its own place, and none is lost.
@@ -211,6 +240,14 @@ It's only tested that a feed starts where it was asked to, wakes for a new recor
 each listed domain, and the list of spellings that keep an earlier alias. It never uses a record's
 number again. Those are also checked at run time, on every save. No change alters a record in the
 backlog or leaves a gap there, which isn't checked of a data folder when it's opened.
+
+**The backlog** (src/backlog.stet), whatever `backlog_bytes` is or was:
+- A new record pushes out at most two others, and one more for each 100 bytes of its JSON.
+- Each step of shrinking drops a record if there are several and they don't fit, and drops none
+  otherwise. It drops at most one, and one more for each 100 bytes of the step's size.
+
+It's only tested that the backlog counts its size rightly, that the steps run and that publishers
+aren't held up. slow/shrink.py does that at 4 GiB, and has to be run by hand.
 
 **The compiler checks** that only the team's `LOOKUP` calls the function that turns a stand-in back
 into its original, and that only a reviewer's feed makes a view.
