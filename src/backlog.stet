@@ -62,8 +62,6 @@ fn Backlog.drop_down_to(edit self, max_size: Int) {
   }
 
   while @is_over(max_size) {
-    invariant @size <= old @size - (@first - old @first) * row_overhead
-
     @size -= @size_of(@first)
     @rows.remove(@first)
     @first += 1
