@@ -3,8 +3,8 @@ import addr
 import json
 import tasks
 import server/scenarios {
-  checkpoint, close, kill, power_loss, send_sigterm, set_disk_fault, start, wait, write_bytes,
-  write_bytes_until, write_file,
+  checkpoint, close, kill, main_host, power_loss, program_is_running, send_sigterm, set_disk_fault,
+  start, wait, write_bytes, write_bytes_until, write_file,
 }
 import ./samples { crowd }
 
@@ -111,6 +111,7 @@ fn exits_at_start(variables: [Text], config: Str) -> List<Int> {
       since = checkpoint()
       start(variables)
       codes = since.exit_codes()
+      expect not program_is_running() and not since.output().contains("listening")
     },
   )
 
@@ -135,6 +136,10 @@ test "the broker won't start with a policy that's missing, misspelled or unclear
 test "the broker won't start with a reviewer that a lookup couldn't name" {
   config = config_json.replace(`"birch"`, `"cedar inc": {}, "birch"`)
   expect exits_at_start([], config) == [2]
+}
+
+test "the broker won't start if it's told that its data is there, and it isn't" {
+  expect exits_at_start(["DATA_THERE=1"], config_json) == [2]
 }
 
 test "a reviewer can have eight connections, which doesn't limit any other" {
@@ -334,6 +339,19 @@ test "a feed that falls behind the backlog is told just what it missed, and goes
   })
 }
 
+test "a backlog of no bytes keeps the latest record, and grows again once it may" {
+  with_config(config_json.replace("300000", "0"), () => {
+    for number in 1..=3 { expect publish(`{}`) == "OK {number}" }
+    feed = watch("acme", "WATCH 1")
+    expect feed == "OK 1\nLOST 1 2\nRECORD 3 \{}"
+
+    write_file("config.json", config_json.replace(`"backlog_bytes": 300000,`, ""))
+    restart(["publisher", "acme"])
+    expect publish(`{}`) == "OK 4"
+    expect watch("acme", "WATCH 1") == "{feed}\nRECORD 4 \{}"
+  })
+}
+
 // Fills a backlog that takes a few steps to shrink, and lowers the setting for the next start.
 fn with_lowered_backlog(scene: fn()) {
   with_config(config_json.replace("300000", "4000000"), () => {
@@ -465,6 +483,25 @@ test "a new reviewer can't read what was published before it came" {
     restart(["publisher"], ["REVIEWER_TOKENS=cedar:token-of-cedar-0123"])
     expect publish(`{"action":"after"}`) == "OK 2"
     expect watch("cedar", "WATCH 0") == "OK 2\nRECORD 2 \{\"action\":\"after\"}"
+  })
+}
+
+test "a reviewer that's put back replays what it missed, with its stand-ins and today's policy" {
+  with_broker(() => {
+    expect publish(`{"user":"alice","from":"10.0.0.1"}`) == "OK 1"
+    first = watch("acme", "WATCH 1")
+
+    write_file("config.json", `{"fields":{"user":"account"},"reviewers":{"birch":{}}}`)
+    restart(["publisher", "acme"], ["REVIEWER_TOKENS=birch:token-of-birch-0123"])
+    expect publish(`{"user":"alice"}`) == "OK 2"
+
+    write_file("config.json", config_json)
+    restart(["publisher"], ["REVIEWER_TOKENS=acme:token-of-acme-0123"])
+    expect watch("acme", "WATCH 1") == "{first}\nRECORD 2 \{\"user\":\"{field_of(first, "user")}\"}"
+
+    write_file("config.json", `{"fields":{},"reviewers":{"acme":{"from":"keep"}}}`)
+    restart(["publisher", "acme"])
+    expect watch("acme", "WATCH 1") == "OK 1\nRECORD 1 \{\"from\":\"10.0.0.1\"}\nRECORD 2 \{}"
   })
 }
 
@@ -616,6 +653,13 @@ test "each way to escape a letter is a spelling of its own, and other text keeps
   })
 }
 
+test "an escape with # breaks a word only if it begins with a zero" {
+  with_domains(["corp.example"], () => {
+    _ = as_seen("user", "1001")
+    expect_seen("message", [("#0111001", "#011‹1001›"), ("#1011001", "#1011001")])
+  })
+}
+
 test "a spelling that an account has had too has that account's stand-in in text" {
   with_feed(() => {
     _ = as_seen("user", "José")
@@ -676,6 +720,14 @@ test "each address in a list gets its usual stand-in, and the team can look up t
     expect seen == "{first}, {second}:443,{as_seen("from", "2001:db8::1")}"
     expect look_up(seen) == json_reply("10.0.0.1, 10.0.0.2:443,2001:db8::1")
     expect with_originals(as_seen("from", "10.0.0.1, unknown")) == "‹10.0.0.1, unknown›"
+  })
+}
+
+test "text takes any number up to 128 for a prefix length, and an address field only one that fits" {
+  with_domains(["corp.example"], () => {
+    network = as_seen("host", "10.0.0.0")
+    expect_seen("message", [("10.0.0.0/64", "{network}/64"), ("10.0.0.0/129", "{network}/‹129›")])
+    expect_seen("host", [("10.0.0.0/64", "{network}/‹64›"), ("10.0.0.0/08", "{network}/‹08›")])
   })
 }
 
@@ -1378,6 +1430,24 @@ test "what follows a terminal's control sequence is replaced, and the sequence s
   })
 }
 
+test "an address of a usual form takes in a sequence's end, and an internal host doesn't" {
+  with_domains(["corp.example"], () => expect_seen("message", [
+    ("\u{1b}(110.0.0.1", "\u{1b}({as_seen("host", "110.0.0.1")}"),
+    ("\u{1b}(Bdb.corp.example", "\u{1b}(B‹db›.‹corp›.‹example›"),
+    ("\u{1b}(db.corp.example", "\u{1b}(d‹b›.‹corp›.‹example›"),
+  ]))
+}
+
+test "a color's code may have its bracket escaped before an internal host, but not before a name" {
+  with_domains(["corp.example"], () => {
+    _ = as_seen("user", "alice")
+    expect_seen("message", [
+      ("%1B%5B32mdb.corp.example", "%1B%5B32m‹db›.‹corp›.‹example›"),
+      ("%1B%5B32malice", "%1B%5B32malice"),
+    ])
+  })
+}
+
 test "a name with a backslash or a doubled apostrophe has an alias that outlasts a kill" {
   with_domains(["corp.example"], () => {
     for user in ["Doe, Jane", "o'brien", "Red Kite"] { _ = as_seen("user", user) }
@@ -1711,6 +1781,28 @@ test "a record may leave the backlog while a feed saves its stand-ins" {
     if not feed.contains("LOST 1 3\n") {
       expect records.size == 8 and look_up(field_of(records[0], "note")) == `OK "Alice"`
     }
+  })
+}
+
+test "a backup that's restored lacks what came later, but a later name gets its stand-in again" {
+  with_feed(() => {
+    alice = as_seen("user", "alice")
+    send_sigterm()
+    backup = main_host().edit_disk(disk => copy disk.files)
+
+    restart(["publisher", "acme", "team"])
+    expect watch("acme") == "OK 2"
+    bob = as_seen("user", "bob")
+    send_sigterm()
+    main_host().edit_disk(disk => { disk.files = backup })
+
+    restart(["publisher", "acme"])
+    sign_in("team", "team", "tess")
+    expect look_up(alice) == json_reply("alice")
+    expect look_up(bob) == "ERR not_found"
+    expect watch("acme") == "OK 2"
+    expect publish(`{"user":"bob"}`) == "OK 2"
+    expect field_of(receive("acme"), "user") == bob
   })
 }
 
