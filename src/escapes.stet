@@ -6,33 +6,66 @@
 // The letters and digits of an escape aren't part of the word that follows it.
 pub fn follows_escape(text: [u8], at: Int) -> Bool {
   if text.get(at) is some(0x80..=0xbf) { return false }  // inside a character
-  follows_escaped_character(text, at)
+  escaped_before(text, at) is not none
     or start_of_sequence(text, at) is not none
-    or (start_of_color(text, at) is some(bracket) and follows_escaped_character(text, bracket))
+    or (start_of_color(text, at) is some(bracket) and escaped_before(text, bracket) is not none)
 }
+
+// ## One escape
 
 pub const max_escape_size = 10  // as in "\U0001f600"
 pub const escape_marks = ascii_set(`\%#`)
 
-fn follows_escaped_character(text: [u8], at: Int) -> Bool {
-  tail = text[..at].last_items(max_escape_size)
-  mark = tail.find_last_where(byte => escape_marks.has(byte)) else return false
-  code = tail[mark + 1..]
-  match (tail[mark], code.first()) {
-    ('\\', some('a' | 'b' | 'e' | 'f' | 'n' | 'r' | 't' | 'v')) => code.size == 1
-    ('\\', some('x')) => is_hex(code[1..], 2)
-    ('\\', some('u')) => is_hex(code[1..], 4)
-    ('\\', some('U')) => is_hex(code[1..], 8)
-    ('\\', _) => code.parse_digits(8) is not none
-      and (code.size == 3 or (code.size < 3 and text.get(at) is not some('0'..='7')))
-    ('#', some('0')) => code.size == 3 and code.parse_digits(8) is not none  // as rsyslog writes
-    ('%', _) => is_hex(code, 2) or (code.starts_with("25") and is_hex(code[2..], 2))
-    else => false
+// The number that one escape gives, which is a byte or a code point.
+data Code { value: u32, end: Int }
+
+const escape_letters: Str = "abefnrtv"
+const control_characters: Str = "\u{7}\u{8}\u{1b}\u{c}\n\r\t\u{b}"
+const octal_digits = ascii_set("01234567")
+
+// This is the one list of the escapes.
+fn read_code(text: [u8], at: Int) -> Code? {
+  match text[at..] {
+    ['%', '2', '5', ..] => read_digits(text, at + 3, 2, 16) else read_digits(text, at + 1, 2, 16)
+    ['%', ..] => read_digits(text, at + 1, 2, 16)
+    ['#', ..] => read_digits(text, at + 1, 3, 8)
+    ['\\', 'x', ..] => read_digits(text, at + 2, 2, 16)
+    ['\\', 'u', ..] => read_digits(text, at + 2, 4, 16)
+    ['\\', 'U', ..] => read_digits(text, at + 2, 8, 16)
+    ['\\', '0'..='7', ..] =>
+      read_digits(text, at + 1, text[at + 1..].first_items(3).skip(0, octal_digits), 8)
+    ['\\', letter, ..] => Code {
+      value: control_characters[try escape_letters.find(letter)],
+      end: at + 2,
+    }
+    else => none
   }
 }
 
-fn is_hex(digits: [u8], size: Int) -> Bool {
-  digits.size == size and digits.parse_digits(16) is not none
+fn read_digits(text: [u8], at: Int, count: Int, radix: Int) -> Code? {
+  digits = try text.slice(at, at + count)
+  Code { value: try u32.of(try digits.parse_digits(radix)), end: at + count }
+}
+
+// `read_code` takes "%2540" for an "@" that was escaped twice. If it was escaped only once, its
+// "%25" is a percent sign, and this returns that second reading of `code`.
+fn as_escaped_once(text: [u8], at: Int, code: Code) -> Code? {
+  if code.end == at + 5 and text[at] == '%' { Code { value: '%', end: at + 3 } } else { none }
+}
+
+// Returns the number that's escaped just before `end`, in either reading.
+//
+// This decides where words break, so it leaves out one kind of escape: "#" counts only before a
+// zero, which covers the control characters that rsyslog writes that way. So "#1011001" is one
+// number. Reading forward can afford any digits, since it only counts if it spells a secret.
+fn escaped_before(text: [u8], end: Int) -> u32? {
+  tail = text[..end].last_items(max_escape_size)
+  mark = end - tail.size + try tail.find_last_where(byte => escape_marks.has(byte))
+  if text[mark] == '#' and text.get(mark + 1) != '0' { return none }
+
+  code = try read_code(text, mark)
+  reading = if code.end == end { code } else { try as_escaped_once(text, mark, code) }
+  if reading.end == end { reading.value } else { none }
 }
 
 // ## A terminal's control sequences
@@ -52,9 +85,7 @@ pub fn start_of_sequence(text: [u8], end: Int) -> Int? {
 }
 
 fn follows_escape_key(text: [u8], at: Int) -> Bool {
-  text.get(at - 1) == escape_key or any mark in max(0, at - max_escape_size)..at {
-    read_code(text, mark) == Code { value: escape_key, end: at }
-  }
+  text.get(at - 1) == escape_key or escaped_before(text, at) == u32(escape_key)
 }
 
 // Returns the bracket of a code like "[1;32m" that ends at `end`. That's distinct enough to count
@@ -95,39 +126,11 @@ fn read_with(text: [u8], at: Int, code_at: fn(Int) -> Code?) -> List<Character> 
     as_utf8(code, code_at),
     as_surrogates(code, code_at),
   ].filter_map(reading => reading)
-  if code.end == at + 5 and text[at] == '%' { readings.push(Character { value: '%', end: at + 3 }) }
+  if as_escaped_once(text, at, code) is some(once) {
+    readings.push(Character { value: '%', end: once.end })
+  }
 
   readings
-}
-
-// The number that one escape gives, which is a byte or a code point.
-data Code { value: u32, end: Int }
-
-const escape_letters: Str = "abefnrtv"
-const control_characters: Str = "\u{7}\u{8}\u{1b}\u{c}\n\r\t\u{b}"
-const octal_digits = ascii_set("01234567")
-
-fn read_code(text: [u8], at: Int) -> Code? {
-  match text[at..] {
-    ['%', '2', '5', ..] => read_digits(text, at + 3, 2, 16) else read_digits(text, at + 1, 2, 16)
-    ['%', ..] => read_digits(text, at + 1, 2, 16)
-    ['#', ..] => read_digits(text, at + 1, 3, 8)
-    ['\\', 'x', ..] => read_digits(text, at + 2, 2, 16)
-    ['\\', 'u', ..] => read_digits(text, at + 2, 4, 16)
-    ['\\', 'U', ..] => read_digits(text, at + 2, 8, 16)
-    ['\\', '0'..='7', ..] =>
-      read_digits(text, at + 1, text[at + 1..].first_items(3).skip(0, octal_digits), 8)
-    ['\\', letter, ..] => Code {
-      value: control_characters[try escape_letters.find(letter)],
-      end: at + 2,
-    }
-    else => none
-  }
-}
-
-fn read_digits(text: [u8], at: Int, count: Int, radix: Int) -> Code? {
-  digits = try text.slice(at, at + count)
-  Code { value: try u32.of(try digits.parse_digits(radix)), end: at + count }
 }
 
 fn as_character(code: Code) -> Character? {

@@ -195,12 +195,13 @@ fn Search.is_spelling_of(self, name: Str, start: Int, end: Int) -> Bool {
 // "alice_old", "alice2" and "aliceBackup", and not in "malice". Only ASCII letters make a word,
 // since some scripts don't use spaces.
 fn is_boundary(text: [u8], at: Int) -> Bool {
-  if at == 0 or at == text.size or follows_escape(text, at) { return true }
+  if at == 0 or at == text.size { return true }
   match (text[at - 1], text[at]) {
     (_, 0x80..=0xbf) => false  // inside a character
-    ('0'..='9', '0'..='9') => false
     ('a'..='z', 'A'..='Z') => true
-    (before, after) => not (before.is_letter() and after.is_letter())
+    ('0'..='9', '0'..='9') | ('a'..='z' | 'A'..='Z', 'a'..='z' | 'A'..='Z') =>
+      follows_escape(text, at)
+    else => true
   }
 }
 
