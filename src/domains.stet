@@ -5,9 +5,10 @@ import addr
 import sha256
 import unicode
 import server/store
-import ./escapes { Unescaped, blank_sequences, may_have_escapes, unescape }
+import ./escapes { Unescaped, may_have_escapes, unescape }
 import ./internals { Dotted, Internal, Parts, User, dotted, labels_of, user_spelling }
 import ./pieces { Piece, spelling, split_path, text_of }
+import ./sequences { blank_sequences }
 
 data Nothing {}
 

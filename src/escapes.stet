@@ -1,20 +1,10 @@
-// Logs often quote text that was escaped, as in "%2Falice" or "\nalice", or that was colored for a
-// terminal.
-
-// ## Where an escape ends
-
-// The letters and digits of an escape aren't part of the word that follows it.
-pub fn follows_escape(text: [u8], at: Int) -> Bool {
-  if text.get(at) is some(0x80..=0xbf) { return false }  // inside a character
-  escaped_before(text, at) is not none
-    or start_of_sequence(text, at) is not none
-    or (start_of_color(text, at) is some(bracket) and escaped_before(text, bracket) is not none)
-}
+// Reads the characters that a log has escaped, as in "%2Falice" or "\nalice", or has quoted.
 
 // ## One escape
 
 pub const max_escape_size = 10  // as in "\U0001f600"
 pub const escape_marks = ascii_set(`\%#`)
+pub const escape_key: u8 = 0x1b  // which begins a control sequence (sequences.stet)
 
 // The number that one escape gives, which is a byte or a code point.
 data Code { value: u32, end: Int }
@@ -58,7 +48,7 @@ fn as_escaped_once(text: [u8], at: Int, code: Code) -> Code? {
 // This decides where words break, so it leaves out one kind of escape: "#" counts only before a
 // zero, which covers the control characters that rsyslog writes that way. So "#1011001" is one
 // number. Reading forward can afford any digits, since it only counts if it spells a secret.
-fn escaped_before(text: [u8], end: Int) -> u32? {
+pub fn escaped_before(text: [u8], end: Int) -> u32? {
   tail = text[..end].last_items(max_escape_size)
   mark = end - tail.size + try tail.find_last_where(byte => escape_marks.has(byte))
   if text[mark] == '#' and text.get(mark + 1) != '0' { return none }
@@ -66,45 +56,6 @@ fn escaped_before(text: [u8], end: Int) -> u32? {
   code = try read_code(text, mark)
   reading = if code.end == end { code } else { try as_escaped_once(text, mark, code) }
   if reading.end == end { reading.value } else { none }
-}
-
-// ## A terminal's control sequences
-
-const escape_key: u8 = 0x1b
-
-// Returns the bracket of the sequence that ends at `end`, such as "\033[?25l" or "\033(B".
-pub fn start_of_sequence(text: [u8], end: Int) -> Int? {
-  bracket = match text[..end] {
-    [.., '(' | ')', '0'..='9' | 'a'..='z' | 'A'..='Z'] if follows_escape_key(text, end - 2) =>
-      return end - 2
-    [.., '@'..='~'] => try text[..end - 1].find_last_where(byte => byte is not ' '..='?')
-    else => return none
-  }
-
-  if text[bracket] == '[' and follows_escape_key(text, bracket) { bracket } else { none }
-}
-
-fn follows_escape_key(text: [u8], at: Int) -> Bool {
-  text.get(at - 1) == escape_key or escaped_before(text, at) == u32(escape_key)
-}
-
-// Returns the bracket of a code like "[1;32m" that ends at `end`. That's distinct enough to count
-// after any escape, as in "\u241b[32m", and with its own characters escaped.
-fn start_of_color(text: [u8], end: Int) -> Int? {
-  if text.get(end - 1) is not some('a'..='z' | 'A'..='Z') { return none }
-  bracket = try text[..end - 1].find_last_where(byte => not byte.is_digit() and byte != ';')
-  if text[bracket] == '[' { bracket } else { none }
-}
-
-// Returns the text with a space for each byte of a sequence that follows its escape key.
-pub fn blank_sequences(text: Str) -> Text {
-  var blanked: List<u8> = copy text.bytes
-  for end in 0..=text.size {
-    bracket = start_of_sequence(text, end) else continue
-    for at in bracket..end { blanked[at] = ' ' }
-  }
-
-  blanked.into_text() else panic("a sequence is all ASCII")
 }
 
 // ## What an escape stands for
@@ -230,13 +181,6 @@ pub fn unescape(original: Str) -> Unescaped {
   var text = "", starts = List<Int>(), at = 0
   while read_character(original, at) is some(Character { value, end }) {
     text.push_char(value)
-
-    // The letter that ends a color's code isn't part of the word after it.
-    if start_of_color(text, text.size) is some(bracket) and text.get(bracket - 1) == escape_key {
-      _ = text.pop()
-      text.push(' ')
-    }
-
     starts.grow_to(text.size, at)
     at = end
   }

@@ -6,11 +6,12 @@ import addr { Addr }
 import ./address_lists { is_bracket_and_port, split_item }
 import ./domains { Domains, Mention }
 import ./escapes {
-  Character, escape_marks, follows_escape, hex_digits, max_escape_size, may_have_escapes,
-  read_escape, start_of_sequence,
+  Character, escape_marks, escaped_before, hex_digits, max_escape_size, may_have_escapes,
+  read_escape,
 }
 import ./known { Known, fold, max_exact_size }
 import ./pieces { Piece, is_part, is_separator, join, split_path }
+import ./sequences { start_of_sequence }
 import ./spellings { find_respelled_names }
 
 type Search {
@@ -209,6 +210,11 @@ fn starts_word(text: [u8], at: Int) -> Bool {
   not is_alphanumeric_at(text, at - 1) or follows_escape(text, at)
 }
 
+// The letters and digits of an escape or a control sequence aren't part of the word after it.
+fn follows_escape(text: [u8], at: Int) -> Bool {
+  escaped_before(text, at) is not none or start_of_sequence(text, at, :loose) is not none
+}
+
 fn is_alphanumeric_at(text: [u8], at: Int) -> Bool {
   text.get(at) is some(byte) and (byte.is_letter() or byte.is_digit())
 }
@@ -259,7 +265,7 @@ fn borrows_from_sequence(candidate: [u8], text: [u8], start: Int) -> Bool {
 
   for size in 1..=candidate.first_items(3).skip(0, hex_digits) {
     if text[start..].starts_with(candidate[..size])
-        and start_of_sequence(text, start + size) is not none
+        and start_of_sequence(text, start + size, :usual) is not none
         and addr.parse(candidate[size..]) is not none {
       return candidate.find(':') != 4 and addr.parse(candidate) is not some(:v4(_))
     }
@@ -367,7 +373,7 @@ spec fn is_address(text: [u8], start: Int, end: Int) -> Bool {
 // A control sequence ends within its first three bytes, and the rest is an address by itself.
 spec fn has_address_after_sequence(candidate: [u8], text: [u8], start: Int) -> Bool {
   any size in 1..=min(3, candidate.size) {
-    start_of_sequence(text, start + size) is not none
+    start_of_sequence(text, start + size, :usual) is not none
       and addr.parse_spec(candidate[size..]) is not none
   }
 }

@@ -6,7 +6,8 @@ pub fn Domains.find_in(self, text: Str) -> Map<Int, Int> {
   if @is_empty() { return Map() }
   if not may_have_escapes(text) { return @find_unescaped(text, _ => false) }
 
-  blanked = blank_sequences(text)
+  // A control sequence comes first, so the host in "\033(Bdb.corp.example" doesn't begin at the B.
+  blanked = blank_sequences(text, :usual)
   var ends = @find_escaped(blanked)
   if blanked == text { return ends }
 
@@ -20,10 +21,12 @@ pub fn Domains.find_in(self, text: Str) -> Map<Int, Int> {
 }
 
 fn Domains.find_escaped(self, text: Str) -> Map<Int, Int> {
+  unescaped = unescape(text)
+  blanked = blank_sequences(unescaped.text, :unescaped)
+
   // What follows a "#" is more likely a port or a URL's fragment than an escaped letter, and what
   // follows a backslash is more likely a share's folder.
-  unescaped = unescape(text)
-  ends = @find_unescaped(unescaped.text, at => text[unescaped.starts[at]] is '#' | '\\')
+  ends = @find_unescaped(blanked, at => text[unescaped.starts[at]] is '#' | '\\')
   Map.of_pairs(ends.map((start, end) => (unescaped.starts[start], unescaped.starts[end])))
 }
 

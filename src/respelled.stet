@@ -155,7 +155,7 @@ fn Search.has_attachment(self, start: Int, end: Int) -> Bool {
 // A writer that has escaped part of an address means its other escapes too. So "%5B%3A%3A1" has ::1
 // in it, and not 5b::1. But nothing that begins in a control sequence is such an escape.
 fn begins_in_escape(text: [u8], start: Int, end: Int) -> Bool {
-  if start_of_sequence(text, start) is not none { return false }
+  if start_of_sequence(text, start, :usual) is not none { return false }
   any mark in max(0, start - max_escape_size)..start {
     read_escape(text, mark).first() is some(escape)
       and start < escape.end < end
