@@ -1,68 +1,77 @@
-// The names and addresses that a text doesn't write plainly, as in "bob%40corp" or "fe80%3A%3A1".
-// They only add to what's found as it's written.
+// Finds the addresses in free text, whether they're written plainly or have escapes in them.
 part of free_text
 
-type Respelled {
-  ends: Map<Int, Int>,  // by where each begins
-  addresses: Map<(Int, Int), Addr> = Map(),  // by where each begins and ends
-  path_starts: Set<Int> = Set(),  // the slashes after those that don't begin a prefix length
-}
+// ## Written plainly
 
-fn Respelled.begins_in(self, start: Int, end: Int) -> Bool {
-  any at in start..end { @ends.has(at) }
-}
+const address_bytes = ascii_set("0123456789abcdefABCDEF:.")
+const max_address_size = 45
 
-fn Search.find_respelled(self) -> Respelled {
-  var found = Respelled { ends: @respelled_names() }
-  if @text.find_in(escape_marks) is none { return found }
-
-  for start in 0..@text.size {
-    EscapedAddress { address, end } = @escaped_address(start) else continue
-    found.ends[start] = max(end, found.ends.get(start) else end)
-    if address is some(standard) { found.addresses[(start, end)] = standard }
-    if @starts_path_as_written(start, end) { found.path_starts.add(end) }
+fn end_of_address(text: [u8], start: Int) -> Int {
+  claim every end: Int {
+    if is_address(text, start, end) { end <= result }
   }
 
-  found
-}
-
-fn Search.respelled_names(self) -> Map<Int, Int> {
-  found = find_respelled_names(
-    @text,
-    @known,
-    start => is_boundary(@text, start),
-    // An ordinary word is shown as the config spells it, whichever way that writes its accents.
-    (name, start, end) => @is_spelling_of(name, start, end)
-      and not @ordinary_words.has(@folded[start..end]),
-  )
-
-  var ends = Map<Int, Int>()
-  for start, end in found {
-    first = if may_begin_with_separator(@text[start..end]) { start + 1 } else { start }
-    if first > start and found.get(first) == end { continue }
-    if end > @end_of_name(first) { ends[start] = end }
+  longest = text[start..].first_items(max_address_size).skip(0, address_bytes)
+  prove every end: Int {
+    if is_address(text, start, end) { end <= start + longest }
+  } by {
+    if is_address(text, start, end) { addresses_have_only_their_bytes(text[start..end]) }
   }
 
-  ends
+  for end in reverse start + 3..start + longest + 1 {  // "::" alone is more likely punctuation.
+    if is_boundary(text, end) and is_taken_for_address(text[start..end], text, start) { return end }
+  }
+
+  start
 }
 
-// The backslash in "CORP\_svc" isn't part of the name. The first in "\(ops\)" or "\\u00c9mile" is.
-fn may_begin_with_separator(spelling: [u8]) -> Bool {
-  rest = spelling.strip_prefix(`\`) else return false
-  not rest.starts_with(`\`)
-    and every at, byte in rest { byte != '\\' or is_alphanumeric_at(rest, at + 1) }
+// `candidate` is what the text says from `start` on.
+fn is_taken_for_address(candidate: [u8], text: [u8], start: Int) -> Bool {
+  if borrows_from_sequence(candidate, text, start) { return false }
+  if is_dotted_quad(candidate) { return true }
+
+  // The address in "IPv6:2001:db8::1" doesn't begin at the 6, but the one in "ip2001:db8::1" does
+  // begin at the 2.
+  may_begin = starts_word(text, start) or candidate.find(':') == 4
+  may_begin and addr.parse(candidate) is not none
 }
 
-// A path begins after an escape or a name, even one that's the end of an address, as in
-// "::%31/8/x".
-fn Search.starts_path_as_written(self, start: Int, slash: Int) -> Bool {
-  @text.get(slash) == '/'
-    and (starts_word(@text, slash) or any at in start..slash {
-      is_boundary(@text, at) and (@end_of_name(at) == slash or end_of_address(@text, at) == slash)
-    })
+// The address in "\033(B::1" isn't b::1, and the one in "\033(010.0.0.1" isn't 010.0.0.1. But one
+// of a usual form takes in the end of a sequence, or "\033[fe80::1" would show a part of it.
+fn borrows_from_sequence(candidate: [u8], text: [u8], start: Int) -> Bool {
+  claim if result {
+    candidate.find(':') != 4
+      and addr.parse_spec(candidate) is not some(:v4(_))
+      and has_address_after_sequence(candidate, text, start)
+  }
+
+  for size in 1..=candidate.first_items(3).skip(0, hex_digits) {
+    if text[start..].starts_with(candidate[..size])
+        and start_of_sequence(text, start + size, :usual) is not none
+        and addr.parse(candidate[size..]) is not none {
+      return candidate.find(':') != 4 and addr.parse(candidate) is not some(:v4(_))
+    }
+  }
+
+  false
 }
 
-// ## Addresses
+// This takes "010.000.000.001" too, which isn't a standard address and is hidden as a name.
+fn is_dotted_quad(text: [u8]) -> Bool {
+  claim if addr.parse_spec(text) is some(:v4(_)) { result }
+
+  proof ip_four_parts(text)
+  prove every part in text.parts('.') {
+    if parsed_ipv4(text) is not none { part.size <= 3 }
+  } by {
+    bytes_have_three_digits(part)
+  }
+
+  text.split('.').count() == 4
+    and text.split('.').all(part => 1 <= part.size <= 3 and part.all(byte => byte.is_digit()))
+}
+
+// ## With escapes
 
 // It has no `address` if that's one like "010.0.0.1", which is hidden as a name.
 data EscapedAddress { address: Addr?, end: Int }
