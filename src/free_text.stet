@@ -87,6 +87,8 @@ fn Search.split(self) -> List<Piece> {
   pieces
 }
 
+// Splits a stretch that has to be hidden, so that it gets the stand-in that it would in a field. It
+// may fit several of these cases, and the first has to win.
 fn Search.split_secret(
   self,
   start: Int,
@@ -97,20 +99,29 @@ fn Search.split_secret(
   claim every piece in result { gives_nothing_away(piece) }
 
   secret = @text[start..end]
+
+  // A path has to match the same path in a field, where "0::1" and "a%2Einternal" are just names.
+  // So none of the readings below applies, except to a URL's host.
   if is_in_path {
     return @split_url_host(start, end, respelled) else split_path(secret)
   }
 
+  // An address keeps its network however it's spelled. The cases below would give it an alias
+  // unless it had its standard spelling.
   if (addr.parse(secret) else respelled.addresses.get((start, end))) is some(address) {
     return [:address(address)]
   }
 
+  // An escaped internal host is sent as it would be unescaped, unless this spelling keeps an alias.
+  // The last case would take it for a spelling of its own.
   if may_have_escapes(secret)
       and not @domains.keeps(secret)
       and @domains.read_escaped(secret) is some(Mention { user, host }) {
     return @with_host(@split_spelling(user else return [:name(host)]), host)
   }
 
+  // What's left is split as an account is, unless its backslashes may be escapes. That includes a
+  // plain internal host or email address, which `Domains.split_names` takes apart later.
   is_spelling = respelled.begins_in(start, end) or any at in start..end { @internal_ends.has(at) }
   if is_spelling { @split_spelling(secret) } else { split_path(secret) }
 }
