@@ -10,43 +10,103 @@ import ./samples { crowd }
 
 with scenarios
 
+// ## Starting the broker
+
+// What goes in the config file. A test sets only what it's about.
+data Setup {
+  fields: Text = usual_fields,
+  reviewers: List<(Text, Text)> = usual_reviewers,  // Each has a name, and a policy as JSON.
+  names: List<Text> = [],
+  ordinary_words: List<Text> = [],
+  domains: List<Text> = [],
+  backlog_bytes: Int? = none,
+}
+
+// test/earlier_data was saved with just these, and one test needs them to be the same.
+const usual_fields =
+  `{"user": "account", "owner": "account", "from": "address", "file": "path", "note": "text"}`
+
+const wide_policy = """
+  \{
+    "action": "keep", "secret": "drop",
+    "user": "replace", "from": "replace", "file": "replace", "note": "replace"
+  }
+  """
+const narrow_policy = `{"secret": "keep", "user": "replace", "from": "replace"}`
+
+const usual_reviewers: List<(Text, Text)> = [
+  ("acme", wide_policy),
+  ("birch", narrow_policy),
+  ("zeta", wide_policy),
+]
+
+// It leaves out each key that has its default.
+fn Setup.config_file(self) -> Text {
+  policies = @reviewers.map(((name, policy)) => "{json.quote(name)}: {policy}")
+  var entries: List<Text> = ["\"fields\": {@fields}", "\"reviewers\": \{{policies.join(", ")}}"]
+  for (key, list) in [
+    ("names", @names),
+    ("ordinary_words", @ordinary_words),
+    ("domains", @domains),
+  ] {
+    if not list.is_empty() { entries.push("\"{key}\": {json.encode(list)}") }
+  }
+
+  if @backlog_bytes is some(size) { entries.push("\"backlog_bytes\": {size}") }
+  "\{{entries.join(", ")}}"
+}
+
+fn Setup.tokens(self) -> Text {
+  "REVIEWER_TOKENS=" + @reviewers.map(((name, _)) => "{name}:token-of-{name}-0123").join(",")
+}
+
 const broker_settings: [Str] = [
   "--listen",
   "127.0.0.1:8090",
   "--config",
   "config.json",
   "PUBLISHER_TOKENS=billing:token-of-billing-0123",
-  "REVIEWER_TOKENS=acme:token-of-acme-0123,birch:token-of-birch-0123",
   "TEAM_TOKENS=tess:token-of-tess-0123",
 ]
 
-const config_json = """
-  \{
-    "fields": \{
-      "user": "account", "owner": "account", "from": "address", "file": "path", "note": "text"
+// Runs a scene on a broker with an empty data folder, once "publisher" and "team" have signed in on
+// connections of those names. No reviewer is watching yet.
+fn with_broker(setup: Setup = Setup {}, scene: fn()) {
+  (tokens, config) = (setup.tokens(), setup.config_file())
+  scenarios.run(
+    main,
+    settings: broker_settings + [tokens[..]],
+    files: [("config.json", config)],
+    () => {
+      sign_in_as_usual()
+      scene()
     },
-    "backlog_bytes": 300000,
-    "names": ["Falcon"],
-    "ordinary_words": ["HOME"],
-    "reviewers": \{
-      "acme": \{
-        "action": "keep", "secret": "drop",
-        "user": "replace", "from": "replace", "file": "replace", "note": "replace"
-      },
-      "birch": \{"secret": "keep", "user": "replace", "from": "replace"}
-    }
-  }
-  """
-
-// Starts the broker, with the connection "publisher" signed in.
-fn with_broker(scene: fn()) { with_config(config_json, scene) }
-
-fn with_config(config: Str, scene: fn()) {
-  scenarios.run(main, settings: broker_settings, files: [("config.json", config)], () => {
-    sign_in("publisher", "publisher", "billing")
-    scene()
-  })
+  )
 }
+
+// This is for a scene that has something to do before the first start.
+fn with_stopped_broker(scene: fn()) {
+  scenarios.run(main, autostart: false, settings: broker_settings, scene)
+}
+
+// Starts the broker on the data that it has, and leaves it connected as `with_broker` does.
+fn restart(setup: Setup = Setup {}, variables: [Text] = []) {
+  write_file("config.json", setup.config_file())
+  start([setup.tokens()] + variables)
+  for connection in ["publisher", "team"] + usual_reviewers.map(((name, _)) => copy name) {
+    _ = write_bytes(connection, "", 0s)  // Only a connection that has been used can be closed.
+    close(connection)
+  }
+
+  sign_in_as_usual()
+}
+
+fn sign_in_as_usual() {
+  sign_in("publisher", "publisher", "billing")
+  sign_in("team", "team", "tess")
+}
+
+// ## Talking to it
 
 // Sends a line on the named connection, which stays open, and returns the lines that come back.
 fn send(connection: Str, line: Str) -> Text {
@@ -55,13 +115,6 @@ fn send(connection: Str, line: Str) -> Text {
 
 fn sign_in(connection: Str, role: Str, name: Str) {
   expect send(connection, "AUTH {role} token-of-{name}-0123") == "OK"
-}
-
-// Starts the broker again, drops the old connections and signs the publisher in.
-fn restart(connections: [Str], variables: [Text] = []) {
-  start(variables)
-  for connection in connections { close(connection) }
-  sign_in("publisher", "publisher", "billing")
 }
 
 fn publish(record: Str) -> Text { send("publisher", "PUBLISH {record}") }
@@ -102,18 +155,13 @@ test "a token works only for its own role, and nothing runs after a refusal" {
 // Returns the exit codes that a start with these variables and this config file leads to.
 fn exits_at_start(variables: [Text], config: Str) -> List<Int> {
   var codes = List<Int>()
-  scenarios.run(
-    main,
-    autostart: false,
-    settings: broker_settings,
-    files: [("config.json", config)],
-    () => {
-      since = checkpoint()
-      start(variables)
-      codes = since.exit_codes()
-      expect not program_is_running() and not since.output().contains("listening")
-    },
-  )
+  with_stopped_broker(() => {
+    write_file("config.json", config)
+    since = checkpoint()
+    start([Setup {}.tokens()] + variables)
+    codes = since.exit_codes()
+    expect not program_is_running() and not since.output().contains("listening")
+  })
 
   codes
 }
@@ -125,21 +173,21 @@ test "the broker won't start if a token has two roles, or two reviewers" {
     "PUBLISHER_TOKENS=billing:token-of-acme-0123",
     "REVIEWER_TOKENS=acme:token-of-acme-0123,birch:token-of-acme-0123",
   )
-  expect exits_at_start([variable], config_json) == [2]
+  expect exits_at_start([variable], Setup {}.config_file()) == [2]
 }
 
 test "the broker won't start with a policy that's missing, misspelled or unclear" {
   (right, wrong) = each((`"birch"`, `"beech"`), (`"drop"`, `"dorp"`), (`"drop"`, `"replace"`))
-  expect exits_at_start([], config_json.replace(right, wrong)) == [2]
+  expect exits_at_start([], Setup {}.config_file().replace(right, wrong)) == [2]
 }
 
 test "the broker won't start with a reviewer that a lookup couldn't name" {
-  config = config_json.replace(`"birch"`, `"cedar inc": {}, "birch"`)
-  expect exits_at_start([], config) == [2]
+  setup = Setup { reviewers: usual_reviewers + [("cedar inc", `{}`)] }
+  expect exits_at_start([], setup.config_file()) == [2]
 }
 
 test "the broker won't start if it's told that its data is there, and it isn't" {
-  expect exits_at_start(["DATA_THERE=1"], config_json) == [2]
+  expect exits_at_start(["DATA_THERE=1"], Setup {}.config_file()) == [2]
 }
 
 test "a reviewer can have eight connections, which doesn't limit any other" {
@@ -164,7 +212,7 @@ test "records are numbered, and the numbers go on after a power failure" {
     expect publish(`{}`) == "OK 2"
 
     power_loss()
-    restart(["publisher"])
+    restart()
     expect publish(`{}`) == "OK 3"
   })
 }
@@ -297,6 +345,8 @@ test "a reviewer that stops reading holds nobody up, and loses nothing" {
 
 // ## Catching up
 
+const small_backlog = Setup { backlog_bytes: 300_000 }
+
 test "a reviewer can go on from where it stopped" {
   with_broker(() => {
     for number in 1..=3 { expect publish("\{\"action\":{number}}") == "OK {number}" }
@@ -314,7 +364,7 @@ test "a reviewer can go on from where it stopped" {
 }
 
 test "a reviewer is told which records have left the backlog" {
-  with_broker(() => {
+  with_broker(small_backlog, () => {
     large = `{"other":"` + "x".repeat(59_000) + `"}`
     for number in 1..=7 { expect publish(large) == "OK {number}" }
     expect watch("acme", "WATCH 1").lines().join(", ")
@@ -323,7 +373,7 @@ test "a reviewer is told which records have left the backlog" {
 }
 
 test "a feed that falls behind the backlog is told just what it missed, and goes on" {
-  with_broker(() => {
+  with_broker(small_backlog, () => {
     expect watch("acme") == "OK 1"
     large = `{"action":"` + "x".repeat(59_000) + `"}`
     for number in 1..=12 { expect publish(large) == "OK {number}" }
@@ -340,25 +390,23 @@ test "a feed that falls behind the backlog is told just what it missed, and goes
 }
 
 test "a backlog of no bytes keeps the latest record, and grows again once it may" {
-  with_config(config_json.replace("300000", "0"), () => {
+  with_broker(Setup { backlog_bytes: 0 }, () => {
     for number in 1..=3 { expect publish(`{}`) == "OK {number}" }
     feed = watch("acme", "WATCH 1")
     expect feed == "OK 1\nLOST 1 2\nRECORD 3 \{}"
 
-    write_file("config.json", config_json.replace(`"backlog_bytes": 300000,`, ""))
-    restart(["publisher", "acme"])
+    restart()
     expect publish(`{}`) == "OK 4"
     expect watch("acme", "WATCH 1") == "{feed}\nRECORD 4 \{}"
   })
 }
 
-// Fills a backlog that takes a few steps to shrink, and lowers the setting for the next start.
-fn with_lowered_backlog(scene: fn()) {
-  with_config(config_json.replace("300000", "4000000"), () => {
+// Fills a backlog that takes a few steps to shrink to `small_backlog`, and stops the broker.
+fn with_large_backlog(scene: fn()) {
+  with_broker(Setup { backlog_bytes: 4_000_000 }, () => {
     large = `{"other":"` + "x".repeat(59_000) + `"}`
     for number in 1..=50 { expect publish(large) == "OK {number}" }
     kill()
-    write_file("config.json", config_json)
     scene()
   })
 }
@@ -369,9 +417,9 @@ fn expect_only_latest(next: Int) {
 }
 
 test "a backlog shrinks to a lower setting though nothing is published, once the disk allows" {
-  with_lowered_backlog(() => {
+  with_large_backlog(() => {
     set_disk_fault(each(:ok, :full))
-    restart(["publisher"])
+    restart(small_backlog)
     set_disk_fault(:ok)
     wait(10s)
     expect_only_latest(51)
@@ -379,9 +427,9 @@ test "a backlog shrinks to a lower setting though nothing is published, once the
 }
 
 test "records are published and sent while it shrinks, and a stop partway changes nothing" {
-  with_lowered_backlog(() => {
+  with_large_backlog(() => {
     set_disk_fault(:slow(500ms))
-    restart(["publisher"])
+    restart(small_backlog)
     sign_in("acme", "reviewer", "acme")
     (reply, feed) = tasks.all(() => publish(`{}`), () => send("acme", "WATCH 1"))
     expect reply == "OK 51"
@@ -403,7 +451,7 @@ test "records are published and sent while it shrinks, and a stop partway change
     }
 
     set_disk_fault(:ok)
-    restart(["publisher", "acme"])
+    restart(small_backlog)
     expect publish(`{}`) == "OK 52"
     wait(10s)
     expect_only_latest(53)
@@ -467,8 +515,8 @@ test "however reviewers come and go, each gets its own view of every record, onc
         :reconnect(is_second) => followers[if is_second { 1 } else { 0 }].leave()
         :crash => {
           power_loss()
-          restart(["publisher"])
-          for edit follower in followers { follower.leave() }
+          restart()
+          for edit follower in followers { follower.is_watching = false }
         }
         :plain | :padded | :mention => {}
       }
@@ -479,8 +527,7 @@ test "however reviewers come and go, each gets its own view of every record, onc
 test "a new reviewer can't read what was published before it came" {
   with_broker(() => {
     expect publish(`{"action":"before"}`) == "OK 1"
-    write_file("config.json", config_json.replace("acme", "cedar"))
-    restart(["publisher"], ["REVIEWER_TOKENS=cedar:token-of-cedar-0123"])
+    restart(Setup { reviewers: [("cedar", wide_policy)] })
     expect publish(`{"action":"after"}`) == "OK 2"
     expect watch("cedar", "WATCH 0") == "OK 2\nRECORD 2 \{\"action\":\"after\"}"
   })
@@ -491,16 +538,13 @@ test "a reviewer that's put back replays what it missed, with its stand-ins and 
     expect publish(`{"user":"alice","from":"10.0.0.1"}`) == "OK 1"
     first = watch("acme", "WATCH 1")
 
-    write_file("config.json", `{"fields":{"user":"account"},"reviewers":{"birch":{}}}`)
-    restart(["publisher", "acme"], ["REVIEWER_TOKENS=birch:token-of-birch-0123"])
+    restart(Setup { reviewers: [("birch", narrow_policy)] })
     expect publish(`{"user":"alice"}`) == "OK 2"
 
-    write_file("config.json", config_json)
-    restart(["publisher"], ["REVIEWER_TOKENS=acme:token-of-acme-0123"])
+    restart()
     expect watch("acme", "WATCH 1") == "{first}\nRECORD 2 \{\"user\":\"{field_of(first, "user")}\"}"
 
-    write_file("config.json", `{"fields":{},"reviewers":{"acme":{"from":"keep"}}}`)
-    restart(["publisher", "acme"])
+    restart(Setup { reviewers: [("acme", `{"from": "keep"}`)] })
     expect watch("acme", "WATCH 1") == "OK 1\nRECORD 1 \{\"from\":\"10.0.0.1\"}\nRECORD 2 \{}"
   })
 }
@@ -516,7 +560,8 @@ fn field_of(line: Str, field: Str) -> Text {
 const sample_record = `{"user":"alice","from":"10.1.2.3","file":"/home/alice/plan.txt"}`
 
 test "each reviewer has stand-ins of its own, which outlast a power failure" {
-  with_broker(() => {
+  setup = Setup { ordinary_words: ["HOME"] }
+  with_broker(setup, () => {
     for reviewer in ["acme", "birch"] { expect watch(reviewer) == "OK 1" }
     expect publish(sample_record) == "OK 1"
     (acme, birch) = (receive("acme"), receive("birch"))
@@ -525,7 +570,7 @@ test "each reviewer has stand-ins of its own, which outlast a power failure" {
     expect field_of(acme, "file").contains("/{field_of(acme, "user")}/")
 
     power_loss()
-    restart(["acme", "birch", "publisher"])
+    restart(setup)
     expect watch("acme") == "OK 2"
     expect publish(sample_record) == "OK 2"
     expect receive("acme") == acme.replace("RECORD 1", "RECORD 2")
@@ -568,7 +613,7 @@ fn note_as_seen(record: Str) -> Text {
 fn look_up(stand_in: Str) -> Text { send("team", "LOOKUP acme {stand_in}") }
 
 test "text has the same stand-ins as fields do" {
-  with_broker(() => {
+  with_broker(Setup { ordinary_words: ["HOME"] }, () => {
     expect watch("acme") == "OK 1"
     expect publish(sample_record) == "OK 1"
     seen = receive("acme")
@@ -578,9 +623,8 @@ test "text has the same stand-ins as fields do" {
 }
 
 test "text hides a name from a field that the reviewer never sees, or from the config" {
-  with_broker(() => {
+  with_broker(Setup { names: ["Falcon"] }, () => {
     expect watch("acme") == "OK 1"
-    sign_in("team", "team", "tess")
     note = note_as_seen(`{"note":"bob BOB falcon /not/found","owner":"bob"}`)
     expect note.words().map(word => look_up(word)).join(", ")
       == `OK "bob", OK "BOB", OK "falcon", OK "/not/found"`
@@ -591,25 +635,14 @@ test "text hides a name from a field that the reviewer never sees, or from the c
 test "declaring a field hides its names in the backlog's text too" {
   with_broker(() => {
     expect publish(`{"note":"ask dave","manager":"dave"}`) == "OK 1"
-    write_file("config.json", config_json.replace("owner", "manager"))
-    restart(["publisher"])
+    restart(Setup { fields: usual_fields.replace("owner", "manager") })
     note = field_of(watch("acme", "WATCH 1"), "note")
     expect note != "ask dave"
-    sign_in("team", "team", "tess")
     expect look_up(note.trim_prefix("ask ")) == `OK "dave"`
   })
 }
 
 // ## Other spellings
-
-// Starts the broker, with acme watching and "team" signed in.
-fn with_feed(scene: fn()) {
-  with_broker(() => {
-    expect watch("acme") == "OK 1"
-    sign_in("team", "team", "tess")
-    scene()
-  })
-}
 
 // Publishes a record with one field, and returns that as acme sees it.
 fn as_seen(field: Str, value: Str) -> Text {
@@ -628,7 +661,8 @@ fn with_originals(seen: Str) -> Text {
 }
 
 test "a name that a web log has escaped gets a stand-in of its own, which outlasts a kill" {
-  with_feed(() => {
+  with_broker(() => {
+    expect watch("acme") == "OK 1"
     users = [as_seen("user", "bob@corp.example"), as_seen("user", "Red Kite")]
     seen = as_seen("note", "login=bob%40corp.example&team=Red+Kite&was=RED%20KITE")
     expected = "login=‹bob%40corp.example›&team=‹Red+Kite›&was=‹RED%20KITE›"
@@ -636,14 +670,14 @@ test "a name that a web log has escaped gets a stand-in of its own, which outlas
     expect not users.any(user => seen.contains(user))
 
     kill()
-    restart(["publisher", "acme", "team"])
-    sign_in("team", "team", "tess")
+    restart()
     expect with_originals(seen) == expected
   })
 }
 
 test "each way to escape a letter is a spelling of its own, and other text keeps its escapes" {
-  with_feed(() => {
+  with_broker(() => {
+    expect watch("acme") == "OK 1"
     _ = as_seen("user", "José")
     for name in ["Jos%C3%A9", `Jos\u00e9`, `Jos\xC3\xA9`, `Jos\303\251`] {
       expect with_originals(as_seen("note", "{name} left")) == "‹{name}› left"
@@ -654,14 +688,16 @@ test "each way to escape a letter is a spelling of its own, and other text keeps
 }
 
 test "an escape with # breaks a word only if it begins with a zero" {
-  with_domains(["corp.example"], () => {
+  with_broker(Setup { domains: ["corp.example"] }, () => {
+    expect watch("acme") == "OK 1"
     _ = as_seen("user", "1001")
-    expect_seen("message", [("#0111001", "#011‹1001›"), ("#1011001", "#1011001")])
+    expect_seen("note", [("#0111001", "#011‹1001›"), ("#1011001", "#1011001")])
   })
 }
 
 test "a spelling that an account has had too has that account's stand-in in text" {
-  with_feed(() => {
+  with_broker(() => {
+    expect watch("acme") == "OK 1"
     _ = as_seen("user", "José")
     for name in ["Jos%C3%A9", `Jos\u00e9`, `\112os\303\251`] {
       account = as_seen("user", name)
@@ -672,7 +708,8 @@ test "a spelling that an account has had too has that account's stand-in in text
 
 test "a name is hidden whether its accent is a separate character or not" {
   (user, name) = each(("José", "Jose\u{301}"), ("Jose\u{301}", "José"))
-  with_feed(() => {
+  with_broker(() => {
+    expect watch("acme") == "OK 1"
     _ = as_seen("user", user)
     expect with_originals(as_seen("note", "{name} left")) == "‹{name}› left"
     expect as_seen("note", "Jose left") == "Jose left"
@@ -680,14 +717,16 @@ test "a name is hidden whether its accent is a separate character or not" {
 }
 
 test "an address that's escaped gets its usual stand-in" {
-  with_feed(() => {
+  with_broker(() => {
+    expect watch("acme") == "OK 1"
     (v6, v4) = (as_seen("from", "2001:db8::1"), as_seen("from", "10.0.0.1"))
     expect as_seen("note", "ip=2001%3Adb8%3A%3A1&via=10%2E0%2E0%2E1") == "ip={v6}&via={v4}"
   })
 }
 
 test "a replay hides the escaped spelling of a name that became known later" {
-  with_feed(() => {
+  with_broker(() => {
+    expect watch("acme") == "OK 1"
     expect as_seen("note", "to=carol%40corp.example") == "to=carol%40corp.example"
     _ = as_seen("user", "carol@corp.example")
     expect with_originals(field_of(replay()[0], "note")) == "to=‹carol%40corp.example›"
@@ -697,7 +736,8 @@ test "a replay hides the escaped spelling of a name that became known later" {
 // ## Addresses with something attached
 
 test "an address in brackets or with a zone gets its usual stand-in, and the zone becomes known" {
-  with_feed(() => {
+  with_broker(() => {
+    expect watch("acme") == "OK 1"
     (global, local) = (as_seen("from", "2001:db8::1"), as_seen("from", "fe80::1"))
     for (value, expected) in [
       ("[2001:db8::1]", "[{global}]"),
@@ -714,7 +754,8 @@ test "an address in brackets or with a zone gets its usual stand-in, and the zon
 }
 
 test "each address in a list gets its usual stand-in, and the team can look up the whole list" {
-  with_feed(() => {
+  with_broker(() => {
+    expect watch("acme") == "OK 1"
     (first, second) = (as_seen("from", "10.0.0.1"), as_seen("from", "10.0.0.2"))
     seen = as_seen("from", "10.0.0.1, 10.0.0.2:443,2001:DB8::1")
     expect seen == "{first}, {second}:443,{as_seen("from", "2001:db8::1")}"
@@ -724,15 +765,17 @@ test "each address in a list gets its usual stand-in, and the team can look up t
 }
 
 test "text takes any number up to 128 for a prefix length, and an address field only one that fits" {
-  with_domains(["corp.example"], () => {
-    network = as_seen("host", "10.0.0.0")
-    expect_seen("message", [("10.0.0.0/64", "{network}/64"), ("10.0.0.0/129", "{network}/‹129›")])
-    expect_seen("host", [("10.0.0.0/64", "{network}/‹64›"), ("10.0.0.0/08", "{network}/‹08›")])
+  with_broker(Setup { domains: ["corp.example"] }, () => {
+    expect watch("acme") == "OK 1"
+    network = as_seen("from", "10.0.0.0")
+    expect_seen("note", [("10.0.0.0/64", "{network}/64"), ("10.0.0.0/129", "{network}/‹129›")])
+    expect_seen("from", [("10.0.0.0/64", "{network}/‹64›"), ("10.0.0.0/08", "{network}/‹08›")])
   })
 }
 
 test "an address that's the host of a URL gets its usual stand-in" {
-  with_feed(() => {
+  with_broker(() => {
+    expect watch("acme") == "OK 1"
     (first, second) = (as_seen("from", "10.0.0.1"), as_seen("from", "10.0.0.2"))
     for (text, expected) in [
       ("http://[2001:db8::1]/y", "http://[{as_seen("from", "2001:db8::1")}]/‹y›"),
@@ -747,32 +790,6 @@ test "an address that's the host of a URL gets its usual stand-in" {
 
 // ## Names that become known after a text has had them
 
-fn message_config(names: [Text] = [], ordinary_words: [Text] = []) -> Text {
-  policy = `{"user": "replace", "message": "replace"}`
-  """
-    \{
-      "fields": \{"user": "account", "message": "text"},
-      "names": {json.encode(names)},
-      "ordinary_words": {json.encode(Set.of(ordinary_words))},
-      "reviewers": \{"acme": {policy}, "zeta": {policy}}
-    }
-    """
-}
-
-// Starts a broker whose reviewers are acme and zeta, with "publisher" and "team" signed in.
-fn with_messages(config: Str, scene: fn()) {
-  scenarios.run(main, autostart: false, settings: broker_settings, () => {
-    start_with(config, dropped: [])
-    scene()
-  })
-}
-
-fn start_with(config: Str, dropped: [Str] = ["publisher", "team"]) {
-  write_file("config.json", config)
-  restart(dropped, ["REVIEWER_TOKENS=acme:token-of-acme-0123,zeta:token-of-zeta-0123"])
-  sign_in("team", "team", "tess")
-}
-
 // Returns the records that a new feed gets from the start.
 fn replay(reviewer: Str = "acme") -> List<Text> {
   sign_in("replay", "reviewer", reviewer)
@@ -785,7 +802,7 @@ fn replay(reviewer: Str = "acme") -> List<Text> {
 
 // Returns a record's message, with each word that the team can look up shown as ‹original›.
 fn uncovered(line: Str, reviewer: Str = "acme") -> Text {
-  field_of(line, "message")
+  field_of(line, "note")
     .words()
     .map(word => match send("team", "LOOKUP {reviewer} {word}").strip_prefix("OK ") {
       some(original) => "‹{json.decode<Text>(original)}›"
@@ -794,18 +811,16 @@ fn uncovered(line: Str, reviewer: Str = "acme") -> Text {
     .join(" ")
 }
 
-fn message_words(line: Str) -> List<Text> {
-  field_of(line, "message").words().map(word => copy word)
-}
+fn message_words(line: Str) -> List<Text> { field_of(line, "note").words().map(word => copy word) }
 
 // The three records go in one write, so both names are known before any feed reads the first.
 fn publish_invitation() {
-  records: [Str] = [`{"message":"Alice invited Bob"}`, `{"user":"alice"}`, `{"user":"bob"}`]
+  records: [Str] = [`{"note":"Alice invited Bob"}`, `{"user":"alice"}`, `{"user":"bob"}`]
   expect publish(records.join("\nPUBLISH ")) == "OK 1\nOK 2\nOK 3"
 }
 
 test "each spelling gets a stand-in of its own, the same live as in a replay" {
-  with_messages(message_config(), () => {
+  with_broker(() => {
     expect watch("acme") == "OK 1"
     publish_invitation()
     live = receive("acme")
@@ -824,62 +839,61 @@ test "each spelling gets a stand-in of its own, the same live as in a replay" {
 }
 
 test "such a stand-in outlasts a crash that comes right after it's sent" {
-  with_messages(message_config(), () => {
+  with_broker(() => {
     expect watch("acme") == "OK 1"
     publish_invitation()
     first = copy receive("acme").lines()[0]
     if each(true, false) { kill() } else { power_loss() }
 
-    close("acme")
-    start_with(message_config())
+    restart()
     expect uncovered(first) == "‹Alice› invited ‹Bob›"
     expect watch("acme") == "OK 4"
-    expect publish(`{"message":"Alice left"}`) == "OK 4"
-    expect field_of(receive("acme"), "message") == "{message_words(first)[0]} left"
+    expect publish(`{"note":"Alice left"}`) == "OK 4"
+    expect field_of(receive("acme"), "note") == "{message_words(first)[0]} left"
     expect replay()[0] == first
   })
 }
 
 test "a name that's added to the config gets a stand-in for each spelling in the backlog" {
-  with_messages(message_config(), () => {
-    expect publish(`{"message":"deployed falcon and FALCON"}`) == "OK 1"
-    start_with(message_config(names: ["Falcon"]))
+  with_broker(() => {
+    expect publish(`{"note":"deployed falcon and FALCON"}`) == "OK 1"
+    restart(Setup { names: ["Falcon"] })
     expect uncovered(replay()[0]) == "deployed ‹falcon› and ‹FALCON›"
   })
 }
 
 test "a path that starts with a later name gets stand-ins, and its parts don't become known" {
-  with_messages(message_config(), () => {
-    expect publish(`{"message":"copied carol/plans to carol/drafts"}`) == "OK 1"
+  with_broker(() => {
+    expect publish(`{"note":"copied carol/plans to carol/drafts"}`) == "OK 1"
     expect publish(`{"user":"carol"}`) == "OK 2"
     feed = replay()
     expect uncovered(feed[0]) == "copied ‹carol/plans› to ‹carol/drafts›"
     carol = field_of(feed[1], "user")
     expect message_words(feed[0]).count(word => word.starts_with("{carol}/")) == 2
 
-    expect publish(`{"message":"no plans"}`) == "OK 3"
-    expect replay()[2] == `RECORD 3 {"message":"no plans"}`
+    expect publish(`{"note":"no plans"}`) == "OK 3"
+    expect replay()[2] == `RECORD 3 {"note":"no plans"}`
   })
 }
 
 test "a word that's no longer ordinary gets a stand-in" {
-  with_messages(message_config(ordinary_words: ["ops"]), () => {
-    expect publish(`{"user":"ops","message":"OPS paged"}`) == "OK 1"
-    start_with(message_config())
+  with_broker(Setup { ordinary_words: ["ops"] }, () => {
+    expect publish(`{"user":"ops","note":"OPS paged"}`) == "OK 1"
+    restart()
     expect uncovered(replay()[0]) == "‹OPS› paged"
   })
 }
 
 test "later names that overlap get one stand-in together" {
-  with_messages(message_config(), () => {
-    expect publish(`{"message":"ask mary ann lee"}`) == "OK 1"
+  with_broker(() => {
+    expect publish(`{"note":"ask mary ann lee"}`) == "OK 1"
     expect publish(`{"user":["mary ann","ann lee"]}`) == "OK 2"
     expect uncovered(replay()[0]) == "ask ‹mary ann lee›"
   })
 }
 
 test "a feed ends with try_later if its stand-ins can't be saved, and skips nothing" {
-  with_messages(message_config(), () => {
+  with_broker(() => {
     publish_invitation()
     set_disk_fault(each(:full, :error))
     sign_in("acme", "reviewer", "acme")
@@ -891,18 +905,18 @@ test "a feed ends with try_later if its stand-ins can't be saved, and skips noth
     feed = replay()
     expect feed.size == 3
     kill()
-    start_with(message_config())
+    restart()
     expect uncovered(feed[0]) == "‹Alice› invited ‹Bob›"
   })
 }
 
 test "a feed that can't save still sends the records before the one that needs it" {
-  with_messages(message_config(), () => {
-    expect publish(`{"message":"hello"}`) == "OK 1"
-    expect publish(`{"message":"hello Alice"}`) == "OK 2"
+  with_broker(() => {
+    expect publish(`{"note":"hello"}`) == "OK 1"
+    expect publish(`{"note":"hello Alice"}`) == "OK 2"
     expect publish(`{"user":"alice"}`) == "OK 3"
     set_disk_fault(:full)
-    expect watch("acme", "WATCH 1") == "OK 1\nRECORD 1 \{\"message\":\"hello\"}\nERR try_later"
+    expect watch("acme", "WATCH 1") == "OK 1\nRECORD 1 \{\"note\":\"hello\"}\nERR try_later"
     expect watch("zeta", "WATCH 3").lines().map(line => line.first_bytes(8)) == ["OK 3", "RECORD 3"]
 
     set_disk_fault(:ok)
@@ -974,18 +988,18 @@ fn History.restore(edit self, word: Str) -> Text {
 test "however names become known, the team can restore each record from what a reviewer got" (
   steps: Steps,
 ) {
-  with_messages(message_config(), () => {
+  with_broker(() => {
     var history = History {}
     for step in steps + [:replay] {
       match step {
-        :message(words) => history.publish("message", texts_of(words).join(" "))
+        :message(words) => history.publish("note", texts_of(words).join(" "))
         :user(word) => {
           history.publish("user", word.text)
           history.know([word])
         }
         :crash(names, ordinary_words) => {
           power_loss()
-          start_with(message_config(texts_of(names), texts_of(ordinary_words)))
+          restart(Setup { names: texts_of(names), ordinary_words: texts_of(ordinary_words) })
           history.know(names)
           history.ordinary_words = texts_of(ordinary_words)
           for original, stand_in in history.stand_ins {
@@ -1002,44 +1016,19 @@ test "however names become known, the team can restore each record from what a r
 
 const usual_domains: List<Text> = ["corp.example", "internal"]
 
-fn domains_config(domains: [Text], names: [Text] = []) -> Text {
-  policy = `{"user": "replace", "host": "replace", "file": "replace", "message": "replace"}`
-  """
-    \{
-      "fields": \{"user": "account", "host": "address", "file": "path", "message": "text"},
-      "domains": {json.encode(domains)},
-      "names": {json.encode(names)},
-      "ordinary_words": ["mail"],
-      "reviewers": \{"acme": {policy}, "zeta": {policy}}
-    }
-    """
-}
-
-// Starts the broker, with acme watching and "team" signed in.
-fn with_domains(domains: [Text], scene: fn()) {
-  with_messages(domains_config(domains), () => {
-    expect watch("acme") == "OK 1"
-    scene()
-  })
-}
-
-fn restart_with_domains(domains: [Text], names: [Text] = []) {
-  start_with(domains_config(domains, names), dropped: ["publisher", "team", "acme"])
-  expect watch("acme").starts_with("OK ")
-}
-
 test "the broker names an entry that isn't a domain, won't start, and lists none of the others" {
   entry: Text = each("*.corp.example", ".corp.example", "corp..example", "10.0.0.1", "")
-  with_domains([], () => {
+  with_broker(() => {
     kill()
-    write_file("config.json", domains_config(["internal", entry]))
+    write_file("config.json", Setup { domains: ["internal", entry] }.config_file())
     since = checkpoint()
-    start(["REVIEWER_TOKENS=acme:token-of-acme-0123"])
+    start([])
     expect since.exit_codes() == [2]
     expect since.was_logged("\"{entry}\" in domains")
 
-    restart_with_domains([])
-    expect with_originals(as_seen("host", "db.internal")) == "‹db.internal›"
+    restart()
+    expect watch("acme").starts_with("OK ")
+    expect with_originals(as_seen("from", "db.internal")) == "‹db.internal›"
   })
 }
 
@@ -1049,26 +1038,29 @@ fn expect_seen(field: Str, cases: [(Str, Str)]) {
 }
 
 test "an internal host has an alias for each label, and looks up whole, even after a kill" {
-  with_domains(usual_domains, () => {
-    seen = as_seen("host", "DB1.EU.Corp.Example:5432")
+  with_broker(Setup { domains: usual_domains }, () => {
+    expect watch("acme") == "OK 1"
+    seen = as_seen("from", "DB1.EU.Corp.Example:5432")
     expect with_originals(seen) == "‹db1›.‹eu›.‹corp›.‹example›:5432"
     expect look_up(seen) == json_reply("db1.eu.corp.example:5432")
 
     kill()
-    restart_with_domains(usual_domains)
+    restart(Setup { domains: usual_domains })
+    expect watch("acme").starts_with("OK ")
     expect look_up(seen) == json_reply("db1.eu.corp.example:5432")
-    expect_seen("message", [("db1 in eu is an example", "‹db1› in ‹eu› is an example")])
-    expect_seen("host", [("www.other.example", "‹www.other.example›")])
+    expect_seen("note", [("db1 in eu is an example", "‹db1› in ‹eu› is an example")])
+    expect_seen("from", [("www.other.example", "‹www.other.example›")])
   })
 }
 
 test "an internal email address has its account's stand-in and its host's, in a path too" {
-  with_domains(usual_domains, () => {
+  with_broker(Setup { domains: usual_domains, ordinary_words: ["mail"] }, () => {
+    expect watch("acme") == "OK 1"
     seen = as_seen("user", "Bob@CORP.example")
     expect with_originals(seen) == "‹Bob›@‹corp›.‹example›"
     expect look_up(seen) == json_reply("Bob@corp.example")
-    expect_seen("message", [("Bob is here", "‹Bob› is here")])
-    expect_seen(each("file", "message"), [
+    expect_seen("note", [("Bob is here", "‹Bob› is here")])
+    expect_seen(each("file", "note"), [
       ("/mail/Bob@corp.example", "/‹mail›/‹Bob›@‹corp›.‹example›"),
       ("/old/db1.corp.example.tar", "/‹old›/‹db1.corp.example.tar›"),
     ])
@@ -1076,39 +1068,44 @@ test "an internal email address has its account's stand-in and its host's, in a 
 }
 
 test "a user that spells an address or a host gets that account's stand-in, and so does a zone" {
-  with_domains(usual_domains, () => {
-    host = as_seen("host", "corp.example")
+  with_broker(Setup { domains: usual_domains }, () => {
+    expect watch("acme") == "OK 1"
+    host = as_seen("from", "corp.example")
     for user in ["10.0.0.1", "a.internal"] {
       seen = as_seen("user", "{user}@corp.example")
       expect seen == "{as_seen("user", user)}@{host}"
       expect look_up(seen) == json_reply("{user}@corp.example")
     }
 
-    seen = as_seen("host", "fe80::1%corp.example")
-    expect seen == "{as_seen("host", "fe80::1")}%{host}"
+    seen = as_seen("from", "fe80::1%corp.example")
+    expect seen == "{as_seen("from", "fe80::1")}%{host}"
     expect look_up(seen) == json_reply("fe80::1%corp.example")
   })
 }
 
 test "the config's names make a user and the labels before the longest domain known" {
-  with_domains([], () => {
-    restart_with_domains(["example", "EU.corp.example"], names: ["ann@db.eu.corp.example"])
-    expect_seen("message", [("ann db eu corp example", "‹ann› ‹db› eu corp example")])
+  with_broker(() => {
+    restart(Setup { domains: ["example", "EU.corp.example"], names: ["ann@db.eu.corp.example"] })
+    expect watch("acme").starts_with("OK ")
+    expect_seen("note", [("ann db eu corp example", "‹ann› ‹db› eu corp example")])
   })
 }
 
 test "aliases that are joined don't look up until a domain is listed" {
-  with_domains([], () => {
+  with_broker(() => {
+    expect watch("acme") == "OK 1"
     alias = as_seen("user", "bob")
     expect look_up("{alias}{each(".{alias}", "@{alias}", ":22")}") == "ERR not_found"
   })
 }
 
 test "only the exact spelling that had an alias keeps it, with a new port or user too" {
-  with_domains([], () => {
-    for host in ["a.internal", "b.internal:22", "bob@c.internal"] { _ = as_seen("host", host) }
+  with_broker(() => {
+    expect watch("acme") == "OK 1"
+    for host in ["a.internal", "b.internal:22", "bob@c.internal"] { _ = as_seen("from", host) }
     for domains in [usual_domains, []] {
-      restart_with_domains(domains)
+      restart(Setup { domains })
+      expect watch("acme").starts_with("OK ")
       for (value, expected) in [
         ("a.internal", "‹a.internal›"),
         ("A.internal", "‹a›.‹internal›"),
@@ -1121,7 +1118,7 @@ test "only the exact spelling that had an alias keeps it, with a new port or use
         ("bob@c.internal:22", "‹bob@c.internal›:22"),
         ("Bob@c.internal", "‹Bob›@‹c›.‹internal›"),
       ] {
-        seen = as_seen("host", value)
+        seen = as_seen("from", value)
         expect with_originals(seen) == expected
         expect look_up(seen) == json_reply(expected.replace("‹", "").replace("›", ""))
       }
@@ -1130,69 +1127,80 @@ test "only the exact spelling that had an alias keeps it, with a new port or use
 }
 
 test "listing a domain makes names known from the fields that had it, and not from text" {
-  with_domains([], () => {
+  with_broker(() => {
+    expect watch("acme") == "OK 1"
     _ = as_seen("user", "bob@db.internal")
-    _ = as_seen("message", "/home/ann@web.internal")
-    restart_with_domains(usual_domains)
-    expect_seen("message", [("bob db ann web internal", "‹bob› ‹db› ann web internal")])
+    _ = as_seen("note", "/home/ann@web.internal")
+    restart(Setup { domains: usual_domains })
+    expect watch("acme").starts_with("OK ")
+    expect_seen("note", [("bob db ann web internal", "‹bob› ‹db› ann web internal")])
     expect_seen("user", [("ann@web.internal", "‹ann@web.internal›")])
-    expect_seen("message", [("ann web internal", "‹ann› ‹web› internal")])
+    expect_seen("note", [("ann web internal", "‹ann› ‹web› internal")])
   })
 }
 
 test "a host that's first in the config's names along with its domain has no alias to keep" {
-  with_domains([], () => {
-    restart_with_domains(usual_domains, names: ["corp.example"])
+  with_broker(() => {
+    restart(Setup { domains: usual_domains, names: ["corp.example"] })
+    expect watch("acme").starts_with("OK ")
     expect_seen("user", [("corp.example", "‹corp›.‹example›")])
   })
 }
 
 test "earlier aliases are kept even if they're too many for one change, and too long for keys" {
-  with_domains([], () => {
+  with_broker(() => {
+    expect watch("acme") == "OK 1"
     hosts = List.filled_by(12, i => "x".repeat(60_000) + "{i}.internal")
-    before = hosts.map(host => as_seen("host", host))
-    restart_with_domains(usual_domains)
-    expect hosts.map(host => as_seen("host", host)) == before
+    before = hosts.map(host => as_seen("from", host))
+    restart(Setup { domains: usual_domains })
+    expect watch("acme").starts_with("OK ")
+    expect hosts.map(host => as_seen("from", host)) == before
   })
 }
 
 test "whatever fails while a domain is listed, an earlier alias is kept" {
-  with_domains([], () => {
-    before = as_seen("host", "db.internal")
+  with_broker(() => {
+    expect watch("acme") == "OK 1"
+    before = as_seen("from", "db.internal")
     kill()
-    write_file("config.json", domains_config(usual_domains))
-    simulate(() => start(["REVIEWER_TOKENS=acme:token-of-acme-0123"]))
+    write_file("config.json", Setup { domains: usual_domains }.config_file())
+    simulate(() => start([]))
 
     power_loss()
-    restart_with_domains(usual_domains)
-    expect as_seen("host", "db.internal") == before
+    restart(Setup { domains: usual_domains })
+    expect watch("acme").starts_with("OK ")
+    expect as_seen("from", "db.internal") == before
   })
 }
 
 test "text hides an internal host or email address that no field has had, and learns nothing" {
-  with_domains(usual_domains, () => expect_seen("message", [
-    (
-      "to=<carol@corp.example>, relay=vault.corp.example.",
-      "to=<‹carol›@‹corp›.‹example›>, relay=‹vault›.‹corp›.‹example›.",
-    ),
-    ("carol opened the vault", "carol opened the vault"),
-    (
-      "ip-10-1-2-3.ec2.internal had an internal error",
-      "‹ip-10-1-2-3›.‹ec2›.‹internal› had an internal error",
-    ),
-    ("'o'neil+hr@corp.example'", "'‹o'neil+hr›@‹corp›.‹example›'"),
-    ("José@corp.example", "‹José›@‹corp›.‹example›"),
-  ]))
+  with_broker(Setup { domains: usual_domains }, () => {
+    expect watch("acme") == "OK 1"
+    expect_seen("note", [
+      (
+        "to=<carol@corp.example>, relay=vault.corp.example.",
+        "to=<‹carol›@‹corp›.‹example›>, relay=‹vault›.‹corp›.‹example›.",
+      ),
+      ("carol opened the vault", "carol opened the vault"),
+      (
+        "ip-10-1-2-3.ec2.internal had an internal error",
+        "‹ip-10-1-2-3›.‹ec2›.‹internal› had an internal error",
+      ),
+      ("'o'neil+hr@corp.example'", "'‹o'neil+hr›@‹corp›.‹example›'"),
+      ("José@corp.example", "‹José›@‹corp›.‹example›"),
+    ])
+  })
 }
 
 test "only a name or an address that reaches outside one makes a difference to it" {
-  with_domains(usual_domains, () => {
+  with_broker(Setup { domains: usual_domains, ordinary_words: ["mail"] }, () => {
+    expect watch("acme") == "OK 1"
     for user in ["Red Kite", "mail", "Bob@CORP.example", "db1.eu.corp.example", "1001"] {
       _ = as_seen("user", user)
     }
 
     others = "mycorp.example corp.examples ann@other.example"
-    expect_seen("message", [
+    expect_seen("note", [
       ("Bob is Bob@corp.example", "‹Bob› is ‹Bob›@‹corp›.‹example›"),
       ("db2.eu.corp.example", "‹db2›.‹eu›.‹corp›.‹example›"),
       ("mail for mail.corp.example", "mail for ‹mail›.‹corp›.‹example›"),
@@ -1209,30 +1217,34 @@ test "only a name or an address that reaches outside one makes a difference to i
 }
 
 test "a replay hides what's under a later domain, and earlier aliases outlast its unlisting" {
-  with_domains([], () => {
+  with_broker(() => {
+    expect watch("acme") == "OK 1"
     (x, y) = (as_seen("user", "bob@corp.example"), as_seen("user", "corp.example"))
     expect with_originals("{x} {y}") == "‹bob@corp.example› ‹corp.example›"
-    expect as_seen("message", "ping vault.corp.example") == "ping vault.{y}"
+    expect as_seen("note", "ping vault.corp.example") == "ping vault.{y}"
 
-    restart_with_domains(usual_domains)
+    restart(Setup { domains: usual_domains })
+    expect watch("acme").starts_with("OK ")
     feed = replay()
     expect field_of(feed[0], "user") == x and field_of(feed[1], "user") == y
-    expect with_originals(field_of(feed[2], "message")) == "ping ‹vault›.‹corp›.‹example›"
+    expect with_originals(field_of(feed[2], "note")) == "ping ‹vault›.‹corp›.‹example›"
     expect as_seen("user", "bob@corp.example") == x
 
     message = "bob, bob@corp.example, carol@corp.example"
-    seen = as_seen("message", message)
+    seen = as_seen("note", message)
     expect with_originals(seen) == "‹bob›, ‹bob@corp.example›, ‹carol›@‹corp.example›"
 
-    restart_with_domains([])
-    expect as_seen("message", message) == seen
-    expect_seen("message", [("new.corp.example", "‹new›.‹corp›.‹example›")])
+    restart()
+    expect watch("acme").starts_with("OK ")
+    expect as_seen("note", message) == seen
+    expect_seen("note", [("new.corp.example", "‹new›.‹corp›.‹example›")])
   })
 }
 
 test "an escaped host or @ is sent as usual, and an escaped user is a spelling of its own" {
-  with_domains(usual_domains, () => {
-    expect_seen("message", [
+  with_broker(Setup { domains: usual_domains }, () => {
+    expect watch("acme") == "OK 1"
+    expect_seen("note", [
       ("to%3Dfrank%40corp%2Eexample", "to%3D‹frank›@‹corp›.‹example›"),
       ("Jos%C3%A9%40corp.example", "‹Jos%C3%A9›@‹corp›.‹example›"),
       (`\nJos\u00e9\u0040V\x41ULT.internal\n`, `\n‹Jos\u00e9›@‹vault›.‹internal›\n`),
@@ -1247,11 +1259,11 @@ test "an escaped host or @ is sent as usual, and an escaped user is a spelling o
       (`\033[32mann@a.internal`, `\033[32m‹ann›@‹a›.‹internal›`),
     ])
 
-    seen = as_seen("message", "Jos%C3%A9%40corp.example")
+    seen = as_seen("note", "Jos%C3%A9%40corp.example")
     expect look_up(seen) == json_reply("Jos%C3%A9@corp.example")
 
     for user in ["Red Kite", "bob"] { _ = as_seen("user", user) }
-    expect_seen("message", [
+    expect_seen("note", [
       (`Red Kite\x2ecorp.example`, `‹Red Kite\x2ecorp.example›`),
       (`CORP\bob%40corp.example`, `CORP\‹bob›@‹corp›.‹example›`),
     ])
@@ -1259,19 +1271,22 @@ test "an escaped host or @ is sent as usual, and an escaped user is a spelling o
 }
 
 test "an escaped spelling keeps an alias only if it had one before its domain was listed" {
-  with_domains([], () => {
+  with_broker(() => {
+    expect watch("acme") == "OK 1"
     for user in ["bob@a.internal", "b.internal", `Jos\u00e9@a.internal`] {
       _ = as_seen("user", user)
     }
 
     earlier = `bob%40a.internal b%2Einternal Jos\u00e9@a.internal`
-    before = as_seen("message", earlier)
+    before = as_seen("note", earlier)
 
-    restart_with_domains(["internal"])
-    expect_seen("message", [("/ann%40a.internal", "/‹ann%40a.internal›")])
-    restart_with_domains(["a.internal"])
-    expect as_seen("message", earlier) == before
-    expect_seen("message", [
+    restart(Setup { domains: ["internal"] })
+    expect watch("acme").starts_with("OK ")
+    expect_seen("note", [("/ann%40a.internal", "/‹ann%40a.internal›")])
+    restart(Setup { domains: ["a.internal"] })
+    expect watch("acme").starts_with("OK ")
+    expect as_seen("note", earlier) == before
+    expect_seen("note", [
       ("ann%40a.internal", "‹ann›@‹a›.‹internal›"),
       ("bob@a%2Einternal", "‹bob@a.internal›"),
       ("ann@b%2Einternal", "‹ann›@‹b%2Einternal›"),
@@ -1280,32 +1295,37 @@ test "an escaped spelling keeps an alias only if it had one before its domain wa
 }
 
 test "a URL's internal host gets its usual stand-in, and what's around it is replaced as parts are" {
-  with_domains(usual_domains, () => expect_seen("message", [
-    (
-      "https://bob:pw@git.corp.example:8443/osprey",
-      "https://‹bob:pw›@‹git›.‹corp›.‹example›:8443/‹osprey›",
-    ),
-    (
-      "(http://A.internal?to=bob@a.internal#top).",
-      "(http://‹a›.‹internal›?‹to=bob@a.internal#top›).",
-    ),
-    (`"ssh://CORP\bob@a\x2einternal:22\" left`, `"ssh://‹CORP›\‹bob›@‹a›.‹internal›:22\" left`),
-    ("http://a%2Einternal#top/a%2Einternal", "http://‹a›.‹internal›#‹top›/‹a%2Einternal›"),
-    ("http://@a.internal", "http://@‹a›.‹internal›"),
-    ("http://a.internal.evil.net/x", "http://‹a.internal.evil.net›/‹x›"),
-    ("http://a.internal:x/x", "http://‹a.internal:x›/‹x›"),
-    ("http://a.internal@evil.net/x", "http://‹a.internal@evil.net›/‹x›"),
-    ("http://bob%40a.internal/x", "http://‹bob%40a.internal›/‹x›"),
-  ]))
+  with_broker(Setup { domains: usual_domains }, () => {
+    expect watch("acme") == "OK 1"
+    expect_seen("note", [
+      (
+        "https://bob:pw@git.corp.example:8443/osprey",
+        "https://‹bob:pw›@‹git›.‹corp›.‹example›:8443/‹osprey›",
+      ),
+      (
+        "(http://A.internal?to=bob@a.internal#top).",
+        "(http://‹a›.‹internal›?‹to=bob@a.internal#top›).",
+      ),
+      (`"ssh://CORP\bob@a\x2einternal:22\" left`, `"ssh://‹CORP›\‹bob›@‹a›.‹internal›:22\" left`),
+      ("http://a%2Einternal#top/a%2Einternal", "http://‹a›.‹internal›#‹top›/‹a%2Einternal›"),
+      ("http://@a.internal", "http://@‹a›.‹internal›"),
+      ("http://a.internal.evil.net/x", "http://‹a.internal.evil.net›/‹x›"),
+      ("http://a.internal:x/x", "http://‹a.internal:x›/‹x›"),
+      ("http://a.internal@evil.net/x", "http://‹a.internal@evil.net›/‹x›"),
+      ("http://bob%40a.internal/x", "http://‹bob%40a.internal›/‹x›"),
+    ])
+  })
 }
 
 test "a URL keeps the earlier alias of its host, with any port, or of its user and host" {
-  with_domains([], () => {
+  with_broker(() => {
+    expect watch("acme") == "OK 1"
     urls = "x://a.internal/y x://b.internal:22 x://bob@c.internal:22 x://b%2Bb@d%2Einternal"
-    before = as_seen("message", urls)
-    restart_with_domains(usual_domains)
-    expect as_seen("message", urls) == before
-    expect_seen("message", [
+    before = as_seen("note", urls)
+    restart(Setup { domains: usual_domains })
+    expect watch("acme").starts_with("OK ")
+    expect as_seen("note", urls) == before
+    expect_seen("note", [
       ("x://u:p@a.internal:80?y", "x://‹u:p›@‹a.internal›:80?‹y›"),
       ("x://u:p@b.internal:22?y", "x://‹u:p›@‹b.internal:22›?‹y›"),
     ])
@@ -1315,44 +1335,48 @@ test "a URL keeps the earlier alias of its host, with any port, or of its user a
 // ## Loopback addresses
 
 test "a loopback address reaches each reviewer as it is and looks up to itself, even after a kill" {
-  with_domains([], () => {
+  with_broker(() => {
+    expect watch("acme") == "OK 1"
     hosts: List<Text> = ["127.0.0.1", "127.0.0.53", "127.255.255.254", "::1"]
-    for host in hosts { expect as_seen("host", host) == host }
-    expect as_seen("host", "0:0:0:0:0:0:0:1") == "::1"
+    for host in hosts { expect as_seen("from", host) == host }
+    expect as_seen("from", "0:0:0:0:0:0:0:1") == "::1"
 
     if each(false, true) {
       kill()
-      restart_with_domains([])
+      restart()
+      expect watch("acme").starts_with("OK ")
     }
 
     for reviewer in ["acme", "zeta"] {
-      expect replay(reviewer).map(line => field_of(line, "host")) == hosts + ["::1"]
+      expect replay(reviewer).map(line => field_of(line, "from")) == hosts + ["::1"]
       expect send("team", "LOOKUP {reviewer} 127.0.0.53") == `OK "127.0.0.53"`
     }
   })
 }
 
 test "it keeps what's attached to it, but a zone is still a name" {
-  with_domains([], () => {
+  with_broker(() => {
+    expect watch("acme") == "OK 1"
     for host in ["127.0.0.1:5432", "[::1]:22", "127.0.0.0/8", "127.0.0.1, ::1", "[::1]"] {
-      expect as_seen("host", host) == host
+      expect as_seen("from", host) == host
       expect look_up(host) == json_reply(host)
     }
 
-    seen = as_seen("host", "::1%lo0")
+    seen = as_seen("from", "::1%lo0")
     expect with_originals(seen) == "::1%‹lo0›"
     expect look_up(seen) == json_reply("::1%lo0")
 
-    mixed = as_seen("host", "127.0.0.1, 10.0.0.1")
-    expect mixed == "127.0.0.1, {as_seen("host", "10.0.0.1")}"
+    mixed = as_seen("from", "127.0.0.1, 10.0.0.1")
+    expect mixed == "127.0.0.1, {as_seen("from", "10.0.0.1")}"
     expect look_up(mixed) == json_reply("127.0.0.1, 10.0.0.1")
   })
 }
 
 test "text shows it in its standard spelling, and hides the names around it" {
-  with_domains([], () => {
+  with_broker(() => {
+    expect watch("acme") == "OK 1"
     for user in ["alice", "1001", "127"] { _ = as_seen("user", user) }
-    expect_seen("message", [
+    expect_seen("note", [
       (
         "Accepted password for alice from 127.0.0.1 port 51234",
         "Accepted password for ‹alice› from 127.0.0.1 port 51234",
@@ -1368,13 +1392,15 @@ test "text shows it in its standard spelling, and hides the names around it" {
 }
 
 test "it's shown as a part of an account or a path, and as the user of an email address" {
-  with_domains(each([], usual_domains), () => {
+  with_broker(Setup { domains: each([], usual_domains) }, () => {
+    expect watch("acme") == "OK 1"
     expect as_seen("user", "127.0.0.1") == "127.0.0.1"
     seen = as_seen("file", "/spool/127.0.0.1/x")
     expect with_originals(seen) == "/‹spool›/127.0.0.1/‹x›"
     expect look_up(seen) == json_reply("/spool/127.0.0.1/x")
 
-    restart_with_domains(usual_domains)
+    restart(Setup { domains: usual_domains })
+    expect watch("acme").starts_with("OK ")
     email = as_seen("user", "127.0.0.1@a.internal")
     expect with_originals(email) == "127.0.0.1@‹a›.‹internal›"
     expect look_up(email) == json_reply("127.0.0.1@a.internal")
@@ -1382,29 +1408,31 @@ test "it's shown as a part of an account or a path, and as the user of an email 
 }
 
 test "what only resembles a loopback address is still replaced" {
-  with_domains([], () => {
-    expect_seen("host", [("localhost", "‹localhost›")])
+  with_broker(() => {
+    expect watch("acme") == "OK 1"
+    expect_seen("from", [("localhost", "‹localhost›")])
     expect_seen("user", [("0::1", "‹0::1›")])
-    expect_seen("message", [("127.0.0.1.443", "‹127.0.0.1.443›")])
+    expect_seen("note", [("127.0.0.1.443", "‹127.0.0.1.443›")])
 
-    mapped = as_seen("host", "::ffff:127.0.0.1")
+    mapped = as_seen("from", "::ffff:127.0.0.1")
     expect not mapped.contains("127.0.0.1") and not mapped.contains("7f00:1")
     expect look_up(mapped) == json_reply("::ffff:127.0.0.1")
   })
 }
 
 test "a policy that doesn't mention a field drops its loopback address" {
-  with_config(domains_config([]).replace(`"zeta"`, `"birch": {"user": "replace"}, "zeta"`), () => {
+  with_broker(Setup { reviewers: [("birch", `{"user": "replace"}`)] }, () => {
     expect watch("birch") == "OK 1"
-    expect publish(`{"host":"127.0.0.1"}`) == "OK 1"
+    expect publish(`{"from":"127.0.0.1"}`) == "OK 1"
     expect receive("birch") == `RECORD 1 {}`
   })
 }
 
 test "no other network is sent as the loopback one" {
-  with_domains([], () => {
+  with_broker(() => {
+    expect watch("acme") == "OK 1"
     hosts = List.filled_by(256, i => "{i}.0.0.1").join(",")
-    seen = as_seen("host", hosts)
+    seen = as_seen("from", hosts)
     for i, host in seen.split(',').list() { expect host.starts_with("127.") == (i == 127) }
     expect look_up(seen) == json_reply(hosts)
   })
@@ -1413,9 +1441,10 @@ test "no other network is sent as the loopback one" {
 // ## Terminals, quoting and Windows shares
 
 test "what follows a terminal's control sequence is replaced, and the sequence stays" {
-  with_domains(["corp.example"], () => {
+  with_broker(Setup { domains: ["corp.example"] }, () => {
+    expect watch("acme") == "OK 1"
     _ = as_seen("user", "alice")
-    expect_seen("message", [
+    expect_seen("note", [
       ("\u{1b}[?2004halice@web1:~$", "\u{1b}[?2004h‹alice›@web1:~$"),
       (`\033[?25lalice #033[?25lalice`, `\033[?25l‹alice› #033[?25l‹alice›`),
       ("\u{1b}[38:5:196malice", "\u{1b}[38:5:196m‹alice›"),
@@ -1423,7 +1452,7 @@ test "what follows a terminal's control sequence is replaced, and the sequence s
       ("\u{1b}(Balice", "\u{1b}(B‹alice›"),
       ("\u{1b}[alice", "\u{1b}[‹alice›"),
       ("[?25lalice \u{1b}[?25lmalice", "[?25lalice \u{1b}[?25lmalice"),
-      ("\u{1b}[?25lfe80::1", "\u{1b}[?25l{as_seen("host", "fe80::1")}"),
+      ("\u{1b}[?25lfe80::1", "\u{1b}[?25l{as_seen("from", "fe80::1")}"),
       ("\u{1b}[?25h/srv/osprey", "\u{1b}[?25h/‹srv›/‹osprey›"),
       ("\u{1b}[?2004hbob@db.corp.example", "\u{1b}[?2004h‹bob›@‹db›.‹corp›.‹example›"),
     ])
@@ -1431,17 +1460,21 @@ test "what follows a terminal's control sequence is replaced, and the sequence s
 }
 
 test "an address of a usual form takes in a sequence's end, and an internal host doesn't" {
-  with_domains(["corp.example"], () => expect_seen("message", [
-    ("\u{1b}(110.0.0.1", "\u{1b}({as_seen("host", "110.0.0.1")}"),
-    ("\u{1b}(Bdb.corp.example", "\u{1b}(B‹db›.‹corp›.‹example›"),
-    ("\u{1b}(db.corp.example", "\u{1b}(d‹b›.‹corp›.‹example›"),
-  ]))
+  with_broker(Setup { domains: ["corp.example"] }, () => {
+    expect watch("acme") == "OK 1"
+    expect_seen("note", [
+      ("\u{1b}(110.0.0.1", "\u{1b}({as_seen("from", "110.0.0.1")}"),
+      ("\u{1b}(Bdb.corp.example", "\u{1b}(B‹db›.‹corp›.‹example›"),
+      ("\u{1b}(db.corp.example", "\u{1b}(d‹b›.‹corp›.‹example›"),
+    ])
+  })
 }
 
 test "a color's code may have its bracket escaped before an internal host, but not before a name" {
-  with_domains(["corp.example"], () => {
+  with_broker(Setup { domains: ["corp.example"] }, () => {
+    expect watch("acme") == "OK 1"
     _ = as_seen("user", "alice")
-    expect_seen("message", [
+    expect_seen("note", [
       ("%1B%5B32mdb.corp.example", "%1B%5B32m‹db›.‹corp›.‹example›"),
       ("%1B%5B32malice", "%1B%5B32malice"),
     ])
@@ -1449,7 +1482,8 @@ test "a color's code may have its bracket escaped before an internal host, but n
 }
 
 test "a name with a backslash or a doubled apostrophe has an alias that outlasts a kill" {
-  with_domains(["corp.example"], () => {
+  with_broker(Setup { domains: ["corp.example"] }, () => {
+    expect watch("acme") == "OK 1"
     for user in ["Doe, Jane", "o'brien", "Red Kite"] { _ = as_seen("user", user) }
     cases: [(Str, Str)] = [
       (`CN=Doe\, Jane,OU=x`, `CN=‹Doe\, Jane›,OU=x`),
@@ -1458,16 +1492,18 @@ test "a name with a backslash or a doubled apostrophe has an alias that outlasts
       (`mail Red\ Kite`, `mail ‹Red\ Kite›`),
       (`cd /home/Red\ Kite`, `cd /‹home›/‹Red›\‹ Kite›`),
     ]
-    seen = cases.map(((message, _)) => as_seen("message", message))
+    seen = cases.map(((note, _)) => as_seen("note", note))
 
     kill()
-    restart_with_domains(["corp.example"])
+    restart(Setup { domains: ["corp.example"] })
+    expect watch("acme").starts_with("OK ")
     for i, (_, expected) in cases { expect with_originals(seen[i]) == expected }
   })
 }
 
 test "a name with HTML's entities or a doubled backslash has an alias, and other text keeps them" {
-  with_domains(["corp.example"], () => {
+  with_broker(Setup { domains: ["corp.example"] }, () => {
+    expect watch("acme") == "OK 1"
     for user in ["o'brien", "R&D", "José"] { _ = as_seen("user", user) }
     for name in [
       "o&#39;brien",
@@ -1477,27 +1513,31 @@ test "a name with HTML's entities or a doubled backslash has an alias, and other
       "Jos&#233;",
       `Jos\\u00e9`,
     ] {
-      expect with_originals(as_seen("message", name)) == "‹{name}›"
+      expect with_originals(as_seen("note", name)) == "‹{name}›"
     }
 
     other = `it\'s AT&amp;T, isn''t it`
-    expect as_seen("message", other) == other
+    expect as_seen("note", other) == other
   })
 }
 
 test "a share's internal host is hidden, even if its folder begins like an escape" {
-  with_domains(["corp.example"], () => expect_seen("message", [
-    (`\\files.corp.example\x64\setup.exe`, `\\‹files›.‹corp›.‹example›\x64\setup.exe`),
-    (`\\files.corp.example\64bit`, `\\‹files›.‹corp›.‹example›\64bit`),
-    (`smb://files.corp.example\64bit`, `smb://‹files›.‹corp›.‹example›\‹64bit›`),
-    (`vault\x2Edb.corp.example`, "‹vault›.‹db›.‹corp›.‹example›"),
-    (`a.corp.example\x2Ecorp.example`, "‹a›.‹corp›.‹example›.‹corp›.‹example›"),
-    ("corp.examples", "corp.examples"),
-  ]))
+  with_broker(Setup { domains: ["corp.example"] }, () => {
+    expect watch("acme") == "OK 1"
+    expect_seen("note", [
+      (`\\files.corp.example\x64\setup.exe`, `\\‹files›.‹corp›.‹example›\x64\setup.exe`),
+      (`\\files.corp.example\64bit`, `\\‹files›.‹corp›.‹example›\64bit`),
+      (`smb://files.corp.example\64bit`, `smb://‹files›.‹corp›.‹example›\‹64bit›`),
+      (`vault\x2Edb.corp.example`, "‹vault›.‹db›.‹corp›.‹example›"),
+      (`a.corp.example\x2Ecorp.example`, "‹a›.‹corp›.‹example›.‹corp›.‹example›"),
+      ("corp.examples", "corp.examples"),
+    ])
+  })
 }
 
 test "an address in a share's path gets its own stand-in, and the backslashes stay" {
-  with_domains(["corp.example"], () => {
+  with_broker(Setup { domains: ["corp.example"] }, () => {
+    expect watch("acme") == "OK 1"
     for (before, address, after) in [
       (`net use \\`, "64.12.1.9", `\share`),
       (`C:\logs\`, "71.2.3.4", `\x`),
@@ -1505,12 +1545,11 @@ test "an address in a share's path gets its own stand-in, and the backslashes st
       (`\\`, "10.0.0.5", `\061523`),
       ("\u{1b}[\\", "64:ff9b::1", ""),
     ] {
-      expect as_seen("message", before + address + after)
-        == before + as_seen("host", address) + after
+      expect as_seen("note", before + address + after) == before + as_seen("from", address) + after
     }
 
-    expect as_seen("message", `\\127.0.0.1\64bit`) == `\\127.0.0.1\64bit`
-    expect as_seen("message", `\061\060.0.0.1`) == as_seen("host", "10.0.0.1")
+    expect as_seen("note", `\\127.0.0.1\64bit`) == `\\127.0.0.1\64bit`
+    expect as_seen("note", `\061\060.0.0.1`) == as_seen("from", "10.0.0.1")
   })
 }
 
@@ -1522,12 +1561,10 @@ test "an address in a share's path gets its own stand-in, and the backslashes st
 const earlier_data = embed "../test/earlier_data/"
 
 fn with_earlier_data(scene: fn()) {
-  scenarios.run(main, autostart: false, settings: broker_settings, () => {
-    write_file("config.json", config_json)
+  with_stopped_broker(() => {
     for (name, bytes) in earlier_data { write_file("data/{name}", bytes) }
-    restart([], ["DATA_THERE=1"])
+    restart(variables: ["DATA_THERE=1"])
     expect watch("acme") == "OK 4"
-    sign_in("team", "team", "tess")
     scene()
   })
 }
@@ -1560,12 +1597,7 @@ const earlier_addresses: [(Str, Str)] = [
 
 test "an earlier release's reviewer keeps every address's stand-in, and a new one sees loopback" {
   with_earlier_data(() => {
-    write_file("config.json", config_json.replace("birch", "cedar"))
-    restart(
-      ["publisher", "acme", "team"],
-      ["REVIEWER_TOKENS=acme:token-of-acme-0123,cedar:token-of-cedar-0123"],
-    )
-    sign_in("team", "team", "tess")
+    restart(Setup { reviewers: [("acme", wide_policy), ("cedar", narrow_policy)] })
     for reviewer in ["acme", "cedar"] { expect watch(reviewer) == "OK 4" }
 
     for (original, stand_in) in earlier_addresses {
@@ -1579,8 +1611,7 @@ test "an earlier release's reviewer keeps every address's stand-in, and a new on
 
 test "a domain can be listed on an earlier release's data" {
   with_earlier_data(() => {
-    write_file("config.json", config_json.replace(`"names"`, `"domains": ["internal"], "names"`))
-    restart(["publisher", "acme"])
+    restart(Setup { domains: ["internal"] })
     expect watch("acme") == "OK 4"
     expect as_seen("user", "Straße@a.internal") == "muzot-bifal@{as_seen("from", "a.internal")}"
   })
@@ -1600,11 +1631,9 @@ test "the team finds the original behind each stand-in, even once the reviewer h
     expect publish(sample_record) == "OK 1"
     seen = receive("acme")
 
-    write_file("config.json", `{"fields":{},"reviewers":{"birch":{}}}`)
-    start(["REVIEWER_TOKENS=birch:token-of-birch-0123"])
+    restart(Setup { fields: `{}`, reviewers: [("birch", `{}`)] })
     expect send("removed", "AUTH reviewer token-of-acme-0123") == "ERR denied"
 
-    sign_in("team", "team", "tess")
     since = checkpoint()
     for field in ["user", "from", "file"] {
       original = field_of(sample_record, field)
@@ -1637,7 +1666,6 @@ const rivals: [Str] = ["user90137", "user118756", "user90137"]
 test "names that are published at once each get one stand-in, in feeds that miss nothing" {
   with_broker(() => {
     for i in 0..3 { sign_in("service-{i}", "publisher", "billing") }
-    sign_in("team", "team", "tess")
     expect watch("acme") == "OK 1"
     sign_in("joining", "reviewer", "acme")
 
@@ -1669,9 +1697,8 @@ test "names that were chosen for their hashes keep their stand-ins through a pow
     seen = receive("acme")
 
     power_loss()
-    restart(["publisher", "acme"])
+    restart()
     expect watch("acme", "WATCH 1") == "OK 1\n{seen}"
-    sign_in("team", "team", "tess")
     expect look_up(field_of(seen, "file")) == json_reply(path)
   })
 }
@@ -1687,7 +1714,7 @@ test "whatever fails, a record that was confirmed or sent is kept, with the same
     sign_in("later", "publisher", "billing")
     later_reply = send("later", "PUBLISH {record_of(rivals[1])}")
     power_loss()
-    restart(["publisher", "acme"])
+    restart()
 
     replayed = watch("acme", "WATCH 1")
     feed = replayed.lines().filter(line => line.starts_with("RECORD "))
@@ -1697,7 +1724,6 @@ test "whatever fails, a record that was confirmed or sent is kept, with the same
     if seen != "" { expect feed[0] == seen }
     expect later_reply == "OK {users.size}"
 
-    sign_in("team", "team", "tess")
     for i, line in feed {
       expect look_up(field_of(line, "user")) == json_reply(users[i])
     }
@@ -1707,14 +1733,14 @@ test "whatever fails, a record that was confirmed or sent is kept, with the same
 // Each rival is found in this text once it's known in capitals, and gets its number from a feed.
 fn publish_rivals_in_text() {
   for i in 0..2 {
-    expect publish("\{\"message\":\"{rivals[i]}\"}") == "OK {i + 1}"
+    expect publish("\{\"note\":\"{rivals[i]}\"}") == "OK {i + 1}"
   }
 
   expect publish(`{"user":["USER90137","USER118756"]}`) == "OK 3"
 }
 
 test "whatever fails while feeds save stand-ins, those that were sent are kept" {
-  with_messages(message_config(), () => {
+  with_broker(() => {
     publish_rivals_in_text()
     for reviewer in ["acme", "zeta"] { sign_in(reviewer, "reviewer", reviewer) }
 
@@ -1725,7 +1751,7 @@ test "whatever fails while feeds save stand-ins, those that were sent are kept" 
     }))
 
     power_loss()
-    start_with(message_config())
+    restart()
     feeds = replies.map(reply => records_in(reply.bytes().utf8_lossy()))
     for first, feed in feeds {
       expect feed.size == 3 - first or replies[first].is_closed()
@@ -1745,8 +1771,8 @@ fn records_in(feed: Str) -> List<Text> {
 }
 
 test "a name that becomes known while a feed saves gets its stand-in too" {
-  with_messages(message_config(), () => {
-    expect publish(`{"message":"Alice invited Bob"}`) == "OK 1"
+  with_broker(() => {
+    expect publish(`{"note":"Alice invited Bob"}`) == "OK 1"
     expect publish(`{"user":"alice"}`) == "OK 2"
     sign_in("acme", "reviewer", "acme")
     (begun, reply) = simulate(
@@ -1764,13 +1790,12 @@ test "a name that becomes known while a feed saves gets its stand-in too" {
 
 test "a record may leave the backlog while a feed saves its stand-ins" {
   // A small backlog keeps each run short, so that more orders of the tasks are tried.
-  with_config(config_json.replace("300000", "1800"), () => {
+  with_broker(Setup { backlog_bytes: 1800 }, () => {
     expect publish(`{"note":"Alice"}`) == "OK 1"
     expect publish(`{"owner":"alice"}`) == "OK 2"
     large = `{"other":"` + "x".repeat(200) + `"}`
     for number in 3..=7 { expect publish(large) == "OK {number}" }
     sign_in("acme", "reviewer", "acme")
-    sign_in("team", "team", "tess")
     (begun, reply) =
       simulate(only: [], () => tasks.all(() => send("acme", "WATCH 1"), () => publish(large)))
 
@@ -1785,19 +1810,19 @@ test "a record may leave the backlog while a feed saves its stand-ins" {
 }
 
 test "a backup that's restored lacks what came later, but a later name gets its stand-in again" {
-  with_feed(() => {
+  with_broker(() => {
+    expect watch("acme") == "OK 1"
     alice = as_seen("user", "alice")
     send_sigterm()
     backup = main_host().edit_disk(disk => copy disk.files)
 
-    restart(["publisher", "acme", "team"])
+    restart()
     expect watch("acme") == "OK 2"
     bob = as_seen("user", "bob")
     send_sigterm()
     main_host().edit_disk(disk => { disk.files = backup })
 
-    restart(["publisher", "acme"])
-    sign_in("team", "team", "tess")
+    restart()
     expect look_up(alice) == json_reply("alice")
     expect look_up(bob) == "ERR not_found"
     expect watch("acme") == "OK 2"
@@ -1807,15 +1832,15 @@ test "a backup that's restored lacks what came later, but a later name gets its 
 }
 
 test "the broker starts on a full disk, and the team can still look up" {
-  with_broker(() => {
+  setup = Setup { names: ["Falcon"] }
+  with_broker(setup, () => {
     expect watch("acme") == "OK 1"
     expect publish(sample_record) == "OK 1"
     seen = receive("acme")
 
     kill()
     set_disk_fault(:full)
-    restart(["publisher", "acme"])
-    sign_in("team", "team", "tess")
+    restart(setup)
     expect look_up(field_of(seen, "user")) == `OK "alice"`
     expect watch("acme", "WATCH 1") == "OK 1\n{seen}"
   })
@@ -1824,15 +1849,16 @@ test "the broker starts on a full disk, and the team can still look up" {
 // If the last save ended near the edge of a sector, the store is read-only until it has room.
 test "it starts on a full disk wherever its last save ended, unless its config has more to save" {
   padding = "x".repeat(8 * each(0..64))
-  with_broker(() => {
+  setup = Setup { names: ["Falcon"] }
+  with_broker(setup, () => {
     expect publish(json.object().put("action", padding).finish()) == "OK 1"
     kill()
     set_disk_fault(:full)
-    restart(["publisher"])
+    restart(setup)
 
     kill()
-    for more in [`"Falcon", "Osprey"]`, `"Falcon"], "domains": ["internal"]`] {
-      write_file("config.json", config_json.replace(`"Falcon"]`, more))
+    for more in [Setup { names: ["Falcon", "Osprey"] }, Setup { ..setup, domains: ["internal"] }] {
+      write_file("config.json", more.config_file())
       since = checkpoint()
       start([])
       expect since.exit_codes() == [1]
