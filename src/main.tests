@@ -40,6 +40,8 @@ const usual_reviewers: List<(Text, Text)> = [
   ("zeta", wide_policy),
 ]
 
+const usual_domains: List<Text> = ["corp.example", "internal"]
+
 // It leaves out each key that has its default.
 fn Setup.config_file(self) -> Text {
   policies = @reviewers.map(((name, policy)) => "{json.quote(name)}: {policy}")
@@ -127,6 +129,60 @@ fn receive(connection: Str) -> Text {
 fn watch(reviewer: Str, request: Str = "WATCH") -> Text {
   sign_in(reviewer, "reviewer", reviewer)
   send(reviewer, request)
+}
+
+// Returns the records that a new feed gets from the start.
+fn replay(reviewer: Str = "acme") -> List<Text> {
+  sign_in("replay", "reviewer", reviewer)
+  lines = send("replay", "WATCH 1").lines().map(line => copy line)
+  close("replay")
+  expect lines[0] == "OK 1"
+  for number in 1..lines.size { expect lines[number].starts_with("RECORD {number} ") }
+  copy lines[1..]
+}
+
+// Returns a field of the one record that a reviewer has just been sent.
+fn field_of(line: Str, field: Str) -> Text {
+  record = line[(line.bytes.find('{') else panic("it isn't a record"))..]
+  json.parse(record).at(field).text()
+}
+
+const sample_record = `{"user":"alice","from":"10.1.2.3","file":"/home/alice/plan.txt"}`
+
+// ## Stand-ins and their originals
+
+// Publishes a record with this field and any `others`, and returns the field as acme sees it. Acme
+// has to be watching.
+fn as_seen(field: Str, value: Str, others: [(Str, Str)] = []) -> Text {
+  var record = json.object().put(field, value)
+  for (other, its_value) in others { record = record.put(other, its_value) }
+
+  expect publish(record.finish()).starts_with("OK ")
+  field_of(receive("acme"), field)
+}
+
+fn look_up(stand_in: Str, reviewer: Str = "acme") -> Text {
+  send("team", "LOOKUP {reviewer} {stand_in}")
+}
+
+// Returns what `look_up` gets if it finds this original.
+fn json_reply(original: Str) -> Text { "OK {json.quote(original)}" }
+
+const alias_size = 11
+
+// Returns the text with each alias looked up, and shown as ‹original›. It takes any dash for the
+// middle of an alias.
+fn with_originals(seen: Str, reviewer: Str = "acme") -> Text {
+  dash = seen.find('-') else return seen
+  start = dash - alias_size / 2
+  original =
+    json.decode<Text>(look_up(seen[start..start + alias_size], reviewer).trim_prefix("OK "))
+  "{seen[..start]}‹{original}›{with_originals(seen[start + alias_size..], reviewer)}"
+}
+
+// Publishes each value in turn, and compares what acme gets with the text beside it.
+fn expect_seen(field: Str, cases: [(Str, Str)]) {
+  for (value, expected) in cases { expect with_originals(as_seen(field, value)) == expected }
 }
 
 // ## Signing in
@@ -551,14 +607,6 @@ test "a reviewer that's put back replays what it missed, with its stand-ins and 
 
 // ## Stand-ins
 
-// Returns a field of the one record that a reviewer has just been sent.
-fn field_of(line: Str, field: Str) -> Text {
-  record = line[(line.bytes.find('{') else panic("it isn't a record"))..]
-  json.parse(record).at(field).text()
-}
-
-const sample_record = `{"user":"alice","from":"10.1.2.3","file":"/home/alice/plan.txt"}`
-
 test "each reviewer has stand-ins of its own, which outlast a power failure" {
   setup = Setup { ordinary_words: ["HOME"] }
   with_broker(setup, () => {
@@ -604,20 +652,12 @@ test "addresses in one network are replaced by addresses in one network" {
 
 // ## Free text
 
-// Publishes a record, and returns its note as acme sees it.
-fn note_as_seen(record: Str) -> Text {
-  expect publish(record).starts_with("OK ")
-  field_of(receive("acme"), "note")
-}
-
-fn look_up(stand_in: Str) -> Text { send("team", "LOOKUP acme {stand_in}") }
-
 test "text has the same stand-ins as fields do" {
   with_broker(Setup { ordinary_words: ["HOME"] }, () => {
     expect watch("acme") == "OK 1"
     expect publish(sample_record) == "OK 1"
     seen = receive("acme")
-    expect note_as_seen(`{"note":"alice@10.1.2.3 went home with /home/alice/plan.txt."}`)
+    expect as_seen("note", "alice@10.1.2.3 went home with /home/alice/plan.txt.")
       == "{field_of(seen, "user")}@{field_of(seen, "from")} went home with {field_of(seen, "file")}."
   })
 }
@@ -625,10 +665,10 @@ test "text has the same stand-ins as fields do" {
 test "text hides a name from a field that the reviewer never sees, or from the config" {
   with_broker(Setup { names: ["Falcon"] }, () => {
     expect watch("acme") == "OK 1"
-    note = note_as_seen(`{"note":"bob BOB falcon /not/found","owner":"bob"}`)
+    note = as_seen("note", "bob BOB falcon /not/found", others: [("owner", "bob")])
     expect note.words().map(word => look_up(word)).join(", ")
       == `OK "bob", OK "BOB", OK "falcon", OK "/not/found"`
-    expect note_as_seen(`{"note":"carol not found"}`) == "carol not found"
+    expect as_seen("note", "carol not found") == "carol not found"
   })
 }
 
@@ -643,22 +683,6 @@ test "declaring a field hides its names in the backlog's text too" {
 }
 
 // ## Other spellings
-
-// Publishes a record with one field, and returns that as acme sees it.
-fn as_seen(field: Str, value: Str) -> Text {
-  expect publish(json.object().put(field, value).finish()).starts_with("OK ")
-  field_of(receive("acme"), field)
-}
-
-const alias_size = 11
-
-// Returns the text with each alias that the team can look up shown as ‹original›.
-fn with_originals(seen: Str) -> Text {
-  dash = seen.find('-') else return seen
-  start = dash - alias_size / 2
-  original = json.decode<Text>(look_up(seen[start..start + alias_size]).trim_prefix("OK "))
-  "{seen[..start]}‹{original}›{with_originals(seen[start + alias_size..])}"
-}
 
 test "a name that a web log has escaped gets a stand-in of its own, which outlasts a kill" {
   with_broker(() => {
@@ -790,28 +814,7 @@ test "an address that's the host of a URL gets its usual stand-in" {
 
 // ## Names that become known after a text has had them
 
-// Returns the records that a new feed gets from the start.
-fn replay(reviewer: Str = "acme") -> List<Text> {
-  sign_in("replay", "reviewer", reviewer)
-  lines = send("replay", "WATCH 1").lines().map(line => copy line)
-  close("replay")
-  expect lines[0] == "OK 1"
-  for number in 1..lines.size { expect lines[number].starts_with("RECORD {number} ") }
-  copy lines[1..]
-}
-
-// Returns a record's message, with each word that the team can look up shown as ‹original›.
-fn uncovered(line: Str, reviewer: Str = "acme") -> Text {
-  field_of(line, "note")
-    .words()
-    .map(word => match send("team", "LOOKUP {reviewer} {word}").strip_prefix("OK ") {
-      some(original) => "‹{json.decode<Text>(original)}›"
-      none => copy word
-    })
-    .join(" ")
-}
-
-fn message_words(line: Str) -> List<Text> { field_of(line, "note").words().map(word => copy word) }
+fn note_words(line: Str) -> List<Text> { field_of(line, "note").words().map(word => copy word) }
 
 // The three records go in one write, so both names are known before any feed reads the first.
 fn publish_invitation() {
@@ -829,8 +832,8 @@ test "each spelling gets a stand-in of its own, the same live as in a replay" {
     var aliases = Set<Text>()
     for reviewer in ["acme", "zeta"] {
       feed = replay(reviewer)
-      expect uncovered(feed[0], reviewer) == "‹Alice› invited ‹Bob›"
-      words = message_words(feed[0])
+      expect with_originals(field_of(feed[0], "note"), reviewer) == "‹Alice› invited ‹Bob›"
+      words = note_words(feed[0])
       aliases.extend([words[0], words[2], field_of(feed[1], "user"), field_of(feed[2], "user")])
     }
 
@@ -846,10 +849,10 @@ test "such a stand-in outlasts a crash that comes right after it's sent" {
     if each(true, false) { kill() } else { power_loss() }
 
     restart()
-    expect uncovered(first) == "‹Alice› invited ‹Bob›"
+    expect with_originals(field_of(first, "note")) == "‹Alice› invited ‹Bob›"
     expect watch("acme") == "OK 4"
     expect publish(`{"note":"Alice left"}`) == "OK 4"
-    expect field_of(receive("acme"), "note") == "{message_words(first)[0]} left"
+    expect field_of(receive("acme"), "note") == "{note_words(first)[0]} left"
     expect replay()[0] == first
   })
 }
@@ -858,7 +861,7 @@ test "a name that's added to the config gets a stand-in for each spelling in the
   with_broker(() => {
     expect publish(`{"note":"deployed falcon and FALCON"}`) == "OK 1"
     restart(Setup { names: ["Falcon"] })
-    expect uncovered(replay()[0]) == "deployed ‹falcon› and ‹FALCON›"
+    expect with_originals(field_of(replay()[0], "note")) == "deployed ‹falcon› and ‹FALCON›"
   })
 }
 
@@ -867,9 +870,12 @@ test "a path that starts with a later name gets stand-ins, and its parts don't b
     expect publish(`{"note":"copied carol/plans to carol/drafts"}`) == "OK 1"
     expect publish(`{"user":"carol"}`) == "OK 2"
     feed = replay()
-    expect uncovered(feed[0]) == "copied ‹carol/plans› to ‹carol/drafts›"
+    expect with_originals(field_of(feed[0], "note")) == "copied ‹carol›/‹plans› to ‹carol›/‹drafts›"
+    words = note_words(feed[0])
+    expect look_up(words[1]) == json_reply("carol/plans")
+    expect look_up(words[3]) == json_reply("carol/drafts")
     carol = field_of(feed[1], "user")
-    expect message_words(feed[0]).count(word => word.starts_with("{carol}/")) == 2
+    expect words.count(word => word.starts_with("{carol}/")) == 2
 
     expect publish(`{"note":"no plans"}`) == "OK 3"
     expect replay()[2] == `RECORD 3 {"note":"no plans"}`
@@ -880,7 +886,7 @@ test "a word that's no longer ordinary gets a stand-in" {
   with_broker(Setup { ordinary_words: ["ops"] }, () => {
     expect publish(`{"user":"ops","note":"OPS paged"}`) == "OK 1"
     restart()
-    expect uncovered(replay()[0]) == "‹OPS› paged"
+    expect with_originals(field_of(replay()[0], "note")) == "‹OPS› paged"
   })
 }
 
@@ -888,7 +894,7 @@ test "later names that overlap get one stand-in together" {
   with_broker(() => {
     expect publish(`{"note":"ask mary ann lee"}`) == "OK 1"
     expect publish(`{"user":["mary ann","ann lee"]}`) == "OK 2"
-    expect uncovered(replay()[0]) == "ask ‹mary ann lee›"
+    expect with_originals(field_of(replay()[0], "note")) == "ask ‹mary ann lee›"
   })
 }
 
@@ -906,7 +912,7 @@ test "a feed ends with try_later if its stand-ins can't be saved, and skips noth
     expect feed.size == 3
     kill()
     restart()
-    expect uncovered(feed[0]) == "‹Alice› invited ‹Bob›"
+    expect with_originals(field_of(feed[0], "note")) == "‹Alice› invited ‹Bob›"
   })
 }
 
@@ -920,7 +926,7 @@ test "a feed that can't save still sends the records before the one that needs i
     expect watch("zeta", "WATCH 3").lines().map(line => line.first_bytes(8)) == ["OK 3", "RECORD 3"]
 
     set_disk_fault(:ok)
-    expect uncovered(replay()[1]) == "hello ‹Alice›"
+    expect with_originals(field_of(replay()[1], "note")) == "hello ‹Alice›"
   })
 }
 
@@ -938,7 +944,7 @@ table Word  | text: Str {
 
 type Words = List<Word> where it.size <= 4
 
-type Step = message(Words) | user(Word) | crash(names: Words, ordinary_words: Words) | replay
+type Step = note(Words) | user(Word) | crash(names: Words, ordinary_words: Words) | replay
 
 type Steps = List<Step> where it.size <= 8
 
@@ -949,7 +955,7 @@ type History {
   records: List<(Text, Text)> = [],  // Each has one field, and its value.
   known: Set<Text> = Set(),
   ordinary_words: List<Text> = [],
-  stand_ins: Map<Text, Text> = Map(),  // by their originals
+  stand_ins: Map<Text, Text> = Map(),  // by the replies to their lookups
 }
 
 fn History.publish(edit self, field: Str, value: Str) {
@@ -968,21 +974,18 @@ fn History.check_replay(edit self) {
   expect feed.size == @records.size
   for i, (field, value) in copy @records {
     seen = field_of(feed[i], field)
-    restored = seen.split(' ').map(word => word.split('/').map(part => @restore(part)).join("/"))
-    expect restored.join(" ") == value
+    expect with_originals(seen).replace("‹", "").replace("›", "") == value
+    for word in seen.replace("/", " ").words() {
+      if not word.has('-') { continue }
+      reply = look_up(word)
+      expect reply.starts_with("OK ") and @stand_ins.get_or_insert(reply, word) == word
+    }
 
     shown = " {seen.lower_ascii().replace("/", " ")} "
     for name in @known {
       expect not shown.contains(" {name} ") or @ordinary_words.any(it => it.lower_ascii() == name)
     }
   }
-}
-
-fn History.restore(edit self, word: Str) -> Text {
-  if not word.contains("-") { return word }
-  original = json.decode<Text>(look_up(word).trim_prefix("OK "))
-  expect @stand_ins.get_or_insert(original, word) == word
-  original
 }
 
 test "however names become known, the team can restore each record from what a reviewer got" (
@@ -992,7 +995,7 @@ test "however names become known, the team can restore each record from what a r
     var history = History {}
     for step in steps + [:replay] {
       match step {
-        :message(words) => history.publish("note", texts_of(words).join(" "))
+        :note(words) => history.publish("note", texts_of(words).join(" "))
         :user(word) => {
           history.publish("user", word.text)
           history.know([word])
@@ -1002,9 +1005,7 @@ test "however names become known, the team can restore each record from what a r
           restart(Setup { names: texts_of(names), ordinary_words: texts_of(ordinary_words) })
           history.know(names)
           history.ordinary_words = texts_of(ordinary_words)
-          for original, stand_in in history.stand_ins {
-            expect look_up(stand_in) == json_reply(original)
-          }
+          for reply, stand_in in history.stand_ins { expect look_up(stand_in) == reply }
         }
         :replay => history.check_replay()
       }
@@ -1013,8 +1014,6 @@ test "however names become known, the team can restore each record from what a r
 }
 
 // ## Internal domains
-
-const usual_domains: List<Text> = ["corp.example", "internal"]
 
 test "the broker names an entry that isn't a domain, won't start, and lists none of the others" {
   entry: Text = each("*.corp.example", ".corp.example", "corp..example", "10.0.0.1", "")
@@ -1030,11 +1029,6 @@ test "the broker names an entry that isn't a domain, won't start, and lists none
     expect watch("acme").starts_with("OK ")
     expect with_originals(as_seen("from", "db.internal")) == "‹db.internal›"
   })
-}
-
-// Publishes each value in turn, and compares what acme gets with the text beside it.
-fn expect_seen(field: Str, cases: [(Str, Str)]) {
-  for (value, expected) in cases { expect with_originals(as_seen(field, value)) == expected }
 }
 
 test "an internal host has an alias for each label, and looks up whole, even after a kill" {
@@ -1230,13 +1224,13 @@ test "a replay hides what's under a later domain, and earlier aliases outlast it
     expect with_originals(field_of(feed[2], "note")) == "ping ‹vault›.‹corp›.‹example›"
     expect as_seen("user", "bob@corp.example") == x
 
-    message = "bob, bob@corp.example, carol@corp.example"
-    seen = as_seen("note", message)
+    note = "bob, bob@corp.example, carol@corp.example"
+    seen = as_seen("note", note)
     expect with_originals(seen) == "‹bob›, ‹bob@corp.example›, ‹carol›@‹corp.example›"
 
     restart()
     expect watch("acme").starts_with("OK ")
-    expect as_seen("note", message) == seen
+    expect as_seen("note", note) == seen
     expect_seen("note", [("new.corp.example", "‹new›.‹corp›.‹example›")])
   })
 }
@@ -1349,7 +1343,7 @@ test "a loopback address reaches each reviewer as it is and looks up to itself, 
 
     for reviewer in ["acme", "zeta"] {
       expect replay(reviewer).map(line => field_of(line, "from")) == hosts + ["::1"]
-      expect send("team", "LOOKUP {reviewer} 127.0.0.53") == `OK "127.0.0.53"`
+      expect look_up("127.0.0.53", reviewer) == `OK "127.0.0.53"`
     }
   })
 }
@@ -1637,14 +1631,14 @@ test "the team finds the original behind each stand-in, even once the reviewer h
     since = checkpoint()
     for field in ["user", "from", "file"] {
       original = field_of(sample_record, field)
-      expect send("team", "LOOKUP acme {field_of(seen, field)}") == "OK \"{original}\""
+      expect look_up(field_of(seen, field)) == "OK \"{original}\""
     }
 
     expect since.was_logged("looked up")
     expect not since.was_logged("alice")
-    expect send("team", "LOOKUP birch {field_of(seen, "user")}") == "ERR not_found"
-    expect send("team", "LOOKUP cedar {field_of(seen, "user")}") == "ERR no_reviewer"
-    expect send("team", "LOOKUP acme alice") == "ERR not_found"
+    expect look_up(field_of(seen, "user"), "birch") == "ERR not_found"
+    expect look_up(field_of(seen, "user"), "cedar") == "ERR no_reviewer"
+    expect look_up("alice") == "ERR not_found"
     expect send("team", "LOOKUP acme") == "ERR unknown"
   })
 }
@@ -1703,8 +1697,6 @@ test "names that were chosen for their hashes keep their stand-ins through a pow
   })
 }
 
-fn json_reply(original: Str) -> Text { "OK {json.quote(original)}" }
-
 test "whatever fails, a record that was confirmed or sent is kept, with the same stand-ins" {
   with_broker(() => {
     expect watch("acme") == "OK 1"
@@ -1716,8 +1708,7 @@ test "whatever fails, a record that was confirmed or sent is kept, with the same
     power_loss()
     restart()
 
-    replayed = watch("acme", "WATCH 1")
-    feed = replayed.lines().filter(line => line.starts_with("RECORD "))
+    feed = records_in(watch("acme", "WATCH 1"))
     users = feed.map(line => field_of(line, "action"))
     if reply == "OK 1" or seen != "" { expect users.size == 2 }
     if reply == "ERR not_saved" { expect users.size == 1 }
@@ -1756,7 +1747,7 @@ test "whatever fails while feeds save stand-ins, those that were sent are kept" 
     for first, feed in feeds {
       expect feed.size == 3 - first or replies[first].is_closed()
       for i, line in feed.first_items(2 - first) {
-        expect uncovered(line, reviewers[first]) == "‹{rivals[first + i]}›"
+        expect with_originals(field_of(line, "note"), reviewers[first]) == "‹{rivals[first + i]}›"
       }
     }
 
@@ -1783,8 +1774,9 @@ test "a name that becomes known while a feed saves gets its stand-in too" {
     expect reply == "OK 3"
     feed = records_in("{begun}\n{receive("acme")}")
     expect feed.size == 3
-    expect uncovered(feed[0]) is "‹Alice› invited ‹Bob›" | "‹Alice› invited Bob"
-    expect uncovered(replay()[0]) == "‹Alice› invited ‹Bob›"
+    expect with_originals(field_of(feed[0], "note")) is "‹Alice› invited ‹Bob›"
+      | "‹Alice› invited Bob"
+    expect with_originals(field_of(replay()[0], "note")) == "‹Alice› invited ‹Bob›"
   })
 }
 
