@@ -13,7 +13,7 @@ with scenarios
 // ## Starting the broker
 
 // What goes in the config file. A test sets only what it's about.
-data Setup {
+pub data Setup {
   fields: Text = usual_fields,
   reviewers: List<(Text, Text)> = usual_reviewers,  // Each has a name, and a policy as JSON.
   names: List<Text> = [],
@@ -23,27 +23,27 @@ data Setup {
 }
 
 // test/earlier_data was saved with just these, and one test needs them to be the same.
-const usual_fields =
+pub const usual_fields =
   `{"user": "account", "owner": "account", "from": "address", "file": "path", "note": "text"}`
 
-const wide_policy = """
+pub const wide_policy = """
   \{
     "action": "keep", "secret": "drop",
     "user": "replace", "from": "replace", "file": "replace", "note": "replace"
   }
   """
-const narrow_policy = `{"secret": "keep", "user": "replace", "from": "replace"}`
+pub const narrow_policy = `{"secret": "keep", "user": "replace", "from": "replace"}`
 
-const usual_reviewers: List<(Text, Text)> = [
+pub const usual_reviewers: List<(Text, Text)> = [
   ("acme", wide_policy),
   ("birch", narrow_policy),
   ("zeta", wide_policy),
 ]
 
-const usual_domains: List<Text> = ["corp.example", "internal"]
+pub const usual_domains: List<Text> = ["corp.example", "internal"]
 
 // It leaves out each key that has its default.
-fn Setup.config_file(self) -> Text {
+pub fn Setup.config_file(self) -> Text {
   policies = @reviewers.map(((name, policy)) => "{json.quote(name)}: {policy}")
   var entries: List<Text> = ["\"fields\": {@fields}", "\"reviewers\": \{{policies.join(", ")}}"]
   for (key, list) in [
@@ -58,7 +58,7 @@ fn Setup.config_file(self) -> Text {
   "\{{entries.join(", ")}}"
 }
 
-fn Setup.tokens(self) -> Text {
+pub fn Setup.tokens(self) -> Text {
   "REVIEWER_TOKENS=" + @reviewers.map(((name, _)) => "{name}:token-of-{name}-0123").join(",")
 }
 
@@ -73,7 +73,7 @@ const broker_settings: [Str] = [
 
 // Runs a scene on a broker with an empty data folder, once "publisher" and "team" have signed in on
 // connections of those names. No reviewer is watching yet.
-fn with_broker(setup: Setup = Setup {}, scene: fn()) {
+pub fn with_broker(setup: Setup = Setup {}, scene: fn()) {
   (tokens, config) = (setup.tokens(), setup.config_file())
   scenarios.run(
     main,
@@ -87,12 +87,12 @@ fn with_broker(setup: Setup = Setup {}, scene: fn()) {
 }
 
 // This is for a scene that has something to do before the first start.
-fn with_stopped_broker(scene: fn()) {
+pub fn with_stopped_broker(scene: fn()) {
   scenarios.run(main, autostart: false, settings: broker_settings, scene)
 }
 
 // Starts the broker on the data that it has, and leaves it connected as `with_broker` does.
-fn restart(setup: Setup = Setup {}, variables: [Text] = []) {
+pub fn restart(setup: Setup = Setup {}, variables: [Text] = []) {
   write_file("config.json", setup.config_file())
   start([setup.tokens()] + variables)
   for connection in ["publisher", "team"] + usual_reviewers.map(((name, _)) => copy name) {
@@ -111,28 +111,28 @@ fn sign_in_as_usual() {
 // ## Talking to it
 
 // Sends a line on the named connection, which stays open, and returns the lines that come back.
-fn send(connection: Str, line: Str) -> Text {
+pub fn send(connection: Str, line: Str) -> Text {
   write_bytes(connection, "{line}\n", 10s).bytes().utf8_lossy().trim_end()
 }
 
-fn sign_in(connection: Str, role: Str, name: Str) {
+pub fn sign_in(connection: Str, role: Str, name: Str) {
   expect send(connection, "AUTH {role} token-of-{name}-0123") == "OK"
 }
 
-fn publish(record: Str) -> Text { send("publisher", "PUBLISH {record}") }
+pub fn publish(record: Str) -> Text { send("publisher", "PUBLISH {record}") }
 
-fn receive(connection: Str) -> Text {
+pub fn receive(connection: Str) -> Text {
   write_bytes(connection, "", 10s).bytes().utf8_lossy().trim_end()
 }
 
 // Signs a reviewer in, on a connection of the same name, and returns the reply to its request.
-fn watch(reviewer: Str, request: Str = "WATCH") -> Text {
+pub fn watch(reviewer: Str, request: Str = "WATCH") -> Text {
   sign_in(reviewer, "reviewer", reviewer)
   send(reviewer, request)
 }
 
 // Returns the records that a new feed gets from the start.
-fn replay(reviewer: Str = "acme") -> List<Text> {
+pub fn replay(reviewer: Str = "acme") -> List<Text> {
   sign_in("replay", "reviewer", reviewer)
   lines = send("replay", "WATCH 1").lines().map(line => copy line)
   close("replay")
@@ -142,18 +142,18 @@ fn replay(reviewer: Str = "acme") -> List<Text> {
 }
 
 // Returns a field of the one record that a reviewer has just been sent.
-fn field_of(line: Str, field: Str) -> Text {
+pub fn field_of(line: Str, field: Str) -> Text {
   record = line[(line.bytes.find('{') else panic("it isn't a record"))..]
   json.parse(record).at(field).text()
 }
 
-const sample_record = `{"user":"alice","from":"10.1.2.3","file":"/home/alice/plan.txt"}`
+pub const sample_record = `{"user":"alice","from":"10.1.2.3","file":"/home/alice/plan.txt"}`
 
 // ## Stand-ins and their originals
 
 // Publishes a record with this field and any `others`, and returns the field as acme sees it. Acme
 // has to be watching.
-fn as_seen(field: Str, value: Str, others: [(Str, Str)] = []) -> Text {
+pub fn as_seen(field: Str, value: Str, others: [(Str, Str)] = []) -> Text {
   var record = json.object().put(field, value)
   for (other, its_value) in others { record = record.put(other, its_value) }
 
@@ -161,18 +161,18 @@ fn as_seen(field: Str, value: Str, others: [(Str, Str)] = []) -> Text {
   field_of(receive("acme"), field)
 }
 
-fn look_up(stand_in: Str, reviewer: Str = "acme") -> Text {
+pub fn look_up(stand_in: Str, reviewer: Str = "acme") -> Text {
   send("team", "LOOKUP {reviewer} {stand_in}")
 }
 
 // Returns what `look_up` gets if it finds this original.
-fn json_reply(original: Str) -> Text { "OK {json.quote(original)}" }
+pub fn json_reply(original: Str) -> Text { "OK {json.quote(original)}" }
 
 const alias_size = 11
 
 // Returns the text with each alias looked up, and shown as ‹original›. It takes any dash for the
 // middle of an alias.
-fn with_originals(seen: Str, reviewer: Str = "acme") -> Text {
+pub fn with_originals(seen: Str, reviewer: Str = "acme") -> Text {
   dash = seen.find('-') else return seen
   start = dash - alias_size / 2
   original =
@@ -181,428 +181,8 @@ fn with_originals(seen: Str, reviewer: Str = "acme") -> Text {
 }
 
 // Publishes each value in turn, and compares what acme gets with the text beside it.
-fn expect_seen(field: Str, cases: [(Str, Str)]) {
+pub fn expect_seen(field: Str, cases: [(Str, Str)]) {
   for (value, expected) in cases { expect with_originals(as_seen(field, value)) == expected }
-}
-
-// ## Signing in
-
-test "a token works only for its own role, and nothing runs after a refusal" {
-  with_broker(() => {
-    for line in [
-      `PUBLISH {}`,
-      "AUTH publisher",
-      "AUTH publisher wrong",
-      "AUTH publisher token-of-acme-0123",
-      "AUTH team token-of-acme-0123",
-      "AUTH team token-of-billing-0123",
-      "AUTH reviewer token-of-billing-0123",
-    ] {
-      reply = write_bytes("stranger", "{line}\nPUBLISH \{}\n", 1s)
-      expect reply.bytes() == "ERR denied\n"
-      expect reply.is_closed()
-      close("stranger")
-    }
-
-    expect publish(`{}`) == "OK 1"
-  })
-}
-
-// Returns the exit codes that a start with these variables and this config file leads to.
-fn exits_at_start(variables: [Text], config: Str) -> List<Int> {
-  var codes = List<Int>()
-  with_stopped_broker(() => {
-    write_file("config.json", config)
-    since = checkpoint()
-    start([Setup {}.tokens()] + variables)
-    codes = since.exit_codes()
-    expect not program_is_running() and not since.output().contains("listening")
-  })
-
-  codes
-}
-
-test "the broker won't start if a token has two roles, or two reviewers" {
-  variable: Text = each(
-    "TEAM_TOKENS=tess:token-of-acme-0123",
-    "TEAM_TOKENS=tess:token-of-billing-0123",
-    "PUBLISHER_TOKENS=billing:token-of-acme-0123",
-    "REVIEWER_TOKENS=acme:token-of-acme-0123,birch:token-of-acme-0123",
-  )
-  expect exits_at_start([variable], Setup {}.config_file()) == [2]
-}
-
-test "the broker won't start with a policy that's missing, misspelled or unclear" {
-  (right, wrong) = each((`"birch"`, `"beech"`), (`"drop"`, `"dorp"`), (`"drop"`, `"replace"`))
-  expect exits_at_start([], Setup {}.config_file().replace(right, wrong)) == [2]
-}
-
-test "the broker won't start with a reviewer that a lookup couldn't name" {
-  setup = Setup { reviewers: usual_reviewers + [("cedar inc", `{}`)] }
-  expect exits_at_start([], setup.config_file()) == [2]
-}
-
-test "the broker won't start if it's told that its data is there, and it isn't" {
-  expect exits_at_start(["DATA_THERE=1"], Setup {}.config_file()) == [2]
-}
-
-test "a reviewer can have eight connections, which doesn't limit any other" {
-  with_broker(() => {
-    for i in 0..8 { sign_in("acme-{i}", "reviewer", "acme") }
-    expect send("ninth", "AUTH reviewer token-of-acme-0123") == "ERR busy"
-    expect watch("birch") == "OK 1"
-
-    close("acme-0")
-    wait(1s)
-    expect watch("acme") == "OK 1"
-  })
-}
-
-// ## Publishing
-
-test "records are numbered, and the numbers go on after a power failure" {
-  with_broker(() => {
-    expect publish(`{"action":"login"}`) == "OK 1"
-    expect publish("nonsense") == "ERR not_json"
-    expect publish(`{"user":{"name":"alice"}}`) == "ERR not_flat"
-    expect publish(`{}`) == "OK 2"
-
-    power_loss()
-    restart()
-    expect publish(`{}`) == "OK 3"
-  })
-}
-
-// Python writes a file's name like this if it isn't UTF-8. Both would be read as "/\u{fffd}", and
-// so would share a stand-in.
-test "a record with half of a surrogate pair is refused, as other broken text is" {
-  with_broker(() => {
-    expect publish(each(`{"file":"/\udc80"}`, `{"file":"/\udc81"}`)) == "ERR not_json"
-    broken = concat([`PUBLISH {"file":"/`, [0x80], "\"}\n"])
-    expect write_bytes("publisher", broken, 1s).bytes() == "ERR not_json\n"
-    expect publish(`{"file":"/\ud83d\ude00/\\udc80"}`) == "OK 1"
-  })
-}
-
-test "records that are sent together are each answered, in order" {
-  with_broker(() => {
-    (last, reply) = each((`PUBLISH {}`, "OK 602"), ("HELLO", "ERR unknown"))
-    lines = "PUBLISH \{}\nPUBLISH x\n" + "PUBLISH \{}\n".repeat(600) + last
-    numbers = List.filled_by(600, i => "OK {i + 2}\n").join("")
-    expect send("publisher", lines) == "OK 1\nERR not_json\n{numbers}{reply}"
-  })
-}
-
-test "publishers that send at once each get a different number" {
-  with_broker(() => {
-    for i in 0..3 { sign_in("service-{i}", "publisher", "billing") }
-    replies = simulate(only: [], () => tasks.map_index(3, i => send("service-{i}", `PUBLISH {}`)))
-    expect replies.sorted() == ["OK 1", "OK 2", "OK 3"]
-  })
-}
-
-test "a record that can't be saved isn't confirmed" {
-  with_broker(() => {
-    set_disk_fault(:full)
-    expect publish(`{}`) == "ERR not_saved"
-    set_disk_fault(:ok)
-    expect publish(`{}`) == "OK 1"
-  })
-}
-
-test "a line that isn't a command, or is too long, closes the connection" {
-  with_broker(() => {
-    (line, expected) = each(("HELLO", "ERR unknown\n"), ("x".repeat(65_537), "ERR too_long\n"))
-    reply = write_bytes("publisher", "{line}\nPUBLISH \{}\n", 1s)
-    expect reply.bytes() == expected
-    expect reply.is_closed()
-  })
-}
-
-test "a shutdown doesn't wait for an idle client" {
-  with_broker(() => {
-    expect publish(`{}`) == "OK 1"
-    since = checkpoint()
-    send_sigterm()
-    expect since.exit_codes() == [0]
-    expect checkpoint().at - since.at < 1000
-  })
-}
-
-// ## Feeds
-
-test "each reviewer gets new records, with only the fields that its policy keeps" {
-  with_broker(() => {
-    expect publish(`{"action":"early"}`) == "OK 1"
-    expect watch("acme") == "OK 2"
-    expect watch("birch") == "OK 2"
-    expect publish(`{"action":"login","secret":7,"Action":"x","other":"y"}`) == "OK 2"
-    expect receive("acme") == `RECORD 2 {"action":"login"}`
-    expect receive("birch") == `RECORD 2 {"secret":7}`
-  })
-}
-
-test "what a reviewer gets doesn't depend on the fields that it may not see" (a: Text, b: Text) {
-  with_broker(() => {
-    expect watch("birch") == "OK 1"
-    for value in [a, b] {
-      var record = json.object().put("user", "alice").put("from", "10.0.0.1").put("secret", 7)
-      if value != "" {
-        for field in ["action", "owner", "file", "note", "other"] {
-          record = record.put(field, value.first_bytes(1_000))
-        }
-      }
-
-      expect publish(record.finish()).starts_with("OK ")
-    }
-
-    [first, second] = receive("birch").lines() else panic("two records were expected")
-    expect first.replace("RECORD 1 ", "RECORD 2 ") == second
-  })
-}
-
-test "a reviewer can't publish" {
-  with_broker(() => {
-    expect watch("acme", `PUBLISH {}`) == "ERR unknown"
-    expect watch("birch") == "OK 1"
-    expect send("birch", `PUBLISH {}`) == "ERR unknown"
-    expect publish(`{}`) == "OK 1"
-  })
-}
-
-test "a quiet feed stays open, and doesn't hold up a shutdown" {
-  with_broker(() => {
-    expect watch("acme") == "OK 1"
-    wait(1h, jumps: 10)
-    sign_in("later", "publisher", "billing")
-    expect send("later", `PUBLISH {}`) == "OK 1"
-    expect receive("acme") == `RECORD 1 {}`
-
-    since = checkpoint()
-    send_sigterm()
-    expect since.exit_codes() == [0]
-    expect checkpoint().at - since.at < 1000
-  })
-}
-
-test "a reviewer that stops reading holds nobody up, and loses nothing" {
-  with_broker(() => {
-    expect watch("acme") == "OK 1"
-    expect watch("birch") == "OK 1"
-    large = `{"action":"` + "x".repeat(60_000) + `"}`
-    for number in 1..=4 {
-      expect publish(large) == "OK {number}"
-      expect receive("birch") == "RECORD {number} \{}"
-    }
-
-    expect receive("acme") == List.filled_by(4, i => "RECORD {i + 1} {large}").join("\n")
-  })
-}
-
-// ## Catching up
-
-const small_backlog = Setup { backlog_bytes: 300_000 }
-
-test "a reviewer can go on from where it stopped" {
-  with_broker(() => {
-    for number in 1..=3 { expect publish("\{\"action\":{number}}") == "OK {number}" }
-    expect watch("acme", "WATCH 2") == "OK 2\nRECORD 2 \{\"action\":2}\nRECORD 3 \{\"action\":3}"
-
-    for (request, reply) in [
-      ("WATCH 4", "OK 4"),
-      ("WATCH 5", "ERR future"),
-      ("WATCH -1", "ERR unknown"),
-    ] {
-      expect watch("birch", request) == reply
-      close("birch")
-    }
-  })
-}
-
-test "a reviewer is told which records have left the backlog" {
-  with_broker(small_backlog, () => {
-    large = `{"other":"` + "x".repeat(59_000) + `"}`
-    for number in 1..=7 { expect publish(large) == "OK {number}" }
-    expect watch("acme", "WATCH 1").lines().join(", ")
-      == `OK 1, LOST 1 2, RECORD 3 {}, RECORD 4 {}, RECORD 5 {}, RECORD 6 {}, RECORD 7 {}`
-  })
-}
-
-test "a feed that falls behind the backlog is told just what it missed, and goes on" {
-  with_broker(small_backlog, () => {
-    expect watch("acme") == "OK 1"
-    large = `{"action":"` + "x".repeat(59_000) + `"}`
-    for number in 1..=12 { expect publish(large) == "OK {number}" }
-
-    // The backlog has room for five, and the connection took the first few before it filled up.
-    lines = receive("acme").replace(" {large}", "").lines().map(line => copy line)
-    sent = lines.size - 6
-    expect sent > 0
-    expect lines
-      == List.filled_by(sent, i => "RECORD {i + 1}")
-        + ["LOST {sent + 1} 7"]
-        + List.filled_by(5, i => "RECORD {i + 8}")
-  })
-}
-
-test "a backlog of no bytes keeps the latest record, and grows again once it may" {
-  with_broker(Setup { backlog_bytes: 0 }, () => {
-    for number in 1..=3 { expect publish(`{}`) == "OK {number}" }
-    feed = watch("acme", "WATCH 1")
-    expect feed == "OK 1\nLOST 1 2\nRECORD 3 \{}"
-
-    restart()
-    expect publish(`{}`) == "OK 4"
-    expect watch("acme", "WATCH 1") == "{feed}\nRECORD 4 \{}"
-  })
-}
-
-// Fills a backlog that takes a few steps to shrink to `small_backlog`, and stops the broker.
-fn with_large_backlog(scene: fn()) {
-  with_broker(Setup { backlog_bytes: 4_000_000 }, () => {
-    large = `{"other":"` + "x".repeat(59_000) + `"}`
-    for number in 1..=50 { expect publish(large) == "OK {number}" }
-    kill()
-    scene()
-  })
-}
-
-fn expect_only_latest(next: Int) {
-  records = List.filled_by(next - 46, i => "RECORD {i + 46} \{}")
-  expect watch("acme", "WATCH 1") == "OK 1\nLOST 1 45\n{records.join("\n")}"
-}
-
-test "a backlog shrinks to a lower setting though nothing is published, once the disk allows" {
-  with_large_backlog(() => {
-    set_disk_fault(each(:ok, :full))
-    restart(small_backlog)
-    set_disk_fault(:ok)
-    wait(10s)
-    expect_only_latest(51)
-  })
-}
-
-test "records are published and sent while it shrinks, and a stop partway changes nothing" {
-  with_large_backlog(() => {
-    set_disk_fault(:slow(500ms))
-    restart(small_backlog)
-    sign_in("acme", "reviewer", "acme")
-    (reply, feed) = tasks.all(() => publish(`{}`), () => send("acme", "WATCH 1"))
-    expect reply == "OK 51"
-
-    // The feed has each record or says that it's lost, and the backlog hasn't finished shrinking.
-    var next = 1
-    for line in feed.lines()[1..] {
-      [word, first, last] = line.words().list() else panic("it has three words")
-      expect first == "{next}"
-      next = (if word == "LOST" { last.to_int() else 0 } else { next }) + 1
-    }
-
-    expect next > 50 and feed.contains("RECORD 45 ")
-
-    match each(0..3) {
-      0 => kill()
-      1 => power_loss()
-      else => send_sigterm()
-    }
-
-    set_disk_fault(:ok)
-    restart(small_backlog)
-    expect publish(`{}`) == "OK 52"
-    wait(10s)
-    expect_only_latest(53)
-  })
-}
-
-// A padded record fills half a batch. A mention holds a feed up once its name has been introduced.
-type Event = plain | padded | mention | introduction | read(Bool) | reconnect(Bool) | crash
-type Events = List<Event> where it.size <= 10
-
-// A reviewer that goes on from where it stopped. Only it may see `own_field`, which has the number.
-type Follower { name: Text, own_field: Text, next: Int = 1, is_watching: Bool = false }
-
-fn Follower.read(edit self) {
-  feed = if @is_watching { receive(@name) } else { watch(@name, "WATCH {@next}") }
-  if not @is_watching { expect feed.lines()[0] == "OK {@next}" }
-  for line in feed.lines()[if @is_watching { 0 } else { 1 }..] {
-    expect line.starts_with("RECORD {@next} \{\"{@own_field}\":{@next}")
-    expect line.count("action") + line.count("secret") == 1
-    @next += 1
-  }
-
-  @is_watching = true
-}
-
-fn Follower.leave(edit self) {
-  if @is_watching { close(@name) }
-  @is_watching = false
-}
-
-test "however reviewers come and go, each gets its own view of every record, once and in order" (
-  events: Events,
-) {
-  with_broker(() => {
-    var followers = [
-      Follower { name: "acme", own_field: "action" },
-      Follower { name: "birch", own_field: "secret" },
-    ]
-    var next = 1, newcomer = 0
-    for event in events + [:read(false), :read(true)] {
-      rest: Text? = match event {
-        :plain => ""
-        :padded => ",\"other\":\"{"x".repeat(9_000)}\""
-        :mention => ",\"note\":\"GUEST{newcomer}\""
-        :introduction => ",\"owner\":\"guest{newcomer}\""
-        else => none
-      }
-
-      if rest is some(fields) {
-        expect publish("\{\"action\":{next},\"secret\":{next}{fields}}") == "OK {next}"
-        next += 1
-      }
-
-      match event {
-        :introduction => newcomer += 1
-        :read(is_second) => {
-          edit follower = followers[if is_second { 1 } else { 0 }]
-          follower.read()
-          expect follower.next == next
-        }
-        :reconnect(is_second) => followers[if is_second { 1 } else { 0 }].leave()
-        :crash => {
-          power_loss()
-          restart()
-          for edit follower in followers { follower.is_watching = false }
-        }
-        :plain | :padded | :mention => {}
-      }
-    }
-  })
-}
-
-test "a new reviewer can't read what was published before it came" {
-  with_broker(() => {
-    expect publish(`{"action":"before"}`) == "OK 1"
-    restart(Setup { reviewers: [("cedar", wide_policy)] })
-    expect publish(`{"action":"after"}`) == "OK 2"
-    expect watch("cedar", "WATCH 0") == "OK 2\nRECORD 2 \{\"action\":\"after\"}"
-  })
-}
-
-test "a reviewer that's put back replays what it missed, with its stand-ins and today's policy" {
-  with_broker(() => {
-    expect publish(`{"user":"alice","from":"10.0.0.1"}`) == "OK 1"
-    first = watch("acme", "WATCH 1")
-
-    restart(Setup { reviewers: [("birch", narrow_policy)] })
-    expect publish(`{"user":"alice"}`) == "OK 2"
-
-    restart()
-    expect watch("acme", "WATCH 1") == "{first}\nRECORD 2 \{\"user\":\"{field_of(first, "user")}\"}"
-
-    restart(Setup { reviewers: [("acme", `{"from": "keep"}`)] })
-    expect watch("acme", "WATCH 1") == "OK 1\nRECORD 1 \{\"from\":\"10.0.0.1\"}\nRECORD 2 \{}"
-  })
 }
 
 // ## Stand-ins
@@ -1014,22 +594,6 @@ test "however names become known, the team can restore each record from what a r
 }
 
 // ## Internal domains
-
-test "the broker names an entry that isn't a domain, won't start, and lists none of the others" {
-  entry: Text = each("*.corp.example", ".corp.example", "corp..example", "10.0.0.1", "")
-  with_broker(() => {
-    kill()
-    write_file("config.json", Setup { domains: ["internal", entry] }.config_file())
-    since = checkpoint()
-    start([])
-    expect since.exit_codes() == [2]
-    expect since.was_logged("\"{entry}\" in domains")
-
-    restart()
-    expect watch("acme").starts_with("OK ")
-    expect with_originals(as_seen("from", "db.internal")) == "‹db.internal›"
-  })
-}
 
 test "an internal host has an alias for each label, and looks up whole, even after a kill" {
   with_broker(Setup { domains: usual_domains }, () => {
@@ -1640,13 +1204,6 @@ test "the team finds the original behind each stand-in, even once the reviewer h
     expect look_up(field_of(seen, "user"), "cedar") == "ERR no_reviewer"
     expect look_up("alice") == "ERR not_found"
     expect send("team", "LOOKUP acme") == "ERR unknown"
-  })
-}
-
-test "nobody else can look up" {
-  with_broker(() => {
-    expect watch("acme", "LOOKUP acme 10.0.0.1") == "ERR unknown"
-    expect send("publisher", "LOOKUP acme 10.0.0.1") == "ERR unknown"
   })
 }
 
