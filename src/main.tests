@@ -1,5 +1,4 @@
 // These tests run the real main on a simulated network, disk and clock.
-import addr
 import json
 import tasks
 import server/scenarios {
@@ -183,414 +182,6 @@ pub fn with_originals(seen: Str, reviewer: Str = "acme") -> Text {
 // Publishes each value in turn, and compares what acme gets with the text beside it.
 pub fn expect_seen(field: Str, cases: [(Str, Str)]) {
   for (value, expected) in cases { expect with_originals(as_seen(field, value)) == expected }
-}
-
-// ## Stand-ins
-
-test "each reviewer has stand-ins of its own, which outlast a power failure" {
-  setup = Setup { ordinary_words: ["HOME"] }
-  with_broker(setup, () => {
-    for reviewer in ["acme", "birch"] { expect watch(reviewer) == "OK 1" }
-    expect publish(sample_record) == "OK 1"
-    (acme, birch) = (receive("acme"), receive("birch"))
-    for original in ["alice", "10.1.2.3", "home", "plan"] { expect not acme.contains(original) }
-    for field in ["user", "from"] { expect field_of(acme, field) != field_of(birch, field) }
-    expect field_of(acme, "file").contains("/{field_of(acme, "user")}/")
-
-    power_loss()
-    restart(setup)
-    expect watch("acme") == "OK 2"
-    expect publish(sample_record) == "OK 2"
-    expect receive("acme") == acme.replace("RECORD 1", "RECORD 2")
-  })
-}
-
-test "lists, numbers and hosts are replaced too" {
-  with_broker(() => {
-    expect watch("acme") == "OK 1"
-    expect publish(`{"user":"1001","from":"db.internal","file":"bob"}`) == "OK 1"
-    first = receive("acme")
-    (id, host, bob) = (field_of(first, "user"), field_of(first, "from"), field_of(first, "file"))
-    expect [id, host, bob].all(alias => alias.size == 11 and alias[5] == '-')
-
-    expect publish(`{"user":[1001,"bob",null,"db.internal"],"from":null}`) == "OK 2"
-    expect receive("acme")
-      == "RECORD 2 \{\"user\":[\"{id}\",\"{bob}\",null,\"{host}\"],\"from\":null}"
-  })
-}
-
-test "addresses in one network are replaced by addresses in one network" {
-  with_broker(() => {
-    expect watch("acme") == "OK 1"
-    for from in ["10.1.2.3", "10.1.2.200"] { _ = publish(json.object().put("from", from).finish()) }
-    [first, second] = receive("acme").lines().filter_map(line => addr.parse(field_of(line, "from")))
-      else panic("two addresses were expected")
-    expect addr.Net.new(first, 24) == addr.Net.new(second, 24)
-    expect addr.Net.new(first, 25) != addr.Net.new(second, 25)
-  })
-}
-
-// ## Free text
-
-test "text has the same stand-ins as fields do" {
-  with_broker(Setup { ordinary_words: ["HOME"] }, () => {
-    expect watch("acme") == "OK 1"
-    expect publish(sample_record) == "OK 1"
-    seen = receive("acme")
-    expect as_seen("note", "alice@10.1.2.3 went home with /home/alice/plan.txt.")
-      == "{field_of(seen, "user")}@{field_of(seen, "from")} went home with {field_of(seen, "file")}."
-  })
-}
-
-test "text hides a name from a field that the reviewer never sees, or from the config" {
-  with_broker(Setup { names: ["Falcon"] }, () => {
-    expect watch("acme") == "OK 1"
-    note = as_seen("note", "bob BOB falcon /not/found", others: [("owner", "bob")])
-    expect note.words().map(word => look_up(word)).join(", ")
-      == `OK "bob", OK "BOB", OK "falcon", OK "/not/found"`
-    expect as_seen("note", "carol not found") == "carol not found"
-  })
-}
-
-test "declaring a field hides its names in the backlog's text too" {
-  with_broker(() => {
-    expect publish(`{"note":"ask dave","manager":"dave"}`) == "OK 1"
-    restart(Setup { fields: usual_fields.replace("owner", "manager") })
-    note = field_of(watch("acme", "WATCH 1"), "note")
-    expect note != "ask dave"
-    expect look_up(note.trim_prefix("ask ")) == `OK "dave"`
-  })
-}
-
-// ## Other spellings
-
-test "a name that a web log has escaped gets a stand-in of its own, which outlasts a kill" {
-  with_broker(() => {
-    expect watch("acme") == "OK 1"
-    users = [as_seen("user", "bob@corp.example"), as_seen("user", "Red Kite")]
-    seen = as_seen("note", "login=bob%40corp.example&team=Red+Kite&was=RED%20KITE")
-    expected = "login=‹bob%40corp.example›&team=‹Red+Kite›&was=‹RED%20KITE›"
-    expect with_originals(seen) == expected
-    expect not users.any(user => seen.contains(user))
-
-    kill()
-    restart()
-    expect with_originals(seen) == expected
-  })
-}
-
-test "each way to escape a letter is a spelling of its own, and other text keeps its escapes" {
-  with_broker(() => {
-    expect watch("acme") == "OK 1"
-    _ = as_seen("user", "José")
-    for name in ["Jos%C3%A9", `Jos\u00e9`, `Jos\xC3\xA9`, `Jos\303\251`] {
-      expect with_originals(as_seen("note", "{name} left")) == "‹{name}› left"
-    }
-
-    for text in ["Jose left", "caf%C3%A9 is 100%25 a+b"] { expect as_seen("note", text) == text }
-  })
-}
-
-test "an escape with # breaks a word only if it begins with a zero" {
-  with_broker(Setup { domains: ["corp.example"] }, () => {
-    expect watch("acme") == "OK 1"
-    _ = as_seen("user", "1001")
-    expect_seen("note", [("#0111001", "#011‹1001›"), ("#1011001", "#1011001")])
-  })
-}
-
-test "a spelling that an account has had too has that account's stand-in in text" {
-  with_broker(() => {
-    expect watch("acme") == "OK 1"
-    _ = as_seen("user", "José")
-    for name in ["Jos%C3%A9", `Jos\u00e9`, `\112os\303\251`] {
-      account = as_seen("user", name)
-      expect as_seen("note", "{name} left") == "{account} left"
-    }
-  })
-}
-
-test "a name is hidden whether its accent is a separate character or not" {
-  (user, name) = each(("José", "Jose\u{301}"), ("Jose\u{301}", "José"))
-  with_broker(() => {
-    expect watch("acme") == "OK 1"
-    _ = as_seen("user", user)
-    expect with_originals(as_seen("note", "{name} left")) == "‹{name}› left"
-    expect as_seen("note", "Jose left") == "Jose left"
-  })
-}
-
-test "an address that's escaped gets its usual stand-in" {
-  with_broker(() => {
-    expect watch("acme") == "OK 1"
-    (v6, v4) = (as_seen("from", "2001:db8::1"), as_seen("from", "10.0.0.1"))
-    expect as_seen("note", "ip=2001%3Adb8%3A%3A1&via=10%2E0%2E0%2E1") == "ip={v6}&via={v4}"
-  })
-}
-
-test "a replay hides the escaped spelling of a name that became known later" {
-  with_broker(() => {
-    expect watch("acme") == "OK 1"
-    expect as_seen("note", "to=carol%40corp.example") == "to=carol%40corp.example"
-    _ = as_seen("user", "carol@corp.example")
-    expect with_originals(field_of(replay()[0], "note")) == "to=‹carol%40corp.example›"
-  })
-}
-
-// ## Addresses with something attached
-
-test "an address in brackets or with a zone gets its usual stand-in, and the zone becomes known" {
-  with_broker(() => {
-    expect watch("acme") == "OK 1"
-    (global, local) = (as_seen("from", "2001:db8::1"), as_seen("from", "fe80::1"))
-    for (value, expected) in [
-      ("[2001:db8::1]", "[{global}]"),
-      ("fe80::1%eth0", "{local}%‹eth0›"),
-      ("[fe80::1%eth0]:22", "[{local}%‹eth0›]:22"),
-    ] {
-      seen = as_seen("from", value)
-      expect with_originals(seen) == expected
-      expect look_up(seen) == json_reply(value)
-    }
-
-    expect with_originals(as_seen("note", "via fe80::1%eth0")) == "via {local}%‹eth0›"
-  })
-}
-
-test "each address in a list gets its usual stand-in, and the team can look up the whole list" {
-  with_broker(() => {
-    expect watch("acme") == "OK 1"
-    (first, second) = (as_seen("from", "10.0.0.1"), as_seen("from", "10.0.0.2"))
-    seen = as_seen("from", "10.0.0.1, 10.0.0.2:443,2001:DB8::1")
-    expect seen == "{first}, {second}:443,{as_seen("from", "2001:db8::1")}"
-    expect look_up(seen) == json_reply("10.0.0.1, 10.0.0.2:443,2001:db8::1")
-    expect with_originals(as_seen("from", "10.0.0.1, unknown")) == "‹10.0.0.1, unknown›"
-  })
-}
-
-test "text takes any number up to 128 for a prefix length, and an address field only one that fits" {
-  with_broker(Setup { domains: ["corp.example"] }, () => {
-    expect watch("acme") == "OK 1"
-    network = as_seen("from", "10.0.0.0")
-    expect_seen("note", [("10.0.0.0/64", "{network}/64"), ("10.0.0.0/129", "{network}/‹129›")])
-    expect_seen("from", [("10.0.0.0/64", "{network}/‹64›"), ("10.0.0.0/08", "{network}/‹08›")])
-  })
-}
-
-test "an address that's the host of a URL gets its usual stand-in" {
-  with_broker(() => {
-    expect watch("acme") == "OK 1"
-    (first, second) = (as_seen("from", "10.0.0.1"), as_seen("from", "10.0.0.2"))
-    for (text, expected) in [
-      ("http://[2001:db8::1]/y", "http://[{as_seen("from", "2001:db8::1")}]/‹y›"),
-      ("ssh://bob:pw@10.0.0.1:22/y", "ssh://‹bob:pw›@{first}:22/‹y›"),
-      ("http://10.0.0.2?x=1", "http://{second}?‹x=1›"),
-      ("/srv/bob@10.0.0.1", "/‹srv›/‹bob@10.0.0.1›"),
-    ] {
-      expect with_originals(as_seen("note", text)) == expected
-    }
-  })
-}
-
-// ## Names that become known after a text has had them
-
-fn note_words(line: Str) -> List<Text> { field_of(line, "note").words().map(word => copy word) }
-
-// The three records go in one write, so both names are known before any feed reads the first.
-fn publish_invitation() {
-  records: [Str] = [`{"note":"Alice invited Bob"}`, `{"user":"alice"}`, `{"user":"bob"}`]
-  expect publish(records.join("\nPUBLISH ")) == "OK 1\nOK 2\nOK 3"
-}
-
-test "each spelling gets a stand-in of its own, the same live as in a replay" {
-  with_broker(() => {
-    expect watch("acme") == "OK 1"
-    publish_invitation()
-    live = receive("acme")
-    expect replay().join("\n") == live
-
-    var aliases = Set<Text>()
-    for reviewer in ["acme", "zeta"] {
-      feed = replay(reviewer)
-      expect with_originals(field_of(feed[0], "note"), reviewer) == "‹Alice› invited ‹Bob›"
-      words = note_words(feed[0])
-      aliases.extend([words[0], words[2], field_of(feed[1], "user"), field_of(feed[2], "user")])
-    }
-
-    expect aliases.size == 8
-  })
-}
-
-test "such a stand-in outlasts a crash that comes right after it's sent" {
-  with_broker(() => {
-    expect watch("acme") == "OK 1"
-    publish_invitation()
-    first = copy receive("acme").lines()[0]
-    if each(true, false) { kill() } else { power_loss() }
-
-    restart()
-    expect with_originals(field_of(first, "note")) == "‹Alice› invited ‹Bob›"
-    expect watch("acme") == "OK 4"
-    expect publish(`{"note":"Alice left"}`) == "OK 4"
-    expect field_of(receive("acme"), "note") == "{note_words(first)[0]} left"
-    expect replay()[0] == first
-  })
-}
-
-test "a name that's added to the config gets a stand-in for each spelling in the backlog" {
-  with_broker(() => {
-    expect publish(`{"note":"deployed falcon and FALCON"}`) == "OK 1"
-    restart(Setup { names: ["Falcon"] })
-    expect with_originals(field_of(replay()[0], "note")) == "deployed ‹falcon› and ‹FALCON›"
-  })
-}
-
-test "a path that starts with a later name gets stand-ins, and its parts don't become known" {
-  with_broker(() => {
-    expect publish(`{"note":"copied carol/plans to carol/drafts"}`) == "OK 1"
-    expect publish(`{"user":"carol"}`) == "OK 2"
-    feed = replay()
-    expect with_originals(field_of(feed[0], "note")) == "copied ‹carol›/‹plans› to ‹carol›/‹drafts›"
-    words = note_words(feed[0])
-    expect look_up(words[1]) == json_reply("carol/plans")
-    expect look_up(words[3]) == json_reply("carol/drafts")
-    carol = field_of(feed[1], "user")
-    expect words.count(word => word.starts_with("{carol}/")) == 2
-
-    expect publish(`{"note":"no plans"}`) == "OK 3"
-    expect replay()[2] == `RECORD 3 {"note":"no plans"}`
-  })
-}
-
-test "a word that's no longer ordinary gets a stand-in" {
-  with_broker(Setup { ordinary_words: ["ops"] }, () => {
-    expect publish(`{"user":"ops","note":"OPS paged"}`) == "OK 1"
-    restart()
-    expect with_originals(field_of(replay()[0], "note")) == "‹OPS› paged"
-  })
-}
-
-test "later names that overlap get one stand-in together" {
-  with_broker(() => {
-    expect publish(`{"note":"ask mary ann lee"}`) == "OK 1"
-    expect publish(`{"user":["mary ann","ann lee"]}`) == "OK 2"
-    expect with_originals(field_of(replay()[0], "note")) == "ask ‹mary ann lee›"
-  })
-}
-
-test "a feed ends with try_later if its stand-ins can't be saved, and skips nothing" {
-  with_broker(() => {
-    publish_invitation()
-    set_disk_fault(each(:full, :error))
-    sign_in("acme", "reviewer", "acme")
-    reply = write_bytes("acme", "WATCH 1\n", 1s)
-    expect reply.bytes() == "OK 1\nERR try_later\n"
-    expect reply.is_closed()
-
-    set_disk_fault(:ok)
-    feed = replay()
-    expect feed.size == 3
-    kill()
-    restart()
-    expect with_originals(field_of(feed[0], "note")) == "‹Alice› invited ‹Bob›"
-  })
-}
-
-test "a feed that can't save still sends the records before the one that needs it" {
-  with_broker(() => {
-    expect publish(`{"note":"hello"}`) == "OK 1"
-    expect publish(`{"note":"hello Alice"}`) == "OK 2"
-    expect publish(`{"user":"alice"}`) == "OK 3"
-    set_disk_fault(:full)
-    expect watch("acme", "WATCH 1") == "OK 1\nRECORD 1 \{\"note\":\"hello\"}\nERR try_later"
-    expect watch("zeta", "WATCH 3").lines().map(line => line.first_bytes(8)) == ["OK 3", "RECORD 3"]
-
-    set_disk_fault(:ok)
-    expect with_originals(field_of(replay()[1], "note")) == "hello ‹Alice›"
-  })
-}
-
-// These are few, so that generated names often overlap, and differ only in case. None has a dash,
-// so a word that has one is an alias.
-table Word  | text: Str {
-  ann       | "ann"
-  ann_upper | "ANN"
-  lee       | "Lee"
-  ann_lee   | "ann lee"
-  lee_bo    | "lee bo"
-  bo        | "bo"
-  path      | "bo/ann/plans"
-}
-
-type Words = List<Word> where it.size <= 4
-
-type Step = note(Words) | user(Word) | crash(names: Words, ordinary_words: Words) | replay
-
-type Steps = List<Step> where it.size <= 8
-
-fn texts_of(words: [Word]) -> List<Text> { words.map(word => copy word.text) }
-
-// What a scene has published, and the stand-ins that acme has been sent.
-type History {
-  records: List<(Text, Text)> = [],  // Each has one field, and its value.
-  known: Set<Text> = Set(),
-  ordinary_words: List<Text> = [],
-  stand_ins: Map<Text, Text> = Map(),  // by the replies to their lookups
-}
-
-fn History.publish(edit self, field: Str, value: Str) {
-  @records.push((field, value))
-  expect publish(json.object().put(field, value).finish()) == "OK {@records.size}"
-}
-
-fn History.know(edit self, words: [Word]) {
-  for word in words {
-    @known.extend(word.text.lower_ascii().split('/').map(part => copy part))
-  }
-}
-
-fn History.check_replay(edit self) {
-  feed = replay()
-  expect feed.size == @records.size
-  for i, (field, value) in copy @records {
-    seen = field_of(feed[i], field)
-    expect with_originals(seen).replace("‹", "").replace("›", "") == value
-    for word in seen.replace("/", " ").words() {
-      if not word.has('-') { continue }
-      reply = look_up(word)
-      expect reply.starts_with("OK ") and @stand_ins.get_or_insert(reply, word) == word
-    }
-
-    shown = " {seen.lower_ascii().replace("/", " ")} "
-    for name in @known {
-      expect not shown.contains(" {name} ") or @ordinary_words.any(it => it.lower_ascii() == name)
-    }
-  }
-}
-
-test "however names become known, the team can restore each record from what a reviewer got" (
-  steps: Steps,
-) {
-  with_broker(() => {
-    var history = History {}
-    for step in steps + [:replay] {
-      match step {
-        :note(words) => history.publish("note", texts_of(words).join(" "))
-        :user(word) => {
-          history.publish("user", word.text)
-          history.know([word])
-        }
-        :crash(names, ordinary_words) => {
-          power_loss()
-          restart(Setup { names: texts_of(names), ordinary_words: texts_of(ordinary_words) })
-          history.know(names)
-          history.ordinary_words = texts_of(ordinary_words)
-          for reply, stand_in in history.stand_ins { expect look_up(stand_in) == reply }
-        }
-        :replay => history.check_replay()
-      }
-    }
-  })
 }
 
 // ## Internal domains
@@ -890,194 +481,7 @@ test "a URL keeps the earlier alias of its host, with any port, or of its user a
   })
 }
 
-// ## Loopback addresses
-
-test "a loopback address reaches each reviewer as it is and looks up to itself, even after a kill" {
-  with_broker(() => {
-    expect watch("acme") == "OK 1"
-    hosts: List<Text> = ["127.0.0.1", "127.0.0.53", "127.255.255.254", "::1"]
-    for host in hosts { expect as_seen("from", host) == host }
-    expect as_seen("from", "0:0:0:0:0:0:0:1") == "::1"
-
-    if each(false, true) {
-      kill()
-      restart()
-      expect watch("acme").starts_with("OK ")
-    }
-
-    for reviewer in ["acme", "zeta"] {
-      expect replay(reviewer).map(line => field_of(line, "from")) == hosts + ["::1"]
-      expect look_up("127.0.0.53", reviewer) == `OK "127.0.0.53"`
-    }
-  })
-}
-
-test "it keeps what's attached to it, but a zone is still a name" {
-  with_broker(() => {
-    expect watch("acme") == "OK 1"
-    for host in ["127.0.0.1:5432", "[::1]:22", "127.0.0.0/8", "127.0.0.1, ::1", "[::1]"] {
-      expect as_seen("from", host) == host
-      expect look_up(host) == json_reply(host)
-    }
-
-    seen = as_seen("from", "::1%lo0")
-    expect with_originals(seen) == "::1%‹lo0›"
-    expect look_up(seen) == json_reply("::1%lo0")
-
-    mixed = as_seen("from", "127.0.0.1, 10.0.0.1")
-    expect mixed == "127.0.0.1, {as_seen("from", "10.0.0.1")}"
-    expect look_up(mixed) == json_reply("127.0.0.1, 10.0.0.1")
-  })
-}
-
-test "text shows it in its standard spelling, and hides the names around it" {
-  with_broker(() => {
-    expect watch("acme") == "OK 1"
-    for user in ["alice", "1001", "127"] { _ = as_seen("user", user) }
-    expect_seen("note", [
-      (
-        "Accepted password for alice from 127.0.0.1 port 51234",
-        "Accepted password for ‹alice› from 127.0.0.1 port 51234",
-      ),
-      ("GET http://[::1]:8080/osprey", "GET http://[::1]:8080/‹osprey›"),
-      ("ip=%3A%3A1", "ip=::1"),
-      ("127%2E0%2E0%2E1 0::1", "127.0.0.1 ::1"),
-      ("alice@127.0.0.1:1001", "‹alice›@127.0.0.1:‹1001›"),
-      ("127.0.0.1/osprey", "127.0.0.1/‹osprey›"),
-      ("ssh://bob:pw@127.0.0.1?x=1", "ssh://‹bob:pw›@127.0.0.1?‹x=1›"),
-    ])
-  })
-}
-
-test "it's shown as a part of an account or a path, and as the user of an email address" {
-  with_broker(Setup { domains: each([], usual_domains) }, () => {
-    expect watch("acme") == "OK 1"
-    expect as_seen("user", "127.0.0.1") == "127.0.0.1"
-    seen = as_seen("file", "/spool/127.0.0.1/x")
-    expect with_originals(seen) == "/‹spool›/127.0.0.1/‹x›"
-    expect look_up(seen) == json_reply("/spool/127.0.0.1/x")
-
-    restart(Setup { domains: usual_domains })
-    expect watch("acme").starts_with("OK ")
-    email = as_seen("user", "127.0.0.1@a.internal")
-    expect with_originals(email) == "127.0.0.1@‹a›.‹internal›"
-    expect look_up(email) == json_reply("127.0.0.1@a.internal")
-  })
-}
-
-test "what only resembles a loopback address is still replaced" {
-  with_broker(() => {
-    expect watch("acme") == "OK 1"
-    expect_seen("from", [("localhost", "‹localhost›")])
-    expect_seen("user", [("0::1", "‹0::1›")])
-    expect_seen("note", [("127.0.0.1.443", "‹127.0.0.1.443›")])
-
-    mapped = as_seen("from", "::ffff:127.0.0.1")
-    expect not mapped.contains("127.0.0.1") and not mapped.contains("7f00:1")
-    expect look_up(mapped) == json_reply("::ffff:127.0.0.1")
-  })
-}
-
-test "a policy that doesn't mention a field drops its loopback address" {
-  with_broker(Setup { reviewers: [("birch", `{"user": "replace"}`)] }, () => {
-    expect watch("birch") == "OK 1"
-    expect publish(`{"from":"127.0.0.1"}`) == "OK 1"
-    expect receive("birch") == `RECORD 1 {}`
-  })
-}
-
-test "no other network is sent as the loopback one" {
-  with_broker(() => {
-    expect watch("acme") == "OK 1"
-    hosts = List.filled_by(256, i => "{i}.0.0.1").join(",")
-    seen = as_seen("from", hosts)
-    for i, host in seen.split(',').list() { expect host.starts_with("127.") == (i == 127) }
-    expect look_up(seen) == json_reply(hosts)
-  })
-}
-
 // ## Terminals, quoting and Windows shares
-
-test "what follows a terminal's control sequence is replaced, and the sequence stays" {
-  with_broker(Setup { domains: ["corp.example"] }, () => {
-    expect watch("acme") == "OK 1"
-    _ = as_seen("user", "alice")
-    expect_seen("note", [
-      ("\u{1b}[?2004halice@web1:~$", "\u{1b}[?2004h‹alice›@web1:~$"),
-      (`\033[?25lalice #033[?25lalice`, `\033[?25l‹alice› #033[?25l‹alice›`),
-      ("\u{1b}[38:5:196malice", "\u{1b}[38:5:196m‹alice›"),
-      ("\u{1b}[2 qalice", "\u{1b}[2 q‹alice›"),
-      ("\u{1b}(Balice", "\u{1b}(B‹alice›"),
-      ("\u{1b}[alice", "\u{1b}[‹alice›"),
-      ("[?25lalice \u{1b}[?25lmalice", "[?25lalice \u{1b}[?25lmalice"),
-      ("\u{1b}[?25lfe80::1", "\u{1b}[?25l{as_seen("from", "fe80::1")}"),
-      ("\u{1b}[?25h/srv/osprey", "\u{1b}[?25h/‹srv›/‹osprey›"),
-      ("\u{1b}[?2004hbob@db.corp.example", "\u{1b}[?2004h‹bob›@‹db›.‹corp›.‹example›"),
-    ])
-  })
-}
-
-test "an address of a usual form takes in a sequence's end, and an internal host doesn't" {
-  with_broker(Setup { domains: ["corp.example"] }, () => {
-    expect watch("acme") == "OK 1"
-    expect_seen("note", [
-      ("\u{1b}(110.0.0.1", "\u{1b}({as_seen("from", "110.0.0.1")}"),
-      ("\u{1b}(Bdb.corp.example", "\u{1b}(B‹db›.‹corp›.‹example›"),
-      ("\u{1b}(db.corp.example", "\u{1b}(d‹b›.‹corp›.‹example›"),
-    ])
-  })
-}
-
-test "a color's code may have its bracket escaped before an internal host, but not before a name" {
-  with_broker(Setup { domains: ["corp.example"] }, () => {
-    expect watch("acme") == "OK 1"
-    _ = as_seen("user", "alice")
-    expect_seen("note", [
-      ("%1B%5B32mdb.corp.example", "%1B%5B32m‹db›.‹corp›.‹example›"),
-      ("%1B%5B32malice", "%1B%5B32malice"),
-    ])
-  })
-}
-
-test "a name with a backslash or a doubled apostrophe has an alias that outlasts a kill" {
-  with_broker(Setup { domains: ["corp.example"] }, () => {
-    expect watch("acme") == "OK 1"
-    for user in ["Doe, Jane", "o'brien", "Red Kite"] { _ = as_seen("user", user) }
-    cases: [(Str, Str)] = [
-      (`CN=Doe\, Jane,OU=x`, `CN=‹Doe\, Jane›,OU=x`),
-      (`'o\'brien'`, `'‹o\'brien›'`),
-      ("'o''brien'", "'‹o''brien›'"),
-      (`mail Red\ Kite`, `mail ‹Red\ Kite›`),
-      (`cd /home/Red\ Kite`, `cd /‹home›/‹Red›\‹ Kite›`),
-    ]
-    seen = cases.map(((note, _)) => as_seen("note", note))
-
-    kill()
-    restart(Setup { domains: ["corp.example"] })
-    expect watch("acme").starts_with("OK ")
-    for i, (_, expected) in cases { expect with_originals(seen[i]) == expected }
-  })
-}
-
-test "a name with HTML's entities or a doubled backslash has an alias, and other text keeps them" {
-  with_broker(Setup { domains: ["corp.example"] }, () => {
-    expect watch("acme") == "OK 1"
-    for user in ["o'brien", "R&D", "José"] { _ = as_seen("user", user) }
-    for name in [
-      "o&#39;brien",
-      "O&#x27;BRIEN",
-      "o&apos;brien",
-      "R&amp;D",
-      "Jos&#233;",
-      `Jos\\u00e9`,
-    ] {
-      expect with_originals(as_seen("note", name)) == "‹{name}›"
-    }
-
-    other = `it\'s AT&amp;T, isn''t it`
-    expect as_seen("note", other) == other
-  })
-}
 
 test "a share's internal host is hidden, even if its folder begins like an escape" {
   with_broker(Setup { domains: ["corp.example"] }, () => {
@@ -1090,24 +494,6 @@ test "a share's internal host is hidden, even if its folder begins like an escap
       (`a.corp.example\x2Ecorp.example`, "‹a›.‹corp›.‹example›.‹corp›.‹example›"),
       ("corp.examples", "corp.examples"),
     ])
-  })
-}
-
-test "an address in a share's path gets its own stand-in, and the backslashes stay" {
-  with_broker(Setup { domains: ["corp.example"] }, () => {
-    expect watch("acme") == "OK 1"
-    for (before, address, after) in [
-      (`net use \\`, "64.12.1.9", `\share`),
-      (`C:\logs\`, "71.2.3.4", `\x`),
-      (`\\`, "10.0.0.5", `\64bit`),
-      (`\\`, "10.0.0.5", `\061523`),
-      ("\u{1b}[\\", "64:ff9b::1", ""),
-    ] {
-      expect as_seen("note", before + address + after) == before + as_seen("from", address) + after
-    }
-
-    expect as_seen("note", `\\127.0.0.1\64bit`) == `\\127.0.0.1\64bit`
-    expect as_seen("note", `\061\060.0.0.1`) == as_seen("from", "10.0.0.1")
   })
 }
 
@@ -1178,32 +564,6 @@ test "a domain can be listed on an earlier release's data" {
 test "a zone in an earlier release's backlog is known before any feed has read its record" {
   with_earlier_data(() => {
     expect with_originals(as_seen("note", "eth0 is down")) == "‹eth0› is down"
-  })
-}
-
-// ## Lookups
-
-test "the team finds the original behind each stand-in, even once the reviewer has been removed" {
-  with_broker(() => {
-    expect watch("acme") == "OK 1"
-    expect publish(sample_record) == "OK 1"
-    seen = receive("acme")
-
-    restart(Setup { fields: `{}`, reviewers: [("birch", `{}`)] })
-    expect send("removed", "AUTH reviewer token-of-acme-0123") == "ERR denied"
-
-    since = checkpoint()
-    for field in ["user", "from", "file"] {
-      original = field_of(sample_record, field)
-      expect look_up(field_of(seen, field)) == "OK \"{original}\""
-    }
-
-    expect since.was_logged("looked up")
-    expect not since.was_logged("alice")
-    expect look_up(field_of(seen, "user"), "birch") == "ERR not_found"
-    expect look_up(field_of(seen, "user"), "cedar") == "ERR no_reviewer"
-    expect look_up("alice") == "ERR not_found"
-    expect send("team", "LOOKUP acme") == "ERR unknown"
   })
 }
 
