@@ -1,6 +1,7 @@
 import unicode
 import ./pieces { join }
 import ./samples { Form, spelled_in }
+import ./writers { Choice, Quoting, Writer, escaped, has_word_byte, respelled }
 
 fn knowing(names: [Str]) -> Known {
   var known = Known()
@@ -185,27 +186,6 @@ test "no byte of a known name or an address that stands by itself is shown" (
   }
 }
 
-// The ways that programs write a character that they don't print as it is.
-type Writer = url | url_in_url | hex | octal | short_octal | json | python | rsyslog | by_letter
-
-// `next` is the text that follows it.
-fn escaped(character: u8, writer: Writer, is_upper: Bool = false, next: Str = "") -> Text {
-  code = Int(character)
-  hex = if is_upper { code.hex(2).upper_ascii() } else { code.hex(2) }
-  letter = "\u{7}\u{8}\u{1b}\u{c}\n\r\t\u{b}".bytes.find(character)
-  match writer {
-    :url => "%{hex}"
-    :url_in_url => "%25{hex}"
-    :hex => `\x` + hex
-    :octal => `\` + code.to_radix(8, 3)
-    :short_octal => `\` + code.to_radix(8, if next.get(0) is some('0'..='7') { 3 } else { 1 })
-    :json => `\u00` + hex
-    :python => `\U000000` + hex
-    :rsyslog => "#{(code % 32).to_radix(8, 3)}"  // It escapes only control characters.
-    :by_letter => if letter is some(i) { `\` + "abefnrtv"[i..i + 1] } else { " " }
-  }
-}
-
 // Expects that each secret is split as it would be alone, after what `write_before` gives for it.
 fn expect_breaks_words(write_before: fn(Str) -> Text) {
   names: [Str] = ["alice", "Bob", "al", "9001"]
@@ -299,40 +279,6 @@ test "a name of 256 bytes is found exactly, though its escapes make it longer" {
   count = 256 / name.size
   expect marked("{spelling.repeat(count)} left", [name.repeat(count)])
     == "‹{spelling.repeat(count)}› left"
-}
-
-// A writer chooses for each character whether to escape it, and how.
-type Way = as_it_is | each_byte(Writer) | latin_1(Writer) | json | python | form | form_in_url
-data Choice { way: Way, is_upper: Bool }
-
-fn written(character: Char, choice: Choice, next: Str) -> Text {
-  (code, plain) = (Int(character), "{character}")
-  hex = if choice.is_upper { code.hex(8).upper_ascii() } else { code.hex(8) }
-  match choice.way {
-    :each_byte(:by_letter) => if character == '\t' { `\t` } else { plain }
-    :each_byte(:rsyslog) => plain.bytes.map(byte => "#{Int(byte).to_radix(8, 3)}").join("")
-    :each_byte(writer) =>
-      plain.bytes.map(byte => escaped(byte, writer, choice.is_upper, next)).join("")
-    :latin_1(writer) if code < 256 and writer is not :by_letter | :rsyslog =>
-      escaped(u8(code), writer, choice.is_upper, next)
-    :json if code < 0x10000 => `\u` + hex[4..]
-    :json => `\u` + (0xd7c0 + (code >> 10)).hex(4) + `\u` + (0xdc00 + (code & 0x3ff)).hex(4)
-    :python => `\U` + hex
-    :form if character == ' ' => "+"
-    :form_in_url if character == ' ' => "%2B"
-    else => plain
-  }
-}
-
-// The choices are used in turn, and again if they run out.
-fn respelled(text: Str, choices: [Choice]) -> Text {
-  if choices.is_empty() { return text }
-  var spelling = ""
-  for i, character in reverse text.char_list() {
-    spelling.insert(0, written(character, choices[i % choices.size], spelling))
-  }
-
-  spelling
 }
 
 // Some of these look like escapes themselves, and some make an escape of a backslash before them.
@@ -454,7 +400,7 @@ test "an address is found as itself in a text that one writer has escaped throug
   choice = Choice { way: :each_byte(each(:url, :url_in_url, :hex, :octal, :json)), is_upper: true }
   around = respelled(" \"[=<"[mark % 5..mark % 5 + 1], [choice])
   spelling = "{address}".char_list().map(c => match c {
-    '.' | ':' => written(c, choice, "")
+    '.' | ':' => choice.write(c, "")
     else => "{c}"
   })
 
@@ -634,8 +580,6 @@ fn breaks_run(text: Str, at: Int) -> Bool {
   not (before.is_digit() and after.is_digit())
 }
 
-fn has_word_byte(text: [u8]) -> Bool { text.any(byte => byte.is_letter() or byte.is_digit()) }
-
 // Takes out each backslash that's before a space or punctuation. One at the start only counts if
 // there's another.
 fn unquoted(stretch: [u8]) -> List<u8> {
@@ -733,7 +677,8 @@ table Bit  | text: Str {
 
 type Bits = List<Bit> where it.size <= 8
 
-// These two follow the ticket's words, and share no helper with the search.
+// These two follow what README.md and NOTES.md say that a host and an email address are, and
+// share no helper with the search.
 fn is_model_host(text: Str) -> Bool {
   lower = text.lower_ascii()
   labels = lower.split('.').list()
@@ -870,45 +815,6 @@ test "any escape may stand for the key before a color's code" {
 
 // ## Quoting
 
-// A writer may quote each character in one of these ways, or else escape it or leave it.
-type Quoting = backslash | twice | entity | number(Numeral) | doubled(Choice) | other(Choice)
-data Numeral { is_hex: Bool, is_upper: Bool, width: Width }
-type Width = Int where 0 <= it <= 9
-
-fn quoted(character: Char, quoting: Quoting, next: Str) -> Text {
-  (code, plain) = (Int(character), "{character}")
-  match quoting {
-    :backslash if character is ' '..='~' and not has_word_byte(plain) => `\` + plain
-    :twice if character == '\'' => "''"
-    :entity => match character {
-      '&' => "&amp;"
-      '<' => "&lt;"
-      '>' => "&gt;"
-      '"' => "&quot;"
-      '\'' => "&apos;"
-      else => plain
-    }
-    :number(Numeral { is_hex, is_upper, width }) => {
-      entity: Text = if is_hex { "&#x{code.hex(width)};" } else { "&#{code.zero_pad(width)};" }
-      if is_upper { entity.upper_ascii() } else { entity }
-    }
-    :doubled(choice) => written(character, choice, next).replace(`\`, `\\`)
-    :other(choice) => written(character, choice, next)
-    else => plain
-  }
-}
-
-// The quotings are used in turn, and again if they run out.
-fn requoted(text: Str, quotings: [Quoting]) -> Text {
-  if quotings.is_empty() { return text }
-  var spelling = ""
-  for i, character in reverse text.char_list() {
-    spelling.insert(0, quoted(character, quotings[i % quotings.size], spelling))
-  }
-
-  spelling
-}
-
 // Some of these look like quoting themselves.
 const quotables: [Str] = ["'", "&", "&amp;", "&#39;", "<>", "\"", ", ", "\t", "7", "é", "😀"]
 
@@ -923,7 +829,7 @@ test "however its characters are quoted, a name is hidden whole, and nothing aro
   quotings: List<Quoting>,
 ) {
   name = quotable_name(picks)
-  spelling = requoted(each(copy name, unicode.nfd(name), unicode.upper(name)), quotings)
+  spelling = respelled(each(copy name, unicode.nfd(name), unicode.upper(name)), quotings)
   (before, after) = each(("", ""), ("''", "''"), ("&quot;", "&#34;"), (`CN=\"`, `\,`))
   expect marked(before + spelling + after, [name]) == "{before}‹{spelling}›{after}"
 }
@@ -945,7 +851,7 @@ test "quoted text that only begins like a name is sent as it was written" (
   picks: Quotables,
   quotings: List<Quoting>,
 ) {
-  text = requoted("{quotable_name(picks)}y", quotings)
+  text = respelled("{quotable_name(picks)}y", quotings)
   expect marked(text, ["{quotable_name(picks)}z"]) == text
 }
 
