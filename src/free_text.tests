@@ -1,4 +1,3 @@
-import unicode
 import ./pieces { join }
 import ./samples { Form, spelled_in }
 import ./writers { Choice, Quoting, Writer, escaped, has_word_byte, respelled }
@@ -10,7 +9,12 @@ fn knowing(names: [Str]) -> Known {
 }
 
 // Shows each name as ‹name›, and each address as «address».
-fn marked(text: Str, names: [Str] = [], ordinary_words: [Text] = [], domains: [Text] = []) -> Text {
+pub fn marked(
+  text: Str,
+  names: [Str] = [],
+  ordinary_words: [Text] = [],
+  domains: [Text] = [],
+) -> Text {
   split_text(text, knowing(names), Set.of(ordinary_words), Domains().with_more(domains))
     .map(piece => match piece {
       :plain(shown) => shown
@@ -22,92 +26,11 @@ fn marked(text: Str, names: [Str] = [], ordinary_words: [Text] = [], domains: [T
     .join("")
 }
 
-test "a known name is found wherever it isn't part of a longer word" {
-  for (text, expected) in [
-    ("alice", "‹alice›"),
-    ("user=alice, Alice@corp", "user=‹alice›, ‹Alice›@corp"),
-    (
-      "alice_old alice2 2alice aliceBackup oldAlice",
-      "‹alice›_old ‹alice›2 2‹alice› ‹alice›Backup old‹Alice›",
-    ),
-    (`%2Falice \nalice`, `%2F‹alice› \n‹alice›`),
-    ("用户alice登录", "用户‹alice›登录"),
-    ("malice alices", "malice alices"),
-    ("", ""),
-  ] {
-    expect marked(text, ["alice"]) == expected
-  }
-
-  expect marked("uid 1001, not 10010", ["1001"]) == "uid ‹1001›, not 10010"
-  expect marked("用户张伟登录 JOSÉ", ["张伟", "josé"]) == "用户‹张伟›登录 ‹JOSÉ›"
-}
-
-test "a name or an address is found after what real logs write as an escape" {
-  (text, expected) = each(
-    (`CORP\x5Calice`, `CORP\x5C‹alice›`),          // nginx
-    (`\x2210.0.0.1\x22`, `\x22«10.0.0.1»\x22`),    // nginx
-    (`\u003calice\u003e`, `\u003c‹alice›\u003e`),  // Go's JSON
-    ("from#01110.0.0.1", "from#011«10.0.0.1»"),    // rsyslog
-    ("next=%252Falice", "next=%252F‹alice›"),      // a URL inside another
-    ("\u{1b}[32malice", "\u{1b}[32m‹alice›"),      // a colored log
-  )
-  expect marked(text, ["alice"]) == expected
-}
-
-test "what only begins like an escape doesn't break a word" {
-  text = each(`\x5malice`, `\u003malice`, `\malice`, "%2malice", "[1malice", "#1231001", `\81001`)
-  expect marked(text, ["alice", "1001"]) == text
-}
+pub const listed_domains: List<Text> = ["corp.example", "internal", "a-b.corp"]
 
 // This could be a space and 8.8.8.8, but reading it that way might show part of an address.
 test "an address takes in the digits of an escape if it can" {
   expect marked(`%208.8.8.8 %20::1 \\201.2.3.4`) == `%«208.8.8.8» %«20::1» \\«201.2.3.4»`
-}
-
-test "a name is found in capitals and in small letters, in any alphabet" {
-  (name, text) = each(
-    ("Νίκος", "ΝΊΚΟΣ"),
-    ("ΝΊΚΟΣ", "νίκος"),
-    ("Straße", "STRASSE"),
-    ("Işık", "IŞIK"),
-    ("İrem", "irem"),
-  )
-  expect marked(text, [name]) == "‹{text}›"
-}
-
-fn expect_found_in_either_case(name: Str) {
-  known = knowing([name])
-  for text in [copy name, unicode.upper(name), unicode.lower(name), unicode.lower_simple(name)] {
-    expect split_text(text, known, Set()) == [:name(text)]
-  }
-}
-
-test "that holds for every letter that has a case, at either end of a name" {
-  for code in 0..0x20000 {
-    letter = "{Char.of(u32(code)) else continue}"
-    if unicode.upper(letter) == unicode.lower(letter) { continue }
-    for name in ["{letter}ana", "ana{letter}"] { expect_found_in_either_case(name) }
-  }
-}
-
-test "a short name is found only as a whole word" {
-  expect marked("al in 3al1f, al_2", ["al"]) == "‹al› in 3al1f, ‹al›_2"
-}
-
-test "the longest name is taken, and names that overlap are hidden together" {
-  names: [Str] = ["ann", "ann lee", "lee smith"]
-  expect marked("ann leeds, ann lee, ann lee smith", names)
-    == "‹ann› leeds, ‹ann lee›, ‹ann lee smith›"
-}
-
-test "a very long name hides the rest of the text" {
-  (exact, long) = ("x".repeat(256), "y".repeat(1_000))
-  expect marked("by {exact} at noon", [exact]) == "by ‹{exact}› at noon"
-  expect marked("by {long} at noon", [long]) == "by ‹{long} at noon›"
-}
-
-test "an ordinary word is shown, except in a path" {
-  expect marked("Log in /var/log", ["log"], ["log"]) == "Log in /‹var›/‹log›"
 }
 
 test "addresses are found without being known" {
@@ -186,19 +109,6 @@ test "no byte of a known name or an address that stands by itself is shown" (
   }
 }
 
-// Expects that each secret is split as it would be alone, after what `write_before` gives for it.
-fn expect_breaks_words(write_before: fn(Str) -> Text) {
-  names: [Str] = ["alice", "Bob", "al", "9001"]
-  for secret in names + ["192.168.7.7", "fe80::1", "/srv/plan"] {
-    expect marked("x{write_before(secret)}{secret}", names).ends_with(marked(secret, names))
-  }
-}
-
-test "whatever a writer escapes, what follows is hidden as it would be alone" (character: u8) {
-  (writer, is_upper) = (each(Writer.all), each(true, false))
-  expect_breaks_words(secret => escaped(character, writer, is_upper, secret))
-}
-
 test "an octal escape has all three of its digits, so the address after it is read rightly" (
   character: u8,
   first: u8,
@@ -214,20 +124,6 @@ test "an octal escape has all three of its digits, so the address after it is re
   }
 }
 
-test "what follows a terminal's control sequence is hidden as it would be alone" (
-  numbers: List<u8>,
-) {
-  escape = if each(true, false) {
-    "\u{1b}"
-  } else {
-    escaped(0x1b, each(Writer.all), each(true, false))
-  }
-
-  parameters = numbers.map(number => "{number}").join(";")
-  sequence = "{escape}[{parameters}{each("m", "K")}"
-  expect_breaks_words(_ => sequence)
-}
-
 test "nothing of a text is lost or changed, apart from how its addresses are spelled" (
   text: Text,
   names: List<Text>,
@@ -237,99 +133,6 @@ test "nothing of a text is lost or changed, apart from how its addresses are spe
 
   pieces = split_text(text, known, Set())
   if not pieces.any(piece => piece is :address(_)) { expect join(pieces) == text }
-}
-
-// ## Other spellings
-
-test "a name's own escapes and plus signs aren't read as other characters" {
-  expect marked("a+b%40c a%2Bb@c a%20b%40c a b@c", ["a+b@c"])
-    == "‹a+b%40c› ‹a%2Bb@c› a%20b%40c a b@c"
-  expect marked("50%2541 50A", ["50%41"]) == "‹50%2541› 50A"
-}
-
-test "a name may begin inside what only looks like an escape" {
-  expect marked(`CORP\bob%40corp %2bob%40corp`, ["bob@corp"]) == `CORP\‹bob%40corp› %2‹bob%40corp›`
-  expect marked("%62%2b%2b+x", ["b++"]) == "‹%62%2b%2b+›x"
-  expect marked("%25%32%35%25%22", ["%25%"]) == "‹%25%32%35%25%›22"
-}
-
-test "the rules for words, ordinary words, long names and paths hold in any spelling" {
-  long = "é".repeat(200)
-  for (text, expected) in [
-    ("mali%63e al%69ces al%69ce2", "mali%63e al%69ces ‹al%69ce›2"),
-    ("j%6F 3j%6F", "‹j%6F› 3j%6F"),
-    ("l%6Fg", "l%6Fg"),
-    ("by {long.percent_encode()} at noon", "by ‹{long.percent_encode()} at noon›"),
-    ("Red+Kite+Inc", "‹Red+Kite+Inc›"),
-    (`al\x69ce/plan /srv/al\x69ce`, `‹al\x69ce›/‹plan› /‹srv›/‹al›\‹x69ce›`),
-  ] {
-    expect marked(text, ["alice", "jo", "log", long, "Red Kite", "Kite Inc"], ["log"]) == expected
-  }
-}
-
-test "a search that chosen names make too long hides the rest of the text" {
-  text = "q+".repeat(1_000)
-  decoys = List.filled_by(100, i => "q ".repeat(i + 1) + "!")
-  expect marked(text, decoys.map(decoy => decoy[..])).ends_with("{text[1_000..]}›")
-  expect marked(text, [decoys[99]]) == text
-}
-
-test "a name of 256 bytes is found exactly, though its escapes make it longer" {
-  (name, spelling) = each(("x", "%78"), ("1", `\u0031`), ("é", "%C3%A9"), ("q q.", "q+q."))
-  count = 256 / name.size
-  expect marked("{spelling.repeat(count)} left", [name.repeat(count)])
-    == "‹{spelling.repeat(count)}› left"
-}
-
-// Some of these look like escapes themselves, and some make an escape of a backslash before them.
-table Glyph | text: Str {
-  r         | "r"
-  t_upper   | "T"
-  digits    | "40"
-  at_sign   | "@"
-  space     | " "
-  tab       | "\t"
-  plus      | "+"
-  percent   | "%"
-  twice     | "%25"
-  hash      | "#0"
-  accent    | "é"
-  cyrillic  | "Ж"
-  chinese   | "张"
-  emoji     | "😀"
-}
-
-type Glyphs = List<Glyph> where it.size <= 12
-
-fn name_of(glyphs: [Glyph]) -> Text { glyphs.map(glyph => glyph.text).join("").trim() }
-
-test "however its characters are written, a name is hidden whole, and nothing around it is" (
-  glyphs: Glyphs,
-  choices: List<Choice>,
-) {
-  name = name_of(glyphs)
-  if name.is_ascii() and not has_word_byte(name) { return }
-
-  spelling = respelled(name, choices)
-  (before, after) = each(("", ""), (`CORP\`, `\n`), ("q=x+", "+x"), ("%22", `\x22`))
-
-  // An escape after a backslash is a doubled one, unless it begins a short name inside a word.
-  is_doubled = before == `CORP\` and spelling.starts_with(`\`) and name.size > 2
-  (shown, hidden): (Str, Text) = if is_doubled {
-    ("CORP", `\` + spelling)
-  } else {
-    (before, spelling)
-  }
-
-  expect marked(before + spelling + after, [unicode.lower(name)]) == "{shown}‹{hidden}›{after}"
-}
-
-test "escaped text that only begins like a name is sent as it was written" (
-  glyphs: Glyphs,
-  choices: List<Choice>,
-) {
-  text = respelled("{name_of(glyphs)}y", choices)
-  expect marked(text, ["{name_of(glyphs)}z"]) == text
 }
 
 test "an escaped address is read with care for what's around it" {
@@ -405,64 +208,6 @@ test "an address is found as itself in a text that one writer has escaped throug
   })
 
   expect marked(around + spelling.join("") + around) == "{around}«{address}»{around}"
-}
-
-// Each row is one letter, in ways that Unicode says are the same.
-const same_letters: List<List<Text>> = [
-  ["a"],
-  [" "],
-  ["é", "e\u{301}"],
-  ["Å", "A\u{30a}", "\u{212b}"],
-  ["ệ", "e\u{323}\u{302}", "e\u{302}\u{323}", "ê\u{323}", "ẹ\u{302}"],
-  ["İ", "I\u{307}"],
-  ["ǰ", "j\u{30c}"],
-  ["が", "か\u{3099}"],
-  ["한", "\u{1112}\u{1161}\u{11ab}", "하\u{11ab}"],
-  ["\u{958}", "\u{915}\u{93c}"],
-]
-
-data Accented { letter: u8, form_in_name: u8, form_in_text: u8 }
-type Accenteds = List<Accented> where it.size <= 8
-
-fn form_of(letter: u8, form: u8) -> Text {
-  forms = same_letters[letter % same_letters.size]
-  forms[form % forms.size]
-}
-
-test "a name is hidden however it and the text write each accent, in any case, escaped or not" (
-  letters: Accenteds,
-  choices: List<Choice>,
-) {
-  name = letters.map(it => form_of(it.letter, it.form_in_name)).join("").trim()
-  text = letters.map(it => form_of(it.letter, it.form_in_text)).join("").trim()
-  if name == "" { return }
-
-  spelling = respelled(each(copy text, unicode.upper(text), unicode.lower(text)), choices)
-  expect marked("by {spelling}.", [name]) == "by ‹{spelling}›."
-}
-
-test "that holds for every character that Unicode can take apart" {
-  for code in 0..0x30000 {
-    whole = "a{Char.of(u32(code)) else continue}z"
-    apart = unicode.nfd(whole)
-    if apart == whole { continue }
-    expect marked(apart, [whole]) == "‹{apart}›"
-    expect marked(whole, [apart]) == "‹{whole}›"
-  }
-}
-
-test "an ordinary word is shown with its accent separate, too" {
-  word = "cafe\u{301}"
-  expect marked(word, [word], [word]) == word
-  expect marked(word, ["café"], ["café"]) == word
-}
-
-test "long names that begin alike are each hidden in a spelling that's shorter" {
-  texts = ["1", "2"].map(version => "한".repeat(40) + version)
-  names = texts.map(text => unicode.nfd(text))
-  for text in texts {
-    expect marked("{text} left", [names[0], names[1]]) == "‹{text}› left"
-  }
 }
 
 // ## URLs
@@ -651,8 +396,6 @@ test "the search hides what trying every stretch would, and outside a path nothi
 
 // ## Internal hosts and email addresses
 
-const listed_domains: List<Text> = ["corp.example", "internal", "a-b.corp"]
-
 fn split_under_domains(text: Str) -> List<Piece> {
   split_text(text, Known(), Set(), Domains().with_more(listed_domains))
 }
@@ -730,147 +473,6 @@ test "however its characters are written, one is found whole, with its host and 
   pieces = split_under_domains(before + written_user + written_host + after)
   expect join(pieces) == before + written_user + host + after
   expect join(pieces.filter(piece => piece is :plain(shown) and shown != "@")) == before + after
-}
-
-// ## Control sequences
-
-type Parameter = u8 where ' ' <= it <= '?'
-type Parameters = List<Parameter> where it.size <= 6
-
-fn escape_keys() -> List<Text> {
-  Writer.all.map(writer => escaped(0x1b, writer)) + ["\u{1b}", `\\033`]
-}
-
-// Returns each sequence that has these parameters, without its escape key.
-fn sequences_with(parameters: Str) -> List<Text> {
-  List.filled_by('~' - '@' + 1, i => "[{parameters}{Char(u8('@' + i))}")
-}
-
-const secrets: [Str] = [
-  "alice",
-  "al",
-  "9001",
-  "al%69ce",
-  "192.168.7.7",
-  "fe80::1",
-  "fe80%3A%3A1",
-  "/srv/plan",
-  "corp.example",
-  "bob@db.corp.example",
-]
-
-fn marked_secrets(text: Str) -> Text { marked(text, ["alice", "al", "9001"], [], listed_domains) }
-
-test "after any control sequence, a secret is split as it would be alone" (drawn: Parameters) {
-  parameters = drawn.map(byte => "{Char(byte)}").join("")
-  for sequence in sequences_with(parameters).map(it => "\u{1b}{it}") {
-    // A sequence may have a path, an escaped colon or an address, which may go on into the secret.
-    is_harmless = not sequence.has('/')
-      and not ["%3A", "%253A"].any(colon => sequence.upper_ascii().ends_with(colon))
-      and marked_secrets(sequence) == sequence
-    for secret in secrets {
-      seen = marked_secrets(sequence + secret)
-      expect seen.ends_with("›") or seen.ends_with("»")
-      if is_harmless { expect seen == sequence + marked_secrets(secret) }
-    }
-  }
-}
-
-test "that holds for each kind of sequence, however its escape key is written" {
-  (key, bracket) = (each(escape_keys()), each("(", ")"))
-  character_sets = "09azABZ".chars.map(c => "{bracket}{c}")
-  for sequence in (sequences_with(each("", "?25", "2 ", "1%")) + character_sets).map(
-    it => key + it
-  ) {
-    for secret in secrets + ["10.0.0.1", "::1", "fd::1", "%3A%3A1"] {
-      expect marked_secrets(sequence + secret) == sequence + marked_secrets(secret)
-    }
-  }
-}
-
-test "a secret is hidden whole though its first letter would end a sequence" {
-  for secret in ["alice", "10.0.0.1", "fe80::1", "2001:db8::1", "/srv/plan"] {
-    for beginning in ["\u{1b}[", "\u{1b}[?", `\033[ `, `\e(`] {
-      expect marked_secrets(beginning + secret) == beginning + marked_secrets(secret)
-    }
-  }
-
-  expect marked_secrets("\u{1b}(corp.example \u{1b}[?a.internal")
-    == "\u{1b}(‹corp.example› \u{1b}[?‹a.internal›"
-}
-
-test "sequences may overlap, since an escaped key may be among the parameters" {
-  sequences = each("\u{1b}[#033[0m", "\u{1b}[#033(0m")
-  expect marked_secrets("{sequences}db.internal") == "{sequences}‹db.internal›"
-}
-
-test "what only resembles a control sequence doesn't break a word" {
-  text = each(`\n(malice)`, "%20[ malice", "\u{1b}((Balice", "\u{1b}[é1malice", "\u{1b}[?25lmalice")
-  expect marked_secrets(text) == text
-}
-
-test "any escape may stand for the key before a color's code" {
-  expect marked_secrets(`\u241b[1;32malice`) == `\u241b[1;32m‹alice›`
-}
-
-// ## Quoting
-
-// Some of these look like quoting themselves.
-const quotables: [Str] = ["'", "&", "&amp;", "&#39;", "<>", "\"", ", ", "\t", "7", "é", "😀"]
-
-type Quotables = List<u8> where it.size <= 6
-
-fn quotable_name(picks: [u8]) -> Text {
-  "o{picks.map(pick => quotables[pick % quotables.size]).join("")}Neil"
-}
-
-test "however its characters are quoted, a name is hidden whole, and nothing around it is" (
-  picks: Quotables,
-  quotings: List<Quoting>,
-) {
-  name = quotable_name(picks)
-  spelling = respelled(each(copy name, unicode.nfd(name), unicode.upper(name)), quotings)
-  (before, after) = each(("", ""), ("''", "''"), ("&quot;", "&#34;"), (`CN=\"`, `\,`))
-  expect marked(before + spelling + after, [name]) == "{before}‹{spelling}›{after}"
-}
-
-test "a name with so many apostrophes in a row that the search gives up hides the rest of the text" {
-  text = "o{"''".repeat(20)}Neil left"
-  expect marked(text, ["o{"'".repeat(20)}Neil"]) == "‹{text}›"
-}
-
-test "a name is found with a backslash before each character that isn't a letter or a digit" {
-  for code in 0x20..0x7f {
-    mark = "{Char(u8(code))}"
-    text = `ann\` + mark + "lee"
-    expect marked(text, ["ann{mark}lee"]) == if has_word_byte(mark) { text } else { "‹{text}›" }
-  }
-}
-
-test "quoted text that only begins like a name is sent as it was written" (
-  picks: Quotables,
-  quotings: List<Quoting>,
-) {
-  text = respelled("{quotable_name(picks)}y", quotings)
-  expect marked(text, ["{quotable_name(picks)}z"]) == text
-}
-
-test "what only resembles quoting isn't read, and only a name is found through it" {
-  text = each(
-    "o&#39brien o&#;brien o&apos brien o&#99999999999999999999;brien o'''brien",
-    `10\.0\.0\.1 10&#46;0.0.1 10\\x2e0.0.1 corp\.example corp&#46;example corp\\x2eexample`,
-  )
-  expect marked(text, ["o'brien"], [], listed_domains) == text
-}
-
-test "a backslash before a name is part of it only if it's doubled, or the name has another like it" {
-  for (text, expected) in [
-    (`C:\x\.ssh C:\x\.ss%68`, `C:\x\‹.ssh› C:\x\‹.ss%68›`),
-    (`CORP\_svc@corp.example`, `CORP\‹_svc@corp.example›`),
-    (`\(ops\) \\x2essh`, `‹\(ops\)› ‹\\x2essh›`),
-  ] {
-    expect marked(text, [".ssh", "_svc", "(ops)"], [], listed_domains) == expected
-  }
 }
 
 // ## Windows shares
