@@ -1,6 +1,7 @@
-import ./pieces { join }
-import ./samples { Form, spelled_in }
-import ./writers { Choice, Quoting, Writer, escaped, has_word_byte, respelled }
+// This has the helpers that the tests of the search share, and the tests of paths and of the search
+// as a whole. Each other subject is tested beside its code, in names_in_text, respelled_names,
+// addresses_in_text, urls, mentions, escapes and sequences.
+import ./writers { has_word_byte }
 
 fn knowing(names: [Str]) -> Known {
   var known = Known()
@@ -28,25 +29,7 @@ pub fn marked(
 
 pub const listed_domains: List<Text> = ["corp.example", "internal", "a-b.corp"]
 
-// This could be a space and 8.8.8.8, but reading it that way might show part of an address.
-test "an address takes in the digits of an escape if it can" {
-  expect marked(`%208.8.8.8 %20::1 \\201.2.3.4`) == `%«208.8.8.8» %«20::1» \\«201.2.3.4»`
-}
-
-test "addresses are found without being known" {
-  for (text, expected) in [
-    ("from 10.0.0.1.", "from «10.0.0.1»."),
-    ("10.0.0.1:22->10.0.0.2:80", "«10.0.0.1»:22->«10.0.0.2»:80"),
-    ("ip10.0.0.1 in 10.0.0.0/8.", "ip«10.0.0.1» in «10.0.0.0»/8."),
-    ("[2001:DB8::1]:22 IPv6:2001:db8::2: gone", "[«2001:db8::1»]:22 IPv6:«2001:db8::2»: gone"),
-    ("ip2001:db8:1:2:3:4:5:6 toFD00::1", "ip«2001:db8:1:2:3:4:5:6» to«fd00::1»"),
-    ("::1 ::ffff:10.0.0.1", "«::1» «::ffff:10.0.0.1»"),
-    ("010.000.000.001 10.0.0.1.443", "‹010.000.000.001› ‹10.0.0.1.443›"),
-    ("12:30:45 v1.2.3 std::bad a :: b", "12:30:45 v1.2.3 std::bad a :: b"),
-  ] {
-    expect marked(text) == expected
-  }
-}
+// ## Paths
 
 test "every part of a path is hidden, known or not" {
   for (text, expected) in [
@@ -61,6 +44,8 @@ test "every part of a path is hidden, known or not" {
     expect marked(text, ["falcon", "Red Kite"]) == expected
   }
 }
+
+// ## Any text
 
 // These are few, so that generated names and addresses often touch and overlap.
 table Token | text: Str {
@@ -109,21 +94,6 @@ test "no byte of a known name or an address that stands by itself is shown" (
   }
 }
 
-test "an octal escape has all three of its digits, so the address after it is read rightly" (
-  character: u8,
-  first: u8,
-) {
-  writer = each(Writer.octal, Writer.rsyslog)
-  escape = escaped(character, writer)
-
-  // An escaped digit is part of the address, if that makes one.
-  longer = if writer is :octal { addr.parse("{Char(character)}{first}.0.0.1") } else { none }
-  expect marked("{escape}{first}.0.0.1") == match longer {
-    some(address) => "«{address}»"
-    none => "{escape}«{first}.0.0.1»"
-  }
-}
-
 test "nothing of a text is lost or changed, apart from how its addresses are spelled" (
   text: Text,
   names: List<Text>,
@@ -133,148 +103,6 @@ test "nothing of a text is lost or changed, apart from how its addresses are spe
 
   pieces = split_text(text, known, Set())
   if not pieces.any(piece => piece is :address(_)) { expect join(pieces) == text }
-}
-
-test "an escaped address is read with care for what's around it" {
-  for (text, expected) in [
-    ("%5B%3A%3A1%5D%3A22 %208%2E8%2E8%2E8", "%5B«::1»%5D%3A22 %20«8.8.8.8»"),
-    (`\fe80%3A%3A1 \\10\x2e0\x2e0\x2e1`, `\«fe80::1» \\«10.0.0.1»`),
-    ("10.0.0.1%3A80 %3A%3Affff%3A10.0.0.1", "«10.0.0.1»%3A80 «::ffff:10.0.0.1»"),
-    ("fe80::1%31 fe80::1%32 ::1#14325", "«fe80::1»%‹31› «fe80::12» «::1»#14325"),
-    (`010\x2e0.0.1 10.0.0.1%2E443`, `‹010\x2e0.0.1› «10.0.0.1»%2E443`),
-    (`\0600.0.0.1 \0610.0.0.1`, `\060«0.0.0.1» «10.0.0.1»`),
-    ("12%3A30%3A45 std%3A%3Abad 1%2E2%2E3", "12%3A30%3A45 std%3A%3Abad 1%2E2%2E3"),
-    ("fe80%3A%3A1/64 fe80%3A%3A1/x", "«fe80::1»/64 «fe80::1»/‹x›"),
-    ("::%32/8/x %310.0.0.1/8/x", "«::2»/‹8›/‹x› «10.0.0.1»/‹8›/‹x›"),
-  ] {
-    expect marked(text, ["31"]) == expected
-  }
-}
-
-// Small groups and runs of zeros give the short spellings, which are the easiest to misread.
-type Group = zero | small(u8) | large(u16)
-
-fn address_of(groups: [Group; 8], is_v4: Bool) -> addr.Addr {
-  bytes = groups.flat_map(group => match group {
-    :zero => List.filled(2, u8(0))
-    :small(low) => [0, low]
-    :large(both) => copy both.be_bytes()[..]
-  })
-
-  addr.from_bytes(bytes.last_items(if is_v4 { 4 } else { 16 })) else panic("it has 4 or 16 bytes")
-}
-
-// Such an address is found in place of the longer one that the backslash would make.
-fn has_address_beside_backslash(spelling: Str) -> Bool {
-  parts = spelling.split('\\').list()
-  (parts.size > 1 and parts[0] != "::" and addr.parse(parts[0]) is not none)
-    or parts[1..].any(
-      part => not part.starts_with("0")
-        and any end in 3..=part.size { addr.parse(part[..end]) is not none }
-    )
-}
-
-test "however its characters are written, an address is found as itself, and nothing around it is" (
-  groups: [Group; 8],
-  is_v4: Bool,
-  choices: List<Choice>,
-) {
-  address = address_of(groups, is_v4)
-  spelling = respelled(each("{address}", "{address}".upper_ascii()), choices)
-  if address == :v6(0, 0) { return }  // "::" alone is taken for punctuation.
-
-  // An ending like "#1412" is taken for a port. No real writer escapes a letter that way.
-  ending = spelling.cut_last('#').1 else ""
-  if ending.starts_with("1") and ending.parse_digits(10) is some(1024..=65535) { return }
-  if has_address_beside_backslash(spelling) { return }
-
-  (before, after) = each(("", ""), ("ip=", "&n=1"), ("from ", " left"))
-  expect marked(before + spelling + after) == "{before}«{address}»{after}"
-}
-
-test "an address is found as itself in a text that one writer has escaped throughout" (
-  groups: [Group; 8],
-  is_v4: Bool,
-  mark: u8,
-) {
-  address = address_of(groups, is_v4)
-  if address == :v6(0, 0) { return }
-
-  choice = Choice { way: :each_byte(each(:url, :url_in_url, :hex, :octal, :json)), is_upper: true }
-  around = respelled(" \"[=<"[mark % 5..mark % 5 + 1], [choice])
-  spelling = "{address}".char_list().map(c => match c {
-    '.' | ':' => choice.write(c, "")
-    else => "{c}"
-  })
-
-  expect marked(around + spelling.join("") + around) == "{around}«{address}»{around}"
-}
-
-// ## URLs
-
-// Each of these is written before or after a host, and has the split that it should get.
-table User | text: Str   | split: Str {
-  nobody   | ""          | ""
-  name     | "bob@"      | "‹bob›@"
-  password | "bob:p@ss@" | "‹bob:p@ss›@"
-  known    | "Red Kite@" | "‹Red Kite›@"
-  domain   | `CORP\bob@` | `‹CORP›\‹bob›@`
-  address  | "10.9.9.9@" | "«10.9.9.9»@"
-}
-
-table Ending | text: Str         | split: Str {
-  nothing    | ""                | ""
-  path       | "/a/b?c"          | "/‹a›/‹b?c›"
-  query      | "?to=bob@1.2.3.4" | "?‹to=bob@1.2.3.4›"
-  fragment   | "#top/a"          | "#‹top›/‹a›"
-  sentence   | "). Done"         | "). Done"
-  quoted     | `\" left`         | `\" left`
-}
-
-test "whatever a URL has around its host, an address there is found as itself" (
-  groups: [Group; 8],
-  is_v4: Bool,
-  form: Form,
-  user: User,
-  ending: Ending,
-) {
-  address = address_of(groups, is_v4)
-  is_host = match form {
-    :brackets | :port(_) => true
-    :alone => is_v4
-    :zone_in_brackets(_) | :zone_and_port(_, _) => not is_v4
-    :prefix_length(_) | :zone(_) | :zone_and_prefix_length(_, _) => false
-  }
-
-  if not is_host { return }
-
-  spelling = each("{address}", "{address}".upper_ascii(), "{address}".replace(".", "%2E"))
-  host = spelled_in(form, spelling, zone => zone)
-  found: Text = match form {
-    :port(port) => "«{address}»:{port}"  // `marked` leaves out these brackets.
-    else => spelled_in(form, "«{address}»", zone => "‹{zone}›")
-  }
-
-  expect marked("(at ssh://{user.text}{host}{ending.text}", ["Red Kite"])
-    == "(at ssh://{user.split}{found}{ending.split}"
-}
-
-test "a known name across a URL's host leaves only the punctuation, and a port is shown" {
-  names: [Str] = ["bob@10.0.0.1", "%2F", "1001"]
-  expect marked("ssh://bob@10.0.0.1:1001 x://fe80::1%2F", names)
-    == "ssh://‹bob›@«10.0.0.1»:1001 x://«fe80::1»%‹2F›"
-}
-
-test "a URL whose host isn't an address is a path like any other" {
-  part = each(
-    "bob@db.internal",
-    "db?to=bob@10.0.0.1",
-    "10.0.0.1@db",
-    "10.0.0.1%2Fa",
-    "10.0.0.1:x",
-    "[::1",
-  )
-  expect marked("ssh://{part}/y") == "ssh://‹{part}›/‹y›"
 }
 
 // ## A plain model
@@ -391,147 +219,5 @@ test "the search hides what trying every stretch would, and outside a path nothi
     is_in_account = text[at] == '\\' or text.bytes[..at + 1].ends_with(`\.`)
     if is_in_account and not hidden[at] { continue }
     expect hidden[at] == expected[at] or (hidden[at] and text.bytes[..at].has('/'))
-  }
-}
-
-// ## Internal hosts and email addresses
-
-fn split_under_domains(text: Str) -> List<Piece> {
-  split_text(text, Known(), Set(), Domains().with_more(listed_domains))
-}
-
-table Bit  | text: Str {
-  domain   | "Corp.Example"
-  short    | "internal"
-  host     | ".internal"
-  dashed   | "a-b.corp"
-  letter   | "s"
-  digit    | "7"
-  accent   | "é"
-  dot      | "."
-  at_sign  | "@"
-  user     | "x@"
-  dash     | "-"
-  low_line | "_"
-  quote    | "'"
-  plus     | "+"
-  space    | " "
-}
-
-type Bits = List<Bit> where it.size <= 8
-
-// These two follow what README.md and NOTES.md say that a host and an email address are, and
-// share no helper with the search.
-fn is_model_host(text: Str) -> Bool {
-  lower = text.lower_ascii()
-  labels = lower.split('.').list()
-  labels.size >= 2
-    and labels.all(
-      label => label != "" and label.bytes.all(it => has_word_byte([it]) or "-_".has(it))
-    )
-    and listed_domains.any(domain => ".{lower}".ends_with(".{domain}"))
-}
-
-fn is_model_email(text: Str) -> Bool {
-  (user, after) = text.cut('@')
-  is_model_host(after else return false)
-    and user != ""
-    and not ".-+'".has(user[0])
-    and user.replace("é", "e").bytes.all(it => has_word_byte([it]) or "_.-+'".has(it))
-}
-
-test "text hides each stretch that's an internal host or email address, and nothing else" (
-  bits: Bits,
-) {
-  text = bits.map(bit => bit.text).join("")
-  var expected = List.filled(text.size, false)
-  for start in 0..text.size {
-    for end in start + 1..=text.size {
-      if not text.is_boundary(start) or not text.is_boundary(end) { continue }
-      if has_word_byte(text.bytes[end..].first_items(1)) { continue }
-      is_in_label = text.get(start - 1) is some(byte) and (has_word_byte([byte]) or "-_".has(byte))
-      if is_model_email(text[start..end]) or (is_model_host(text[start..end]) and not is_in_label) {
-        for at in start..end { expected[at] = true }
-      }
-    }
-  }
-
-  pieces = split_under_domains(text)
-  expect join(pieces) == text
-  expect pieces.flat_map(piece => List.filled(join([piece]).size, piece is :name(_))) == expected
-}
-
-test "however its characters are written, one is found whole, with its host and @ as usual" (
-  user_choices: List<Choice>,
-  host_choices: List<Choice>,
-) {
-  user: Text = each("", "7b", "o'neil+hr", "Jose\u{301}.Ж张𝒜")
-  host = (if user == "" { "" } else { "@" }) + each("Corp.Example", "1.f_e-.internal")
-  (before, after) = each(("", ""), ("to%3D%27", `\n`), ("<", ".x>"), (`\033[1m`, "%2Dx"))
-  written_host = respelled(host, host_choices)
-  written_user = respelled(user, user_choices)
-  pieces = split_under_domains(before + written_user + written_host + after)
-  expect join(pieces) == before + written_user + host + after
-  expect join(pieces.filter(piece => piece is :plain(shown) and shown != "@")) == before + after
-}
-
-// ## Windows shares
-
-// Returns a backslash and a folder whose name begins as the character's escape would.
-fn folder_like(character: u8) -> Text {
-  rest = each("", "bit", "523", `\setup.exe`)
-  escaped(character, each(:hex, :octal, :short_octal, :json, :python), false, rest) + rest
-}
-
-test "whatever a backslash begins, an internal host or email address before it is hidden" {
-  folder = folder_like(u8(each(0..128)))
-  for secret in ["files.corp.example", "Corp.Example", "bob@db.internal"] {
-    expect marked(`\\` + secret + folder, [], [], listed_domains) == `\\` + "‹{secret}›{folder}"
-  }
-}
-
-// Each of these may be read as a part of an address or a name, with the backslash after it.
-const parent_folders: [Str] = ["", `\`, `C:\logs`, `C:\10`, `C:\1.2.3.`, `C:\fe80:`, `C:\web`]
-
-// Numbers that are also the octal codes of digits, hexadecimal letters, a dot and a colon.
-const octal_lookalikes: [Int] = [56, 60, 61, 64, 67, 70, 71, 72, 101, 106, 141, 146]
-
-fn expect_own_stand_in(address: Str, folder: Str) {
-  // An escaped digit would join each of these to the address.
-  names: [Str] = ["4", "web1", "web4", "54", "5d", "1d", "5 x"]
-  for parent in parent_folders {
-    seen = marked("{parent}\\{address}{folder}", names)
-    expect seen.replace("‹", "").replace("›", "") == "{parent}\\«{address}»{folder}"
-  }
-}
-
-test "whatever a backslash after a whole address begins, the address is found as itself" {
-  folder = folder_like(u8(each(0x20..0x68)))
-  for address in ["10.0.0.5", "fe80::1", "2001:db8::", "::ffff:10.0.0.5"] {
-    expect_own_stand_in(address, folder)
-  }
-}
-
-test "so it is whatever the backslash before it begins, and beside another address" (
-  rest: [u8; 3],
-) {
-  for first in octal_lookalikes {
-    v4 = "{first}.{rest[0]}.{rest[1]}.{rest[2]}"
-    for address in [copy v4, "{first}::f{Int(rest[0]).hex(1)}"] {
-      expect_own_stand_in(address, `\share`)
-      expect marked("{v4}\\{address}") == "«{v4}»\\«{address}»"
-    }
-  }
-}
-
-test "an address that isn't whole as it's written still has its escapes read" {
-  for (text, expected) in [
-    (`\061\060.0.0.1\share`, `«10.0.0.1»\share`),
-    (`\x66e80::\x31 fe8\060::1`, "«fe80::1» «fe80::1»"),
-    (`10%2E0%2E0%2E5\64.1.2.3`, `«10.0.0.5»\«64.1.2.3»`),
-    (`10.0.0.\x35 \x3a\x3affff\x3a10.0.0.1`, "«10.0.0.5» «::ffff:10.0.0.1»"),
-    (`::ffff:10\x2e0\x2e0\x2e1`, "«::ffff:10.0.0.1»"),
-  ] {
-    expect marked(text) == expected
   }
 }

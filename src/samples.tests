@@ -1,3 +1,5 @@
+import addr
+
 // The hashes of these are all under 22. Half a minute's search found 40,000 that are as crowded.
 pub const crowd = """
   agdgfhpdj abbgnicga bhmklcike amfihilng beoildlig badgckmom aknfgamcj bnmckagaj bjamaneld
@@ -39,4 +41,17 @@ pub fn spelled_in(form: Form, address: Str, write_zone: fn(Str) -> Text) -> Text
     :zone_and_port(zone, port) if is_v6 => "[{address}%{write_zone(zone.text)}]:{port}"
     :zone_in_brackets(zone) | :zone_and_port(zone, _) => "[{address}%{write_zone(zone.text)}]"
   }
+}
+
+// Small groups and runs of zeros give the short spellings, which are the easiest to misread.
+pub type Group = zero | small(u8) | large(u16)
+
+pub fn address_of(groups: [Group; 8], is_v4: Bool) -> addr.Addr {
+  bytes = groups.flat_map(group => match group {
+    :zero => List.filled(2, u8(0))
+    :small(low) => [0, low]
+    :large(both) => copy both.be_bytes()[..]
+  })
+
+  addr.from_bytes(bytes.last_items(if is_v4 { 4 } else { 16 })) else panic("it has 4 or 16 bytes")
 }

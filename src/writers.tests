@@ -40,6 +40,12 @@ pub fn escaped(character: u8, writer: Writer, is_upper: Bool = false, next: Str 
   }
 }
 
+// Returns a backslash and a folder whose name begins as the character's escape would.
+pub fn folder_like(character: u8) -> Text {
+  rest = each("", "bit", "523", `\setup.exe`)
+  escaped(character, each(:hex, :octal, :short_octal, :json, :python), false, rest) + rest
+}
+
 // A writer chooses for each character whether to escape it, and how.
 pub type Way = as_it_is | each_byte(Writer) | latin_1(Writer) | json | python | form | form_in_url
 pub data Choice { way: Way, is_upper: Bool }
