@@ -4,8 +4,7 @@ part proofs/addresses
 
 import addr { Addr }
 import siphash
-
-pub type Key = [u8; 16]
+import ./keys { Key }
 
 // If it keeps loopback, each loopback address is its own stand-in, and so is no other's.
 pub data Cipher { key: Key, keeps_loopback: Bool }

@@ -1,8 +1,7 @@
 // A reviewer's stand-in for a name, such as "lusab-babad". The broker gives each name one number
 // (names.stet). The reviewer's key shuffles those numbers, and the result is spelled in syllables.
 import siphash
-
-pub type Key = [u8; 16]
+import ./keys { Key }
 
 pub const size = 11
 

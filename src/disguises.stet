@@ -8,14 +8,14 @@ import ./addresses { Cipher, is_loopback, share_leading_bits }
 import ./aliases
 import ./domains { Domains, are_split_as, differ_only_in_case, splitting_keeps_spelling }
 import ./internals { Internal }
-import ./keys { random_key }
+import ./keys { Key, random_key }
 import ./numbering { Numbering }
 import ./pieces { Piece, is_path, join, spelling, split_path }
 
 // The keys are private, so that no other module can send or log them.
 pub type Disguise {
-  address_key: addresses.Key,
-  alias_key: aliases.Key,
+  address_key: Key,
+  alias_key: Key,
   // An earlier release's keys don't, since they may have sent a loopback address for some other.
   keeps_loopback: Bool = false,
 }

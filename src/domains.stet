@@ -7,10 +7,9 @@ import unicode
 import server/store
 import ./escapes { Unescaped, may_have_escapes, unescape }
 import ./internals { Dotted, Internal, Parts, User, dotted, labels_of, user_spelling }
+import ./nothing { Nothing }
 import ./pieces { Piece, spelling, split_path, text_of }
 import ./sequences { blank_sequences }
-
-data Nothing {}
 
 pub type Domains {
   listed: Set<Text> = Set(),  // in small letters

@@ -3,12 +3,11 @@ part proofs/known
 
 import unicode
 import server/store
+import ./nothing { Nothing }
 
 // A name over `max_exact_size` is kept, and so found, by its first bytes alone.
 pub const max_exact_size = 256
 pub const max_key_size = max_exact_size + 4  // The cut can't be inside a character.
-
-data Nothing {}
 
 pub type Known { keys: store.Table<Text, Nothing> = store.Table() }
 
