@@ -3,6 +3,7 @@
 part proofs/address_lists
 
 import addr { Addr }
+import ./decimals { read_decimal }
 import ./internals { is_stand_in }
 import ./pieces {
   Piece, is_address, is_path, is_prefix_length, spelling, split_address, split_path, text_of,
@@ -101,16 +102,12 @@ fn may_end(address: Addr, is_in_brackets: Bool, ending: [u8]) -> Bool {
   match ending {
     [] => not is_in_brackets
     [']'] => is_in_brackets
-    [']', ':', ..] => is_in_brackets and is_v6 and is_number(ending[2..], 65_535)
-    ['/', ..] => not is_in_brackets and is_number(ending[1..], if is_v6 { 128 } else { 32 })
+    [']', ':', ..] => is_in_brackets and is_v6 and read_decimal(ending[2..]) is not none
+    ['/', ..] => not is_in_brackets
+      and read_decimal(ending[1..]) is some(length)
+      and length <= if is_v6 { 128 } else { 32 }
     else => false
   }
-}
-
-fn is_number(digits: [u8], max: Int) -> Bool {
-  digits.parse_digits(10) is some(number)
-    and number <= max
-    and (digits.size == 1 or digits[0] != '0')
 }
 
 // ## The rules

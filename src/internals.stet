@@ -4,6 +4,7 @@ part proofs/internals
 
 import addr { Addr }
 import ./aliases { is_alias }
+import ./decimals { read_decimal }
 
 // These are joined by dots.
 pub type Dotted = List<Text> where it.size > 0
@@ -91,22 +92,11 @@ pub fn cut(text: Str) -> Parts {
   (before, after) = text.cut('@')
   user: Str? = if after is none { none } else { before }
   rest = after else text
-  if rest.cut(':') is (host, some(digits)) and read_port(digits) is some(port) {
+  if rest.cut(':') is (host, some(digits)) and read_decimal(digits) is some(port) {
     return Parts { user, host, port }
   }
 
   Parts { user, host: rest, port: none }
-}
-
-// As after an address, a port has no leading zero.
-fn read_port(digits: Str) -> u16? {
-  claim if result is some(port) { digits == signed_decimal(Int(port)) }
-  claim every port: u16 {
-    if digits == signed_decimal(Int(port)) { result == port }
-  }
-
-  port = try u16.of(try digits.parse_digits(10))
-  if "{port}" == digits { port } else { none }
 }
 
 // ## The rules
