@@ -21,14 +21,14 @@ const max_address_size = 45
 
 fn end_of_address(text: [u8], start: Int) -> Int {
   claim every end: Int {
-    if is_address(text, start, end) { end <= result }
+    if is_written_address(text, start, end) { end <= result }
   }
 
   longest = text[start..].first_items(max_address_size).skip(0, address_bytes)
   prove every end: Int {
-    if is_address(text, start, end) { end <= start + longest }
+    if is_written_address(text, start, end) { end <= start + longest }
   } by {
-    if is_address(text, start, end) { addresses_have_only_their_bytes(text[start..end]) }
+    if is_written_address(text, start, end) { addresses_have_only_their_bytes(text[start..end]) }
   }
 
   for end in reverse start + 3..start + longest + 1 {  // "::" alone is more likely punctuation.

@@ -1,5 +1,6 @@
 // A reviewer's stand-in for a name, such as "lusab-babad". The broker gives each name one number
-// (names.stet). The reviewer's key shuffles those numbers, and the result is spelled in syllables.
+// (numbering.stet). The reviewer's key shuffles those numbers, and the result is spelled in
+// syllables.
 import siphash
 import ./keys { Key }
 

@@ -248,7 +248,7 @@ fn starts_path(text: [u8], at: Int, hidden_before: Piece?) -> Bool {
   if text[at] != '/' { return false }
   match hidden_before {
     none => starts_word(text, at)
-    some(:address(_)) => not is_prefix_length(text[at + 1..end_of_part(text, at + 1)])
+    some(:address(_)) => not may_be_prefix_length(text[at + 1..end_of_part(text, at + 1)])
     some(:name(_) | :endpoint(_) | :internal(_) | :plain(_)) => true
   }
 }
@@ -262,7 +262,8 @@ fn Search.starts_path_as_written(self, start: Int, slash: Int) -> Bool {
     })
 }
 
-fn is_prefix_length(text: [u8]) -> Bool { text.parse_digits(10) is some(0..=128) }
+// This is looser than an address field's rule, and takes the "64" of "10.0.0.0/64".
+fn may_be_prefix_length(text: [u8]) -> Bool { text.parse_digits(10) is some(0..=128) }
 
 // Returns the end of the path's part that begins at `start`, or `start` if none does.
 fn end_of_part(text: [u8], start: Int) -> Int {
@@ -300,7 +301,7 @@ spec fn Search.ends_by(self, start: Int, limit: Int) -> Bool {
   every end: Int {
     if 0 <= start < end <= @text.size
         and is_boundary(@text, start)
-        and (@is_known_name(start, end) or is_address(@text, start, end)) {
+        and (@is_known_name(start, end) or is_written_address(@text, start, end)) {
       end <= limit
     }
   }
@@ -314,7 +315,7 @@ spec fn Search.is_known_name(self, start: Int, end: Int) -> Bool {
     and @is_name(start, end)
 }
 
-spec fn is_address(text: [u8], start: Int, end: Int) -> Bool {
+spec fn is_written_address(text: [u8], start: Int, end: Int) -> Bool {
   0 <= start
     and start + 3 <= end <= min(text.size, start + 45)
     and is_boundary(text, end)
