@@ -92,12 +92,7 @@ fn Disguise.alias(self, name: Str, numbering: Numbering) -> Text? {
 }
 
 // Takes the stand-in for a name, a path, an address or a list of addresses.
-pub fn Disguise.original(
-  self,
-  stand_in: Str,
-  numbering: Numbering,
-  domains: Domains = Domains(),
-) -> Text? {
+pub fn Disguise.original(self, stand_in: Str, numbering: Numbering, domains: Domains) -> Text? {
   hidden = split_addresses(stand_in) else split_path(stand_in)
 
   // Until a domain is listed, no stand-in has aliases that are joined.

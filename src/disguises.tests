@@ -43,7 +43,7 @@ test "replaced paths keep their ancestry, and lead back to their originals" (
 
   expect (hidden_a == hidden_b) == (a == b)
   expect hidden_b.starts_with("{hidden_a}/") == b.starts_with("{a}/")
-  expect disguise.original(hidden_a, numbering) == a
+  expect disguise.original(hidden_a, numbering, Domains()) == a
   expect not hidden_a.contains("srv")
 }
 
@@ -56,7 +56,7 @@ test "a backslash separates parts too, and is kept" {
 test "any text can be a path" (path: Text) {
   var numbering = Numbering()
   hidden = hide_all(sample, split_path(path), edit numbering)
-  expect sample.original(hidden, numbering) == path
+  expect sample.original(hidden, numbering, Domains()) == path
 }
 
 fn hide_address(text: Str) -> Text {
@@ -75,7 +75,7 @@ test "an address has one stand-in, however it's written, and keeps its port or p
     ("2001:db8::1/64", "{v6}/64"),
   ] {
     expect hide_address(original) == hidden
-    expect sample.original(hidden, Numbering()) == original
+    expect sample.original(hidden, Numbering(), Domains()) == original
   }
 }
 
@@ -92,5 +92,5 @@ test "a prefix length or a port can't carry a name" {
 
 test "a name without a number has no stand-in, and a made-up stand-in isn't found" {
   expect sample.stand_in(split_path("/alice"), Numbering()) fails Unnumbered {}
-  expect sample.original(each("[hidden]", "lusab-babad", "alice"), Numbering()) is none
+  expect sample.original(each("[hidden]", "lusab-babad", "alice"), Numbering(), Domains()) is none
 }

@@ -31,7 +31,7 @@ pub fn split_text(
   text: Str,
   known: Known,
   ordinary_words: Set<Text>,
-  domains: Domains = Domains(),
+  domains: Domains,
 ) -> List<Piece> {
   // Whatever is shown is a stretch of the text with no byte of a known name, an address or an
   // internal host or email address in it, or else the punctuation of a path or a URL. That's for

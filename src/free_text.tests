@@ -76,7 +76,7 @@ test "no byte of a known name or an address that stands by itself is shown" (
 
   start = spelled(before).size + 1
   text = "{spelled(before)} {name} {spelled(after)}"
-  pieces = split_text(text, known, Set())
+  pieces = split_text(text, known, Set(), Domains())
 
   // A respelled address moves what follows it, and then only these marks can be looked for.
   shown = pieces.filter_map(piece => if piece is :plain(part) { part } else { none }).join("|")
@@ -101,7 +101,7 @@ test "nothing of a text is lost or changed, apart from how its addresses are spe
   var known = Known()
   for name in names { known.add(name) }
 
-  pieces = split_text(text, known, Set())
+  pieces = split_text(text, known, Set(), Domains())
   if not pieces.any(piece => piece is :address(_)) { expect join(pieces) == text }
 }
 
@@ -208,7 +208,7 @@ test "the search hides what trying every stretch would, and outside a path nothi
     }
   }
 
-  pieces = split_text(text, known, ordinary_words)
+  pieces = split_text(text, known, ordinary_words, Domains())
   if join(pieces) != text { return }  // A respelled address moves what follows it.
   hidden = pieces.flat_map(piece => List.filled(join([piece]).size, piece is not :plain(_)))
   for at in 0..text.size {

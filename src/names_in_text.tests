@@ -55,7 +55,7 @@ test "a name is found in capitals and in small letters, in any alphabet" {
 fn expect_found_in_either_case(name: Str) {
   known = knowing([name])
   for text in [copy name, unicode.upper(name), unicode.lower(name), unicode.lower_simple(name)] {
-    expect split_text(text, known, Set()) == [:name(text)]
+    expect split_text(text, known, Set(), Domains()) == [:name(text)]
   }
 }
 

@@ -65,7 +65,7 @@ test "in any form and in any list, an address is sent as it is alone, and the te
   sent = sent_for(value, :address, disguise, edit names)
   expect sent
     == listed(items, item => spelled_in(item.form, alone["{item.address}"], zone => alone[zone]))
-  expect disguise.original(sent, names.numbering) == value.lower_ascii()
+  expect disguise.original(sent, names.numbering, names.domains) == value.lower_ascii()
 }
 
 // ## Internal domains
