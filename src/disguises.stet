@@ -122,6 +122,7 @@ fn Disguise.uncover_all(self, hidden: [Piece], numbering: Numbering) -> Text? {
 }
 
 fn Disguise.uncover(self, piece: Piece, numbering: Numbering) -> Piece? {
+  // Whatever a reviewer is given in place of a piece leads back to it, so no two pieces share one.
   claim every original: Piece {
     if @hide(original, numbering) == piece { result == original }
   } by {
@@ -212,22 +213,6 @@ spec fn Disguise.hides_as(self, inner: Internal, hidden: Internal, numbering: Nu
 spec fn Disguise.are_aliases(self, names: [Text], sent: [Text], numbering: Numbering) -> Bool {
   sent.size == names.size and every i, name in names {
     @alias(name, numbering) == sent[i] and @name_behind(sent[i], numbering) == name
-  }
-}
-
-// Whatever a reviewer is given in place of a piece leads back to it, so no two pieces share one.
-pub proof fn originals_are_found(disguise: Disguise, piece: Piece, numbering: Numbering) {
-  claim if disguise.hide(piece, numbering) is some(hidden) {
-    disguise.uncover(hidden, numbering) == piece
-  }
-
-  match piece {
-    :plain(_) | :internal(_) => {}
-    :address(address) | :endpoint(Endpoint { address, .. }) =>
-      addresses.original_is_found(disguise.cipher(), address)
-    :name(name) => if numbering.number(name) is some(number) {
-      aliases.number_is_found(disguise.alias_key, number)
-    }
   }
 }
 
