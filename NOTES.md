@@ -26,7 +26,7 @@ There are no open questions about the spec.
    one keeps an earlier alias.
 10. A reviewer that's shown loopback gets each loopback address as it is, even if one of its numbers
     is a known name, and gets no other address as a loopback one. It looks up to itself, and a name
-    that's next to it or attached to it is hidden.
+    that's next to it or attached to it is hidden as with any address.
 
 ## Other rules
 
@@ -142,9 +142,8 @@ There are no open questions about the spec.
   that reaches outside is joined with it, and so are two email addresses that overlap.
 - When `names` or a field other than text has one, its user and the labels before its longest listed
   domain become known names. Listing a domain does the same for those that were known already.
-- Only the very spelling that had an alias when its domain was first listed keeps it, with or
-  without a port. A host keeps its alias before a new port or after a new user.
-  `bob:pw@git.corp.example` is neither a host nor an email address, so a URL has it split even if it
-  had an alias.
+- A spelling that had an alias when its domain was first listed keeps it, even if it has a port. A
+  host keeps its alias before a new port or after a new user. `bob:pw@git.corp.example` is neither a
+  host nor an email address, so a URL has it split even if it had an alias.
 - Once a domain is listed, `LOOKUP` takes any aliases that are joined as a host's or an email
   address's are, whether or not they were sent that way.
