@@ -32,7 +32,7 @@ There are no open questions about the spec.
 
 ### Reviewers and connections
 - The broker won't start if a token has two roles, a reviewer's token has no policy, a reviewer's
-  name isn't one word, or a policy replaces an undeclared field.
+  name isn't one word, a policy replaces an undeclared field, or `ordinary_words` repeats a word.
 - A reviewer's keys belong to its name, and outlast its removal. Give a new reviewer a new name.
 - A reviewer may replay any record in the backlog since its policy was first loaded, even one that
   it has had. A replay follows today's policy and hides the names that are known today, each with

@@ -219,7 +219,8 @@ test "however names become known, the team can restore each record from what a r
         }
         :crash(names, ordinary_words) => {
           power_loss()
-          restart(Setup { names: texts_of(names), ordinary_words: texts_of(ordinary_words) })
+          once_each = Set.of(texts_of(ordinary_words)).keys()  // The config can't repeat one.
+          restart(Setup { names: texts_of(names), ordinary_words: once_each })
           history.know(names)
           history.ordinary_words = texts_of(ordinary_words)
           for reply, stand_in in history.stand_ins { expect look_up(stand_in) == reply }

@@ -40,6 +40,10 @@ test "the broker won't start with a reviewer that a lookup couldn't name" {
   expect exits_at_start([], setup.config_file()) == [2]
 }
 
+test "the broker won't start with an ordinary word that's listed twice" {
+  expect exits_at_start([], Setup { ordinary_words: ["ann", "ann"] }.config_file()) == [2]
+}
+
 test "the broker won't start if it's told that its data is there, and it isn't" {
   expect exits_at_start(["DATA_THERE=1"], Setup {}.config_file()) == [2]
 }
